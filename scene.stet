@@ -1,0 +1,1 @@
+// A tree of positioned objects, for a level editor written in C.
