@@ -20,7 +20,7 @@ pub data Transform {
   shear: Shear = Shear {},
 }
 
-fn Rotation.normalized(self) -> Quat<F64>? {
+pub fn Rotation.normalized(self) -> Quat<F64>? {
   // Quat.normalize squares the parts, which would overflow or lose digits for an extreme length.
   largest = max(max(@x.abs(), @y.abs()), max(@z.abs(), @w.abs()))
   Quat { parts: [@x / largest, @y / largest, @z / largest, @w / largest] }.normalize()

@@ -1,0 +1,103 @@
+// Finds the transform that keeps a node where it is in the world, under another parent.
+
+import vectors { Vec3, vec3 }
+import extra/space { Affine, Mat3, Quat }
+import ./transform { Rotation, Shear, Transform }
+
+// How far rounding may move a node, as a fraction of the lengths that are involved.
+const tolerance = 1e-9
+
+// Returns the transform that puts a node at `world` when it's under `parent`, or none if the parent
+// can't be inverted accurately enough for that. A mirror image can be written in several ways, so
+// the result's x and y scales get the signs that they have in `old_scale`.
+pub fn transform_under(
+  parent: Affine<F64>,
+  world: Affine<F64>,
+  old_scale: Vec3<F64>,
+) -> Transform? {
+  claim if result is some(local) {
+    local.is_valid() and is_within_rounding(parent.times(local.matrix()), world, parent.at)
+  }
+
+  inverse = try Inverse.of(parent.linear)
+  at = inverse.apply(world.at - parent.at)
+  local = decompose(Affine { linear: inverse.times(world.linear), at }, old_scale)
+
+  // The result may have overflowed, or lost its digits to a parent that's nearly flat.
+  if not local.is_valid() { return none }
+  if is_within_rounding(parent.times(local.matrix()), world, parent.at) { local } else { none }
+}
+
+fn is_within_rounding(found: Affine<F64>, wanted: Affine<F64>, parent_at: Vec3<F64>) -> Bool {
+  distance = max(wanted.at.max_abs_component(), parent_at.max_abs_component())
+  is_near(found.at, wanted.at, distance) and has_same_axes(found.linear, wanted.linear)
+}
+
+fn has_same_axes(found: Mat3<F64>, wanted: Mat3<F64>) -> Bool {
+  is_near(found.x, wanted.x, wanted.x.max_abs_component())
+    and is_near(found.y, wanted.y, wanted.y.max_abs_component())
+    and is_near(found.z, wanted.z, wanted.z.max_abs_component())
+}
+
+// This is false for a NaN. Subnormal numbers have too few digits for a relative tolerance alone.
+fn is_near(found: Vec3<F64>, wanted: Vec3<F64>, length: F64) -> Bool {
+  limit = tolerance * length + F64.smallest_normal()
+  error = (found - wanted).abs()
+  error.x <= limit and error.y <= limit and error.z <= limit
+}
+
+// Splits any matrix into a rotation, a scale and a shear (a QR decomposition). The rotation aims
+// the x axis, and then rolls about it to bring y as near as it can. Angles exist even for an axis
+// that has no length, so a flat node needs no special case.
+fn decompose(matrix: Affine<F64>, old_scale: Vec3<F64>) -> Transform {
+  x_axis = if old_scale.x < 0.0 { -matrix.linear.x } else { matrix.linear.x }
+  y_axis = if old_scale.y < 0.0 { -matrix.linear.y } else { matrix.linear.y }
+  yaw = x_axis.y.atan2(x_axis.x)
+  pitch = (-x_axis.z).atan2(x_axis.x.hypot(x_axis.y))
+  aimed_y = Quat.from_euler(:zyx, yaw, pitch, 0.0).inverse().rotate(y_axis)
+  turn = Quat.from_euler(:zyx, yaw, pitch, aimed_y.z.atan2(aimed_y.y))
+  rest = Mat3.from_quat(turn).transpose().times(matrix.linear)
+  [x, y, z, w] = turn.parts
+
+  Transform {
+    position: matrix.at,
+    rotation: Rotation { x, y, z, w },
+    scale: vec3(rest.x.x, rest.y.y, rest.z.z),
+    shear: Shear { xy: rest.y.x, xz: rest.z.x, yz: rest.z.y },
+  }
+}
+
+// Undoes a matrix one part at a time. Mat3.inverse goes by the determinant, which underflows for a
+// tiny scale, and loses twice as many digits when two directions are squeezed.
+type Inverse { turn_back: Mat3<F64>, scale: Vec3<F64>, shear: Shear }
+
+// Returns none unless the matrix can be undone in every direction.
+fn Inverse.of(matrix: Mat3<F64>) -> Inverse? {
+  parts = decompose(Affine { linear: matrix, at: Vec3.zero() }, vec3(1.0, 1.0, 1.0))
+  turn_back = Mat3.from_quat(try parts.rotation.normalized()).transpose()
+  inverse = Inverse { turn_back, scale: parts.scale, shear: parts.shear }
+
+  // Reaching a unit vector takes some multiple of each of the matrix's axes. If those have to be
+  // huge and cancel out, the matrix is flat, even if their rounding happens to cancel out too.
+  lengths =
+    vec3(matrix.x.max_abs_component(), matrix.y.max_abs_component(), matrix.z.max_abs_component())
+
+  multiples = inverse.times(Mat3.identity())
+  for column in [multiples.x, multiples.y, multiples.z] {
+    if not (column.abs().dot(lengths) * F64.epsilon() <= tolerance) { return none }
+  }
+
+  inverse
+}
+
+fn Inverse.apply(self, vector: Vec3<F64>) -> Vec3<F64> {
+  turned = @turn_back.apply(vector)
+  z = turned.z / @scale.z
+  y = (turned.y - @shear.yz * z) / @scale.y
+  x = (turned.x - @shear.xy * y - @shear.xz * z) / @scale.x
+  vec3(x, y, z)
+}
+
+fn Inverse.times(self, matrix: Mat3<F64>) -> Mat3<F64> {
+  Mat3 { x: @apply(matrix.x), y: @apply(matrix.y), z: @apply(matrix.z) }
+}

@@ -1,0 +1,67 @@
+// The root has children 1 and 2, and 1 has children 3, 4 and 5.
+fn small_tree() -> Tree {
+  var tree = Tree.new()
+  for parent in [root, root, 1, 1, 1] { _ = tree.add(parent) }
+  tree
+}
+
+test "a branch lists parents first, and children in the order that they came" {
+  tree = small_tree()
+  expect tree.branch(root) == [0, 1, 3, 4, 5, 2]
+  expect tree.branch(1) == [1, 3, 4, 5]
+  expect tree.branch(4) == [4]
+  expect tree.children(root) == [1, 2]
+}
+
+test "a walk can skip a branch" {
+  var seen = List<Slot>()
+  small_tree().walk(root, slot => {
+    seen.push(slot)
+    slot != 1
+  })
+
+  expect seen == [0, 1, 2]
+}
+
+test "the first, a middle or the last child can move away" {
+  var tree = small_tree()
+  child: Slot = each(3, 4, 5)
+  others = tree.children(1).filter(slot => slot != child)
+  expect tree.move(child, 2)
+  expect tree.children(1) == others and tree.children(2) == [child] and tree.parent(child) == 2
+  expect tree.move(child, 1)
+  expect tree.children(1) == others + [child] and tree.children(2).is_empty()
+}
+
+test "a node can't move under itself or a descendant" {
+  var tree = small_tree()
+  expect not tree.move(1, 1) and not tree.move(1, 4) and not tree.move(root, 4)
+  expect tree.branch(root) == [0, 1, 3, 4, 5, 2]
+}
+
+test "a removed branch's handles are refused after its slots are reused" {
+  var tree = small_tree()
+  removed = tree.branch(1).map(slot => tree.handle(slot))
+  tree.remove(1)
+  expect tree.branch(root) == [0, 2]
+  for _ in removed { expect tree.add(2) <= 5 }
+  expect removed.all(node => not tree.has(node))
+}
+
+test "a handle that was never given out is refused" {
+  var tree = small_tree()
+  tree.remove(2)
+  expect not tree.has(Node { slot: 0, generation: 0 })
+  expect not tree.has(Node { slot: 2, generation: 2 })
+  expect not tree.has(Node { slot: 6, generation: 1 })
+}
+
+test "a slot that has run out of generations isn't used again" {
+  var tree = small_tree()
+  tree.entries[2].generation = last_generation - 1
+  node = tree.handle(2)
+  room = tree.room()
+  tree.remove(2)
+  expect tree.room() == room
+  expect tree.add(root) == 6 and not tree.has(node)
+}
