@@ -1,1 +1,120 @@
 // A tree of positioned objects, for a level editor written in C.
+//
+// Every call checks its handles and numbers before it changes anything, so one that's refused
+// leaves the scene as it was.
+
+import extra/space { Affine }
+import ./src/placements { Placements }
+import ./src/transform { Transform }
+import ./src/tree { Node, Slot, Tree }
+
+// Why a call was refused.
+pub table Problem   | message: Str {
+  no_such_node      | "the node was deleted, or never existed"
+  is_root           | "the root can't be deleted or cloned"
+  invalid_transform | "a transform needs finite numbers, and a rotation that isn't zero"
+  overflow          | "the transforms multiply out to more than a double can hold"
+  full              | "the scene has no slots left"
+}
+
+// Describes a problem in English. The text is a constant, and has no zero byte after it.
+export fn explain(problem: Problem) -> Str { problem.message }
+
+// The transform that leaves a node where its parent is.
+export fn identity() -> Transform { Transform {} }
+
+// Queries refresh the scene's caches, so only one thread may use it at a time.
+pub type Scene { tree: Tree, placements: Placements }
+
+// Makes a scene that has only a root.
+export fn Scene.new() -> Scene {
+  var placements = Placements.new()
+  placements.add(tree.root, Transform {})
+  Scene { tree: Tree.new(), placements }
+}
+
+// The node that all the others descend from.
+export fn Scene.root(self) -> Node { @tree.handle(tree.root) }
+
+// True if the handle refers to a node that hasn't been deleted.
+export fn Scene.has(self, node: Node) -> Bool { @tree.has(node) }
+
+// Adds a node as the parent's last child.
+export fn Scene.create(edit self, parent: Node, local: Transform) -> Node fails Problem {
+  parent_slot = @slot_of(parent)
+  if not local.is_valid() { fail :invalid_transform }
+  if @tree.room() < 1 { fail :full }
+
+  slot = @tree.add(parent_slot)
+  @placements.add(slot, local)
+  @tree.handle(slot)
+}
+
+// Deletes a node and all its descendants.
+export fn Scene.delete(edit self, node: Node) fails Problem {
+  slot = @slot_of(node)
+  if slot == tree.root { fail :is_root }
+
+  @tree.remove(slot)
+}
+
+// Replaces a node's transform relative to its parent. Its descendants move with it.
+export fn Scene.set_local(edit self, node: Node, local: Transform) fails Problem {
+  slot = @slot_of(node)
+  if not local.is_valid() { fail :invalid_transform }
+  if local == @placements.local(slot) { return }
+
+  @placements.set_local(slot, local)
+  @mark_moved(slot)
+}
+
+// A node's transform relative to its parent.
+export fn Scene.local(self, node: Node) -> Transform fails Problem {
+  @placements.local(@slot_of(node))
+}
+
+// A node's place in the world: `at` is its position, and the columns of `linear` are its axes.
+export fn Scene.world(edit self, node: Node) -> Affine<F64> fails Problem {
+  @world_of(@slot_of(node))
+}
+
+// A node's parent, or none for the root.
+export fn Scene.parent(self, node: Node) -> Node? fails Problem {
+  slot = @slot_of(node)
+  if slot == tree.root { none } else { @tree.handle(@tree.parent(slot)) }
+}
+
+// A node's children, in the order that they were attached.
+export fn Scene.children(self, node: Node) -> List<Node> fails Problem {
+  @tree.children(@slot_of(node)).map(slot => @tree.handle(slot))
+}
+
+// A node and all its descendants, in the order that an outline would show them.
+export fn Scene.branch(self, node: Node) -> List<Node> fails Problem {
+  @tree.branch(@slot_of(node)).map(slot => @tree.handle(slot))
+}
+
+// How many answers a scene has had to work out since it was made.
+pub data Refreshes { worlds: Int }
+
+// Shows what the queries have cost, for a profiler or a test.
+export fn Scene.refreshes(self) -> Refreshes { Refreshes { worlds: @placements.refresh_count } }
+
+fn Scene.slot_of(self, node: Node) -> Slot fails Problem {
+  if @tree.has(node) { node.slot } else { fail :no_such_node }
+}
+
+fn Scene.world_of(edit self, slot: Slot) -> Affine<F64> fails Problem {
+  world = @placements.world(@tree, slot)
+  parts = [world.linear.x, world.linear.y, world.linear.z, world.at]
+  if parts.all(part => part.is_finite()) { world } else { fail :overflow }
+}
+
+// Skips any branch that's marked already, so dragging a large group marks it only once.
+fn Scene.mark_moved(edit self, top: Slot) {
+  @tree.walk(top, slot => {
+    if @placements.is_stale(slot) { return false }
+    @placements.mark_stale(slot)
+    true
+  })
+}

@@ -1,0 +1,83 @@
+import vectors { Vec3, vec3 }
+import ./src/transform { Rotation }
+
+fn at(x: F64, y: F64, z: F64) -> Transform { Transform { position: vec3(x, y, z) } }
+
+fn scaled(x: F64, y: F64, z: F64) -> Transform { Transform { scale: vec3(x, y, z) } }
+
+fn Scene.position(edit self, node: Node) -> Vec3<F64> { @world(node).at }
+
+// A desk with a lamp on it, which has a bulb, and a chair beside it.
+data Room { desk: Node, lamp: Node, bulb: Node, chair: Node }
+
+fn furnished() -> (Scene, Room) {
+  var scene = Scene.new()
+  desk = scene.create(scene.root(), at(10.0, 0.0, 0.0))
+  lamp = scene.create(desk, at(0.0, 1.0, 0.0))
+  bulb = scene.create(lamp, at(0.0, 0.5, 0.0))
+  chair = scene.create(scene.root(), at(8.0, 0.0, 0.0))
+  (scene, Room { desk, lamp, bulb, chair })
+}
+
+test "a node follows its ancestors" {
+  var (scene, room) = furnished()
+  expect scene.position(room.bulb) == vec3(10.0, 1.5, 0.0)
+
+  upside_down = Transform { rotation: Rotation { z: 1.0, w: 0.0 }, scale: vec3(1.0, 2.0, 1.0) }
+  scene.set_local(room.desk, upside_down)
+  expect scene.local(room.desk) == upside_down
+  expect scene.position(room.bulb) == vec3(0.0, -3.0, 0.0)
+
+  scene.set_local(scene.root(), at(0.0, 0.0, 7.0))
+  expect scene.position(room.bulb) == vec3(0.0, -3.0, 7.0)
+}
+
+test "the tree can be read back" {
+  (scene, room) = furnished()
+  expect scene.parent(room.lamp) == room.desk and scene.parent(scene.root()) is none
+  expect scene.children(scene.root()) == [room.desk, room.chair]
+  expect scene.branch(room.desk) == [room.desk, room.lamp, room.bulb]
+}
+
+test "only the stale ancestors of the node that's asked about are refreshed" {
+  var (scene, room) = furnished()
+  expect scene.refreshes().worlds == 0
+  for node in [room.bulb, room.chair, room.bulb] { _ = scene.world(node) }
+  expect scene.refreshes().worlds == 5
+
+  for step in 0..10 { scene.set_local(room.desk, at(F64(step), 0.0, 0.0)) }
+  _ = scene.world(room.chair)
+  expect scene.refreshes().worlds == 5
+  _ = scene.world(room.lamp)
+  expect scene.refreshes().worlds == 7
+}
+
+test "deleting a node deletes its branch, and its slots start afresh" {
+  var (scene, room) = furnished()
+  _ = scene.world(room.bulb)
+  scene.delete(room.lamp)
+  cushion = scene.create(room.chair, at(0.0, 0.25, 0.0))
+  expect cushion.slot == room.lamp.slot
+  expect scene.position(cushion) == vec3(8.0, 0.25, 0.0)
+  expect scene.branch(scene.root()) == [scene.root(), room.desk, room.chair, cushion]
+  expect scene.world(each(room.lamp, room.bulb)) fails :no_such_node
+}
+
+test "the root can't be deleted" {
+  var scene = Scene.new()
+  expect scene.delete(scene.root()) fails :is_root
+}
+
+test "a transform that isn't finite is refused" {
+  var (scene, room) = furnished()
+  expect scene.create(room.desk, at(F64.nan(), 0.0, 0.0)) fails :invalid_transform
+  expect scene.set_local(room.desk, scaled(F64.infinity(), 1.0, 1.0)) fails :invalid_transform
+}
+
+test "a world transform that overflows is reported, until it's mended" {
+  var (scene, room) = furnished()
+  for node in [room.desk, room.lamp] { scene.set_local(node, scaled(1e200, 1.0, 1.0)) }
+  expect scene.world(room.bulb) fails :overflow
+  scene.set_local(room.desk, at(0.0, 0.0, 0.0))
+  expect scene.position(room.bulb) == vec3(0.0, 0.5, 0.0)
+}
