@@ -1,0 +1,64 @@
+// Calls each export from C, to check what crosses the boundary. The rules are tested in scene.tests.
+#include "check.h"
+#include <math.h>
+#include <string.h>
+
+static void nodes_follow_their_parents(scene_Scene *scene, scene_Node root) {
+  scene_Node desk = create(scene, root, at(10, 0, 0));
+  scene_Node lamp = create(scene, desk, at(1, 0, 0));
+  CHECK(is_at(position(scene, lamp), 11, 0, 0));
+
+  scene_Transform turned = OK(scene_Scene_local(scene, &desk));
+  turned.rotation = (scene_Rotation){.z = sin(M_PI / 4), .w = cos(M_PI / 4)};
+  turned.scale.x = 2;
+  set_local(scene, desk, turned);
+  scene_AffineF64 world = OK(scene_Scene_world(scene, &lamp));
+  CHECK(is_at(world.at, 10, 2, 0) && is_at(world.linear.x, 0, 2, 0) && is_at(world.linear.y, -1, 0, 0));
+  CHECK(scene_Scene_refreshes(scene).worlds == 5);
+
+  CHECK(same_node(OK(scene_Scene_parent(scene, &lamp)).value, desk));
+  CHECK(!OK(scene_Scene_parent(scene, &root)).is_some);
+  scene_NodeList children = OK(scene_Scene_children(scene, &root));
+  scene_NodeList branch = OK(scene_Scene_branch(scene, &root));
+  CHECK(children.size == 1 && same_node(children.data[0], desk));
+  CHECK(branch.size == 3 && same_node(branch.data[2], lamp));
+  scene_drop_NodeList(&children);
+  scene_drop_NodeList(&branch);
+}
+
+static void bad_handles_are_refused(scene_Scene *scene, scene_Node root) {
+  scene_Node deleted = create(scene, root, at(1, 0, 0));
+  CHECK(SUCCEEDED(scene_Scene_delete(scene, &deleted)));
+  scene_Node reused = create(scene, root, at(2, 0, 0));
+  CHECK(reused.slot == deleted.slot && scene_Scene_has(scene, &reused));
+
+  scene_Node bad[] = {deleted, {0, 0}, {UINT32_MAX, UINT32_MAX}};
+  for (size_t i = 0; i < 3; i++) {
+    CHECK(!scene_Scene_has(scene, &bad[i]));
+    REFUSED(scene_Scene_world(scene, &bad[i]), no_such_node);
+    REFUSED(scene_Scene_delete(scene, &bad[i]), no_such_node);
+  }
+}
+
+static void bad_numbers_are_refused(scene_Scene *scene, scene_Node root) {
+  scene_Transform zeroed = {0}, not_a_number = at(NAN, 0, 0);
+  REFUSED(scene_Scene_create(scene, &root, &zeroed), invalid_transform);
+  REFUSED(scene_Scene_set_local(scene, &root, &not_a_number), invalid_transform);
+
+  scene_Str message = scene_explain(scene_Problem_full);
+  const char *expected = "the scene has no slots left";
+  CHECK(message.size == strlen(expected) && memcmp(message.data, expected, message.size) == 0);
+}
+
+static void run(void (*test)(scene_Scene *scene, scene_Node root)) {
+  scene_Scene scene;
+  scene_Scene_new(&scene);
+  test(&scene, scene_Scene_root(&scene));
+  scene_drop_Scene(&scene);
+}
+
+int main(void) {
+  run(nodes_follow_their_parents);
+  run(bad_handles_are_refused);
+  run(bad_numbers_are_refused);
+}
