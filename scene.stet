@@ -4,6 +4,7 @@
 // leaves the scene as it was.
 
 import extra/space { Affine }
+import ./src/in_place { transform_under }
 import ./src/placements { Placements }
 import ./src/transform { Transform }
 import ./src/tree { Node, Slot, Tree }
@@ -12,6 +13,8 @@ import ./src/tree { Node, Slot, Tree }
 pub table Problem   | message: Str {
   no_such_node      | "the node was deleted, or never existed"
   is_root           | "the root can't be deleted or cloned"
+  cycle             | "a node can't be attached to itself or to one of its descendants"
+  not_invertible    | "the new parent's transform can't be inverted"
   invalid_transform | "a transform needs finite numbers, and a rotation that isn't zero"
   overflow          | "the transforms multiply out to more than a double can hold"
   full              | "the scene has no slots left"
@@ -68,6 +71,26 @@ export fn Scene.set_local(edit self, node: Node, local: Transform) fails Problem
   @mark_moved(slot)
 }
 
+// Makes a node the last child of another parent. It keeps its local transform, so it may jump.
+export fn Scene.reparent(edit self, node: Node, parent: Node) fails Problem {
+  @check_reparent(node, parent)
+  if @tree.parent(node.slot) != parent.slot { @attach(node.slot, parent.slot) }
+}
+
+// Makes a node the last child of another parent, and changes its local transform so that it keeps
+// its position, rotation and shape in the world.
+export fn Scene.reparent_in_place(edit self, node: Node, parent: Node) fails Problem {
+  @check_reparent(node, parent)
+  world = @world_of(node.slot)
+  parent_world = @world_of(parent.slot)
+  old_scale = @placements.local(node.slot).scale
+  local = transform_under(parent_world, world, old_scale) else fail :not_invertible
+  if @tree.parent(node.slot) == parent.slot { return }
+
+  @placements.set_local(node.slot, local)
+  @attach(node.slot, parent.slot)
+}
+
 // A node's transform relative to its parent.
 export fn Scene.local(self, node: Node) -> Transform fails Problem {
   @placements.local(@slot_of(node))
@@ -102,6 +125,17 @@ export fn Scene.refreshes(self) -> Refreshes { Refreshes { worlds: @placements.r
 
 fn Scene.slot_of(self, node: Node) -> Slot fails Problem {
   if @tree.has(node) { node.slot } else { fail :no_such_node }
+}
+
+fn Scene.check_reparent(self, node: Node, parent: Node) fails Problem {
+  if @tree.is_within(@slot_of(parent), @slot_of(node)) { fail :cycle }
+}
+
+fn Scene.attach(edit self, slot: Slot, parent: Slot) {
+  proved require not @tree.is_within(parent, slot)
+
+  @tree.move(slot, parent)
+  @mark_moved(slot)
 }
 
 fn Scene.world_of(edit self, slot: Slot) -> Affine<F64> fails Problem {

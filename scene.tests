@@ -1,4 +1,6 @@
+import random
 import vectors { Vec3, vec3 }
+import ./src/samples { gap, random_transform }
 import ./src/transform { Rotation }
 
 fn at(x: F64, y: F64, z: F64) -> Transform { Transform { position: vec3(x, y, z) } }
@@ -80,4 +82,65 @@ test "a world transform that overflows is reported, until it's mended" {
   expect scene.world(room.bulb) fails :overflow
   scene.set_local(room.desk, at(0.0, 0.0, 0.0))
   expect scene.position(room.bulb) == vec3(0.0, 0.5, 0.0)
+}
+
+test "a reparented branch keeps its local transforms" {
+  var (scene, room) = furnished()
+  _ = scene.world(room.bulb)
+  scene.reparent(room.lamp, room.chair)
+  expect scene.children(room.desk).is_empty() and scene.children(room.chair) == [room.lamp]
+  expect scene.position(room.bulb) == vec3(8.0, 1.5, 0.0)
+}
+
+test "a branch that's reparented in place stays still, and then follows its new parent" {
+  var (scene, room) = furnished()
+  scene.reparent_in_place(room.lamp, room.chair)
+  expect scene.local(room.lamp) == at(2.0, 1.0, 0.0)
+  expect scene.position(room.bulb) == vec3(10.0, 1.5, 0.0)
+  scene.set_local(room.chair, at(0.0, 0.0, 0.0))
+  expect scene.position(room.bulb) == vec3(2.0, 1.5, 0.0)
+}
+
+test "a branch doesn't drift as it's passed between turned and stretched parents" (seed: u64) {
+  var (scene, room) = furnished(), rng = random.new(seed)
+  for node in scene.branch(scene.root()) { scene.set_local(node, random_transform(edit rng)) }
+  before = scene.world(room.bulb)
+  for _ in 0..20 {
+    for parent in [room.chair, scene.root(), room.desk] {
+      scene.reparent_in_place(room.lamp, parent)
+      expect gap(scene.world(room.bulb), before) < 1e-9
+    }
+  }
+}
+
+test "a flat parent is refused in place, even if it's an ancestor that flattens it" {
+  var (scene, room) = furnished()
+  scene.set_local(room.desk, scaled(1.0, 0.0, 1.0))
+  parent = each(room.desk, room.bulb)
+  expect scene.reparent_in_place(room.chair, parent) fails :not_invertible
+  expect scene.parent(room.chair) == scene.root() and scene.local(room.chair) == at(8.0, 0.0, 0.0)
+  expect scene.reparent(room.chair, parent) succeeds
+}
+
+test "a node can leave a flat parent in place" {
+  var (scene, room) = furnished()
+  scene.set_local(room.desk, scaled(1.0, 0.0, 1.0))
+  before = scene.world(room.lamp)
+  scene.reparent_in_place(room.lamp, room.chair)
+  expect gap(scene.world(room.lamp), before) < 1e-14
+}
+
+test "a node can't be attached to itself or a descendant" {
+  var (scene, room) = furnished()
+  node = each(scene.root(), room.desk)
+  parent = each(room.desk, room.lamp, room.bulb)
+  expect scene.reparent(node, parent) fails :cycle
+  expect scene.reparent_in_place(node, parent) fails :cycle
+}
+
+test "naming a node's own parent changes nothing" {
+  var (scene, room) = furnished()
+  scene.reparent(room.desk, scene.root())
+  scene.reparent_in_place(room.desk, scene.root())
+  expect scene.children(scene.root()) == [room.desk, room.chair]
 }

@@ -61,12 +61,12 @@ pub fn Tree.add(edit self, parent: Slot) -> Slot {
   slot
 }
 
-// Makes a node the parent's last child, and returns true, unless that would form a cycle.
-pub fn Tree.move(edit self, slot: Slot, parent: Slot) -> Bool {
-  if @is_within(parent, slot) { return false }
+// Makes a node the parent's last child.
+pub fn Tree.move(edit self, slot: Slot, parent: Slot) {
+  proved require not @is_within(parent, slot)
+
   unlink(edit @entries, slot)
   link(edit @entries, slot, parent)
-  true
 }
 
 // True if `slot` is `top` or one of its descendants.

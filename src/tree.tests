@@ -27,16 +27,16 @@ test "the first, a middle or the last child can move away" {
   var tree = small_tree()
   child: Slot = each(3, 4, 5)
   others = tree.children(1).filter(slot => slot != child)
-  expect tree.move(child, 2)
+  tree.move(child, 2)
   expect tree.children(1) == others and tree.children(2) == [child] and tree.parent(child) == 2
-  expect tree.move(child, 1)
+  tree.move(child, 1)
   expect tree.children(1) == others + [child] and tree.children(2).is_empty()
 }
 
-test "a node can't move under itself or a descendant" {
-  var tree = small_tree()
-  expect not tree.move(1, 1) and not tree.move(1, 4) and not tree.move(root, 4)
-  expect tree.branch(root) == [0, 1, 3, 4, 5, 2]
+test "a node is within itself and its ancestors, and nothing else" {
+  tree = small_tree()
+  expect tree.is_within(1, 1) and tree.is_within(4, 1) and tree.is_within(4, root)
+  expect not tree.is_within(1, 4) and not tree.is_within(4, 2) and not tree.is_within(root, 1)
 }
 
 test "a removed branch's handles are refused after its slots are reused" {

@@ -26,6 +26,21 @@ static void nodes_follow_their_parents(scene_Scene *scene, scene_Node root) {
   scene_drop_NodeList(&branch);
 }
 
+static void nodes_are_reparented(scene_Scene *scene, scene_Node root) {
+  scene_Node desk = create(scene, root, at(10, 0, 0));
+  scene_Node lamp = create(scene, root, at(1, 2, 3));
+  CHECK(SUCCEEDED(scene_Scene_reparent_in_place(scene, &lamp, &desk)));
+  CHECK(is_at(position(scene, lamp), 1, 2, 3));
+  REFUSED(scene_Scene_reparent(scene, &desk, &lamp), cycle);
+  CHECK(SUCCEEDED(scene_Scene_reparent(scene, &lamp, &root)));
+  CHECK(is_at(position(scene, lamp), -9, 2, 3));
+
+  scene_Transform flat = scene_identity();
+  flat.scale.y = 0;
+  set_local(scene, desk, flat);
+  REFUSED(scene_Scene_reparent_in_place(scene, &lamp, &desk), not_invertible);
+}
+
 static void bad_handles_are_refused(scene_Scene *scene, scene_Node root) {
   scene_Node deleted = create(scene, root, at(1, 0, 0));
   CHECK(SUCCEEDED(scene_Scene_delete(scene, &deleted)));
@@ -59,6 +74,7 @@ static void run(void (*test)(scene_Scene *scene, scene_Node root)) {
 
 int main(void) {
   run(nodes_follow_their_parents);
+  run(nodes_are_reparented);
   run(bad_handles_are_refused);
   run(bad_numbers_are_refused);
 }
