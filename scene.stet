@@ -8,6 +8,7 @@ import ./src/in_place { transform_under }
 import ./src/placements { Placements }
 import ./src/transform { Transform }
 import ./src/tree { Node, Slot, Tree }
+import ./src/visibility { Visibility }
 
 // Why a call was refused.
 pub table Problem   | message: Str {
@@ -27,13 +28,13 @@ export fn explain(problem: Problem) -> Str { problem.message }
 export fn identity() -> Transform { Transform {} }
 
 // Queries refresh the scene's caches, so only one thread may use it at a time.
-pub type Scene { tree: Tree, placements: Placements }
+pub type Scene { tree: Tree, placements: Placements, visibility: Visibility }
 
 // Makes a scene that has only a root.
 export fn Scene.new() -> Scene {
-  var placements = Placements.new()
-  placements.add(tree.root, Transform {})
-  Scene { tree: Tree.new(), placements }
+  var scene = Scene { tree: Tree.new(), placements: Placements.new(), visibility: Visibility.new() }
+  scene.fill_slot(tree.root, Transform {})
+  scene
 }
 
 // The node that all the others descend from.
@@ -49,7 +50,7 @@ export fn Scene.create(edit self, parent: Node, local: Transform) -> Node fails 
   if @tree.room() < 1 { fail :full }
 
   slot = @tree.add(parent_slot)
-  @placements.add(slot, local)
+  @fill_slot(slot, local)
   @tree.handle(slot)
 }
 
@@ -91,6 +92,26 @@ export fn Scene.reparent_in_place(edit self, node: Node, parent: Node) fails Pro
   @attach(node.slot, parent.slot)
 }
 
+// Hides or shows a node. Its descendants keep their own settings, but can't be seen while it's
+// hidden.
+export fn Scene.set_hidden(edit self, node: Node, is_hidden: Bool) fails Problem {
+  slot = @slot_of(node)
+  if is_hidden == @visibility.is_hidden(slot) { return }
+
+  @visibility.set_hidden(slot, is_hidden)
+  @visibility.update(@tree, slot)
+}
+
+// True if the node itself was hidden, whatever its ancestors are.
+export fn Scene.is_hidden(self, node: Node) -> Bool fails Problem {
+  @visibility.is_hidden(@slot_of(node))
+}
+
+// True if neither the node nor any of its ancestors is hidden.
+export fn Scene.is_visible(self, node: Node) -> Bool fails Problem {
+  @visibility.is_visible(@slot_of(node))
+}
+
 // A node's transform relative to its parent.
 export fn Scene.local(self, node: Node) -> Transform fails Problem {
   @placements.local(@slot_of(node))
@@ -127,6 +148,12 @@ fn Scene.slot_of(self, node: Node) -> Slot fails Problem {
   if @tree.has(node) { node.slot } else { fail :no_such_node }
 }
 
+// Overwrites whatever a deleted node left in a slot that the tree has just given out.
+fn Scene.fill_slot(edit self, slot: Slot, local: Transform) {
+  @placements.add(slot, local)
+  @visibility.add(@tree, slot, false)
+}
+
 fn Scene.check_reparent(self, node: Node, parent: Node) fails Problem {
   if @tree.is_within(@slot_of(parent), @slot_of(node)) { fail :cycle }
 }
@@ -135,6 +162,7 @@ fn Scene.attach(edit self, slot: Slot, parent: Slot) {
   proved require not @tree.is_within(parent, slot)
 
   @tree.move(slot, parent)
+  @visibility.update(@tree, slot)
   @mark_moved(slot)
 }
 

@@ -144,3 +144,23 @@ test "naming a node's own parent changes nothing" {
   scene.reparent_in_place(room.desk, scene.root())
   expect scene.children(scene.root()) == [room.desk, room.chair]
 }
+
+test "hiding a node hides its branch, and showing it doesn't show what was hidden inside" {
+  var (scene, room) = furnished()
+  scene.set_hidden(room.bulb, true)
+  scene.set_hidden(room.desk, true)
+  expect not scene.is_visible(room.lamp) and not scene.is_hidden(room.lamp)
+  expect scene.is_visible(room.chair)
+  scene.set_hidden(room.desk, false)
+  expect scene.is_visible(room.lamp) and not scene.is_visible(room.bulb)
+}
+
+test "a node can't be seen while it's under a hidden one, however it got there" {
+  var (scene, room) = furnished()
+  scene.set_hidden(room.chair, true)
+  cushion = scene.create(room.chair, identity())
+  scene.reparent(room.lamp, room.chair)
+  expect not scene.is_visible(cushion) and not scene.is_visible(room.bulb)
+  scene.reparent_in_place(room.lamp, room.desk)
+  expect scene.is_visible(room.bulb)
+}

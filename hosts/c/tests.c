@@ -41,6 +41,14 @@ static void nodes_are_reparented(scene_Scene *scene, scene_Node root) {
   REFUSED(scene_Scene_reparent_in_place(scene, &lamp, &desk), not_invertible);
 }
 
+static void nodes_are_hidden(scene_Scene *scene, scene_Node root) {
+  scene_Node desk = create(scene, root, at(10, 0, 0));
+  CHECK(OK(scene_Scene_is_visible(scene, &desk)));
+  CHECK(SUCCEEDED(scene_Scene_set_hidden(scene, &root, true)));
+  CHECK(OK(scene_Scene_is_hidden(scene, &root)) && !OK(scene_Scene_is_hidden(scene, &desk)));
+  CHECK(!OK(scene_Scene_is_visible(scene, &desk)));
+}
+
 static void bad_handles_are_refused(scene_Scene *scene, scene_Node root) {
   scene_Node deleted = create(scene, root, at(1, 0, 0));
   CHECK(SUCCEEDED(scene_Scene_delete(scene, &deleted)));
@@ -75,6 +83,7 @@ static void run(void (*test)(scene_Scene *scene, scene_Node root)) {
 int main(void) {
   run(nodes_follow_their_parents);
   run(nodes_are_reparented);
+  run(nodes_are_hidden);
   run(bad_handles_are_refused);
   run(bad_numbers_are_refused);
 }

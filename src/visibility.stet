@@ -1,0 +1,37 @@
+// Which nodes are hidden, and so which can be seen.
+
+import ./tree { Slot, Tree, root }
+
+// A node is visible if neither it nor any of its ancestors is hidden.
+pub type Visibility { hidden: List<Bool>, visible: List<Bool> }
+
+pub fn Visibility.new() -> Visibility { Visibility { hidden: [], visible: [] } }
+
+pub fn Visibility.add(edit self, tree: Tree, slot: Slot, is_hidden: Bool) {
+  count = Int(slot) + 1
+  @hidden.grow_to(count, false)
+  @visible.grow_to(count, false)
+  @hidden[slot] = is_hidden
+  @visible[slot] = @should_be_visible(tree, slot)
+}
+
+pub fn Visibility.is_hidden(self, slot: Slot) -> Bool { @hidden[slot] }
+
+pub fn Visibility.is_visible(self, slot: Slot) -> Bool { @visible[slot] }
+
+// Call `update` on the node afterward.
+pub fn Visibility.set_hidden(edit self, slot: Slot, is_hidden: Bool) { @hidden[slot] = is_hidden }
+
+// Brings a branch up to date after its top was hidden, shown or reparented.
+pub fn Visibility.update(edit self, tree: Tree, top: Slot) {
+  tree.walk(top, slot => {
+    is_visible = @should_be_visible(tree, slot)
+    if is_visible == @visible[slot] { return false }
+    @visible[slot] = is_visible
+    true
+  })
+}
+
+fn Visibility.should_be_visible(self, tree: Tree, slot: Slot) -> Bool {
+  not @hidden[slot] and (slot == root or @visible[tree.parent(slot)])
+}
