@@ -3,7 +3,8 @@
 // Every call checks its handles and numbers before it changes anything, so one that's refused
 // leaves the scene as it was.
 
-import extra/space { Affine }
+import extra/space { Affine, Bounds }
+import ./src/boxes { Boxes, Extent, is_valid_box }
 import ./src/in_place { transform_under }
 import ./src/placements { Placements }
 import ./src/transform { Transform }
@@ -17,6 +18,7 @@ pub table Problem   | message: Str {
   cycle             | "a node can't be attached to itself or to one of its descendants"
   not_invertible    | "the new parent's transform can't be inverted"
   invalid_transform | "a transform needs finite numbers, and a rotation that isn't zero"
+  invalid_box       | "a box needs finite corners, with low at or below high on each axis"
   overflow          | "the transforms multiply out to more than a double can hold"
   full              | "the scene has no slots left"
 }
@@ -28,11 +30,17 @@ export fn explain(problem: Problem) -> Str { problem.message }
 export fn identity() -> Transform { Transform {} }
 
 // Queries refresh the scene's caches, so only one thread may use it at a time.
-pub type Scene { tree: Tree, placements: Placements, visibility: Visibility }
+pub type Scene { tree: Tree, placements: Placements, visibility: Visibility, boxes: Boxes }
 
 // Makes a scene that has only a root.
 export fn Scene.new() -> Scene {
-  var scene = Scene { tree: Tree.new(), placements: Placements.new(), visibility: Visibility.new() }
+  var scene = Scene {
+    tree: Tree.new(),
+    placements: Placements.new(),
+    visibility: Visibility.new(),
+    boxes: Boxes.new(),
+  }
+
   scene.fill_slot(tree.root, Transform {})
   scene
 }
@@ -59,6 +67,7 @@ export fn Scene.delete(edit self, node: Node) fails Problem {
   slot = @slot_of(node)
   if slot == tree.root { fail :is_root }
 
+  @boxes.mark_ancestors_stale(@tree, slot)
   @tree.remove(slot)
 }
 
@@ -99,8 +108,21 @@ export fn Scene.set_hidden(edit self, node: Node, is_hidden: Bool) fails Problem
   if is_hidden == @visibility.is_hidden(slot) { return }
 
   @visibility.set_hidden(slot, is_hidden)
+  @boxes.mark_ancestors_stale(@tree, slot)
   @visibility.update(@tree, slot)
 }
+
+// Says what space the node itself takes up, in its own coordinates. A new node takes up none.
+export fn Scene.set_box(edit self, node: Node, box: Bounds<F64>?) fails Problem {
+  slot = @slot_of(node)
+  if box is some(corners) and not is_valid_box(corners) { fail :invalid_box }
+  if box == @boxes.box(slot) { return }
+
+  @boxes.set_box(@tree, slot, box)
+}
+
+// The box that the node was given, in its own coordinates.
+export fn Scene.box(self, node: Node) -> Bounds<F64>? fails Problem { @boxes.box(@slot_of(node)) }
 
 // True if the node itself was hidden, whatever its ancestors are.
 export fn Scene.is_hidden(self, node: Node) -> Bool fails Problem {
@@ -122,6 +144,18 @@ export fn Scene.world(edit self, node: Node) -> Affine<F64> fails Problem {
   @world_of(@slot_of(node))
 }
 
+// The box around a node and all its descendants, along the world's axes. It's none if none of them
+// has a box.
+export fn Scene.bounds(edit self, node: Node) -> Bounds<F64>? fails Problem {
+  checked_bounds(@extent_of(@slot_of(node)).all)
+}
+
+// Like `bounds`, but it only counts the nodes that are visible.
+export fn Scene.visible_bounds(edit self, node: Node) -> Bounds<F64>? fails Problem {
+  slot = @slot_of(node)
+  if @visibility.is_visible(slot) { checked_bounds(@extent_of(slot).shown) } else { none }
+}
+
 // A node's parent, or none for the root.
 export fn Scene.parent(self, node: Node) -> Node? fails Problem {
   slot = @slot_of(node)
@@ -139,10 +173,12 @@ export fn Scene.branch(self, node: Node) -> List<Node> fails Problem {
 }
 
 // How many answers a scene has had to work out since it was made.
-pub data Refreshes { worlds: Int }
+pub data Refreshes { worlds: Int, bounds: Int }
 
 // Shows what the queries have cost, for a profiler or a test.
-export fn Scene.refreshes(self) -> Refreshes { Refreshes { worlds: @placements.refresh_count } }
+export fn Scene.refreshes(self) -> Refreshes {
+  Refreshes { worlds: @placements.refresh_count, bounds: @boxes.refresh_count }
+}
 
 fn Scene.slot_of(self, node: Node) -> Slot fails Problem {
   if @tree.has(node) { node.slot } else { fail :no_such_node }
@@ -152,6 +188,7 @@ fn Scene.slot_of(self, node: Node) -> Slot fails Problem {
 fn Scene.fill_slot(edit self, slot: Slot, local: Transform) {
   @placements.add(slot, local)
   @visibility.add(@tree, slot, false)
+  @boxes.add(@tree, slot, none)
 }
 
 fn Scene.check_reparent(self, node: Node, parent: Node) fails Problem {
@@ -161,6 +198,7 @@ fn Scene.check_reparent(self, node: Node, parent: Node) fails Problem {
 fn Scene.attach(edit self, slot: Slot, parent: Slot) {
   proved require not @tree.is_within(parent, slot)
 
+  @boxes.mark_ancestors_stale(@tree, slot)
   @tree.move(slot, parent)
   @visibility.update(@tree, slot)
   @mark_moved(slot)
@@ -172,11 +210,22 @@ fn Scene.world_of(edit self, slot: Slot) -> Affine<F64> fails Problem {
   if parts.all(part => part.is_finite()) { world } else { fail :overflow }
 }
 
+fn Scene.extent_of(edit self, slot: Slot) -> Extent {
+  @boxes.extent(@tree, edit @placements, @visibility, slot)
+}
+
+fn checked_bounds(box: Bounds<F64>) -> Bounds<F64>? fails Problem {
+  if box.is_empty() { return none }
+  if boxes.is_finite(box) { box } else { fail :overflow }
+}
+
 // Skips any branch that's marked already, so dragging a large group marks it only once.
 fn Scene.mark_moved(edit self, top: Slot) {
+  @boxes.mark_ancestors_stale(@tree, top)
   @tree.walk(top, slot => {
     if @placements.is_stale(slot) { return false }
     @placements.mark_stale(slot)
+    @boxes.mark_stale(@tree, slot)
     true
   })
 }

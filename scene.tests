@@ -7,9 +7,14 @@ fn at(x: F64, y: F64, z: F64) -> Transform { Transform { position: vec3(x, y, z)
 
 fn scaled(x: F64, y: F64, z: F64) -> Transform { Transform { scale: vec3(x, y, z) } }
 
+fn cube(x: F64, y: F64, z: F64) -> Bounds<F64> {
+  Bounds { low: vec3(x - 1.0, y - 1.0, z - 1.0), high: vec3(x + 1.0, y + 1.0, z + 1.0) }
+}
+
 fn Scene.position(edit self, node: Node) -> Vec3<F64> { @world(node).at }
 
-// A desk with a lamp on it, which has a bulb, and a chair beside it.
+// A desk with a lamp on it, which has a bulb, and a chair beside it. Only the bulb and the
+// chair have boxes.
 data Room { desk: Node, lamp: Node, bulb: Node, chair: Node }
 
 fn furnished() -> (Scene, Room) {
@@ -18,6 +23,7 @@ fn furnished() -> (Scene, Room) {
   lamp = scene.create(desk, at(0.0, 1.0, 0.0))
   bulb = scene.create(lamp, at(0.0, 0.5, 0.0))
   chair = scene.create(scene.root(), at(8.0, 0.0, 0.0))
+  for node in [bulb, chair] { scene.set_box(node, cube(0.0, 0.0, 0.0)) }
   (scene, Room { desk, lamp, bulb, chair })
 }
 
@@ -163,4 +169,64 @@ test "a node can't be seen while it's under a hidden one, however it got there" 
   expect not scene.is_visible(cushion) and not scene.is_visible(room.bulb)
   scene.reparent_in_place(room.lamp, room.desk)
   expect scene.is_visible(room.bulb)
+}
+
+test "bounds hold every box in the branch, and no other" {
+  var (scene, room) = furnished()
+  expect scene.bounds(room.desk) == cube(10.0, 1.5, 0.0)
+  expect scene.bounds(scene.root())
+    == Bounds { low: vec3(7.0, -1.0, -1.0), high: vec3(11.0, 2.5, 1.0) }
+  scene.set_box(room.bulb, none)
+  expect scene.box(room.bulb) is none and scene.bounds(room.desk) is none
+  expect scene.bounds(scene.root()) == cube(8.0, 0.0, 0.0)
+}
+
+test "bounds follow a move, a reparenting and a deletion" {
+  var (scene, room) = furnished()
+  _ = scene.bounds(scene.root())
+  scene.set_local(room.desk, at(8.0, -1.5, 0.0))
+  expect scene.bounds(scene.root()) == cube(8.0, 0.0, 0.0)
+  scene.reparent(room.lamp, room.chair)
+  expect scene.bounds(room.desk) is none
+  expect scene.bounds(room.chair)?.high == vec3(9.0, 2.5, 1.0)
+  scene.delete(room.bulb)
+  expect scene.bounds(room.chair) == cube(8.0, 0.0, 0.0)
+}
+
+test "visible bounds leave out what can't be seen" {
+  var (scene, room) = furnished()
+  everything = scene.visible_bounds(scene.root())
+  scene.set_hidden(room.lamp, true)
+  expect scene.visible_bounds(scene.root()) == cube(8.0, 0.0, 0.0)
+  expect scene.visible_bounds(each(room.desk, room.lamp, room.bulb)) is none
+  expect scene.bounds(scene.root()) == everything
+}
+
+test "only the bounds in and above a moved branch are refreshed" {
+  var (scene, room) = furnished()
+  for _ in 0..2 { _ = scene.bounds(scene.root()) }
+  expect scene.refreshes() == Refreshes { worlds: 5, bounds: 5 }
+
+  scene.set_local(room.lamp, at(0.0, 2.0, 0.0))
+  _ = scene.bounds(room.chair)
+  expect scene.refreshes() == Refreshes { worlds: 5, bounds: 5 }
+  _ = scene.bounds(scene.root())
+  expect scene.refreshes() == Refreshes { worlds: 7, bounds: 9 }
+}
+
+test "a box has to be finite and the right way out, but may be a point" {
+  var (scene, room) = furnished()
+  high = vec3(0.0, each(-1.0, F64.nan(), F64.infinity()), 0.0)
+  expect scene.set_box(room.desk, Bounds { low: Vec3.zero(), high }) fails :invalid_box
+  scene.set_box(room.chair, Bounds { low: Vec3.zero(), high: Vec3.zero() })
+  expect scene.bounds(room.chair) == Bounds { low: vec3(8.0, 0.0, 0.0), high: vec3(8.0, 0.0, 0.0) }
+}
+
+test "a box that overflows isn't left out of the bounds" {
+  var (scene, room) = furnished()
+  for node in [room.desk, room.lamp] { scene.set_local(node, scaled(1e200, 1.0, 1.0)) }
+  expect scene.bounds(scene.root()) fails :overflow
+  expect scene.visible_bounds(scene.root()) fails :overflow
+  scene.set_hidden(room.desk, true)
+  expect scene.visible_bounds(scene.root()) == cube(8.0, 0.0, 0.0)
 }

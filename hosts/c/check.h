@@ -37,6 +37,11 @@ static inline void set_local(scene_Scene *scene, scene_Node node, scene_Transfor
   CHECK(SUCCEEDED(scene_Scene_set_local(scene, &node, &local)));
 }
 
+static inline void give_cube(scene_Scene *scene, scene_Node node) {
+  scene_BoundsF64OrNone cube = {true, {.low = {-1, -1, -1}, .high = {1, 1, 1}}};
+  CHECK(SUCCEEDED(scene_Scene_set_box(scene, &node, cube)));
+}
+
 static inline scene_Vec3F64 position(scene_Scene *scene, scene_Node node) {
   return OK(scene_Scene_world(scene, &node)).at;
 }

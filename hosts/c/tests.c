@@ -49,6 +49,20 @@ static void nodes_are_hidden(scene_Scene *scene, scene_Node root) {
   CHECK(!OK(scene_Scene_is_visible(scene, &desk)));
 }
 
+static void bounds_hold_the_boxes(scene_Scene *scene, scene_Node root) {
+  scene_Node desk = create(scene, root, at(10, 0, 0));
+  CHECK(!OK(scene_Scene_bounds(scene, &root)).is_some);
+  give_cube(scene, root);
+  give_cube(scene, desk);
+  CHECK(SUCCEEDED(scene_Scene_set_hidden(scene, &desk, true)));
+  CHECK(is_at(OK(scene_Scene_box(scene, &desk)).value.low, -1, -1, -1));
+  CHECK(is_at(OK(scene_Scene_bounds(scene, &root)).value.high, 11, 1, 1));
+  CHECK(is_at(OK(scene_Scene_visible_bounds(scene, &root)).value.high, 1, 1, 1));
+
+  scene_BoundsF64OrNone inside_out = {true, {.low = {1, 1, 1}, .high = {0, 0, 0}}};
+  REFUSED(scene_Scene_set_box(scene, &desk, inside_out), invalid_box);
+}
+
 static void bad_handles_are_refused(scene_Scene *scene, scene_Node root) {
   scene_Node deleted = create(scene, root, at(1, 0, 0));
   CHECK(SUCCEEDED(scene_Scene_delete(scene, &deleted)));
@@ -84,6 +98,7 @@ int main(void) {
   run(nodes_follow_their_parents);
   run(nodes_are_reparented);
   run(nodes_are_hidden);
+  run(bounds_hold_the_boxes);
   run(bad_handles_are_refused);
   run(bad_numbers_are_refused);
 }
