@@ -41,7 +41,7 @@ export fn Scene.new() -> Scene {
     boxes: Boxes.new(),
   }
 
-  scene.fill_slot(tree.root, Transform {})
+  scene.fill_slot(tree.root, Transform {}, none, false)
   scene
 }
 
@@ -58,8 +58,26 @@ export fn Scene.create(edit self, parent: Node, local: Transform) -> Node fails 
   if @tree.room() < 1 { fail :full }
 
   slot = @tree.add(parent_slot)
-  @fill_slot(slot, local)
+  @fill_slot(slot, local, none, false)
   @tree.handle(slot)
+}
+
+// Copies a node and its descendants, with their transforms, boxes and hidden settings. The copy
+// becomes the last child of the node's parent. `branch` lists the two in matching order.
+export fn Scene.clone(edit self, node: Node) -> Node fails Problem {
+  top = @slot_of(node)
+  if top == tree.root { fail :is_root }
+  originals = @tree.branch(top)
+  if @tree.room() < originals.size { fail :full }
+
+  // This leads from the top down to the latest node that was copied.
+  var path: List<Cloned> = [@clone_one(top, @tree.parent(top))]
+  for original in originals[1..] {
+    while path[path.size - 1].original != @tree.parent(original) { _ = path.pop() }
+    path.push(@clone_one(original, path[path.size - 1].clone))
+  }
+
+  @tree.handle(path[0].clone)
 }
 
 // Deletes a node and all its descendants.
@@ -185,10 +203,19 @@ fn Scene.slot_of(self, node: Node) -> Slot fails Problem {
 }
 
 // Overwrites whatever a deleted node left in a slot that the tree has just given out.
-fn Scene.fill_slot(edit self, slot: Slot, local: Transform) {
+fn Scene.fill_slot(edit self, slot: Slot, local: Transform, box: Bounds<F64>?, is_hidden: Bool) {
   @placements.add(slot, local)
-  @visibility.add(@tree, slot, false)
-  @boxes.add(@tree, slot, none)
+  @visibility.add(@tree, slot, is_hidden)
+  @boxes.add(@tree, slot, box)
+}
+
+data Cloned { original: Slot, clone: Slot }
+
+fn Scene.clone_one(edit self, original: Slot, parent: Slot) -> Cloned {
+  clone = @tree.add(parent)
+  is_hidden = @visibility.is_hidden(original)
+  @fill_slot(clone, @placements.local(original), @boxes.box(original), is_hidden)
+  Cloned { original, clone }
 }
 
 fn Scene.check_reparent(self, node: Node, parent: Node) fails Problem {

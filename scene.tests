@@ -71,9 +71,10 @@ test "deleting a node deletes its branch, and its slots start afresh" {
   expect scene.world(each(room.lamp, room.bulb)) fails :no_such_node
 }
 
-test "the root can't be deleted" {
+test "the root can't be deleted or cloned" {
   var scene = Scene.new()
   expect scene.delete(scene.root()) fails :is_root
+  expect scene.clone(scene.root()) fails :is_root
 }
 
 test "a transform that isn't finite is refused" {
@@ -229,4 +230,20 @@ test "a box that overflows isn't left out of the bounds" {
   expect scene.visible_bounds(scene.root()) fails :overflow
   scene.set_hidden(room.desk, true)
   expect scene.visible_bounds(scene.root()) == cube(8.0, 0.0, 0.0)
+}
+
+test "a clone is a copy of the whole branch, which then goes its own way" {
+  var (scene, room) = furnished()
+  _ = scene.create(room.desk, at(1.0, 0.0, 0.0))
+  scene.set_hidden(room.lamp, true)
+  desk = scene.clone(room.desk)
+  [_, lamp, bulb, drawer] = scene.branch(desk) else panic("the clone has the wrong size")
+  expect scene.children(scene.root()) == [room.desk, room.chair, desk]
+  expect scene.children(desk) == [lamp, drawer]
+  expect scene.is_hidden(lamp) and not scene.is_hidden(bulb) and not scene.is_visible(bulb)
+
+  scene.set_local(desk, at(20.0, 0.0, 0.0))
+  expect scene.bounds(room.desk) == cube(10.0, 1.5, 0.0)
+  scene.delete(room.desk)
+  expect scene.bounds(desk) == cube(20.0, 1.5, 0.0)
 }

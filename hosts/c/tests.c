@@ -63,6 +63,15 @@ static void bounds_hold_the_boxes(scene_Scene *scene, scene_Node root) {
   REFUSED(scene_Scene_set_box(scene, &desk, inside_out), invalid_box);
 }
 
+static void branches_are_cloned(scene_Scene *scene, scene_Node root) {
+  scene_Node desk = create(scene, root, at(10, 0, 0));
+  give_cube(scene, create(scene, desk, at(0, 2, 0)));
+  scene_Node clone = OK(scene_Scene_clone(scene, &desk));
+  CHECK(SUCCEEDED(scene_Scene_delete(scene, &desk)));
+  CHECK(is_at(OK(scene_Scene_bounds(scene, &clone)).value.high, 11, 3, 1));
+  REFUSED(scene_Scene_clone(scene, &root), is_root);
+}
+
 static void bad_handles_are_refused(scene_Scene *scene, scene_Node root) {
   scene_Node deleted = create(scene, root, at(1, 0, 0));
   CHECK(SUCCEEDED(scene_Scene_delete(scene, &deleted)));
@@ -99,6 +108,7 @@ int main(void) {
   run(nodes_are_reparented);
   run(nodes_are_hidden);
   run(bounds_hold_the_boxes);
+  run(branches_are_cloned);
   run(bad_handles_are_refused);
   run(bad_numbers_are_refused);
 }
