@@ -6,6 +6,7 @@
 import extra/space { Affine, Bounds }
 import ./src/boxes { Boxes, Extent, is_valid_box }
 import ./src/in_place { transform_under }
+import ./src/journal { Frame, Journal }
 import ./src/placements { Placements }
 import ./src/transform { Transform }
 import ./src/tree { Node, Slot, Tree }
@@ -30,7 +31,13 @@ export fn explain(problem: Problem) -> Str { problem.message }
 export fn identity() -> Transform { Transform {} }
 
 // Queries refresh the scene's caches, so only one thread may use it at a time.
-pub type Scene { tree: Tree, placements: Placements, visibility: Visibility, boxes: Boxes }
+pub type Scene {
+  tree: Tree,
+  placements: Placements,
+  visibility: Visibility,
+  boxes: Boxes,
+  journal: Journal,
+}
 
 // Makes a scene that has only a root.
 export fn Scene.new() -> Scene {
@@ -39,6 +46,7 @@ export fn Scene.new() -> Scene {
     placements: Placements.new(),
     visibility: Visibility.new(),
     boxes: Boxes.new(),
+    journal: Journal.new(),
   }
 
   scene.fill_slot(tree.root, Transform {}, none, false)
@@ -86,6 +94,11 @@ export fn Scene.delete(edit self, node: Node) fails Problem {
   if slot == tree.root { fail :is_root }
 
   @boxes.mark_ancestors_stale(@tree, slot)
+  @tree.walk(slot, doomed => {
+    @journal.remove(@tree.handle(doomed))
+    true
+  })
+
   @tree.remove(slot)
 }
 
@@ -127,7 +140,8 @@ export fn Scene.set_hidden(edit self, node: Node, is_hidden: Bool) fails Problem
 
   @visibility.set_hidden(slot, is_hidden)
   @boxes.mark_ancestors_stale(@tree, slot)
-  @visibility.update(@tree, slot)
+  @journal.change(node).shown_or_hidden = true
+  @update_visibility(slot)
 }
 
 // Says what space the node itself takes up, in its own coordinates. A new node takes up none.
@@ -137,6 +151,7 @@ export fn Scene.set_box(edit self, node: Node, box: Bounds<F64>?) fails Problem 
   if box == @boxes.box(slot) { return }
 
   @boxes.set_box(@tree, slot, box)
+  @journal.change(node).resized = true
 }
 
 // The box that the node was given, in its own coordinates.
@@ -190,6 +205,10 @@ export fn Scene.branch(self, node: Node) -> List<Node> fails Problem {
   @tree.branch(@slot_of(node)).map(slot => @tree.handle(slot))
 }
 
+// Returns what has changed since the last call, and starts a new frame. The first frame lists the
+// root as a new node.
+export fn Scene.end_frame(edit self) -> Frame { @journal.end_frame() }
+
 // How many answers a scene has had to work out since it was made.
 pub data Refreshes { worlds: Int, bounds: Int }
 
@@ -207,6 +226,7 @@ fn Scene.fill_slot(edit self, slot: Slot, local: Transform, box: Bounds<F64>?, i
   @placements.add(slot, local)
   @visibility.add(@tree, slot, is_hidden)
   @boxes.add(@tree, slot, box)
+  @journal.add(@tree.handle(slot))
 }
 
 data Cloned { original: Slot, clone: Slot }
@@ -227,7 +247,8 @@ fn Scene.attach(edit self, slot: Slot, parent: Slot) {
 
   @boxes.mark_ancestors_stale(@tree, slot)
   @tree.move(slot, parent)
-  @visibility.update(@tree, slot)
+  @journal.change(@tree.handle(slot)).reparented = true
+  @update_visibility(slot)
   @mark_moved(slot)
 }
 
@@ -246,11 +267,17 @@ fn checked_bounds(box: Bounds<F64>) -> Bounds<F64>? fails Problem {
   if boxes.is_finite(box) { box } else { fail :overflow }
 }
 
-// Skips any branch that's marked already, so dragging a large group marks it only once.
+fn Scene.update_visibility(edit self, top: Slot) {
+  @visibility.update(@tree, top, slot => @journal.change(@tree.handle(slot)).shown_or_hidden = true)
+}
+
+// A node that's stale and has moved in this frame has only such descendants, so it's skipped. Both
+// are needed, since a query clears just the one, and the end of a frame just the other.
 fn Scene.mark_moved(edit self, top: Slot) {
   @boxes.mark_ancestors_stale(@tree, top)
   @tree.walk(top, slot => {
-    if @placements.is_stale(slot) { return false }
+    if @placements.is_stale(slot) and @journal.has_moved(slot) { return false }
+    @journal.change(@tree.handle(slot)).moved = true
     @placements.mark_stale(slot)
     @boxes.mark_stale(@tree, slot)
     true

@@ -1,5 +1,6 @@
 import random
 import vectors { Vec3, vec3 }
+import ./src/journal { Change }
 import ./src/samples { gap, random_transform }
 import ./src/transform { Rotation }
 
@@ -13,6 +14,10 @@ fn cube(x: F64, y: F64, z: F64) -> Bounds<F64> {
 
 fn Scene.position(edit self, node: Node) -> Vec3<F64> { @world(node).at }
 
+fn Scene.changes(edit self) -> List<Change> {
+  @end_frame().changed.sorted_by(change => change.node.slot)
+}
+
 // A desk with a lamp on it, which has a bulb, and a chair beside it. Only the bulb and the
 // chair have boxes.
 data Room { desk: Node, lamp: Node, bulb: Node, chair: Node }
@@ -24,6 +29,7 @@ fn furnished() -> (Scene, Room) {
   bulb = scene.create(lamp, at(0.0, 0.5, 0.0))
   chair = scene.create(scene.root(), at(8.0, 0.0, 0.0))
   for node in [bulb, chair] { scene.set_box(node, cube(0.0, 0.0, 0.0)) }
+  _ = scene.end_frame()
   (scene, Room { desk, lamp, bulb, chair })
 }
 
@@ -246,4 +252,47 @@ test "a clone is a copy of the whole branch, which then goes its own way" {
   expect scene.bounds(room.desk) == cube(10.0, 1.5, 0.0)
   scene.delete(room.desk)
   expect scene.bounds(desk) == cube(20.0, 1.5, 0.0)
+}
+
+test "a moved branch is reported once in each frame that it moves in, queried or not" {
+  var (scene, room) = furnished()
+  moves = [room.lamp, room.bulb].map(node => Change { node, moved: true })
+  for frame in 0..3 {
+    for step in 0..3 { scene.set_local(room.lamp, at(F64(frame), F64(step), 1.0)) }
+    expect scene.changes() == moves
+    expect scene.end_frame() == Frame {}
+  }
+}
+
+test "a frame says how each node changed" {
+  var (scene, room) = furnished()
+  scene.set_box(room.desk, cube(0.0, 0.0, 0.0))
+  scene.set_hidden(room.chair, true)
+  scene.reparent(room.lamp, room.chair)
+  expect scene.changes() == [
+    Change { node: room.desk, resized: true },
+    Change { node: room.lamp, moved: true, reparented: true, shown_or_hidden: true },
+    Change { node: room.bulb, moved: true, shown_or_hidden: true },
+    Change { node: room.chair, shown_or_hidden: true },
+  ]
+}
+
+test "a deleted node is reported beside the new one that has its slot" {
+  var (scene, room) = furnished()
+  scene.set_local(room.chair, identity())
+  scene.delete(room.chair)
+  stool = scene.create(scene.root(), identity())
+  frame = scene.end_frame()
+  expect stool.slot == room.chair.slot and frame.deleted == [room.chair]
+  expect frame.changed is [change] and change.node == stool and change.created
+}
+
+test "calls that leave things as they were aren't reported" {
+  var (scene, room) = furnished()
+  scene.set_local(room.desk, scene.local(room.desk))
+  scene.set_box(room.chair, scene.box(room.chair))
+  scene.set_hidden(room.lamp, false)
+  scene.reparent_in_place(room.lamp, room.desk)
+  scene.delete(scene.clone(room.desk))
+  expect scene.end_frame() == Frame {}
 }

@@ -22,12 +22,14 @@ pub fn Visibility.is_visible(self, slot: Slot) -> Bool { @visible[slot] }
 // Call `update` on the node afterward.
 pub fn Visibility.set_hidden(edit self, slot: Slot, is_hidden: Bool) { @hidden[slot] = is_hidden }
 
-// Brings a branch up to date after its top was hidden, shown or reparented.
-pub fn Visibility.update(edit self, tree: Tree, top: Slot) {
+// Brings a branch up to date after its top was hidden, shown or reparented, and reports
+// each node that appeared or disappeared.
+pub fn Visibility.update(edit self, tree: Tree, top: Slot, on_change: fn(Slot)) {
   tree.walk(top, slot => {
     is_visible = @should_be_visible(tree, slot)
     if is_visible == @visible[slot] { return false }
     @visible[slot] = is_visible
+    on_change(slot)
     true
   })
 }

@@ -72,6 +72,21 @@ static void branches_are_cloned(scene_Scene *scene, scene_Node root) {
   REFUSED(scene_Scene_clone(scene, &root), is_root);
 }
 
+static void frames_list_the_changes(scene_Scene *scene, scene_Node root) {
+  scene_Node desk = create(scene, root, at(10, 0, 0)), chair = create(scene, root, at(8, 0, 0));
+  scene_Frame frame = scene_Scene_end_frame(scene);
+  CHECK(frame.deleted.size == 0 && frame.changed.size == 3 && frame.changed.data[2].created);
+  scene_drop_Frame(&frame);
+
+  set_local(scene, desk, at(11, 0, 0));
+  CHECK(SUCCEEDED(scene_Scene_delete(scene, &chair)));
+  frame = scene_Scene_end_frame(scene);
+  CHECK(frame.deleted.size == 1 && same_node(frame.deleted.data[0], chair));
+  CHECK(frame.changed.size == 1 && same_node(frame.changed.data[0].node, desk));
+  CHECK(frame.changed.data[0].moved && !frame.changed.data[0].created);
+  scene_drop_Frame(&frame);
+}
+
 static void bad_handles_are_refused(scene_Scene *scene, scene_Node root) {
   scene_Node deleted = create(scene, root, at(1, 0, 0));
   CHECK(SUCCEEDED(scene_Scene_delete(scene, &deleted)));
@@ -109,6 +124,7 @@ int main(void) {
   run(nodes_are_hidden);
   run(bounds_hold_the_boxes);
   run(branches_are_cloned);
+  run(frames_list_the_changes);
   run(bad_handles_are_refused);
   run(bad_numbers_are_refused);
 }
