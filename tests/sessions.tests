@@ -1,0 +1,224 @@
+// Runs random editing sessions on a scene and on the model, and compares them after every call.
+
+import random { Rng }
+import extra/space { Bounds }
+import /scene { Problem, Scene }
+import /src/journal { Change }
+import /src/samples { gap, random_transform, random_vector }
+import /src/transform { Transform }
+import /src/tree { Node }
+import ./model { Model, Object }
+
+type Action =
+  | create
+  | clone
+  | delete
+  | move
+  | flatten
+  | reparent
+  | reparent_in_place
+  | hide
+  | resize
+  | query
+  | end_frame
+
+const most_nodes = 12
+
+type Session {
+  scene: Scene,
+  model: Model,
+  rng: Rng,
+  // Every handle that the scene has given out, including those of deleted nodes.
+  handles: List<Node>,
+  frame_start: Model = Model { objects: [] },
+  changes: Set<Change> = Set(),
+}
+
+fn Session.new(seed: u64) -> Session {
+  var scene = Scene.new()
+  _ = scene.end_frame()
+  model = Model { objects: [Object { node: scene.root(), parent: none, local: Transform {} }] }
+  Session { handles: [scene.root()], scene, model, rng: random.new(seed), frame_start: model }
+}
+
+fn Session.pick(edit self) -> Node {
+  nodes = if @rng.chance(0.1) { @handles } else { @model.objects.map(object => object.node) }
+  nodes[@rng.below(nodes.size)]
+}
+
+// Takes one random action.
+fn Session.step(edit self) {
+  var action = Action.all[@rng.below(Action.all.size)]
+  if action == :delete and @model.objects.size < most_nodes / 2 { action = :create }
+  if action is :create | :clone and @model.objects.size >= most_nodes { action = :delete }
+  (node, parent) = (@pick(), @pick())
+  before = copy @model
+  if @refusal(action, node, parent) is some(expected) {
+    expect @act(action, node, parent) fails expected
+  } else {
+    @act(action, node, parent)
+  }
+
+  for object in @model.objects { @changes.add(@model.change_since(before, object.node)) }
+}
+
+fn Session.refusal(self, action: Action, node: Node, parent: Node) -> Problem? {
+  if action == :end_frame { return none }
+  if not @model.has(node) { return :no_such_node }
+  if action is :clone | :delete and @model.object(node).parent is none { return :is_root }
+  if action is not :reparent | :reparent_in_place { return none }
+  if not @model.has(parent) { return :no_such_node }
+  if @model.branch(node).has(parent) { return :cycle }
+  if action == :reparent_in_place and @model.is_flat(parent) { :not_invertible } else { none }
+}
+
+// The scene goes first, so a call that it refuses leaves the model alone.
+fn Session.act(edit self, action: Action, node: Node, parent: Node) fails Problem {
+  match action {
+    :create => {
+      local = random_transform(edit @rng)
+      @adopt(Object { node: @scene.create(node, local), parent: node, local })
+    }
+    :clone => {
+      clones = @scene.branch(@scene.clone(node))
+      originals = @model.branch(node)
+      expect clones.size == originals.size
+      for at, original in originals {
+        object = copy @model.object(original)
+        inner_parent = originals.find_where(each => object.parent == each).map(i => clones[i])
+        @adopt(Object { ..object, node: clones[at], parent: inner_parent else object.parent })
+      }
+    }
+    :delete => {
+      @scene.delete(node)
+      doomed = @model.branch(node)
+      @model.objects.retain(object => not doomed.has(object.node))
+    }
+    :move | :flatten => {
+      var local = random_transform(edit @rng)
+      if action == :flatten and @rng.chance(0.3) { local.scale.y = 0.0 }
+      @scene.set_local(node, local)
+      @model.object(node).local = local
+    }
+    :reparent => {
+      @scene.reparent(node, parent)
+      @model.attach(node, parent)
+    }
+    :reparent_in_place => {
+      @scene.reparent_in_place(node, parent)
+      world = @model.world(node)
+      if @model.object(node).parent != parent { @model.object(node).local = @scene.local(node) }
+      @model.attach(node, parent)
+      expect gap(@model.world(node), world) < 1e-7
+    }
+    :hide => {
+      is_hidden = @rng.chance(0.4)
+      @scene.set_hidden(node, is_hidden)
+      @model.object(node).is_hidden = is_hidden
+    }
+    :resize => {
+      corners = [random_vector(edit @rng), random_vector(edit @rng)]
+      box = if @rng.chance(0.8) { some(Bounds.from_points(corners)) } else { none }
+      @scene.set_box(node, box)
+      @model.object(node).box = box
+    }
+    :query => if @rng.chance(0.5) { _ = @scene.world(node) } else { _ = @scene.bounds(node) }
+    :end_frame => @end_frame()
+  }
+}
+
+fn Session.adopt(edit self, object: Object) {
+  expect not @handles.has(object.node)
+  @handles.push(object.node)
+  @model.objects.push(object)
+}
+
+fn Session.end_frame(edit self) {
+  frame = @scene.end_frame()
+  deleted = @frame_start.objects.map(object => object.node).filter(node => not @model.has(node))
+  expect frame.deleted.size == deleted.size and Set.of(frame.deleted) == Set.of(deleted)
+
+  changed = @model.objects.filter_map(object => summed(object.node, @changes))
+  expect frame.changed.size == changed.size and Set.of(frame.changed) == Set.of(changed)
+  @frame_start = @model
+  @changes = Set()
+}
+
+// Combines what happened to a node in each step, or returns none if nothing did.
+fn summed(node: Node, changes: Set<Change>) -> Change? {
+  own = changes.filter(change => change.node == node)
+  total = Change {
+    node,
+    created: own.any(change => change.created),
+    moved: own.any(change => change.moved),
+    reparented: own.any(change => change.reparented),
+    shown_or_hidden: own.any(change => change.shown_or_hidden),
+    resized: own.any(change => change.resized),
+  }
+
+  if total == (Change { node }) { none } else { total }
+}
+
+fn expect_same_box(found: Bounds<F64>?, wanted: Bounds<F64>?) {
+  expect (found is none) == (wanted is none)
+  if found is some(a) and wanted is some(b) {
+    expect (a.low - b.low).length() + (a.high - b.high).length()
+      <= 1e-12 * (b.low.length() + b.high.length())
+  }
+}
+
+// This asks a copy of the scene, so that the session's own caches stay as stale as they were.
+fn Session.expect_same_answers(self) {
+  var scene = copy @scene
+  for node in @handles { expect scene.has(node) == @model.has(node) }
+  for object in @model.objects {
+    node = object.node
+    branch = @model.branch(node)
+    expect scene.parent(node) == object.parent and scene.children(node) == @model.children(node)
+    expect scene.branch(node) == branch
+    expect scene.local(node) == object.local and scene.box(node) == object.box
+    expect scene.is_hidden(node) == object.is_hidden
+    expect scene.is_visible(node) == @model.is_visible(node)
+    expect scene.world(node) == @model.world(node)
+    expect_same_box(scene.bounds(node), @model.bounds(branch))
+    visible = branch.filter(each => @model.is_visible(each))
+    expect_same_box(scene.visible_bounds(node), @model.bounds(visible))
+  }
+}
+
+test "a scene agrees with the model" (seed: u64) {
+  set_time_limit(120s)
+  var session = Session(seed)
+  for _ in 0..100 {
+    session.step()
+    session.expect_same_answers()
+  }
+
+  session.end_frame()
+}
+
+test "a call only costs a refresh of what it moved, and of the bounds around what it changed" (
+  seed: u64,
+) {
+  set_time_limit(120s)
+  var session = Session(seed)
+  root = session.scene.root()
+  _ = session.scene.bounds(root)
+  for _ in 0..100 {
+    (before, spent) = (copy session.model, session.scene.refreshes())
+    session.step()
+    _ = session.scene.bounds(root)
+
+    after = session.model
+    nodes = after.objects.map(object => object.node)
+    moved = nodes.filter(node => after.change_since(before, node).moved)
+    affected =
+      nodes.count(node => moved.has(node) or contents(before, node) != contents(after, node))
+    expect session.scene.refreshes().worlds - spent.worlds == moved.size
+    expect session.scene.refreshes().bounds - spent.bounds <= affected
+  }
+}
+
+fn contents(model: Model, top: Node) -> List<Object> {
+  model.branch(top).map(node => model.object(node))
+}
