@@ -10,3 +10,7 @@ build() {
 
 build tests
 dist/tests
+
+build editor
+dist/editor > dist/editor.txt
+diff -u hosts/c/editor.expected dist/editor.txt

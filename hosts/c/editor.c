@@ -1,0 +1,112 @@
+// A few frames of a level editor, which prints what it would have to draw again.
+#include "scene.h"
+#include <math.h>
+#include <stdio.h>
+#include <stdlib.h>
+
+// The editor's own data about a node goes in a table, by the node's slot.
+static const char *names[16];
+
+static void report(scene_Problem problem) {
+  scene_Str message = scene_explain(problem);
+  printf("  refused: %.*s\n", (int)message.size, message.data);
+}
+
+// A call that can be refused returns a struct that has either `ok` or `failed`. This makes one that
+// the editor doesn't expect to be refused.
+#define MUST(call)                                     \
+  ({                                                   \
+    __auto_type result_ = (call);                      \
+    if (result_.kind != scene_NothingOrProblem_ok) {   \
+      report(result_.failed);                          \
+      exit(1);                                         \
+    }                                                  \
+    result_;                                           \
+  })
+
+static scene_Node name(scene_Node node, const char *text) {
+  if (node.slot >= sizeof names / sizeof *names) abort();  // A real editor would grow the table.
+  names[node.slot] = text;
+  return node;
+}
+
+// Adds a cube with sides of 1.
+static scene_Node add(scene_Scene *scene, scene_Node parent, const char *text, scene_Vec3F64 position) {
+  scene_Transform local = scene_identity();
+  local.position = position;
+  scene_Node node = MUST(scene_Scene_create(scene, &parent, &local)).ok;
+  scene_BoundsF64OrNone cube = {true, {.low = {-0.5, -0.5, -0.5}, .high = {0.5, 0.5, 0.5}}};
+  MUST(scene_Scene_set_box(scene, &node, cube));
+  return name(node, text);
+}
+
+// Adding 0.0 turns a negative zero into a plain one.
+static double rounded(double x) { return round(x * 100) / 100 + 0.0; }
+
+static void print_point(scene_Vec3F64 point) {
+  printf("(%g, %g, %g)", rounded(point.x), rounded(point.y), rounded(point.z));
+}
+
+static void draw(scene_Scene *scene) {
+  scene_Frame frame = scene_Scene_end_frame(scene);
+  if (frame.deleted.size > 0) printf("  %zu deleted\n", frame.deleted.size);
+  for (size_t i = 0; i < frame.changed.size; i++) {
+    scene_Change change = frame.changed.data[i];
+    printf("  %s%s is at ", change.created ? "new " : "", names[change.node.slot]);
+    print_point(MUST(scene_Scene_world(scene, &change.node)).ok.at);
+    puts(MUST(scene_Scene_is_visible(scene, &change.node)).ok ? "" : ", out of sight");
+  }
+  scene_drop_Frame(&frame);
+
+  scene_Node root = scene_Scene_root(scene);
+  scene_BoundsF64OrNone bounds = MUST(scene_Scene_visible_bounds(scene, &root)).ok;
+  if (!bounds.is_some) return;
+  printf("  the view spans ");
+  print_point(bounds.value.low);
+  printf(" to ");
+  print_point(bounds.value.high);
+  puts("");
+}
+
+int main(void) {
+  scene_Scene scene;
+  scene_Scene_new(&scene);
+
+  puts("Build a level");
+  scene_Node level = name(scene_Scene_root(&scene), "level");
+  scene_Node crane = add(&scene, level, "crane", (scene_Vec3F64){0, 0, 0});
+  scene_Node hook = add(&scene, crane, "hook", (scene_Vec3F64){4, 3, 0});
+  scene_Node crate = add(&scene, level, "crate", (scene_Vec3F64){4, 2, 0});
+  draw(&scene);
+
+  puts("Hang the crate on the hook, without moving it");
+  MUST(scene_Scene_reparent_in_place(&scene, &crate, &hook));
+  draw(&scene);
+
+  puts("Swing the crane a quarter turn");
+  scene_Transform swung = MUST(scene_Scene_local(&scene, &crane)).ok;
+  swung.rotation = (scene_Rotation){.y = sin(M_PI / 4), .w = cos(M_PI / 4)};
+  MUST(scene_Scene_set_local(&scene, &crane, &swung));
+  draw(&scene);
+
+  puts("Try to put the crane in the crate");
+  scene_NothingOrProblem attached = scene_Scene_reparent(&scene, &crane, &crate);
+  if (attached.kind == scene_NothingOrProblem_failed) report(attached.failed);
+
+  puts("Leave a copy of the crate there, and hide the hook");
+  scene_Node spare = name(MUST(scene_Scene_clone(&scene, &crate)).ok, "spare crate");
+  MUST(scene_Scene_reparent_in_place(&scene, &spare, &level));
+  MUST(scene_Scene_set_hidden(&scene, &hook, true));
+  draw(&scene);
+
+  puts("Delete the crate, and add a barrel, which gets its slot");
+  MUST(scene_Scene_delete(&scene, &crate));
+  add(&scene, level, "barrel", (scene_Vec3F64){-2, 0, 0});
+  draw(&scene);
+
+  puts("Ask where the deleted crate is");
+  scene_AffineF64OrProblem world = scene_Scene_world(&scene, &crate);
+  if (world.kind == scene_AffineF64OrProblem_failed) report(world.failed);
+
+  scene_drop_Scene(&scene);
+}
