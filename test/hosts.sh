@@ -14,3 +14,6 @@ dist/tests
 build editor
 dist/editor > dist/editor.txt
 diff -u hosts/c/editor.expected dist/editor.txt
+
+build large
+dist/large
