@@ -81,6 +81,8 @@ export fn Scene.clone(edit self, node: Node) -> Node fails Problem {
   // This leads from the top down to the latest node that was copied.
   var path: List<Cloned> = [@clone_one(top, @tree.parent(top))]
   for original in originals[1..] {
+    invariant every cloned in path { @tree.is_live(cloned.clone) }
+
     while path[path.size - 1].original != @tree.parent(original) { _ = path.pop() }
     path.push(@clone_one(original, path[path.size - 1].clone))
   }
@@ -232,6 +234,8 @@ fn Scene.fill_slot(edit self, slot: Slot, local: Transform, box: Bounds<F64>?, i
 data Cloned { original: Slot, clone: Slot }
 
 fn Scene.clone_one(edit self, original: Slot, parent: Slot) -> Cloned {
+  proved require @tree.is_live(parent)
+
   clone = @tree.add(parent)
   is_hidden = @visibility.is_hidden(original)
   @fill_slot(clone, @placements.local(original), @boxes.box(original), is_hidden)
@@ -243,7 +247,7 @@ fn Scene.check_reparent(self, node: Node, parent: Node) fails Problem {
 }
 
 fn Scene.attach(edit self, slot: Slot, parent: Slot) {
-  proved require not @tree.is_within(parent, slot)
+  proved require @tree.is_live(slot), @tree.is_live(parent), not @tree.descends(parent, slot)
 
   @boxes.mark_ancestors_stale(@tree, slot)
   @tree.move(slot, parent)

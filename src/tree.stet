@@ -4,6 +4,8 @@
 // children form a doubly linked list, so that any of them can leave in constant time. Nothing here
 // recurses, since a branch may be deeper than the C caller's stack allows.
 
+part tree_proofs
+
 // Refers to a node of the scene that made it. Once the node is deleted, the handle is refused for
 // good. A handle that's all zeros never refers to anything.
 pub data Node { slot: u32, generation: u32 }
@@ -28,12 +30,38 @@ type Entry {
   next: Slot = no_link,
 }
 
-pub type Tree { entries: List<Entry>, vacant: List<Slot> }
+pub type Tree { entries: List<Entry>, vacant: List<Slot>, ranks: ProofOnly<Ranks> }
+  claim parents_are_sound(@entries, @ranks.levels)
+  claim lists_are_sound(@entries, @ranks.turns, root)
+  claim vacancies_are_sound(@entries, @vacant)
+  claim every method {
+    every node: Node {
+      if (old self).has_expired(node) { @has_expired(node) }
+    }
+  }
 
-pub fn Tree.new() -> Tree { Tree { entries: [Entry { is_live: true }], vacant: [] } }
+pub fn Tree.new() -> Tree {
+  Tree {
+    entries: [Entry { is_live: true }],
+    vacant: [],
+    ranks: proof_only(Ranks { levels: [0], turns: [0] }),
+  }
+}
 
 pub fn Tree.has(self, node: Node) -> Bool {
   @entries.get(node.slot) is some(entry) and entry.is_live and entry.generation == node.generation
+}
+
+// True of a deleted node's handle. Generations only grow, so it stays true.
+pub spec fn Tree.has_expired(self, node: Node) -> Bool {
+  node.slot < @entries.size and node.generation < @entries[node.slot].generation
+}
+
+pub spec fn Tree.is_live(self, slot: Int) -> Bool { is_live(@entries, slot) }
+
+// True if `slot` is `top` or one of its descendants.
+pub spec fn Tree.descends(self, slot: Int, top: Int) -> Bool {
+  reaches(@entries, @ranks.levels, slot, top)
 }
 
 pub fn Tree.handle(self, slot: Slot) -> Node {
@@ -49,49 +77,101 @@ pub fn Tree.room(self) -> Int { (1 << 32) - @entries.size + @vacant.size }
 // Adds a node as the parent's last child. Its slot is a vacant one, or else the next new one.
 pub fn Tree.add(edit self, parent: Slot) -> Slot {
   require @room() > 0
+  proved require @is_live(parent)
+  claim @is_live(result) and not (old self).is_live(result) and @parent(result) == parent
+  claim every node: Node {
+    @has(node) == ((old self).has(node) or node == @handle(result))
+  }
 
   if @vacant.is_empty() {
     @vacant.push(u32(@entries.size))
     @entries.push(Entry {})
+    @ranks = proof_only(Ranks { levels: @ranks.levels + [0], turns: @ranks.turns + [0] })
   }
 
   slot = @vacant.remove(@vacant.size - 1)
-  @entries[slot].is_live = true
-  link(edit @entries, slot, parent)
+  @entries[slot] = Entry { generation: @entries[slot].generation, is_live: true }
+  link(edit @entries, edit @ranks, slot, parent)
+  @ranks = proof_only(
+    Ranks { ..@ranks, levels: @ranks.levels.with_item_at(slot, @ranks.levels[parent] + 1) }
+  )
   slot
 }
 
 // Makes a node the parent's last child.
 pub fn Tree.move(edit self, slot: Slot, parent: Slot) {
-  proved require not @is_within(parent, slot)
+  proved require @is_live(slot), @is_live(parent), not @descends(parent, slot)
+  claim @parent(slot) == parent and only_links_changed(old @entries, @entries, slot)
 
-  unlink(edit @entries, slot)
-  link(edit @entries, slot, parent)
+  proof everything_reaches_root(@entries, @ranks.levels, parent)
+  @ranks = proof_only(Ranks { ..@ranks, levels: lowered(@entries, @ranks.levels, slot, parent) })
+  unlink(edit @entries, @ranks, slot)
+  link(edit @entries, edit @ranks, slot, parent)
 }
 
-// True if `slot` is `top` or one of its descendants.
 pub fn Tree.is_within(self, slot: Slot, top: Slot) -> Bool {
+  claim if @is_live(slot) { result == @descends(slot, top) }
+
   var at = slot
-  while at != top and at != root { at = @entries[at].parent }
+  while at != top and at != root {
+    invariant if @is_live(slot) { @is_live(at) and @descends(at, top) == @descends(slot, top) }
+
+    at = @entries[at].parent
+  }
+
   at == top
 }
 
 // Removes a node and all its descendants, leaves first.
 pub fn Tree.remove(edit self, top: Slot) {
-  require top != root
+  proved require top != root, @is_live(top)
+  claim every node: Node {
+    @has(node) == ((old self).has(node) and not (old self).descends(node.slot, top))
+  }
 
+  claim every node: Node {
+    if (old self).has(node) { @has(node) or @has_expired(node) }
+  }
+
+  spec before = self
   var at = top
   loop {
-    while @entries[at].first_child != no_link { at = @entries[at].first_child }
+    invariant @is_live(at) and before.descends(at, top) and @is_pruned_from(before, top)
+
+    while @entries[at].first_child != no_link {
+      invariant at != root and @is_live(at) and before.descends(at, top)
+
+      at = @entries[at].first_child
+    }
+
     parent = @entries[at].parent
     @remove_leaf(at)
-    if at == top { return }
+    if at == top { break }
     at = parent
+  }
+
+  prove every slot in 0..@entries.size {
+    if before.descends(slot, top) { not @is_live(slot) }
+  } by {
+    if before.is_live(slot) { no_orphan_is_left(self, before, top, slot) }
   }
 }
 
 fn Tree.remove_leaf(edit self, slot: Slot) {
-  unlink(edit @entries, slot)
+  proved require slot != root, @is_live(slot), @entries[slot].first_child == no_link
+  claim not @is_live(slot) and @entries[slot].generation > old @entries[slot].generation
+  claim @entries.size == old @entries.size
+  claim every other in 0..@entries.size {
+    other == slot or is_same_node(old @entries[other], @entries[other])
+  }
+
+  prove every other in 1..@entries.size {
+    if @is_live(other) { @entries[other].parent != slot }
+  } by {
+    if @is_live(other) { parent_has_first_child(@entries, @ranks.turns, other) }
+  }
+
+  unlink(edit @entries, @ranks, slot)
   generation = @entries[slot].generation + 1
   @entries[slot] = Entry { generation }
   if generation < last_generation { @vacant.push(slot) }
@@ -134,8 +214,16 @@ pub fn Tree.children(self, parent: Slot) -> List<Slot> {
   slots
 }
 
-fn link(edit entries: [Entry], slot: Slot, parent: Slot) {
+fn link(edit entries: [Entry], edit ranks: ProofOnly<Ranks>, slot: Slot, parent: Slot) {
+  proved require slot != root, slot != parent, is_live(entries, slot), is_live(entries, parent)
+  proved require lists_are_sound(entries, ranks.turns, slot)
+  claim lists_are_sound(entries, ranks.turns, root)
+  claim ranks.levels == old ranks.levels
+  claim entries[slot].parent == parent and only_links_changed(old entries, entries, slot)
+
   previous = entries[parent].last_child
+  ranks =
+    proof_only(Ranks { ..ranks, turns: ranks.turns.with_item_at(slot, ranks.turns[previous] + 1) })
   if previous == no_link {
     entries[parent].first_child = slot
   } else {
@@ -146,7 +234,11 @@ fn link(edit entries: [Entry], slot: Slot, parent: Slot) {
   entries[slot] = Entry { ..entries[slot], parent, previous, next: no_link }
 }
 
-fn unlink(edit entries: [Entry], slot: Slot) {
+fn unlink(edit entries: [Entry], ranks: ProofOnly<Ranks>, slot: Slot) {
+  proved require slot != root, is_live(entries, slot), lists_are_sound(entries, ranks.turns, root)
+  claim lists_are_sound(entries, ranks.turns, slot)
+  claim only_links_changed(old entries, entries, slot)
+
   Entry { parent, previous, next, .. } = entries[slot]
   if previous == no_link {
     entries[parent].first_child = next

@@ -1,0 +1,166 @@
+// What makes a Tree sound, for its proofs. None of this is in a build.
+
+part of tree
+
+// Two numbers for each slot, which show that no chain of links goes around in a circle.
+spec data Ranks {
+  // A node's is greater than its parent's.
+  levels: List<Int>,
+  // A node's is greater than its previous sibling's.
+  turns: List<Int>,
+}
+
+spec fn is_live(entries: [Entry], slot: Int) -> Bool {
+  0 <= slot < entries.size and entries[slot].is_live
+}
+
+spec fn parents_are_sound(entries: [Entry], levels: [Int]) -> Bool {
+  levels.size == entries.size
+    and is_live(entries, root)
+    and entries[root].parent == root
+    and (every level in levels { level >= 0 })
+    and every slot in 1..entries.size {
+      if entries[slot].is_live {
+        is_live(entries, entries[slot].parent) and levels[entries[slot].parent] < levels[slot]
+      }
+    }
+}
+
+// True if the node is one of the parent's children, and isn't the loose one.
+spec fn is_listed(entries: [Entry], slot: Int, parent: Int, loose: Int) -> Bool {
+  slot != root and slot != loose and is_live(entries, slot) and entries[slot].parent == parent
+}
+
+// Every node is in its parent's list, except for a `loose` one that's on its way in or out.
+spec fn lists_are_sound(entries: [Entry], turns: [Int], loose: Int) -> Bool {
+  turns.size == entries.size
+    and (every turn in turns { turn >= 0 })
+    and (every slot in 0..entries.size {
+      if entries[slot].is_live { ends_are_sound(entries, slot, loose) }
+    })
+    and every slot in 1..entries.size {
+      if entries[slot].is_live and slot != loose {
+        neighbors_are_sound(entries, turns, slot, loose)
+      }
+    }
+}
+
+spec fn ends_are_sound(entries: [Entry], parent: Int, loose: Int) -> Bool {
+  require 0 <= parent < entries.size
+
+  first = entries[parent].first_child
+  last = entries[parent].last_child
+  if first == no_link { return last == no_link }
+  is_listed(entries, first, parent, loose)
+    and entries[first].previous == no_link
+    and is_listed(entries, last, parent, loose)
+    and entries[last].next == no_link
+}
+
+spec fn neighbors_are_sound(entries: [Entry], turns: [Int], slot: Int, loose: Int) -> Bool {
+  require 0 <= slot < entries.size, turns.size == entries.size
+
+  Entry { parent, previous, next, .. } = entries[slot]
+  if not is_live(entries, parent) { return false }
+  follows = if previous == no_link {
+    entries[parent].first_child == slot
+  } else {
+    is_listed(entries, previous, parent, loose)
+      and entries[previous].next == slot
+      and turns[previous] < turns[slot]
+  }
+
+  precedes = if next == no_link {
+    entries[parent].last_child == slot
+  } else {
+    is_listed(entries, next, parent, loose) and entries[next].previous == slot
+  }
+
+  follows and precedes
+}
+
+spec fn vacancies_are_sound(entries: [Entry], vacant: [Slot]) -> Bool {
+  (every slot in vacant { slot < entries.size and not entries[slot].is_live })
+    and every later in 0..vacant.size {
+      every earlier in 0..later { vacant[earlier] != vacant[later] }
+    }
+}
+
+// No node came or went, and only the one at `moved` may have a new parent.
+spec fn only_links_changed(before: [Entry], after: [Entry], moved: Int) -> Bool {
+  after.size == before.size and every slot in 0..before.size {
+    after[slot].is_live == before[slot].is_live
+      and after[slot].generation == before[slot].generation
+      and (slot == moved or after[slot].parent == before[slot].parent)
+  }
+}
+
+// Follows the parents from `slot` in search of `top`.
+spec fn reaches(entries: [Entry], levels: [Int], slot: Int, top: Int) -> Bool {
+  require parents_are_sound(entries, levels)
+  decreases if is_live(entries, slot) { levels[slot] } else { 0 }
+  claim if result {
+    is_live(entries, slot) and is_live(entries, top) and levels[top] <= levels[slot]
+  }
+
+  is_live(entries, slot)
+    and (slot == top or (slot != root and reaches(entries, levels, entries[slot].parent, top)))
+}
+
+// The levels after the branch at `top` has been moved under `parent`.
+spec fn lowered(entries: [Entry], levels: [Int], top: Int, parent: Int) -> List<Int> {
+  require parents_are_sound(entries, levels), is_live(entries, parent)
+
+  range_list(0, levels.size).map(slot => {
+    levels[slot] + if reaches(entries, levels, slot, top) { levels[parent] + 1 } else { 0 }
+  })
+}
+
+// A child's previous siblings lead back to a first one.
+proof fn parent_has_first_child(entries: [Entry], turns: [Int], slot: Int) {
+  require lists_are_sound(entries, turns, root), slot != root, is_live(entries, slot)
+  decreases turns[slot]
+  claim is_live(entries, entries[slot].parent)
+    and entries[entries[slot].parent].first_child != no_link
+
+  if entries[slot].previous != no_link {
+    parent_has_first_child(entries, turns, entries[slot].previous)
+  }
+}
+
+proof fn everything_reaches_root(entries: [Entry], levels: [Int], slot: Int) {
+  require parents_are_sound(entries, levels), is_live(entries, slot)
+  decreases levels[slot]
+  claim reaches(entries, levels, slot, root)
+
+  if slot != root {
+    everything_reaches_root(entries, levels, entries[slot].parent)
+  }
+}
+
+spec fn is_same_node(before: Entry, after: Entry) -> Bool {
+  after.is_live == before.is_live
+    and after.generation == before.generation
+    and after.parent == before.parent
+}
+
+// True if the only difference from `before` is that some of the branch at `top` has been removed.
+spec fn Tree.is_pruned_from(self, before: Tree, top: Slot) -> Bool {
+  @entries.size == before.entries.size and every slot in 0..@entries.size {
+    is_same_node(before.entries[slot], @entries[slot])
+      or (before.descends(slot, top)
+        and not @is_live(slot)
+        and @entries[slot].generation > before.entries[slot].generation)
+  }
+}
+
+// A node's parent is always live, so once the top of a branch is gone, all of it is.
+proof fn no_orphan_is_left(after: Tree, before: Tree, top: Slot, slot: Int) {
+  require after.is_pruned_from(before, top), not after.is_live(top), before.is_live(slot)
+  decreases before.ranks.levels[slot]
+  claim if before.descends(slot, top) { not after.is_live(slot) }
+
+  if slot != root {
+    no_orphan_is_left(after, before, top, before.entries[slot].parent)
+  }
+}
