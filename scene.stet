@@ -38,6 +38,36 @@ pub type Scene {
   boxes: Boxes,
   journal: Journal,
 }
+  claim every pub method {
+    every node: Node {
+      if (old self).has_expired(node) { @has_expired(node) }
+    }
+  }
+  claim every pub method except [delete] {
+    every node: Node {
+      if (old self).has(node) { @has(node) }
+    }
+  }
+
+// True of a deleted node's handle.
+pub spec fn Scene.has_expired(self, node: Node) -> Bool {
+  claim if result { not @has(node) }
+
+  @tree.has_expired(node)
+}
+
+// True if both exist, and `node` is `top` or one of its descendants.
+pub spec fn Scene.descends(self, node: Node, top: Node) -> Bool {
+  @has(node) and @has(top) and @tree.descends(node.slot, top.slot)
+}
+
+// A number that's greater for a node than for its parent.
+pub spec fn Scene.level(self, node: Node) -> Int { @tree.level(node.slot) }
+
+spec fn Scene.differs_only_in_caches(self, before: Scene) -> Bool {
+  identical(self, Scene { ..before, placements: @placements })
+    and @placements.has_same_locals(before.placements)
+}
 
 // Makes a scene that has only a root.
 export fn Scene.new() -> Scene {
@@ -61,6 +91,10 @@ export fn Scene.has(self, node: Node) -> Bool { @tree.has(node) }
 
 // Adds a node as the parent's last child.
 export fn Scene.create(edit self, parent: Node, local: Transform) -> Node fails Problem {
+  claim (fails :no_such_node) == not (old self).has(parent)
+  claim if fails { identical(self, old self) }
+  claim if succeeds { @has(result) and not (old self).has(result) }
+
   parent_slot = @slot_of(parent)
   if not local.is_valid() { fail :invalid_transform }
   if @tree.room() < 1 { fail :full }
@@ -73,6 +107,9 @@ export fn Scene.create(edit self, parent: Node, local: Transform) -> Node fails 
 // Copies a node and its descendants, with their transforms, boxes and hidden settings. The copy
 // becomes the last child of the node's parent. `branch` lists the two in matching order.
 export fn Scene.clone(edit self, node: Node) -> Node fails Problem {
+  claim (fails :no_such_node) == not (old self).has(node)
+  claim if fails { identical(self, old self) }
+
   top = @slot_of(node)
   if top == tree.root { fail :is_root }
   originals = @tree.branch(top)
@@ -92,6 +129,18 @@ export fn Scene.clone(edit self, node: Node) -> Node fails Problem {
 
 // Deletes a node and all its descendants.
 export fn Scene.delete(edit self, node: Node) fails Problem {
+  claim (fails :no_such_node) == not (old self).has(node)
+  claim if fails { identical(self, old self) }
+  claim succeeds == ((old self).has(node) and node != (old self).root())
+  claim if succeeds { @has_expired(node) }
+  claim if succeeds {
+    every other: Node {
+      if (old self).has(other) {
+        if (old self).descends(other, node) { @has_expired(other) } else { @has(other) }
+      }
+    }
+  }
+
   slot = @slot_of(node)
   if slot == tree.root { fail :is_root }
 
@@ -106,6 +155,9 @@ export fn Scene.delete(edit self, node: Node) fails Problem {
 
 // Replaces a node's transform relative to its parent. Its descendants move with it.
 export fn Scene.set_local(edit self, node: Node, local: Transform) fails Problem {
+  claim (fails :no_such_node) == not (old self).has(node)
+  claim if fails { identical(self, old self) }
+
   slot = @slot_of(node)
   if not local.is_valid() { fail :invalid_transform }
   if local == @placements.local(slot) { return }
@@ -116,6 +168,12 @@ export fn Scene.set_local(edit self, node: Node, local: Transform) fails Problem
 
 // Makes a node the last child of another parent. It keeps its local transform, so it may jump.
 export fn Scene.reparent(edit self, node: Node, parent: Node) fails Problem {
+  claim (fails :no_such_node) == not ((old self).has(node) and (old self).has(parent))
+  claim (fails :cycle) == (old self).descends(parent, node)
+  claim if fails { identical(self, old self) }
+  claim if fails { fails :no_such_node | :cycle }
+  claim if succeeds { @parent(node) == parent }
+
   @check_reparent(node, parent)
   if @tree.parent(node.slot) != parent.slot { @attach(node.slot, parent.slot) }
 }
@@ -123,6 +181,11 @@ export fn Scene.reparent(edit self, node: Node, parent: Node) fails Problem {
 // Makes a node the last child of another parent, and changes its local transform so that it keeps
 // its position, rotation and shape in the world.
 export fn Scene.reparent_in_place(edit self, node: Node, parent: Node) fails Problem {
+  claim (fails :no_such_node) == not ((old self).has(node) and (old self).has(parent))
+  claim (fails :cycle) == (old self).descends(parent, node)
+  claim if fails { @differs_only_in_caches(old self) }
+  claim if succeeds { @parent(node) == parent }
+
   @check_reparent(node, parent)
   world = @world_of(node.slot)
   parent_world = @world_of(parent.slot)
@@ -137,6 +200,9 @@ export fn Scene.reparent_in_place(edit self, node: Node, parent: Node) fails Pro
 // Hides or shows a node. Its descendants keep their own settings, but can't be seen while it's
 // hidden.
 export fn Scene.set_hidden(edit self, node: Node, is_hidden: Bool) fails Problem {
+  claim (fails :no_such_node) == not (old self).has(node)
+  claim if fails { identical(self, old self) }
+
   slot = @slot_of(node)
   if is_hidden == @visibility.is_hidden(slot) { return }
 
@@ -148,6 +214,9 @@ export fn Scene.set_hidden(edit self, node: Node, is_hidden: Bool) fails Problem
 
 // Says what space the node itself takes up, in its own coordinates. A new node takes up none.
 export fn Scene.set_box(edit self, node: Node, box: Bounds<F64>?) fails Problem {
+  claim (fails :no_such_node) == not (old self).has(node)
+  claim if fails { identical(self, old self) }
+
   slot = @slot_of(node)
   if box is some(corners) and not is_valid_box(corners) { fail :invalid_box }
   if box == @boxes.box(slot) { return }
@@ -157,53 +226,75 @@ export fn Scene.set_box(edit self, node: Node, box: Bounds<F64>?) fails Problem 
 }
 
 // The box that the node was given, in its own coordinates.
-export fn Scene.box(self, node: Node) -> Bounds<F64>? fails Problem { @boxes.box(@slot_of(node)) }
+export fn Scene.box(self, node: Node) -> Bounds<F64>? fails Problem {
+  claim if @has(node) { succeeds } else { fails :no_such_node }
+
+  @boxes.box(@slot_of(node))
+}
 
 // True if the node itself was hidden, whatever its ancestors are.
 export fn Scene.is_hidden(self, node: Node) -> Bool fails Problem {
+  claim if @has(node) { succeeds } else { fails :no_such_node }
+
   @visibility.is_hidden(@slot_of(node))
 }
 
 // True if neither the node nor any of its ancestors is hidden.
 export fn Scene.is_visible(self, node: Node) -> Bool fails Problem {
+  claim if @has(node) { succeeds } else { fails :no_such_node }
+
   @visibility.is_visible(@slot_of(node))
 }
 
 // A node's transform relative to its parent.
 export fn Scene.local(self, node: Node) -> Transform fails Problem {
+  claim if @has(node) { succeeds } else { fails :no_such_node }
+
   @placements.local(@slot_of(node))
 }
 
 // A node's place in the world: `at` is its position, and the columns of `linear` are its axes.
 export fn Scene.world(edit self, node: Node) -> Affine<F64> fails Problem {
+  claim (fails :no_such_node) == not (old self).has(node)
+
   @world_of(@slot_of(node))
 }
 
 // The box around a node and all its descendants, along the world's axes. It's none if none of them
 // has a box.
 export fn Scene.bounds(edit self, node: Node) -> Bounds<F64>? fails Problem {
+  claim (fails :no_such_node) == not (old self).has(node)
+
   checked_bounds(@extent_of(@slot_of(node)).all)
 }
 
 // Like `bounds`, but it only counts the nodes that are visible.
 export fn Scene.visible_bounds(edit self, node: Node) -> Bounds<F64>? fails Problem {
+  claim (fails :no_such_node) == not (old self).has(node)
+
   slot = @slot_of(node)
   if @visibility.is_visible(slot) { checked_bounds(@extent_of(slot).shown) } else { none }
 }
 
 // A node's parent, or none for the root.
 export fn Scene.parent(self, node: Node) -> Node? fails Problem {
+  claim if @has(node) { succeeds } else { fails :no_such_node }
+
   slot = @slot_of(node)
   if slot == tree.root { none } else { @tree.handle(@tree.parent(slot)) }
 }
 
 // A node's children, in the order that they were attached.
 export fn Scene.children(self, node: Node) -> List<Node> fails Problem {
+  claim if @has(node) { succeeds } else { fails :no_such_node }
+
   @tree.children(@slot_of(node)).map(slot => @tree.handle(slot))
 }
 
 // A node and all its descendants, in the order that an outline would show them.
 export fn Scene.branch(self, node: Node) -> List<Node> fails Problem {
+  claim if @has(node) { succeeds } else { fails :no_such_node }
+
   @tree.branch(@slot_of(node)).map(slot => @tree.handle(slot))
 }
 

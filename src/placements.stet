@@ -27,6 +27,10 @@ pub fn Placements.add(edit self, slot: Slot, local: Transform) {
 
 pub fn Placements.local(self, slot: Slot) -> Transform { @locals[slot] }
 
+pub spec fn Placements.has_same_locals(self, other: Placements) -> Bool {
+  identical(@locals, other.locals)
+}
+
 pub fn Placements.set_local(edit self, slot: Slot, local: Transform) { @locals[slot] = local }
 
 pub fn Placements.is_stale(self, slot: Slot) -> Bool { @stale[slot] }

@@ -64,6 +64,11 @@ pub spec fn Tree.descends(self, slot: Int, top: Int) -> Bool {
   reaches(@entries, @ranks.levels, slot, top)
 }
 
+// A number that's greater for a node than for its parent.
+pub spec fn Tree.level(self, slot: Int) -> Int {
+  if @is_live(slot) { @ranks.levels[slot] } else { 0 }
+}
+
 pub fn Tree.handle(self, slot: Slot) -> Node {
   Node { slot, generation: @entries[slot].generation }
 }
