@@ -143,12 +143,7 @@ pub fn Tree.remove(edit self, top: Slot) {
   loop {
     invariant @is_live(at) and before.descends(at, top) and @is_pruned_from(before, top)
 
-    while @entries[at].first_child != no_link {
-      invariant at != root and @is_live(at) and before.descends(at, top)
-
-      at = @entries[at].first_child
-    }
-
+    while @entries[at].first_child != no_link { at = @entries[at].first_child }
     parent = @entries[at].parent
     @remove_leaf(at)
     if at == top { break }
