@@ -13,3 +13,16 @@
 5. A frame's changes list every node that changed, once, and no node that was left alone.
 6. A call that's refused changes nothing.
 7. Only the branches that need it are refreshed.
+
+## Other rules
+- Space has three dimensions, and numbers are doubles.
+- The root can be moved, hidden and given a box like any other node, but not deleted, cloned or reparented.
+- A scale may be zero or negative. A rotation may have any length but zero, and reads back as it was given.
+- A transform or a box with a NaN or an infinity is refused. If finite ones multiply out to more than a double holds, the queries that depend on them are refused as `overflow`, and so is reparenting in place.
+- A parent whose scale on one axis is some millions of times that on another may be refused as `not_invertible`.
+- Reparenting in place keeps the signs of a node's x and y scales, so a change of mirroring shows up in z.
+- Reparenting a node to the parent that it already has changes nothing, not even its order among its siblings. In place, it's still refused if that parent can't be inverted.
+- Bounds are the box around each node's own box, as that lies in the world. A node with no box adds nothing, not even its position.
+- A frame lists the descendants of a node that moved, and those that appeared or disappeared with it. It doesn't list a node just because its bounds or its children changed.
+- Setting a transform, a box or a hidden setting to what it already is doesn't count as a change. Changing it and then changing it back does.
+- A node that's created and deleted within one frame isn't listed at all.

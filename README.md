@@ -1,3 +1,88 @@
 # scene
 
-A scene hierarchy for a level editor written in C. SPEC.md says what it's for.
+A scene hierarchy for a level editor written in C. It keeps a tree of positioned nodes, works out world transforms and bounds only when they're asked for, reparents without jumps, and refuses the handles of deleted nodes.
+
+## Using it
+Save this as first.c.
+
+```c
+#include "scene.h"
+#include <stdio.h>
+
+int main(void) {
+  scene_Scene scene;
+  scene_Scene_new(&scene);
+  scene_Node root = scene_Scene_root(&scene);
+
+  scene_Transform local = scene_identity();
+  local.position.x = 10;
+  scene_NodeOrProblem desk = scene_Scene_create(&scene, &root, &local);
+  if (desk.kind != scene_NodeOrProblem_ok) return 1;
+  scene_NodeOrProblem lamp = scene_Scene_create(&scene, &desk.ok, &local);
+  if (lamp.kind != scene_NodeOrProblem_ok) return 1;
+
+  scene_AffineF64OrProblem world = scene_Scene_world(&scene, &lamp.ok);
+  if (world.kind == scene_AffineF64OrProblem_ok) printf("The lamp is at x = %g\n", world.ok.at.x);
+
+  if (scene_Scene_delete(&scene, &desk.ok).kind != scene_NothingOrProblem_ok) return 1;
+  if (!scene_Scene_has(&scene, &lamp.ok)) puts("The lamp went with the desk");
+
+  scene_drop_Scene(&scene);
+}
+```
+
+```sh
+stet release scene.stet --lib c -o out
+cc -O2 -iquote out first.c out/libscene.a -lm -o first
+./first
+```
+
+It prints `The lamp is at x = 20` and `The lamp went with the desk`. hosts/c/editor.c is a longer demo, which builds the same way, and test/hosts.sh runs it and the C tests.
+
+Each call's name begins with `scene_Scene_`, and out/scene.h describes them all.
+
+| Call | What it does |
+|-|-|
+| `new`, `root`, `has` | Make a scene, get its root, and test a handle |
+| `create`, `clone`, `delete` | Add a node, or copy or delete a whole branch |
+| `set_local`, `local` | A node's position, rotation (a quaternion) and scale, relative to its parent |
+| `reparent`, `reparent_in_place` | Change a node's parent, keeping its local transform or its place in the world |
+| `set_hidden`, `is_hidden`, `is_visible` | Hide a branch, and ask about a node's own setting or whether it can be seen |
+| `set_box`, `box` | The space that a node itself takes up, which is none at first |
+| `world` | A node's position and axes in the world |
+| `bounds`, `visible_bounds` | The box around a node and its descendants, or just the visible ones |
+| `parent`, `children`, `branch` | Read the tree |
+| `end_frame` | List the nodes that were changed or deleted since the last frame |
+| `refreshes` | Count the world transforms and bounds that have been worked out |
+
+- A call that can be refused returns either `ok` or `failed`, and `scene_explain` puts the reason in words.
+- Start a transform from `scene_identity()`. One that's all zeros has no rotation, and is refused.
+- Free what you're given, with `scene_drop_NodeList`, `scene_drop_Frame` and `scene_drop_Scene`.
+- Use a scene from one thread at a time, even for queries. Running out of memory ends the process.
+- Use a handle only with the scene that made it. In another scene it may refer to some other node.
+- A handle's `slot` is a small number that no other live node has, so it can index your own tables.
+
+## What it costs
+A node takes about 400 bytes. Moving one flags its descendants and its ancestors, without any arithmetic, and a later query refreshes the flagged nodes that it depends on. Refreshing a node's bounds reads all of its children, so put very many siblings in groups. Reparenting walks up from the new parent to rule out a cycle. Depth has no limit.
+
+These times are from hosts/c/large.c, with a million nodes that have up to 8 children each.
+
+| Job | Time |
+|-|-|
+| Move a leaf, and get the whole level's bounds | 0.02 ms, or 16 ms if all the nodes are siblings |
+| Move every node, and get the whole level's bounds | 100 ms |
+| Read a world transform that's up to date | 15 ns |
+| Reparent a node in place | 0.7 µs |
+
+## What's proved
+These hold for every call that returns. The claims are in scene.stet, proved.stet and src/tree.stet.
+- Following a node's parents never leads back to it. Reparenting is refused as a cycle exactly when the new parent is the node or one of its descendants.
+- Deleting a node deletes its descendants and no other node, and no other call deletes anything.
+- A deleted node's handle is refused by every call, whatever is done later. A live node's handle is never refused as a missing one.
+- An edit that's refused changes nothing, except that `reparent_in_place` may have refreshed cached world transforms.
+
+## What's checked on every call
+Reparenting in place multiplies out the new local transform, and is refused unless that puts the node's position and axes where they were, within one part in a billion (NOTES.md says of what). The world transforms that it starts from are only tested, and so is that it accepts the parents that it should and refuses flat ones.
+
+## What's only tested
+World transforms, bounds, visibility, clones, the order of children, each frame's changes, and that no more is refreshed than needs to be. tests/ compares all of those with a plain model, in random editing sessions. It isn't proved that every call returns: array indexes are checked at run time, and a bug there would end the process. The refusal when all 2^32 slots are in use has never been run.
