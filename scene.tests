@@ -1,7 +1,7 @@
 import random
 import vectors { Vec3, vec3 }
 import ./src/journal { Change }
-import ./src/samples { gap, random_transform }
+import ./src/samples { gap, random_rotation, random_transform }
 import ./src/transform { Rotation }
 
 fn at(x: F64, y: F64, z: F64) -> Transform { Transform { position: vec3(x, y, z) } }
@@ -97,6 +97,27 @@ test "a world transform that overflows is reported, until it's mended" {
   expect scene.position(room.bulb) == vec3(0.0, 0.5, 0.0)
 }
 
+test "an overflow in any one axis, or in the position, is reported" {
+  var (scene, room) = furnished()
+  big = each(vec3(1e200, 1.0, 1.0), vec3(1.0, 1e200, 1.0), vec3(1.0, 1.0, 1e200))
+  scene.set_local(room.desk, Transform { scale: big })
+  scene.set_local(room.lamp, each(Transform { scale: big }, Transform { position: big }))
+  expect scene.world(room.desk) succeeds
+  expect scene.world(room.lamp) fails :overflow
+  expect scene.reparent_in_place(room.lamp, room.chair) fails :overflow
+  expect scene.reparent_in_place(room.chair, room.lamp) fails :overflow
+}
+
+// Zero times infinity is a NaN, which a minimum or a maximum can drop.
+test "a point that overflows along any one axis isn't left out of the bounds" {
+  var (scene, room) = furnished()
+  big = each(vec3(1e200, 1.0, 1.0), vec3(1.0, 1e200, 1.0), vec3(1.0, 1.0, 1e200))
+  for node in [room.desk, room.lamp] { scene.set_local(node, Transform { scale: big }) }
+  scene.set_box(room.bulb, none)
+  scene.set_box(room.lamp, Bounds { low: Vec3.zero(), high: Vec3.zero() })
+  expect scene.bounds(scene.root()) fails :overflow
+}
+
 test "a reparented branch keeps its local transforms" {
   var (scene, room) = furnished()
   _ = scene.world(room.bulb)
@@ -124,6 +145,45 @@ test "a branch doesn't drift as it's passed between turned and stretched parents
       expect gap(scene.world(room.bulb), before) < 1e-9
     }
   }
+}
+
+test "a node that's reparented in place keeps the signs of its own x and y scales" {
+  var (scene, room) = furnished()
+  own = vec3(each(2.0, -2.0), each(3.0, -3.0), each(4.0, -4.0))
+  mirror = vec3(each(1.0, -1.0), each(1.0, -1.0), 1.0)
+  scene.set_local(room.lamp, Transform { scale: own })
+  scene.set_local(room.chair, Transform { scale: mirror })
+  scene.reparent_in_place(room.lamp, room.chair)
+  wanted = vec3(own.x, own.y, own.z * mirror.x * mirror.y)
+  expect (scene.local(room.lamp).scale - wanted).length() < 1e-14
+}
+
+// The limit is the one in NOTES.md, and the parents run from well inside it to well outside.
+test "however thin a parent is, a node moves by at most one part in a billion" (seed: u64) {
+  var rng = random.new(seed)
+  for digits in 0..16 {
+    var (scene, room) = furnished()
+    scale = vec3(1.0, 0.1.powi(digits), 1.0)
+    scene.set_local(room.desk, Transform { rotation: random_rotation(edit rng), scale })
+    scene.set_local(room.lamp, Transform { rotation: random_rotation(edit rng) })
+    scene.set_local(room.chair, random_transform(edit rng))
+    before = scene.world(room.chair)
+    scene.reparent_in_place(room.chair, room.lamp) catch :not_invertible {
+      expect digits > 5
+      continue
+    }
+
+    after = scene.world(room.chair)
+    expect digits < 9
+    expect is_within_a_billionth(after.at, before.at)
+    expect is_within_a_billionth(after.linear.x, before.linear.x)
+    expect is_within_a_billionth(after.linear.y, before.linear.y)
+    expect is_within_a_billionth(after.linear.z, before.linear.z)
+  }
+}
+
+fn is_within_a_billionth(found: Vec3<F64>, wanted: Vec3<F64>) -> Bool {
+  (found - wanted).max_abs_component() <= 1e-9 * wanted.max_abs_component()
 }
 
 test "a flat parent is refused in place, even if it's an ancestor that flattens it" {
@@ -262,6 +322,16 @@ test "a moved branch is reported once in each frame that it moves in, queried or
     expect scene.changes() == moves
     expect scene.end_frame() == Frame {}
   }
+}
+
+// Skipping a branch changes no answer. So this takes the bulb out of the frame behind the scene's
+// back, and a second move would put it back only by visiting it.
+test "moving a branch again, with no query in between, doesn't visit its descendants" {
+  var (scene, room) = furnished()
+  scene.set_local(room.desk, at(1.0, 0.0, 0.0))
+  scene.journal.remove(room.bulb)
+  scene.set_local(each(room.desk, room.lamp), at(2.0, 0.0, 0.0))
+  expect scene.changes().map(change => change.node) == [room.desk, room.lamp]
 }
 
 test "a frame says how each node changed" {

@@ -101,3 +101,18 @@ test "a transform that would overflow or vanish is refused" {
   node = Transform { scale: unscaled * node_scale }.matrix()
   expect transform_under(parent, node, unscaled) is none
 }
+
+test "rounding is one part in a billion, of the position and of each axis" {
+  wanted = Transform { position: vec3(1.0, 0.0, 0.0) }.matrix()
+  (error, is_allowed) = each((0.9e-9, true), (-0.9e-9, true), (1.1e-9, false), (-1.1e-9, false))
+  off = each(vec3(error, 0.0, 0.0), vec3(0.0, error, 0.0), vec3(0.0, 0.0, error))
+  var found = copy wanted
+  match each(0..4) {
+    0 => found.linear.x += off
+    1 => found.linear.y += off
+    2 => found.linear.z += off
+    else => found.at += off
+  }
+
+  expect is_within_rounding(found, wanted, Vec3.zero()) == is_allowed
+}
