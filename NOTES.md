@@ -19,7 +19,7 @@
 - The root can be moved, hidden and given a box like any other node, but not deleted, cloned or reparented.
 - A scale may be zero or negative. A rotation may have any length but zero, and reads back as it was given.
 - A transform or a box with a NaN or an infinity is refused. If finite ones multiply out to more than a double holds, the queries that depend on them are refused as `overflow`, and so is reparenting in place.
-- A parent whose scale on one axis is some millions of times that on another may be refused as `not_invertible`.
+- A parent whose scale on one axis is some millions of times that on another may be refused as `not_invertible`. So is every descendant of a node that's flat, or too nearly flat to invert.
 - Reparenting in place keeps the signs of a node's x and y scales, so a change of mirroring shows up in z.
 - Reparenting a node to the parent that it already has changes nothing, not even its order among its siblings. In place, it's still refused if that parent can't be inverted.
 - Bounds are the box around each node's own box, as that lies in the world. A node with no box adds nothing, not even its position.

@@ -189,6 +189,7 @@ export fn Scene.reparent_in_place(edit self, node: Node, parent: Node) fails Pro
   @check_reparent(node, parent)
   world = @world_of(node.slot)
   parent_world = @world_of(parent.slot)
+  if @placements.is_flattened(@tree, parent.slot) { fail :not_invertible }
   old_scale = @placements.local(node.slot).scale
   local = transform_under(parent_world, world, old_scale) else fail :not_invertible
   if @tree.parent(node.slot) == parent.slot { return }

@@ -195,6 +195,50 @@ test "a flat parent is refused in place, even if it's an ancestor that flattens 
   expect scene.reparent(room.chair, parent) succeeds
 }
 
+// The third node's x axis should be as short as the first's, but rounding leaves about 1e-16 of it.
+fn squeezed_and_turned_back(outer: Transform, turn: Rotation) -> (Scene, Node) {
+  var scene = Scene.new()
+  squeezed = scene.create(scene.root(), outer)
+  turned = scene.create(squeezed, Transform { rotation: turn })
+  back = Rotation { x: -turn.x, y: -turn.y, z: -turn.z, w: turn.w }
+  turned_back = scene.create(turned, Transform { rotation: back })
+  (scene, turned_back)
+}
+
+test "a flat parent is refused in place, even if rounding has given it some thickness" {
+  rotation = Rotation { y: 1.0, w: 2.0 }
+  outer = Transform { rotation, scale: vec3(0.0, 1.0, 1.0) }
+  var (scene, parent) = squeezed_and_turned_back(outer, rotation)
+  node = scene.create(scene.root(), at(1.0, 2.0, 3.0))
+  expect scene.reparent_in_place(node, parent) fails :not_invertible
+  expect scene.parent(node) == scene.root() and scene.local(node) == at(1.0, 2.0, 3.0)
+}
+
+test "a parent is refused in place if one of its axes is mostly rounding error" (seed: u64) {
+  var rng = random.new(seed)
+  for thickness in [0.0, 1e-300, 1e-30, 1e-13, 1e-4] {
+    for scale in [vec3(thickness, 1.0, 1.0), vec3(1.0, thickness, 1.0), vec3(1.0, 1.0, thickness)] {
+      outer = Transform { rotation: random_rotation(edit rng), scale }
+      var (scene, parent) = squeezed_and_turned_back(outer, random_rotation(edit rng))
+      node = scene.create(scene.root(), at(1.0, 2.0, 3.0))
+      if thickness < 1e-4 {
+        expect scene.reparent_in_place(node, parent) fails :not_invertible
+      } else {
+        expect scene.reparent_in_place(node, parent) succeeds
+      }
+    }
+  }
+}
+
+test "a parent is accepted in place if its ancestors' extreme scales lose no digits" {
+  var (scene, room) = furnished()
+  scale = each(vec3(1e-12, 1.0, 1.0), vec3(1e-200, 1e-200, 1e-200), vec3(1e200, 1e200, 1e200))
+  scene.set_local(room.desk, Transform { scale })
+  scene.set_local(room.lamp, Transform { scale: vec3(1.0, 1.0, 1.0).over(scale) })
+  scene.reparent_in_place(room.chair, room.bulb)
+  expect (scene.local(room.chair).position - vec3(8.0, -0.5, 0.0)).length() < 1e-14
+}
+
 test "a node can leave a flat parent in place" {
   var (scene, room) = furnished()
   scene.set_local(room.desk, scaled(1.0, 0.0, 1.0))

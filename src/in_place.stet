@@ -28,6 +28,18 @@ pub fn transform_under(
   if is_within_rounding(parent.times(local.matrix()), world, parent.at) { local } else { none }
 }
 
+// True if the matrix can be undone in every direction, to within the tolerance.
+pub fn is_invertible(matrix: Mat3<F64>) -> Bool {
+  // Most matrices have axes that are far from lying in a plane, and that's much quicker to test.
+  directions = Mat3 {
+    x: matrix.x / matrix.x.max_abs_component(),
+    y: matrix.y / matrix.y.max_abs_component(),
+    z: matrix.z / matrix.z.max_abs_component(),
+  }
+
+  directions.determinant().abs() > 1e-3 or Inverse.of(matrix) is not none
+}
+
 fn is_within_rounding(found: Affine<F64>, wanted: Affine<F64>, parent_at: Vec3<F64>) -> Bool {
   distance = max(wanted.at.max_abs_component(), parent_at.max_abs_component())
   is_near(found.at, wanted.at, distance) and has_same_axes(found.linear, wanted.linear)

@@ -1,6 +1,7 @@
 // Each node's own transform, and its world transform, which is only worked out when it's needed.
 
 import extra/space { Affine }
+import ./in_place { is_invertible }
 import ./transform { Transform }
 import ./tree { Slot, Tree, root }
 
@@ -54,4 +55,17 @@ pub fn Placements.world(edit self, tree: Tree, slot: Slot) -> Affine<F64> {
   }
 
   @worlds[slot]
+}
+
+// True if the node or an ancestor can't be inverted. Its world transform has to be up to date.
+//
+// The node's own matrix doesn't always show this. If it turns an axis into the direction that an
+// ancestor flattened, what's left is rounding error, which looks just like a short axis.
+pub fn Placements.is_flattened(self, tree: Tree, slot: Slot) -> Bool {
+  var at = slot
+  loop {
+    if @locals[at].is_flat() or not is_invertible(@worlds[at].linear) { return true }
+    if at == root { return false }
+    at = tree.parent(at)
+  }
 }

@@ -34,6 +34,9 @@ pub fn Transform.is_valid(self) -> Bool {
     and vec3(@shear.xy, @shear.xz, @shear.yz).is_finite()
 }
 
+// True if it leaves no volume. A shear can't give any back, since it only leans on earlier axes.
+pub fn Transform.is_flat(self) -> Bool { @scale.x == 0.0 or @scale.y == 0.0 or @scale.z == 0.0 }
+
 pub fn Transform.matrix(self) -> Affine<F64> {
   turn = Mat3.from_quat(@rotation.normalized() else panic("a transform is checked as it comes in"))
   linear = Mat3 {

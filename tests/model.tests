@@ -65,10 +65,12 @@ pub fn Model.bounds(self, nodes: [Node]) -> Bounds<F64>? {
   if corners.is_empty() { none } else { Bounds.from_points(corners) }
 }
 
-// True if the node's axes enclose no volume, apart from rounding.
+// True if the axes of the node or of an ancestor enclose no volume, apart from rounding.
 pub fn Model.is_flat(self, node: Node) -> Bool {
-  axes = @world(node).linear
-  axes.determinant().abs() <= 1e-13 * axes.x.length() * axes.y.length() * axes.z.length()
+  @lineage(node).any(ancestor => {
+    axes = @world(ancestor).linear
+    axes.determinant().abs() <= 1e-13 * axes.x.length() * axes.y.length() * axes.z.length()
+  })
 }
 
 pub fn Model.attach(edit self, node: Node, parent: Node) {

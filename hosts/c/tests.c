@@ -41,6 +41,17 @@ static void nodes_are_reparented(scene_Scene *scene, scene_Node root) {
   REFUSED(scene_Scene_reparent_in_place(scene, &lamp, &desk), not_invertible);
 }
 
+static void a_parent_that_is_flat_but_for_rounding_is_refused(scene_Scene *scene, scene_Node root) {
+  scene_Transform turned = scene_identity(), turned_back = scene_identity();
+  turned.rotation = (scene_Rotation){.y = 1, .w = 2};
+  turned_back.rotation = (scene_Rotation){.y = -1, .w = 2};
+  scene_Transform flat = turned;
+  flat.scale.x = 0;
+  scene_Node parent = create(scene, create(scene, create(scene, root, flat), turned), turned_back);
+  scene_Node node = create(scene, root, at(1, 2, 3));
+  REFUSED(scene_Scene_reparent_in_place(scene, &node, &parent), not_invertible);
+}
+
 static void nodes_are_hidden(scene_Scene *scene, scene_Node root) {
   scene_Node desk = create(scene, root, at(10, 0, 0));
   CHECK(OK(scene_Scene_is_visible(scene, &desk)));
@@ -121,6 +132,7 @@ static void run(void (*test)(scene_Scene *scene, scene_Node root)) {
 int main(void) {
   run(nodes_follow_their_parents);
   run(nodes_are_reparented);
+  run(a_parent_that_is_flat_but_for_rounding_is_refused);
   run(nodes_are_hidden);
   run(bounds_hold_the_boxes);
   run(branches_are_cloned);
