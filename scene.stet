@@ -9,7 +9,7 @@ import ./src/in_place { transform_under }
 import ./src/journal { Frame, Journal }
 import ./src/placements { Placements }
 import ./src/transform { Transform }
-import ./src/tree { Node, Slot, Tree }
+import ./src/tree { Node, Slot, Tree, Walk }
 import ./src/visibility { Visibility }
 
 // Why a call was refused.
@@ -145,10 +145,13 @@ export fn Scene.delete(edit self, node: Node) fails Problem {
   if slot == tree.root { fail :is_root }
 
   @boxes.mark_ancestors_stale(@tree, slot)
-  @tree.walk(slot, doomed => {
+  var walk = Walk(slot)
+  while walk.at is some(doomed) {
+    invariant walk.is_in(@tree, slot)
+
     @journal.remove(@tree.handle(doomed))
-    true
-  })
+    walk.advance(@tree, :into_branch)
+  }
 
   @tree.remove(slot)
 }
@@ -355,6 +358,8 @@ fn Scene.world_of(edit self, slot: Slot) -> Affine<F64> fails Problem {
 }
 
 fn Scene.extent_of(edit self, slot: Slot) -> Extent {
+  proved require @tree.is_live(slot)
+
   @boxes.extent(@tree, edit @placements, @visibility, slot)
 }
 
@@ -364,18 +369,29 @@ fn checked_bounds(box: Bounds<F64>) -> Bounds<F64>? fails Problem {
 }
 
 fn Scene.update_visibility(edit self, top: Slot) {
+  proved require @tree.is_live(top)
+
   @visibility.update(@tree, top, slot => @journal.change(@tree.handle(slot)).shown_or_hidden = true)
 }
 
 // A node that's stale and has moved in this frame has only such descendants, so it's skipped. Both
 // are needed, since a query clears just the one, and the end of a frame just the other.
 fn Scene.mark_moved(edit self, top: Slot) {
+  proved require @tree.is_live(top)
+
   @boxes.mark_ancestors_stale(@tree, top)
-  @tree.walk(top, slot => {
-    if @placements.is_stale(slot) and @journal.has_moved(slot) { return false }
+  var walk = Walk(top)
+  while walk.at is some(slot) {
+    invariant walk.is_in(@tree, top)
+
+    if @placements.is_stale(slot) and @journal.has_moved(slot) {
+      walk.advance(@tree, :past_branch)
+      continue
+    }
+
     @journal.change(@tree.handle(slot)).moved = true
     @placements.mark_stale(slot)
     @boxes.mark_stale(@tree, slot)
-    true
-  })
+    walk.advance(@tree, :into_branch)
+  }
 }

@@ -3,7 +3,7 @@
 import vectors { vec3 }
 import extra/space { Affine, Bounds }
 import ./placements { Placements }
-import ./tree { Slot, Tree }
+import ./tree { Slot, Tree, Walk }
 import ./visibility { Visibility }
 
 // The boxes around a node and its descendants, in the world. `shown` leaves out the hidden branches
@@ -67,17 +67,25 @@ pub fn Boxes.extent(
   visibility: Visibility,
   top: Slot,
 ) -> Extent {
+  proved require tree.is_live(top)
+
   @visited.clear()
-  tree.walk(top, slot => {
+  var walk = Walk(top)
+  while walk.at is some(slot) {
+    invariant walk.is_in(tree, top)
+
     if slot != top { @visited.push(slot) }
-    if not @stale[slot] { return false }
+    if not @stale[slot] {
+      walk.advance(tree, :past_branch)
+      continue
+    }
 
     box = in_world(@own[slot], placements.world(tree, slot))
     @extents[slot] = Extent { all: box, shown: box }
     @stale[slot] = false
     @refresh_count += 1
-    true
-  })
+    walk.advance(tree, :into_branch)
+  }
 
   // In reverse, each node's extent is complete before it's added to its parent's.
   for slot in reverse @visited {

@@ -4,7 +4,7 @@
 // children form a doubly linked list, so that any of them can leave in constant time. Nothing here
 // recurses, since a branch may be deeper than the C caller's stack allows.
 
-part tree_proofs
+part tree_proofs, walk, walk_proofs
 
 // Refers to a node of the scene that made it. Once the node is deleted, the handle is refused for
 // good. A handle that's all zeros never refers to anything.
@@ -62,6 +62,13 @@ pub spec fn Tree.is_live(self, slot: Int) -> Bool { is_live(@entries, slot) }
 // True if `slot` is `top` or one of its descendants.
 pub spec fn Tree.descends(self, slot: Int, top: Int) -> Bool {
   reaches(@entries, @ranks.levels, slot, top)
+}
+
+// How many slots have ever been used.
+pub spec fn Tree.size(self) -> Int { @entries.size }
+
+pub spec fn Tree.parent_of(self, slot: Int) -> Int {
+  if @is_live(slot) { @entries[slot].parent } else { root }
 }
 
 // A number that's greater for a node than for its parent.
@@ -177,29 +184,23 @@ fn Tree.remove_leaf(edit self, slot: Slot) {
   if generation < last_generation { @vacant.push(slot) }
 }
 
-// Visits `top` and its descendants, each before its children. If `visit` returns false, that node's
-// descendants are skipped.
-pub fn Tree.walk(self, top: Slot, visit: fn(Slot) -> Bool) {
-  var at = top
-  loop {
-    if visit(at) and @entries[at].first_child != no_link {
-      at = @entries[at].first_child
-      continue
-    }
-
-    while at != top and @entries[at].next == no_link { at = @entries[at].parent }
-    if at == top { return }
-    at = @entries[at].next
-  }
-}
-
 // Returns `top` and its descendants, each before its children.
 pub fn Tree.branch(self, top: Slot) -> List<Slot> {
-  var slots = List<Slot>()
-  @walk(top, slot => {
+  proved require @is_live(top)
+  claim every slot: Slot {
+    result.count_of(slot) == if @descends(slot, top) { 1 } else { 0 }
+  }
+
+  var slots = List<Slot>(), walk = Walk(top)
+  while walk.at is some(slot) {
+    invariant walk.is_in(self, top)
+    invariant every other: Slot {
+      slots.count_of(other) == if walk.has_passed(self, other) { 1 } else { 0 }
+    }
+
     slots.push(slot)
-    true
-  })
+    walk.advance(self, :into_branch)
+  }
 
   slots
 }

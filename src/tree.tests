@@ -14,11 +14,12 @@ test "a branch lists parents first, and children in the order that they came" {
 }
 
 test "a walk can skip a branch" {
-  var seen = List<Slot>()
-  small_tree().walk(root, slot => {
+  tree = small_tree()
+  var seen = List<Slot>(), walk = Walk(root)
+  while walk.at is some(slot) {
     seen.push(slot)
-    slot != 1
-  })
+    walk.advance(tree, if slot == 1 { :past_branch } else { :into_branch })
+  }
 
   expect seen == [0, 1, 2]
 }

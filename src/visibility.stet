@@ -1,6 +1,6 @@
 // Which nodes are hidden, and so which can be seen.
 
-import ./tree { Slot, Tree, root }
+import ./tree { Slot, Tree, Walk, root }
 
 // A node is visible if neither it nor any of its ancestors is hidden.
 pub type Visibility { hidden: List<Bool>, visible: List<Bool> }
@@ -25,13 +25,22 @@ pub fn Visibility.set_hidden(edit self, slot: Slot, is_hidden: Bool) { @hidden[s
 // Brings a branch up to date after its top was hidden, shown or reparented, and reports
 // each node that appeared or disappeared.
 pub fn Visibility.update(edit self, tree: Tree, top: Slot, on_change: fn(Slot)) {
-  tree.walk(top, slot => {
+  proved require tree.is_live(top)
+
+  var walk = Walk(top)
+  while walk.at is some(slot) {
+    invariant walk.is_in(tree, top)
+
     is_visible = @should_be_visible(tree, slot)
-    if is_visible == @visible[slot] { return false }
+    if is_visible == @visible[slot] {
+      walk.advance(tree, :past_branch)
+      continue
+    }
+
     @visible[slot] = is_visible
     on_change(slot)
-    true
-  })
+    walk.advance(tree, :into_branch)
+  }
 }
 
 fn Visibility.should_be_visible(self, tree: Tree, slot: Slot) -> Bool {
