@@ -3,6 +3,8 @@
 // Every call checks its handles and numbers before it changes anything, so one that's refused
 // leaves the scene as it was.
 
+part terms
+
 import extra/space { Affine, Bounds }
 import ./src/boxes { Boxes, Extent, is_valid_box }
 import ./src/in_place { transform_under }
@@ -38,36 +40,10 @@ pub type Scene {
   boxes: Boxes,
   journal: Journal,
 }
-  claim every pub method {
-    every node: Node {
-      if (old self).has_expired(node) { @has_expired(node) }
-    }
-  }
-  claim every pub method except [delete] {
-    every node: Node {
-      if (old self).has(node) { @has(node) }
-    }
-  }
 
-// True of a deleted node's handle.
-pub spec fn Scene.has_expired(self, node: Node) -> Bool {
-  claim if result { not @has(node) }
-
-  @tree.has_expired(node)
-}
-
-// True if both exist, and `node` is `top` or one of its descendants.
-pub spec fn Scene.descends(self, node: Node, top: Node) -> Bool {
-  @has(node) and @has(top) and @tree.descends(node.slot, top.slot)
-}
-
-// A number that's greater for a node than for its parent.
-pub spec fn Scene.level(self, node: Node) -> Int { @tree.level(node.slot) }
-
-spec fn Scene.differs_only_in_caches(self, before: Scene) -> Bool {
-  identical(self, Scene { ..before, placements: @placements })
-    and @placements.has_same_locals(before.placements)
-}
+// A Tree keeps the rules about handles in all its methods, so these extend them to any new export.
+claim never uses Tree.remove except [Scene.delete]
+claim never uses Tree.new except [Scene.new]
 
 // Makes a scene that has only a root.
 export fn Scene.new() -> Scene {
@@ -91,6 +67,7 @@ export fn Scene.has(self, node: Node) -> Bool { @tree.has(node) }
 
 // Adds a node as the parent's last child.
 export fn Scene.create(edit self, parent: Node, local: Transform) -> Node fails Problem {
+  claim @keeps_handles(old self)
   claim (fails :no_such_node) == not (old self).has(parent)
   claim if fails { identical(self, old self) }
   claim if succeeds { @has(result) and not (old self).has(result) }
@@ -107,6 +84,7 @@ export fn Scene.create(edit self, parent: Node, local: Transform) -> Node fails 
 // Copies a node and its descendants, with their transforms, boxes and hidden settings. The copy
 // becomes the last child of the node's parent. `branch` lists the two in matching order.
 export fn Scene.clone(edit self, node: Node) -> Node fails Problem {
+  claim @keeps_handles(old self)
   claim (fails :no_such_node) == not (old self).has(node)
   claim if fails { identical(self, old self) }
 
@@ -132,6 +110,7 @@ export fn Scene.delete(edit self, node: Node) fails Problem {
   claim (fails :no_such_node) == not (old self).has(node)
   claim if fails { identical(self, old self) }
   claim succeeds == ((old self).has(node) and node != (old self).root())
+  claim @revives_nothing(old self)
   claim if succeeds { @has_expired(node) }
   claim if succeeds {
     every other: Node {
@@ -158,6 +137,7 @@ export fn Scene.delete(edit self, node: Node) fails Problem {
 
 // Replaces a node's transform relative to its parent. Its descendants move with it.
 export fn Scene.set_local(edit self, node: Node, local: Transform) fails Problem {
+  claim @keeps_handles(old self)
   claim (fails :no_such_node) == not (old self).has(node)
   claim if fails { identical(self, old self) }
 
@@ -171,6 +151,7 @@ export fn Scene.set_local(edit self, node: Node, local: Transform) fails Problem
 
 // Makes a node the last child of another parent. It keeps its local transform, so it may jump.
 export fn Scene.reparent(edit self, node: Node, parent: Node) fails Problem {
+  claim @keeps_handles(old self)
   claim (fails :no_such_node) == not ((old self).has(node) and (old self).has(parent))
   claim (fails :cycle) == (old self).descends(parent, node)
   claim if fails { identical(self, old self) }
@@ -184,6 +165,7 @@ export fn Scene.reparent(edit self, node: Node, parent: Node) fails Problem {
 // Makes a node the last child of another parent, and changes its local transform so that it keeps
 // its position, rotation and shape in the world.
 export fn Scene.reparent_in_place(edit self, node: Node, parent: Node) fails Problem {
+  claim @keeps_handles(old self)
   claim (fails :no_such_node) == not ((old self).has(node) and (old self).has(parent))
   claim (fails :cycle) == (old self).descends(parent, node)
   claim if fails { @differs_only_in_caches(old self) }
@@ -204,6 +186,7 @@ export fn Scene.reparent_in_place(edit self, node: Node, parent: Node) fails Pro
 // Hides or shows a node. Its descendants keep their own settings, but can't be seen while it's
 // hidden.
 export fn Scene.set_hidden(edit self, node: Node, is_hidden: Bool) fails Problem {
+  claim @keeps_handles(old self)
   claim (fails :no_such_node) == not (old self).has(node)
   claim if fails { identical(self, old self) }
 
@@ -218,6 +201,7 @@ export fn Scene.set_hidden(edit self, node: Node, is_hidden: Bool) fails Problem
 
 // Says what space the node itself takes up, in its own coordinates. A new node takes up none.
 export fn Scene.set_box(edit self, node: Node, box: Bounds<F64>?) fails Problem {
+  claim @keeps_handles(old self)
   claim (fails :no_such_node) == not (old self).has(node)
   claim if fails { identical(self, old self) }
 
@@ -259,6 +243,7 @@ export fn Scene.local(self, node: Node) -> Transform fails Problem {
 
 // A node's place in the world: `at` is its position, and the columns of `linear` are its axes.
 export fn Scene.world(edit self, node: Node) -> Affine<F64> fails Problem {
+  claim @keeps_handles(old self)
   claim (fails :no_such_node) == not (old self).has(node)
 
   @world_of(@slot_of(node))
@@ -267,6 +252,7 @@ export fn Scene.world(edit self, node: Node) -> Affine<F64> fails Problem {
 // The box around a node and all its descendants, along the world's axes. It's none if none of them
 // has a box.
 export fn Scene.bounds(edit self, node: Node) -> Bounds<F64>? fails Problem {
+  claim @keeps_handles(old self)
   claim (fails :no_such_node) == not (old self).has(node)
 
   checked_bounds(@extent_of(@slot_of(node)).all)
@@ -274,6 +260,7 @@ export fn Scene.bounds(edit self, node: Node) -> Bounds<F64>? fails Problem {
 
 // Like `bounds`, but it only counts the nodes that are visible.
 export fn Scene.visible_bounds(edit self, node: Node) -> Bounds<F64>? fails Problem {
+  claim @keeps_handles(old self)
   claim (fails :no_such_node) == not (old self).has(node)
 
   slot = @slot_of(node)
@@ -304,7 +291,11 @@ export fn Scene.branch(self, node: Node) -> List<Node> fails Problem {
 
 // Returns what has changed since the last call, and starts a new frame. The first frame lists the
 // root as a new node.
-export fn Scene.end_frame(edit self) -> Frame { @journal.end_frame() }
+export fn Scene.end_frame(edit self) -> Frame {
+  claim @keeps_handles(old self)
+
+  @journal.end_frame()
+}
 
 // How many answers a scene has had to work out since it was made.
 pub data Refreshes { worlds: Int, bounds: Int }

@@ -39,6 +39,11 @@ pub type Tree { entries: List<Entry>, vacant: List<Slot>, ranks: ProofOnly<Ranks
       if (old self).has_expired(node) { @has_expired(node) }
     }
   }
+  claim every pub method except [remove] {
+    every node: Node {
+      if (old self).has(node) { @has(node) }
+    }
+  }
 
 pub fn Tree.new() -> Tree {
   Tree {

@@ -1,0 +1,40 @@
+// The terms that the claims in scene.stet are written in. None of this is in a build.
+
+part of scene
+
+// True of a deleted node's handle.
+pub spec fn Scene.has_expired(self, node: Node) -> Bool {
+  claim if result { not @has(node) }
+
+  @tree.has_expired(node)
+}
+
+// True if both exist, and `node` is `top` or one of its descendants.
+pub spec fn Scene.descends(self, node: Node, top: Node) -> Bool {
+  @has(node) and @has(top) and @tree.descends(node.slot, top.slot)
+}
+
+// A number that's greater for a node than for its parent.
+pub spec fn Scene.level(self, node: Node) -> Int { @tree.level(node.slot) }
+
+spec fn Scene.differs_only_in_caches(self, before: Scene) -> Bool {
+  identical(self, Scene { ..before, placements: @placements })
+    and @placements.has_same_locals(before.placements)
+}
+
+// Every handle that had been deleted still is.
+//
+// Each export claims this for itself. A `claim every method` on Scene would be proved too, but the
+// generated header lists that kind of claim as not proved.
+spec fn Scene.revives_nothing(self, before: Scene) -> Bool {
+  every node: Node {
+    if before.has_expired(node) { @has_expired(node) }
+  }
+}
+
+// No node was deleted, and none came back.
+spec fn Scene.keeps_handles(self, before: Scene) -> Bool {
+  @revives_nothing(before) and every node: Node {
+    if before.has(node) { @has(node) }
+  }
+}
