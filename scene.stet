@@ -7,7 +7,7 @@ part terms
 
 import extra/space { Affine, Bounds }
 import ./src/boxes { Boxes, Extent, is_valid_box }
-import ./src/in_place { transform_under }
+import ./src/in_place { stays_still, transform_under }
 import ./src/journal { Frame, Journal }
 import ./src/placements { Placements }
 import ./src/transform { Transform }
@@ -40,6 +40,7 @@ pub type Scene {
   boxes: Boxes,
   journal: Journal,
 }
+  claim @placements.is_sound(@tree)
 
 // A Tree keeps the rules about handles in all its methods, so these extend them to any new export.
 claim never uses Tree.remove except [Scene.delete]
@@ -55,7 +56,9 @@ export fn Scene.new() -> Scene {
     journal: Journal.new(),
   }
 
-  scene.fill_slot(tree.root, Transform {}, none, false)
+  scene.visibility.add(scene.tree, tree.root, false)
+  scene.boxes.add(scene.tree, tree.root, none)
+  scene.journal.add(scene.tree.handle(tree.root))
   scene
 }
 
@@ -76,8 +79,7 @@ export fn Scene.create(edit self, parent: Node, local: Transform) -> Node fails 
   if not local.is_valid() { fail :invalid_transform }
   if @tree.room() < 1 { fail :full }
 
-  slot = @tree.add(parent_slot)
-  @fill_slot(slot, local, none, false)
+  slot = @add_node(parent_slot, local, none, false)
   @tree.handle(slot)
 }
 
@@ -145,8 +147,8 @@ export fn Scene.set_local(edit self, node: Node, local: Transform) fails Problem
   if not local.is_valid() { fail :invalid_transform }
   if local == @placements.local(slot) { return }
 
-  @placements.set_local(slot, local)
   @mark_moved(slot)
+  @placements.set_local(slot, local)
 }
 
 // Makes a node the last child of another parent. It keeps its local transform, so it may jump.
@@ -170,6 +172,12 @@ export fn Scene.reparent_in_place(edit self, node: Node, parent: Node) fails Pro
   claim (fails :cycle) == (old self).descends(parent, node)
   claim if fails { @differs_only_in_caches(old self) }
   claim if succeeds { @parent(node) == parent }
+  claim if succeeds {
+    (from, to) = ((old self).true_world(node), @true_world(node))
+    identical(to, from) or stays_still(from, to, (old self).true_world(parent))
+  }
+
+  claim if (old self).has_flat_ancestor(parent) { fails }
 
   @check_reparent(node, parent)
   world = @world_of(node.slot)
@@ -179,8 +187,12 @@ export fn Scene.reparent_in_place(edit self, node: Node, parent: Node) fails Pro
   local = transform_under(parent_world, world, old_scale) else fail :not_invertible
   if @tree.parent(node.slot) == parent.slot { return }
 
-  @placements.set_local(node.slot, local)
+  spec before = self
   @attach(node.slot, parent.slot)
+  @placements.set_local(node.slot, local)
+  proof placements.world_is_unchanged(
+    before.tree, before.placements.locals, @tree, @placements.locals, parent.slot,
+  )
 }
 
 // Hides or shows a node. Its descendants keep their own settings, but can't be seen while it's
@@ -245,6 +257,13 @@ export fn Scene.local(self, node: Node) -> Transform fails Problem {
 export fn Scene.world(edit self, node: Node) -> Affine<F64> fails Problem {
   claim @keeps_handles(old self)
   claim (fails :no_such_node) == not (old self).has(node)
+  claim if @has(node) {
+    if is_finite(@true_world(node)) {
+      succeeds and identical(result, @true_world(node))
+    } else {
+      fails :overflow
+    }
+  }
 
   @world_of(@slot_of(node))
 }
@@ -309,12 +328,22 @@ fn Scene.slot_of(self, node: Node) -> Slot fails Problem {
   if @tree.has(node) { node.slot } else { fail :no_such_node }
 }
 
-// Overwrites whatever a deleted node left in a slot that the tree has just given out.
-fn Scene.fill_slot(edit self, slot: Slot, local: Transform, box: Bounds<F64>?, is_hidden: Bool) {
+// Takes a slot, and overwrites whatever a deleted node left in it.
+fn Scene.add_node(
+  edit self,
+  parent: Slot,
+  local: Transform,
+  box: Bounds<F64>?,
+  is_hidden: Bool,
+) -> Slot {
+  proved require @tree.is_live(parent), local.is_valid()
+
+  slot = @tree.add(parent)
   @placements.add(slot, local)
   @visibility.add(@tree, slot, is_hidden)
   @boxes.add(@tree, slot, box)
   @journal.add(@tree.handle(slot))
+  slot
 }
 
 data Cloned { original: Slot, clone: Slot }
@@ -322,9 +351,8 @@ data Cloned { original: Slot, clone: Slot }
 fn Scene.clone_one(edit self, original: Slot, parent: Slot) -> Cloned {
   proved require @tree.is_live(parent)
 
-  clone = @tree.add(parent)
   is_hidden = @visibility.is_hidden(original)
-  @fill_slot(clone, @placements.local(original), @boxes.box(original), is_hidden)
+  clone = @add_node(parent, @placements.local(original), @boxes.box(original), is_hidden)
   Cloned { original, clone }
 }
 
@@ -335,14 +363,16 @@ fn Scene.check_reparent(self, node: Node, parent: Node) fails Problem {
 fn Scene.attach(edit self, slot: Slot, parent: Slot) {
   proved require @tree.is_live(slot), @tree.is_live(parent), not @tree.descends(parent, slot)
 
-  @boxes.mark_ancestors_stale(@tree, slot)
+  @mark_moved(slot)
   @tree.move(slot, parent)
+  @boxes.mark_ancestors_stale(@tree, slot)
   @journal.change(@tree.handle(slot)).reparented = true
   @update_visibility(slot)
-  @mark_moved(slot)
 }
 
 fn Scene.world_of(edit self, slot: Slot) -> Affine<F64> fails Problem {
+  proved require @tree.is_live(slot)
+
   world = @placements.world(@tree, slot)
   parts = [world.linear.x, world.linear.y, world.linear.z, world.at]
   if parts.all(part => part.is_finite()) { world } else { fail :overflow }
@@ -369,11 +399,21 @@ fn Scene.update_visibility(edit self, top: Slot) {
 // are needed, since a query clears just the one, and the end of a frame just the other.
 fn Scene.mark_moved(edit self, top: Slot) {
   proved require @tree.is_live(top)
+  claim identical(@tree, old @tree) and identical(@placements.locals, old @placements.locals)
+  claim every slot in 0..@tree.size() {
+    @placements.stale[slot] == (old @placements.stale[slot] or @tree.descends(slot, top))
+  }
 
+  proof @tree.flag_runs_down(@placements.stale)
   @boxes.mark_ancestors_stale(@tree, top)
   var walk = Walk(top)
   while walk.at is some(slot) {
     invariant walk.is_in(@tree, top)
+    invariant identical(@placements.locals, old @placements.locals)
+      and identical(@placements.worlds, old @placements.worlds)
+    invariant every other in 0..@tree.size() {
+      @placements.stale[other] == (old @placements.stale[other] or walk.has_passed(@tree, other))
+    }
 
     if @placements.is_stale(slot) and @journal.has_moved(slot) {
       walk.advance(@tree, :past_branch)

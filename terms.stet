@@ -17,6 +17,30 @@ pub spec fn Scene.descends(self, node: Node, top: Node) -> Bool {
 // A number that's greater for a node than for its parent.
 pub spec fn Scene.level(self, node: Node) -> Int { @tree.level(node.slot) }
 
+// The product of the local transforms from the root down to the node, with no cache.
+pub spec fn Scene.true_world(self, node: Node) -> Affine<F64> {
+  require @has(node)
+
+  placements.true_world(@tree, @placements.locals, node.slot)
+}
+
+spec fn is_finite(world: Affine<F64>) -> Bool {
+  world.linear.x.is_finite()
+    and world.linear.y.is_finite()
+    and world.linear.z.is_finite()
+    and world.at.is_finite()
+}
+
+// True if the node or one of its ancestors has a scale of zero.
+spec fn Scene.has_flat_ancestor(self, node: Node) -> Bool {
+  any ancestor: Node {
+    @descends(node, ancestor) and {
+      scale = @placements.locals[ancestor.slot].scale
+      scale.x == 0.0 or scale.y == 0.0 or scale.z == 0.0
+    }
+  }
+}
+
 spec fn Scene.differs_only_in_caches(self, before: Scene) -> Bool {
   identical(self, Scene { ..before, placements: @placements })
     and @placements.has_same_locals(before.placements)

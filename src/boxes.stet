@@ -67,12 +67,14 @@ pub fn Boxes.extent(
   visibility: Visibility,
   top: Slot,
 ) -> Extent {
-  proved require tree.is_live(top)
+  proved require tree.is_live(top), placements.is_sound(tree)
+  claim placements.is_sound(tree) and identical(placements.locals, old placements.locals)
 
   @visited.clear()
   var walk = Walk(top)
   while walk.at is some(slot) {
     invariant walk.is_in(tree, top)
+    invariant placements.is_sound(tree) and identical(placements.locals, old placements.locals)
 
     if slot != top { @visited.push(slot) }
     if not @stale[slot] {

@@ -7,6 +7,23 @@ import ./transform { Rotation, Shear, Transform }
 // How far rounding may move a node, as a fraction of the lengths that are involved.
 const tolerance = 1e-9
 
+// What NOTES.md means by "within rounding". It shares nothing with the code's own check, so that a
+// slip there can't change it too.
+pub spec fn stays_still(before: Affine<F64>, after: Affine<F64>, parent: Affine<F64>) -> Bool {
+  opaque
+  distance = max(before.at.max_abs_component(), parent.at.max_abs_component())
+  (from, to) = (before.linear, after.linear)
+  moves_a_billionth(before.at, after.at, distance)
+    and moves_a_billionth(from.x, to.x, from.x.max_abs_component())
+    and moves_a_billionth(from.y, to.y, from.y.max_abs_component())
+    and moves_a_billionth(from.z, to.z, from.z.max_abs_component())
+}
+
+spec fn moves_a_billionth(from: Vec3<F64>, to: Vec3<F64>, length: F64) -> Bool {
+  most = 1e-9 * length + F64.smallest_normal()
+  (to.x - from.x).abs() <= most and (to.y - from.y).abs() <= most and (to.z - from.z).abs() <= most
+}
+
 // Returns the transform that puts a node at `world` when it's under `parent`, or none if the parent
 // can't be inverted accurately enough for that. A mirror image can be written in several ways, so
 // the result's x and y scales get the signs that they have in `old_scale`.
@@ -16,7 +33,7 @@ pub fn transform_under(
   old_scale: Vec3<F64>,
 ) -> Transform? {
   claim if result is some(local) {
-    local.is_valid() and is_within_rounding(parent.times(local.matrix()), world, parent.at)
+    local.is_valid() and stays_still(world, parent.times(local.matrix()), parent)
   }
 
   inverse = try Inverse.of(parent.linear)
@@ -25,7 +42,13 @@ pub fn transform_under(
 
   // The result may have overflowed, or lost its digits to a parent that's nearly flat.
   if not local.is_valid() { return none }
-  if is_within_rounding(parent.times(local.matrix()), world, parent.at) { local } else { none }
+  found = parent.times(local.matrix())
+  proof check_is_strict_enough(found, world, parent)
+  if is_within_rounding(found, world, parent.at) { local } else { none }
+}
+
+proof fn check_is_strict_enough(found: Affine<F64>, wanted: Affine<F64>, parent: Affine<F64>) {
+  claim if is_within_rounding(found, wanted, parent.at) { stays_still(wanted, found, parent) }
 }
 
 // True if the matrix can be undone in every direction, to within the tolerance.

@@ -76,6 +76,12 @@ pub spec fn Tree.parent_of(self, slot: Int) -> Int {
   if @is_live(slot) { @entries[slot].parent } else { root }
 }
 
+// True if the slot is empty in both trees, or has the same node with the same parent.
+pub spec fn Tree.agrees_on(self, other: Tree, slot: Int) -> Bool {
+  if not @is_live(slot) { return not other.is_live(slot) }
+  other.is_live(slot) and is_same_node(other.entries[slot], @entries[slot])
+}
+
 // A number that's greater for a node than for its parent.
 pub spec fn Tree.level(self, slot: Int) -> Int {
   if @is_live(slot) { @ranks.levels[slot] } else { 0 }
@@ -99,6 +105,9 @@ pub fn Tree.add(edit self, parent: Slot) -> Slot {
   claim every node: Node {
     @has(node) == ((old self).has(node) or node == @handle(result))
   }
+
+  claim @size() == max((old self).size(), result + 1) and result <= (old self).size()
+  claim every slot in 0..@size() { slot == result or @agrees_on(old self, slot) }
 
   if @vacant.is_empty() {
     @vacant.push(u32(@entries.size))
@@ -148,6 +157,11 @@ pub fn Tree.remove(edit self, top: Slot) {
 
   claim every node: Node {
     if (old self).has(node) { @has(node) or @has_expired(node) }
+  }
+
+  claim @size() == (old self).size()
+  claim every slot in 0..@size() {
+    if (old self).descends(slot, top) { not @is_live(slot) } else { @agrees_on(old self, slot) }
   }
 
   spec before = self

@@ -164,3 +164,37 @@ proof fn no_orphan_is_left(after: Tree, before: Tree, top: Slot, slot: Int) {
     no_orphan_is_left(after, before, top, before.entries[slot].parent)
   }
 }
+
+pub proof fn Tree.parent_is_ancestor(self, slot: Int, top: Int) {
+  require @descends(slot, top)
+  decreases @level(slot)
+  claim @descends(slot, @parent_of(top))
+
+  if slot != top { @parent_is_ancestor(@parent_of(slot), top) }
+}
+
+// True if each node's children have the flag whenever it does.
+pub spec fn Tree.is_inherited(self, flags: [Bool]) -> Bool {
+  flags.size == @size() and every slot in 0..@size() {
+    if @is_live(slot) and flags[@parent_of(slot)] { flags[slot] }
+  }
+}
+
+pub proof fn Tree.flag_runs_down(self, flags: [Bool]) {
+  require @is_inherited(flags)
+  claim every top in 0..@size() {
+    every slot in 0..@size() {
+      if flags[top] and @descends(slot, top) { flags[slot] }
+    }
+  } by {
+    @flag_reaches(flags, slot, top)
+  }
+}
+
+pub proof fn Tree.flag_reaches(self, flags: [Bool], slot: Int, top: Int) {
+  require @is_inherited(flags)
+  decreases @level(slot)
+  claim if @descends(slot, top) and flags[top] { flags[slot] }
+
+  if slot != root and @is_live(slot) { @flag_reaches(flags, @parent_of(slot), top) }
+}

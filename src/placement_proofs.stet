@@ -1,0 +1,80 @@
+// Why a cached world transform is right. None of this is in a build.
+
+part of placements
+
+// These two keep the arithmetic out of the prover's way.
+pub spec fn matrix_of(local: Transform) -> Affine<F64> {
+  opaque
+  if local.is_valid() { local.matrix() } else { Affine.identity() }
+}
+
+pub spec fn product(parent: Affine<F64>, local: Affine<F64>) -> Affine<F64> {
+  opaque
+  parent.times(local)
+}
+
+spec fn worlds_are_sound(
+  tree: Tree,
+  locals: [Transform],
+  worlds: [Affine<F64>],
+  stale: [Bool],
+) -> Bool {
+  if locals.size != tree.size() or worlds.size != tree.size() or stale.size != tree.size() {
+    return false
+  }
+
+  every slot in 0..tree.size() {
+    if tree.is_live(slot) and not stale[slot] {
+      parent = tree.parent_of(slot)
+      local = matrix_of(locals[slot])
+      not stale[parent]
+        and identical(
+          worlds[slot],
+          if slot == root { local } else { product(worlds[parent], local) },
+        )
+    }
+  }
+}
+
+// True if the path leads up from `slot`, through stale nodes.
+spec fn is_stale_path(tree: Tree, path: [Slot], slot: Slot, stale: [Bool]) -> Bool {
+  stale.size == tree.size()
+    and (path.is_empty() or path[0] == slot)
+    and (every step in path { tree.descends(slot, step) and stale[step] })
+    and (every i in 1..path.size { path[i] == tree.parent_of(path[i - 1]) })
+    and every i in 0..path.size {
+      every j in 0..i { tree.level(path[i]) < tree.level(path[j]) }
+    }
+}
+
+pub proof fn fresh_world_is_true(placements: Placements, tree: Tree, slot: Int) {
+  require placements.is_sound(tree), tree.is_live(slot), not placements.stale[slot]
+  decreases tree.level(slot)
+  claim identical(placements.worlds[slot], true_world(tree, placements.locals, slot))
+
+  if slot != root { fresh_world_is_true(placements, tree, tree.parent_of(slot)) }
+}
+
+// A node's place depends only on its own and its ancestors' parents and local transforms.
+pub proof fn world_is_unchanged(
+  tree: Tree,
+  locals: [Transform],
+  new_tree: Tree,
+  new_locals: [Transform],
+  slot: Int,
+) {
+  require locals.size == tree.size(), new_locals.size == new_tree.size(), tree.is_live(slot)
+  require every ancestor in 0..tree.size() {
+    if tree.descends(slot, ancestor) {
+      new_tree.agrees_on(tree, ancestor) and identical(new_locals[ancestor], locals[ancestor])
+    }
+  }
+
+  decreases tree.level(slot)
+  claim new_tree.is_live(slot)
+  claim identical(true_world(new_tree, new_locals, slot), true_world(tree, locals, slot))
+
+  if slot != root {
+    world_is_unchanged(tree, locals, new_tree, new_locals, tree.parent_of(slot))
+  }
+}
