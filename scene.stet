@@ -41,6 +41,7 @@ pub type Scene {
   journal: Journal,
 }
   claim @placements.is_sound(@tree)
+  claim @visibility.is_sound(@tree)
 
 // A Tree keeps the rules about handles in all its methods, so these extend them to any new export.
 claim never uses Tree.remove except [Scene.delete]
@@ -56,7 +57,6 @@ export fn Scene.new() -> Scene {
     journal: Journal.new(),
   }
 
-  scene.visibility.add(scene.tree, tree.root, false)
   scene.boxes.add(scene.tree, tree.root, none)
   scene.journal.add(scene.tree.handle(tree.root))
   scene
@@ -208,7 +208,7 @@ export fn Scene.set_hidden(edit self, node: Node, is_hidden: Bool) fails Problem
   @visibility.set_hidden(slot, is_hidden)
   @boxes.mark_ancestors_stale(@tree, slot)
   @journal.change(node).shown_or_hidden = true
-  @update_visibility(slot)
+  @visibility.update(@tree, slot, edit @journal)
 }
 
 // Says what space the node itself takes up, in its own coordinates. A new node takes up none.
@@ -242,8 +242,11 @@ export fn Scene.is_hidden(self, node: Node) -> Bool fails Problem {
 // True if neither the node nor any of its ancestors is hidden.
 export fn Scene.is_visible(self, node: Node) -> Bool fails Problem {
   claim if @has(node) { succeeds } else { fails :no_such_node }
+  claim if succeeds { result == @can_be_seen(node) }
 
-  @visibility.is_visible(@slot_of(node))
+  slot = @slot_of(node)
+  proof @visibility.goes_by_ancestors(@tree, slot)
+  @visibility.is_visible(slot)
 }
 
 // A node's transform relative to its parent.
@@ -367,7 +370,7 @@ fn Scene.attach(edit self, slot: Slot, parent: Slot) {
   @tree.move(slot, parent)
   @boxes.mark_ancestors_stale(@tree, slot)
   @journal.change(@tree.handle(slot)).reparented = true
-  @update_visibility(slot)
+  @visibility.update(@tree, slot, edit @journal)
 }
 
 fn Scene.world_of(edit self, slot: Slot) -> Affine<F64> fails Problem {
@@ -387,12 +390,6 @@ fn Scene.extent_of(edit self, slot: Slot) -> Extent {
 fn checked_bounds(box: Bounds<F64>) -> Bounds<F64>? fails Problem {
   if box.is_empty() { return none }
   if boxes.is_finite(box) { box } else { fail :overflow }
-}
-
-fn Scene.update_visibility(edit self, top: Slot) {
-  proved require @tree.is_live(top)
-
-  @visibility.update(@tree, top, slot => @journal.change(@tree.handle(slot)).shown_or_hidden = true)
 }
 
 // A node that's stale and has moved in this frame has only such descendants, so it's skipped. Both

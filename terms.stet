@@ -31,6 +31,13 @@ spec fn is_finite(world: Affine<F64>) -> Bool {
     and world.at.is_finite()
 }
 
+// True if neither the node nor any of its ancestors is hidden, with no cache.
+pub spec fn Scene.can_be_seen(self, node: Node) -> Bool {
+  every ancestor in 0..@tree.size() {
+    not (@tree.descends(node.slot, ancestor) and @visibility.hidden[ancestor])
+  }
+}
+
 // True if the node or one of its ancestors has a scale of zero.
 spec fn Scene.has_flat_ancestor(self, node: Node) -> Bool {
   any ancestor: Node {

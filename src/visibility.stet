@@ -1,11 +1,25 @@
 // Which nodes are hidden, and so which can be seen.
 
+import ./journal { Journal }
 import ./tree { Slot, Tree, Walk, root }
 
 // A node is visible if neither it nor any of its ancestors is hidden.
-pub type Visibility { hidden: List<Bool>, visible: List<Bool> }
+pub type Visibility { pub readonly hidden: List<Bool>, pub readonly visible: List<Bool> }
+  claim @visible.size == @hidden.size
 
-pub fn Visibility.new() -> Visibility { Visibility { hidden: [], visible: [] } }
+pub spec fn Visibility.is_sound(self, tree: Tree) -> Bool {
+  @hidden.size == tree.size() and every slot in 0..tree.size() { @follows_parent(tree, slot) }
+}
+
+spec fn Visibility.follows_parent(self, tree: Tree, slot: Int) -> Bool {
+  require @hidden.size == tree.size()
+
+  not tree.is_live(slot)
+    or @visible[slot] == (not @hidden[slot] and (slot == root or @visible[tree.parent_of(slot)]))
+}
+
+// It starts with the root.
+pub fn Visibility.new() -> Visibility { Visibility { hidden: [false], visible: [true] } }
 
 pub fn Visibility.add(edit self, tree: Tree, slot: Slot, is_hidden: Bool) {
   count = Int(slot) + 1
@@ -22,14 +36,24 @@ pub fn Visibility.is_visible(self, slot: Slot) -> Bool { @visible[slot] }
 // Call `update` on the node afterward.
 pub fn Visibility.set_hidden(edit self, slot: Slot, is_hidden: Bool) { @hidden[slot] = is_hidden }
 
-// Brings a branch up to date after its top was hidden, shown or reparented, and reports
-// each node that appeared or disappeared.
-pub fn Visibility.update(edit self, tree: Tree, top: Slot, on_change: fn(Slot)) {
-  proved require tree.is_live(top)
+// Brings a branch up to date after its top was hidden, shown or reparented, and records each node
+// that appeared or disappeared.
+pub fn Visibility.update(edit self, tree: Tree, top: Slot, edit journal: Journal) {
+  proved require tree.is_live(top), @hidden.size == tree.size()
+  proved require every slot in 0..tree.size() { slot == top or @follows_parent(tree, slot) }
+  claim @is_sound(tree) and @hidden == old @hidden
 
   var walk = Walk(top)
   while walk.at is some(slot) {
-    invariant walk.is_in(tree, top)
+    invariant walk.is_in(tree, top) and @hidden == old @hidden
+    invariant if walk.at is some(at) { at == top or walk.has_passed(tree, tree.parent_of(at)) }
+
+    // Only the top of a branch that's still to come can be wrong.
+    invariant every other in 0..tree.size() {
+      @follows_parent(tree, other)
+        or (walk.awaits(tree, other)
+          and (other == top or not walk.awaits(tree, tree.parent_of(other))))
+    }
 
     is_visible = @should_be_visible(tree, slot)
     if is_visible == @visible[slot] {
@@ -38,11 +62,21 @@ pub fn Visibility.update(edit self, tree: Tree, top: Slot, on_change: fn(Slot)) 
     }
 
     @visible[slot] = is_visible
-    on_change(slot)
+    journal.change(tree.handle(slot)).shown_or_hidden = true
     walk.advance(tree, :into_branch)
   }
 }
 
 fn Visibility.should_be_visible(self, tree: Tree, slot: Slot) -> Bool {
   not @hidden[slot] and (slot == root or @visible[tree.parent(slot)])
+}
+
+pub proof fn Visibility.goes_by_ancestors(self, tree: Tree, slot: Int) {
+  require @is_sound(tree), tree.is_live(slot)
+  decreases tree.level(slot)
+  claim @visible[slot] == every ancestor in 0..tree.size() {
+    not (tree.descends(slot, ancestor) and @hidden[ancestor])
+  }
+
+  if slot != root { @goes_by_ancestors(tree, tree.parent_of(slot)) }
 }

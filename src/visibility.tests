@@ -1,20 +1,22 @@
-// The root has child 1, which has the hidden child 2, which has child 3.
-fn chain() -> (Tree, Visibility) {
-  var tree = Tree.new(), visibility = Visibility.new()
-  visibility.add(tree, root, false)
+// The root has child 1, which has the hidden child 2, which has child 3. A frame has just begun.
+fn chain() -> (Tree, Visibility, Journal) {
+  var tree = Tree.new(), visibility = Visibility.new(), journal = Journal.new()
   for parent in [root, 1, 2] {
     slot = tree.add(parent)
     visibility.add(tree, slot, slot == 2)
+    journal.add(tree.handle(slot))
   }
 
-  (tree, visibility)
+  _ = journal.end_frame()
+  (tree, visibility, journal)
 }
 
 // Skipping a branch changes no answer. So this plants a wrong one, which a visit would mend.
 test "an update doesn't go below a node that looks as it did" {
-  var (tree, visibility) = chain(), changed = List<Slot>()
+  var (tree, visibility, journal) = chain()
   visibility.visible[3] = true
   visibility.set_hidden(1, true)
-  visibility.update(tree, 1, slot => changed.push(slot))
-  expect changed == [1] and visibility.is_visible(3)
+  visibility.update(tree, 1, edit journal)
+  expect journal.end_frame().changed.map(change => change.node.slot) == [1]
+  expect visibility.is_visible(3)
 }
