@@ -5,8 +5,9 @@
 
 part terms
 
+import vectors { vec3 }
 import extra/space { Affine, Bounds }
-import ./src/boxes { Boxes, Extent, is_valid_box }
+import ./src/boxes { Boxes, Extent, Inputs, Probe, holds, is_proper, is_valid_box, placed }
 import ./src/in_place { stays_still, transform_under }
 import ./src/journal { Frame, Journal }
 import ./src/placements { Placements }
@@ -42,6 +43,7 @@ pub type Scene {
 }
   claim @placements.is_sound(@tree)
   claim @visibility.is_sound(@tree)
+  claim @boxes.is_sound(@tree, @placements, @visibility)
 
 // A Tree keeps the rules about handles in all its methods, so these extend them to any new export.
 claim never uses Tree.remove except [Scene.delete]
@@ -57,7 +59,6 @@ export fn Scene.new() -> Scene {
     journal: Journal.new(),
   }
 
-  scene.boxes.add(scene.tree, tree.root, none)
   scene.journal.add(scene.tree.handle(tree.root))
   scene
 }
@@ -126,15 +127,9 @@ export fn Scene.delete(edit self, node: Node) fails Problem {
   if slot == tree.root { fail :is_root }
 
   @boxes.mark_ancestors_stale(@tree, slot)
-  var walk = Walk(slot)
-  while walk.at is some(doomed) {
-    invariant walk.is_in(@tree, slot)
-
-    @journal.remove(@tree.handle(doomed))
-    walk.advance(@tree, :into_branch)
-  }
-
+  @journal.remove_branch(@tree, slot)
   @tree.remove(slot)
+  proof @boxes.stays_sound(@tree, @placements, @visibility, old @boxes, (old self).inputs())
 }
 
 // Replaces a node's transform relative to its parent. Its descendants move with it.
@@ -209,6 +204,7 @@ export fn Scene.set_hidden(edit self, node: Node, is_hidden: Bool) fails Problem
   @boxes.mark_ancestors_stale(@tree, slot)
   @journal.change(node).shown_or_hidden = true
   @visibility.update(@tree, slot, edit @journal)
+  proof @boxes.stays_sound(@tree, @placements, @visibility, old @boxes, (old self).inputs())
 }
 
 // Says what space the node itself takes up, in its own coordinates. A new node takes up none.
@@ -223,6 +219,7 @@ export fn Scene.set_box(edit self, node: Node, box: Bounds<F64>?) fails Problem 
 
   @boxes.set_box(@tree, slot, box)
   @journal.change(node).resized = true
+  proof @boxes.stays_sound(@tree, @placements, @visibility, old @boxes, (old self).inputs())
 }
 
 // The box that the node was given, in its own coordinates.
@@ -276,6 +273,14 @@ export fn Scene.world(edit self, node: Node) -> Affine<F64> fails Problem {
 export fn Scene.bounds(edit self, node: Node) -> Bounds<F64>? fails Problem {
   claim @keeps_handles(old self)
   claim (fails :no_such_node) == not (old self).has(node)
+  claim if @has(node) { succeeds or fails :overflow }
+  claim if @has(node) { succeeds == @branch_fits(node, :all, finite_space) }
+  claim if succeeds { (result is none) == @branch_fits(node, :all, Bounds.empty()) }
+  claim if succeeds {
+    every box: Bounds<F64> {
+      holds(box, result else Bounds.empty()) == @branch_fits(node, :all, box)
+    }
+  }
 
   checked_bounds(@extent_of(@slot_of(node)).all)
 }
@@ -284,8 +289,20 @@ export fn Scene.bounds(edit self, node: Node) -> Bounds<F64>? fails Problem {
 export fn Scene.visible_bounds(edit self, node: Node) -> Bounds<F64>? fails Problem {
   claim @keeps_handles(old self)
   claim (fails :no_such_node) == not (old self).has(node)
+  claim if @has(node) { succeeds or fails :overflow }
+  claim if @has(node) { succeeds == @branch_fits(node, :visible, finite_space) }
+  claim if succeeds {
+    (result is none) == @branch_fits(node, :visible, Bounds.empty())
+  }
+
+  claim if succeeds {
+    every box: Bounds<F64> {
+      holds(box, result else Bounds.empty()) == @branch_fits(node, :visible, box)
+    }
+  }
 
   slot = @slot_of(node)
+  proof @visibility.hides_branch(@tree, slot)
   if @visibility.is_visible(slot) { checked_bounds(@extent_of(slot).shown) } else { none }
 }
 
@@ -339,13 +356,14 @@ fn Scene.add_node(
   box: Bounds<F64>?,
   is_hidden: Bool,
 ) -> Slot {
-  proved require @tree.is_live(parent), local.is_valid()
+  proved require @tree.is_live(parent), local.is_valid(), is_proper(box else Bounds.empty())
 
   slot = @tree.add(parent)
   @placements.add(slot, local)
   @visibility.add(@tree, slot, is_hidden)
   @boxes.add(@tree, slot, box)
   @journal.add(@tree.handle(slot))
+  proof @boxes.stays_sound(@tree, @placements, @visibility, old @boxes, (old self).inputs())
   slot
 }
 
@@ -365,16 +383,23 @@ fn Scene.check_reparent(self, node: Node, parent: Node) fails Problem {
 
 fn Scene.attach(edit self, slot: Slot, parent: Slot) {
   proved require @tree.is_live(slot), @tree.is_live(parent), not @tree.descends(parent, slot)
+  claim @tree.was_moved_from(old @tree, slot, parent) and @placements.stale[slot]
+  claim identical(@placements.locals, old @placements.locals)
 
   @mark_moved(slot)
   @tree.move(slot, parent)
   @boxes.mark_ancestors_stale(@tree, slot)
   @journal.change(@tree.handle(slot)).reparented = true
   @visibility.update(@tree, slot, edit @journal)
+  proof @boxes.stays_sound(@tree, @placements, @visibility, old @boxes, (old self).inputs())
 }
 
 fn Scene.world_of(edit self, slot: Slot) -> Affine<F64> fails Problem {
+  spec wanted = placements.true_world(old @tree, old @placements.locals, slot)
+
   proved require @tree.is_live(slot)
+  claim @differs_only_in_caches(old self)
+  claim if is_finite(wanted) { succeeds and identical(result, wanted) } else { fails :overflow }
 
   world = @placements.world(@tree, slot)
   parts = [world.linear.x, world.linear.y, world.linear.z, world.at]
@@ -383,11 +408,40 @@ fn Scene.world_of(edit self, slot: Slot) -> Affine<F64> fails Problem {
 
 fn Scene.extent_of(edit self, slot: Slot) -> Extent {
   proved require @tree.is_live(slot)
+  claim identical(self, Scene { ..old self, placements: @placements, boxes: @boxes })
+  claim identical(@placements.locals, old @placements.locals)
+    and identical(@boxes.own, old @boxes.own)
+  claim is_proper(result.all) and is_proper(result.shown)
+  claim every box: Bounds<F64> {
+    holds(box, result.all) == @boxes.branch_fits(@inputs(), Probe { box, is_of_shown: false }, slot)
+  } by {
+    @boxes.fresh_extent_is_true(@inputs(), Probe { box, is_of_shown: false }, slot)
+  }
+
+  claim every box: Bounds<F64> {
+    if @visibility.visible[slot] {
+      holds(box, result.shown)
+        == @boxes.branch_fits(@inputs(), Probe { box, is_of_shown: true }, slot)
+    }
+  } by {
+    @boxes.fresh_extent_is_true(@inputs(), Probe { box, is_of_shown: true }, slot)
+  }
 
   @boxes.extent(@tree, edit @placements, @visibility, slot)
 }
 
 fn checked_bounds(box: Bounds<F64>) -> Bounds<F64>? fails Problem {
+  claim if is_proper(box) {
+    if holds(finite_space, box) { succeeds } else { fails :overflow }
+  }
+
+  claim if is_proper(box) and succeeds { (result is none) == holds(Bounds.empty(), box) }
+  claim if is_proper(box) and succeeds {
+    every outer: Bounds<F64> {
+      holds(outer, result else Bounds.empty()) == holds(outer, box)
+    }
+  }
+
   if box.is_empty() { return none }
   if boxes.is_finite(box) { box } else { fail :overflow }
 }
@@ -401,6 +455,10 @@ fn Scene.mark_moved(edit self, top: Slot) {
     @placements.stale[slot] == (old @placements.stale[slot] or @tree.descends(slot, top))
   }
 
+  claim identical(@placements.worlds, old @placements.worlds)
+    and identical(@visibility, old @visibility)
+  claim @boxes.was_marked_from(old @boxes, @tree, top)
+
   proof @tree.flag_runs_down(@placements.stale)
   @boxes.mark_ancestors_stale(@tree, top)
   var walk = Walk(top)
@@ -412,6 +470,12 @@ fn Scene.mark_moved(edit self, top: Slot) {
       @placements.stale[other] == (old @placements.stale[other] or walk.has_passed(@tree, other))
     }
 
+    invariant @tree.rises(@boxes.stale, tree.root)
+      and @boxes.was_marked_from(old @boxes, @tree, top)
+    invariant every other in 0..@tree.size() {
+      if @tree.is_live(other) and @placements.stale[other] { @boxes.stale[other] }
+    }
+
     if @placements.is_stale(slot) and @journal.has_moved(slot) {
       walk.advance(@tree, :past_branch)
       continue
@@ -419,7 +483,15 @@ fn Scene.mark_moved(edit self, top: Slot) {
 
     @journal.change(@tree.handle(slot)).moved = true
     @placements.mark_stale(slot)
+    prove every other in 0..@tree.size() {
+      if @tree.descends(slot, other) { @tree.are_in_line(other, top) }
+    } by {
+      @tree.ancestors_are_in_line(slot, other, top)
+    }
+
     @boxes.mark_stale(@tree, slot)
     walk.advance(@tree, :into_branch)
   }
+
+  proof @boxes.stays_sound(@tree, @placements, @visibility, old @boxes, (old self).inputs())
 }

@@ -38,6 +38,25 @@ pub spec fn Scene.can_be_seen(self, node: Node) -> Bool {
   }
 }
 
+spec type Counted = all | visible
+
+// True if the box holds that of each counted node in the branch, as that truly lies in the world.
+// The branch's bounds are the one box that's held by just the boxes that this is true of.
+spec fn Scene.branch_fits(self, top: Node, counted: Counted, box: Bounds<F64>) -> Bool {
+  every slot in 0..@tree.size() {
+    if @tree.descends(slot, top.slot) and (counted == :all or @visibility.visible[slot]) {
+      holds(box, placed(@boxes.own[slot], placements.true_world(@tree, @placements.locals, slot)))
+    }
+  }
+}
+
+const farthest = vec3(F64.max_value(), F64.max_value(), F64.max_value())
+const finite_space = Bounds { low: -farthest, high: farthest }
+
+spec fn Scene.inputs(self) -> Inputs {
+  Inputs { tree: @tree, placements: @placements, visibility: @visibility }
+}
+
 // True if the node or one of its ancestors has a scale of zero.
 spec fn Scene.has_flat_ancestor(self, node: Node) -> Bool {
   any ancestor: Node {

@@ -1,9 +1,11 @@
 // Each node's own box, and the boxes around its branch, which are only worked out when needed.
 
-import vectors { vec3 }
+part box_proofs
+
+import vectors { Vec3, vec3 }
 import extra/space { Affine, Bounds }
-import ./placements { Placements }
-import ./tree { Slot, Tree, Walk }
+import ./placements { Placements, fresh_world_is_true, true_world }
+import ./tree { Slot, Tree, Walk, root }
 import ./visibility { Visibility }
 
 // The boxes around a node and its descendants, in the world. `shown` leaves out the hidden branches
@@ -11,26 +13,95 @@ import ./visibility { Visibility }
 // stale.
 pub data Extent { all: Bounds<F64>, shown: Bounds<F64> }
 
+const no_extent = Extent { all: Bounds.empty(), shown: Bounds.empty() }
+
 // The ancestors of a stale node are stale too. A node with no box of its own has the empty one.
 pub type Boxes {
-  own: List<Bounds<F64>> = [],
-  extents: List<Extent> = [],
-  stale: List<Bool> = [],
+  pub readonly own: List<Bounds<F64>>,
+  pub readonly extents: List<Extent>,
+  pub readonly stale: List<Bool>,
   // Scratch space, which is kept so that a query doesn't allocate.
   visited: List<Slot> = [],
   pub readonly refresh_count: Int = 0,
+}
+  claim @extents.size == @own.size and @stale.size == @own.size
+  claim every box in @own { is_proper(box) }
+  claim every extent in @extents { is_proper(extent.all) and is_proper(extent.shown) }
+
+// True if each extent that isn't stale follows from the node's own box and its children's extents.
+pub spec fn Boxes.is_sound(
+  self,
+  tree: Tree,
+  placements: Placements,
+  visibility: Visibility,
+) -> Bool {
+  tree.rises(@stale, root)
+    and placements.stale.size == tree.size()
+    and visibility.hidden.size == tree.size()
+    and every slot in 0..tree.size() {
+      if tree.is_live(slot) and not @stale[slot] {
+        own = placed(@own[slot], placements.worlds[slot])
+        not placements.stale[slot] and is_union(tree, visibility.hidden, @extents, slot, own)
+      }
+    }
+}
+
+// True if all that has changed is that some ancestors or descendants of `top` were marked stale.
+pub spec fn Boxes.was_marked_from(self, before: Boxes, tree: Tree, top: Slot) -> Bool {
+  identical(@own, before.own)
+    and identical(@extents, before.extents)
+    and every slot in 0..@stale.size {
+      @stale[slot] == before.stale[slot] or (@stale[slot] and tree.are_in_line(slot, top))
+    }
+}
+
+// True if `inner` is empty, or lies inside `outer`.
+pub spec fn holds(outer: Bounds<F64>, inner: Bounds<F64>) -> Bool {
+  opaque
+  not is_ordered(inner.low, inner.high)
+    or (is_ordered(outer.low, inner.low) and is_ordered(inner.high, outer.high))
+}
+
+spec fn is_ordered(a: Vec3<F64>, b: Vec3<F64>) -> Bool { a.x <= b.x and a.y <= b.y and a.z <= b.z }
+
+// The box around a node's own box, as that lies in the world.
+pub spec fn placed(box: Bounds<F64>, world: Affine<F64>) -> Bounds<F64> {
+  opaque
+
+  claim if is_proper(box) { is_proper(result) and result.is_empty() == box.is_empty() }
+
+  in_world(box, world)
 }
 
 pub fn is_valid_box(box: Bounds<F64>) -> Bool { is_finite(box) and not box.is_empty() }
 
 pub fn is_finite(box: Bounds<F64>) -> Bool { box.low.is_finite() and box.high.is_finite() }
 
-pub fn Boxes.new() -> Boxes { Boxes {} }
+// It starts with the root.
+pub fn Boxes.new() -> Boxes {
+  Boxes { own: [Bounds.empty()], extents: [no_extent], stale: [true] }
+}
 
 pub fn Boxes.add(edit self, tree: Tree, slot: Slot, box: Bounds<F64>?) {
+  proved require tree.is_live(slot), tree.size() == max(@own.size, slot + 1), slot <= @own.size
+  proved require every other in 0..@own.size {
+    if other != slot and tree.is_live(other) and @stale[other] {
+      tree.parent_of(other) < @own.size and @stale[tree.parent_of(other)]
+    }
+  }
+
+  proved require is_proper(box else Bounds.empty())
+  claim tree.rises(@stale, root) and @stale[slot] and identical(@own[slot], box else Bounds.empty())
+  claim every other in 0..old @own.size {
+    other == slot
+      or (identical(@own[other], old @own[other])
+        and identical(@extents[other], old @extents[other])
+        and (@stale[other] == old @stale[other] or (@stale[other] and tree.descends(slot, other))))
+  }
+
   count = Int(slot) + 1
   @own.grow_to(count, Bounds.empty())
-  @extents.grow_to(count, Extent { all: Bounds.empty(), shown: Bounds.empty() })
+  @extents.grow_to(count, no_extent)
   @stale.grow_to(count, true)
   @set_box(tree, slot, box)
 }
@@ -40,20 +111,41 @@ pub fn Boxes.box(self, slot: Slot) -> Bounds<F64>? {
 }
 
 pub fn Boxes.set_box(edit self, tree: Tree, slot: Slot, box: Bounds<F64>?) {
+  proved require tree.is_live(slot), tree.rises(@stale, slot), is_proper(box else Bounds.empty())
+
   @own[slot] = box else Bounds.empty()
   @mark_stale(tree, slot)
 }
 
 // Marks a node and its ancestors.
 pub fn Boxes.mark_stale(edit self, tree: Tree, slot: Slot) {
+  proved require tree.is_live(slot), tree.rises(@stale, slot)
+
   @stale[slot] = true
   @mark_ancestors_stale(tree, slot)
 }
 
 pub fn Boxes.mark_ancestors_stale(edit self, tree: Tree, slot: Slot) {
+  proved require tree.is_live(slot), tree.rises(@stale, slot)
+  claim tree.rises(@stale, root) and @stale[tree.parent_of(slot)]
+  claim every other in 0..tree.size() {
+    @stale[other] == old @stale[other] or (@stale[other] and tree.descends(slot, other))
+  }
+
+  spec var below: Int = slot
   var at = tree.parent(slot)
   while not @stale[at] {
+    invariant tree.descends(slot, below)
+      and at == tree.parent_of(below)
+      and tree.rises(@stale, below)
+    invariant below == slot or @stale[tree.parent_of(slot)]
+    invariant every other in 0..tree.size() {
+      @stale[other] == old @stale[other] or (@stale[other] and tree.descends(slot, other))
+    }
+
+    proof tree.parent_is_ancestor(slot, below)
     @stale[at] = true
+    spec below = at
     at = tree.parent(at)
   }
 }
@@ -67,43 +159,142 @@ pub fn Boxes.extent(
   visibility: Visibility,
   top: Slot,
 ) -> Extent {
-  proved require tree.is_live(top), placements.is_sound(tree)
+  proved require tree.is_live(top),
+    placements.is_sound(tree),
+    @is_sound(tree, placements, visibility)
   claim placements.is_sound(tree) and identical(placements.locals, old placements.locals)
-
-  @visited.clear()
-  var walk = Walk(top)
-  while walk.at is some(slot) {
-    invariant walk.is_in(tree, top)
-    invariant placements.is_sound(tree) and identical(placements.locals, old placements.locals)
-
-    if slot != top { @visited.push(slot) }
-    if not @stale[slot] {
-      walk.advance(tree, :past_branch)
-      continue
-    }
-
-    box = in_world(@own[slot], placements.world(tree, slot))
-    @extents[slot] = Extent { all: box, shown: box }
-    @stale[slot] = false
-    @refresh_count += 1
-    walk.advance(tree, :into_branch)
+  claim @is_sound(tree, placements, visibility) and identical(@own, old @own)
+  claim identical(result, @extents[top])
+  claim every slot in 0..tree.size() {
+    @stale[slot] == (old @stale[slot] and not tree.descends(slot, top))
   }
 
-  // In reverse, each node's extent is complete before it's added to its parent's.
-  for slot in reverse @visited {
-    child = @extents[slot]
-    edit parent = @extents[tree.parent(slot)]
-    parent.all = parent.all.union(child.all)
-    if not visibility.is_hidden(slot) { parent.shown = parent.shown.union(child.shown) }
+  spec before = self
+  @start_extents(tree, edit placements, top)
+  spec started = @extents
+  @gather_extents(tree, visibility)
+  prove every slot in 0..tree.size() {
+    if tree.descends(slot, top) and before.stale[slot] {
+      is_union(tree, visibility.hidden, @extents, slot, placed(@own[slot], placements.worlds[slot]))
+    }
+  } by {
+    if tree.descends(slot, top) and before.stale[slot] {
+      gathering_makes_union(
+        tree,
+        visibility.hidden,
+        started,
+        @extents,
+        @visited,
+        slot,
+        placed(@own[slot], placements.worlds[slot]),
+      )
+    }
+  }
+
+  prove every slot in 0..tree.size() {
+    if tree.is_live(slot) and not before.stale[slot] {
+      is_union(tree, visibility.hidden, @extents, slot, placed(@own[slot], placements.worlds[slot]))
+    }
+  } by {
+    if tree.is_live(slot) and not before.stale[slot] {
+      union_is_unchanged(
+        tree,
+        visibility.hidden,
+        before.extents,
+        tree,
+        visibility.hidden,
+        @extents,
+        slot,
+        placed(@own[slot], placements.worlds[slot]),
+      )
+    }
   }
 
   @extents[top]
 }
 
+// Sets each stale extent in the branch to just the node's own box, and lists those nodes' children
+// in `visited`.
+fn Boxes.start_extents(edit self, tree: Tree, edit placements: Placements, top: Slot) {
+  proved require tree.is_live(top), placements.is_sound(tree), tree.rises(@stale, root)
+  claim placements.is_sound(tree) and placements.was_refreshed_from(old placements)
+  claim @has_started(old self, tree, placements, Walk.over(top))
+  claim @lists_children(old @stale, tree, Walk.over(top))
+
+  @visited.clear()
+  var walk = Walk(top)
+  while walk.at is some(slot) {
+    invariant walk.is_in(tree, top)
+    invariant placements.is_sound(tree) and placements.was_refreshed_from(old placements)
+    invariant @has_started(old self, tree, placements, walk)
+    invariant @lists_children(old @stale, tree, walk)
+    invariant if walk.at is some(at) { at == top or walk.has_passed(tree, tree.parent_of(at)) }
+    invariant every other in 0..tree.size() {
+      parent = tree.parent_of(other)
+      if walk.awaits(tree, other) and walk.has_passed(tree, parent) { old @stale[parent] }
+    }
+
+    if slot != top { @visited.push(slot) }
+    if not @stale[slot] {
+      prove every other in 0..tree.size() {
+        not (tree.descends(other, slot) and old @stale[other])
+      } by {
+        tree.flag_rises(old @stale, other, slot)
+      }
+
+      walk.advance(tree, :past_branch)
+      continue
+    }
+
+    box = in_world(@own[slot], placements.world(tree, slot))
+    prove identical(box, placed(@own[slot], placements.worlds[slot]))
+    @extents[slot] = Extent { all: box, shown: box }
+    @stale[slot] = false
+    @refresh_count += 1
+    walk.advance(tree, :into_branch)
+  }
+}
+
+// Adds the extent of each node in `visited` to its parent's.
+fn Boxes.gather_extents(edit self, tree: Tree, visibility: Visibility) {
+  proved require @own.size == tree.size(), visibility.hidden.size == tree.size()
+  proved require lists_parents_first(tree, @visited)
+  claim has_gathered(tree, visibility.hidden, old @extents, @extents, @visited, 0)
+
+  // In reverse, each node's extent is complete before it's added to its parent's.
+  for done, slot in reverse @visited {
+    invariant has_gathered(tree, visibility.hidden, old @extents, @extents, @visited, done)
+    invariant every extent in @extents { is_proper(extent.all) and is_proper(extent.shown) }
+
+    spec before = @extents
+    child = @extents[slot]
+    edit parent = @extents[tree.parent(slot)]
+    parent = parent.with_child(child, visibility.is_hidden(slot))
+    proof gathers_one_more(tree, visibility.hidden, old @extents, before, @extents, @visited, done)
+  }
+}
+
+fn Extent.with_child(self, child: Extent, is_hidden: Bool) -> Extent {
+  claim if is_proper(@all)
+      and is_proper(@shown)
+      and is_proper(child.all)
+      and is_proper(child.shown) {
+    is_proper(result.all) and is_proper(result.shown) and is_merged(result, self, child, is_hidden)
+  } by {
+    union_holds_both(@all, child.all)
+    union_holds_both(@shown, child.shown)
+  }
+
+  Extent {
+    all: @all.union(child.all),
+    shown: if is_hidden { @shown } else { @shown.union(child.shown) },
+  }
+}
+
 // A box that overflows becomes all of space, since a union might silently drop a NaN.
 fn in_world(box: Bounds<F64>, world: Affine<F64>) -> Bounds<F64> {
   if box.is_empty() { return box }
-  placed = world.transform_bounds(box)
+  moved = world.transform_bounds(box)
   far = vec3(F64.infinity(), F64.infinity(), F64.infinity())
-  if is_finite(placed) { placed } else { Bounds { low: -far, high: far } }
+  if is_valid_box(moved) { moved } else { Bounds { low: -far, high: far } }
 }

@@ -1,6 +1,6 @@
 // What has changed in the current frame.
 
-import ./tree { Node, Slot }
+import ./tree { Node, Slot, Tree, Walk }
 
 // What happened to a node during a frame. For a new node, all of these are true.
 pub data Change {
@@ -54,6 +54,19 @@ pub fn Journal.change(edit self, node: Node) -> edit Change {
 
 pub fn Journal.has_moved(self, slot: Slot) -> Bool {
   @positions[slot] is some(position) and @frame.changed[position].moved
+}
+
+// Records that a node and its descendants are about to be deleted.
+pub fn Journal.remove_branch(edit self, tree: Tree, top: Slot) {
+  proved require tree.is_live(top)
+
+  var walk = Walk(top)
+  while walk.at is some(slot) {
+    invariant walk.is_in(tree, top)
+
+    @remove(tree.handle(slot))
+    walk.advance(tree, :into_branch)
+  }
 }
 
 pub fn Journal.remove(edit self, node: Node) {

@@ -33,6 +33,13 @@ pub spec fn Placements.is_sound(self, tree: Tree) -> Bool {
   worlds_are_sound(tree, @locals, @worlds, @stale)
 }
 
+// True if all that has changed is that some stale world transforms were worked out.
+pub spec fn Placements.was_refreshed_from(self, before: Placements) -> Bool {
+  identical(@locals, before.locals) and every slot in 0..@locals.size {
+    before.stale[slot] or (not @stale[slot] and identical(@worlds[slot], before.worlds[slot]))
+  }
+}
+
 // It starts with the root.
 pub fn Placements.new() -> Placements {
   Placements { locals: [Transform {}], worlds: [Affine.identity()], stale: [true] }

@@ -76,6 +76,18 @@ pub spec fn Tree.parent_of(self, slot: Int) -> Int {
   if @is_live(slot) { @entries[slot].parent } else { root }
 }
 
+// True if one of the nodes descends from the other.
+pub spec fn Tree.are_in_line(self, a: Int, b: Int) -> Bool { @descends(a, b) or @descends(b, a) }
+
+// True if all that has changed is that the node has that parent.
+pub spec fn Tree.was_moved_from(self, before: Tree, slot: Slot, parent: Slot) -> Bool {
+  only_links_changed(before.entries, @entries, slot) and @parent_of(slot) == parent
+}
+
+pub spec fn Tree.is_child(self, slot: Int, parent: Int) -> Bool {
+  slot != root and @is_live(slot) and @parent_of(slot) == parent
+}
+
 // True if the slot is empty in both trees, or has the same node with the same parent.
 pub spec fn Tree.agrees_on(self, other: Tree, slot: Int) -> Bool {
   if not @is_live(slot) { return not other.is_live(slot) }
@@ -85,6 +97,13 @@ pub spec fn Tree.agrees_on(self, other: Tree, slot: Int) -> Bool {
 // A number that's greater for a node than for its parent.
 pub spec fn Tree.level(self, slot: Int) -> Int {
   if @is_live(slot) { @ranks.levels[slot] } else { 0 }
+}
+
+// A number that's less for a node than for its parent, and is never negative.
+pub spec fn Tree.height(self, slot: Int) -> Int {
+  claim result >= 0
+
+  greatest(@ranks.levels) - @level(slot)
 }
 
 pub fn Tree.handle(self, slot: Slot) -> Node {

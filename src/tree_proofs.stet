@@ -198,3 +198,32 @@ pub proof fn Tree.flag_reaches(self, flags: [Bool], slot: Int, top: Int) {
 
   if slot != root and @is_live(slot) { @flag_reaches(flags, @parent_of(slot), top) }
 }
+
+// True if each node's parent has the flag whenever the node does, except perhaps for one node's.
+pub spec fn Tree.rises(self, flags: [Bool], exception: Int) -> Bool {
+  flags.size == @size() and every slot in 0..@size() {
+    if slot != exception and @is_live(slot) and flags[slot] { flags[@parent_of(slot)] }
+  }
+}
+
+pub proof fn Tree.flag_rises(self, flags: [Bool], slot: Int, top: Int) {
+  require @rises(flags, root)
+  decreases @level(slot)
+  claim if @descends(slot, top) and flags[slot] { flags[top] }
+
+  if slot != root and @is_live(slot) { @flag_rises(flags, @parent_of(slot), top) }
+}
+
+pub proof fn Tree.ancestors_are_in_line(self, slot: Int, a: Int, b: Int) {
+  decreases @level(slot)
+  claim if @descends(slot, a) and @descends(slot, b) { @are_in_line(a, b) }
+
+  if slot != root and @is_live(slot) { @ancestors_are_in_line(@parent_of(slot), a, b) }
+}
+
+spec fn greatest(levels: [Int]) -> Int {
+  claim result >= 0 and every level in levels { level <= result }
+
+  last = levels.last() else return 0
+  max(greatest(levels[..levels.size - 1]), last)
+}

@@ -80,3 +80,12 @@ pub proof fn Visibility.goes_by_ancestors(self, tree: Tree, slot: Int) {
 
   if slot != root { @goes_by_ancestors(tree, tree.parent_of(slot)) }
 }
+
+pub proof fn Visibility.hides_branch(self, tree: Tree, top: Int) {
+  require @is_sound(tree), tree.is_live(top)
+  claim every slot in 0..tree.size() {
+    if tree.descends(slot, top) and @visible[slot] { @visible[top] }
+  } by {
+    tree.flag_rises(@visible, slot, top)
+  }
+}

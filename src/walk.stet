@@ -3,11 +3,14 @@
 part of tree
 
 // `at` is the node to visit, or none once the walk is over. The tree mustn't change meanwhile.
-pub type Walk { top: Slot, pub readonly at: Slot? }
+pub type Walk { pub readonly top: Slot, pub readonly at: Slot? }
 
 pub type Way = into_branch | past_branch
 
 pub fn Walk.new(top: Slot) -> Walk { Walk { top, at: top } }
+
+// A walk that has passed the whole branch.
+pub spec fn Walk.over(top: Slot) -> Walk { Walk { top, at: none } }
 
 // True if this is a walk of the tree's branch at `top`.
 pub spec fn Walk.is_in(self, tree: Tree, top: Slot) -> Bool {

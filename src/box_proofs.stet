@@ -1,0 +1,393 @@
+// Why a cached extent is right. None of this is in a build.
+//
+// A box is known by the boxes that hold it, since the union of some boxes is held by just those
+// that hold them all. That way, the order in which they were added doesn't matter.
+
+part of boxes
+
+// A box to hold up against one of an extent's two.
+pub spec data Probe { box: Bounds<F64>, is_of_shown: Bool }
+
+pub spec fn Probe.holds(self, extent: Extent) -> Bool {
+  holds(@box, if @is_of_shown { extent.shown } else { extent.all })
+}
+
+spec fn Probe.holds_child(self, extent: Extent, is_hidden: Bool) -> Bool {
+  (@is_of_shown and is_hidden) or @holds(extent)
+}
+
+// It has no NaN, which a union could drop, and if it's empty, it adds nothing to a union.
+pub spec fn is_proper(box: Bounds<F64>) -> Bool {
+  opaque
+  box == Bounds.empty() or is_ordered(box.low, box.high)
+}
+
+proof fn union_holds_both(a: Bounds<F64>, b: Bounds<F64>) {
+  claim if is_proper(a) and is_proper(b) { is_proper(a.union(b)) }
+  claim if is_proper(a) and is_proper(b) {
+    every box: Bounds<F64> { holds(box, a.union(b)) == (holds(box, a) and holds(box, b)) }
+  }
+}
+
+spec fn is_merged(merged: Extent, parent: Extent, child: Extent, is_hidden: Bool) -> Bool {
+  every probe: Probe {
+    probe.holds(merged) == (probe.holds(parent) and probe.holds_child(child, is_hidden))
+  }
+}
+
+// True if the node's extent is the union of its own box and its children's extents.
+pub spec fn is_union(
+  tree: Tree,
+  hidden: [Bool],
+  extents: [Extent],
+  slot: Int,
+  own: Bounds<F64>,
+) -> Bool {
+  opaque
+
+  require hidden.size == tree.size(), extents.size == tree.size(), tree.is_live(slot)
+
+  every probe: Probe {
+    probe.holds(extents[slot])
+      == (holds(probe.box, own) and every child in 0..tree.size() {
+        if tree.is_child(child, slot) { probe.holds_child(extents[child], hidden[child]) }
+      })
+  }
+}
+
+pub proof fn union_is_unchanged(
+  tree: Tree,
+  hidden: [Bool],
+  extents: [Extent],
+  new_tree: Tree,
+  new_hidden: [Bool],
+  new_extents: [Extent],
+  slot: Int,
+  own: Bounds<F64>,
+) {
+  require hidden.size == tree.size(), extents.size == tree.size(), tree.is_live(slot)
+  require new_hidden.size == new_tree.size(),
+    new_extents.size == new_tree.size(),
+    new_tree.is_live(slot)
+  require is_union(tree, hidden, extents, slot, own), identical(new_extents[slot], extents[slot])
+  require every child in 0..max(tree.size(), new_tree.size()) {
+    if tree.is_child(child, slot) or new_tree.is_child(child, slot) {
+      tree.is_child(child, slot)
+        and new_tree.is_child(child, slot)
+        and new_hidden[child] == hidden[child]
+        and identical(new_extents[child], extents[child])
+    }
+  }
+
+  claim is_union(new_tree, new_hidden, new_extents, slot, own)
+
+  unfold is_union(tree, hidden, extents, slot, own)
+  unfold is_union(new_tree, new_hidden, new_extents, slot, own)
+}
+
+// All that an extent depends on.
+pub spec data Inputs { tree: Tree, placements: Placements, visibility: Visibility }
+
+// An edit may do anything to the stale nodes, and to which children they have.
+pub proof fn Boxes.stays_sound(
+  self,
+  tree: Tree,
+  placements: Placements,
+  visibility: Visibility,
+  before: Boxes,
+  then: Inputs,
+) {
+  require before.is_sound(then.tree, then.placements, then.visibility), tree.rises(@stale, root)
+  require placements.stale.size == tree.size(), visibility.hidden.size == tree.size()
+  require every slot in 0..tree.size() {
+    if tree.is_live(slot) and not @stale[slot] {
+      then.tree.is_live(slot)
+        and not before.stale[slot]
+        and not placements.stale[slot]
+        and identical(@own[slot], before.own[slot])
+        and identical(@extents[slot], before.extents[slot])
+        and identical(placements.worlds[slot], then.placements.worlds[slot])
+    }
+  }
+
+  require every child in 1..max(tree.size(), then.tree.size()) {
+    if @has_fresh_parent(tree, child, tree) or @has_fresh_parent(tree, child, then.tree) {
+      tree.agrees_on(then.tree, child) and visibility.hidden[child] == then.visibility.hidden[child]
+    }
+  }
+
+  claim @is_sound(tree, placements, visibility)
+
+  prove every slot in 0..tree.size() {
+    if tree.is_live(slot) and not @stale[slot] {
+      is_union(tree, visibility.hidden, @extents, slot, placed(@own[slot], placements.worlds[slot]))
+    }
+  } by {
+    if tree.is_live(slot) and not @stale[slot] {
+      union_is_unchanged(
+        then.tree,
+        then.visibility.hidden,
+        before.extents,
+        tree,
+        visibility.hidden,
+        @extents,
+        slot,
+        placed(@own[slot], placements.worlds[slot]),
+      )
+    }
+  }
+}
+
+// True if the parent that the child has in `of` is in the tree, and isn't stale.
+spec fn Boxes.has_fresh_parent(self, tree: Tree, child: Int, of: Tree) -> Bool {
+  require @stale.size == tree.size()
+
+  of.is_live(child) and tree.is_live(of.parent_of(child)) and not @stale[of.parent_of(child)]
+}
+
+// True if the stale nodes that the walk has passed have just their own boxes, and no other changed.
+spec fn Boxes.has_started(
+  self,
+  before: Boxes,
+  tree: Tree,
+  placements: Placements,
+  walk: Walk,
+) -> Bool {
+  identical(@own, before.own)
+    and @own.size == tree.size()
+    and placements.stale.size == tree.size()
+    and every slot in 0..tree.size() {
+      if before.stale[slot] and walk.has_passed(tree, slot) {
+        own = placed(@own[slot], placements.worlds[slot])
+        not @stale[slot]
+          and not placements.stale[slot]
+          and identical(@extents[slot], Extent { all: own, shown: own })
+      } else {
+        @stale[slot] == before.stale[slot] and identical(@extents[slot], before.extents[slot])
+      }
+    }
+}
+
+// True if `visited` has just those children of stale nodes that the walk has passed.
+spec fn Boxes.lists_children(self, stale: [Bool], tree: Tree, walk: Walk) -> Bool {
+  stale.size == tree.size()
+    and lists_parents_first(tree, @visited)
+    and (every slot in @visited {
+      parent = tree.parent_of(slot)
+      walk.has_passed(tree, slot) and walk.has_passed(tree, parent) and stale[parent]
+    })
+    and every slot in 1..tree.size() {
+      parent = tree.parent_of(slot)
+      if walk.has_passed(tree, slot) and slot != walk.top and stale[parent] {
+        any listed in @visited { listed == slot }
+      }
+    }
+}
+
+spec fn lists_parents_first(tree: Tree, slots: [Slot]) -> Bool {
+  (every slot in slots { slot != root and tree.is_live(slot) }) and every later in 0..slots.size {
+    every earlier in 0..later { tree.parent_of(slots[earlier]) != slots[later] }
+  }
+}
+
+// True if the extents of `children[from..]` have been added to their parents'.
+spec fn has_gathered(
+  tree: Tree,
+  hidden: [Bool],
+  start: [Extent],
+  extents: [Extent],
+  children: [Slot],
+  from: Int,
+) -> Bool {
+  hidden.size == tree.size()
+    and start.size == tree.size()
+    and extents.size == tree.size()
+    and 0 <= from <= children.size
+    and lists_parents_first(tree, children)
+    and every slot in 0..tree.size() {
+      has_gathered_at(tree, hidden, start, extents, children, from, slot)
+        and (identical(extents[slot], start[slot])
+          or any child in children { tree.parent_of(child) == slot })
+    }
+}
+
+spec fn has_gathered_at(
+  tree: Tree,
+  hidden: [Bool],
+  start: [Extent],
+  extents: [Extent],
+  children: [Slot],
+  from: Int,
+  slot: Int,
+) -> Bool {
+  opaque
+
+  require hidden.size == tree.size(), start.size == tree.size(), extents.size == tree.size()
+  require 0 <= from, 0 <= slot < tree.size(), every child in children { tree.is_live(child) }
+
+  every probe: Probe {
+    probe.holds(extents[slot])
+      == (probe.holds(start[slot]) and every i in from..children.size {
+        child = children[i]
+        if tree.parent_of(child) == slot { probe.holds_child(extents[child], hidden[child]) }
+      })
+  }
+}
+
+proof fn gathers_one_more(
+  tree: Tree,
+  hidden: [Bool],
+  start: [Extent],
+  before: [Extent],
+  after: [Extent],
+  children: [Slot],
+  at: Int,
+) {
+  require 0 <= at < children.size, has_gathered(tree, hidden, start, before, children, at + 1)
+
+  spec child = children[at]
+  spec parent = tree.parent_of(child)
+
+  require after.size == before.size,
+    is_merged(after[parent], before[parent], before[child], hidden[child])
+  require every slot in 0..tree.size() { slot == parent or identical(after[slot], before[slot]) }
+
+  claim has_gathered(tree, hidden, start, after, children, at)
+
+  prove every i in at..children.size { identical(after[children[i]], before[children[i]]) }
+  prove every slot in 0..tree.size() {
+    has_gathered_at(tree, hidden, start, after, children, at, slot)
+  } by {
+    unfold has_gathered_at(tree, hidden, start, before, children, at + 1, slot)
+    unfold has_gathered_at(tree, hidden, start, after, children, at, slot)
+    cases slot == parent
+  }
+}
+
+proof fn gathering_makes_union(
+  tree: Tree,
+  hidden: [Bool],
+  start: [Extent],
+  extents: [Extent],
+  children: [Slot],
+  slot: Int,
+  own: Bounds<F64>,
+) {
+  require tree.is_live(slot), has_gathered(tree, hidden, start, extents, children, 0)
+  require identical(start[slot], Extent { all: own, shown: own })
+  require every child in 0..tree.size() {
+    if tree.is_child(child, slot) {
+      any listed in children { listed == child }
+    }
+  }
+
+  claim is_union(tree, hidden, extents, slot, own)
+
+  unfold has_gathered_at(tree, hidden, start, extents, children, 0, slot)
+  unfold is_union(tree, hidden, extents, slot, own)
+}
+
+// No box is left out of the extent of a node that's above it.
+proof fn Boxes.extent_holds_descendant(self, inputs: Inputs, probe: Probe, slot: Int, top: Int) {
+  spec tree = inputs.tree
+
+  require @is_sound(tree, inputs.placements, inputs.visibility), inputs.visibility.is_sound(tree)
+  require tree.descends(slot, top), not @stale[top], probe.holds(@extents[top])
+  require not probe.is_of_shown or inputs.visibility.visible[slot]
+  decreases tree.level(slot)
+
+  claim not @stale[slot] and probe.holds(@extents[slot])
+  claim holds(probe.box, placed(@own[slot], inputs.placements.worlds[slot]))
+
+  parent = tree.parent_of(slot)
+  if slot != top {
+    @extent_holds_descendant(inputs, probe, parent, top)
+    unfold is_union(
+      tree,
+      inputs.visibility.hidden,
+      @extents,
+      parent,
+      placed(@own[parent], inputs.placements.worlds[parent]),
+    )
+  }
+
+  unfold is_union(
+    tree,
+    inputs.visibility.hidden,
+    @extents,
+    slot,
+    placed(@own[slot], inputs.placements.worlds[slot]),
+  )
+}
+
+// An extent is no larger than the boxes below it make it.
+proof fn Boxes.extent_is_tight(self, inputs: Inputs, probe: Probe, slot: Int, top: Int) {
+  spec tree = inputs.tree
+
+  require @is_sound(tree, inputs.placements, inputs.visibility), inputs.visibility.is_sound(tree)
+  require inputs.placements.is_sound(tree), @branch_fits(inputs, probe, top)
+  require tree.descends(slot, top), not @stale[slot]
+  require not probe.is_of_shown or inputs.visibility.visible[slot]
+  decreases tree.height(slot)
+
+  claim probe.holds(@extents[slot])
+
+  fresh_world_is_true(inputs.placements, tree, slot)
+  prove every child in 0..tree.size() {
+    if tree.is_child(child, slot) {
+      probe.holds_child(@extents[child], inputs.visibility.hidden[child])
+    }
+  } by {
+    if tree.is_child(child, slot) and not (probe.is_of_shown and inputs.visibility.hidden[child]) {
+      @extent_is_tight(inputs, probe, child, top)
+    }
+  }
+
+  unfold is_union(
+    tree,
+    inputs.visibility.hidden,
+    @extents,
+    slot,
+    placed(@own[slot], inputs.placements.worlds[slot]),
+  )
+}
+
+// True if the probe holds the box of each node in the branch, or of each that's visible.
+pub spec fn Boxes.branch_fits(self, inputs: Inputs, probe: Probe, top: Int) -> Bool {
+  Inputs { tree, placements, visibility } = inputs
+  if @own.size != tree.size()
+      or placements.locals.size != tree.size()
+      or visibility.visible.size != tree.size() {
+    return false
+  }
+
+  every slot in 0..tree.size() {
+    if tree.descends(slot, top) and (not probe.is_of_shown or visibility.visible[slot]) {
+      holds(probe.box, placed(@own[slot], true_world(tree, placements.locals, slot)))
+    }
+  }
+}
+
+pub proof fn Boxes.fresh_extent_is_true(self, inputs: Inputs, probe: Probe, top: Int) {
+  spec tree = inputs.tree
+
+  require @is_sound(tree, inputs.placements, inputs.visibility), inputs.visibility.is_sound(tree)
+  require inputs.placements.is_sound(tree), tree.is_live(top), not @stale[top]
+  require not probe.is_of_shown or inputs.visibility.visible[top]
+
+  claim probe.holds(@extents[top]) == @branch_fits(inputs, probe, top)
+
+  if @branch_fits(inputs, probe, top) { @extent_is_tight(inputs, probe, top, top) }
+  if probe.holds(@extents[top]) {
+    prove every slot in 0..tree.size() {
+      if tree.descends(slot, top) and (not probe.is_of_shown or inputs.visibility.visible[slot]) {
+        holds(probe.box, placed(@own[slot], true_world(tree, inputs.placements.locals, slot)))
+      }
+    } by {
+      if tree.descends(slot, top) and (not probe.is_of_shown or inputs.visibility.visible[slot]) {
+        @extent_holds_descendant(inputs, probe, slot, top)
+        fresh_world_is_true(inputs.placements, tree, slot)
+      }
+    }
+  }
+}
