@@ -75,6 +75,11 @@ export fn Scene.create(edit self, parent: Node, local: Transform) -> Node fails 
   claim (fails :no_such_node) == not (old self).has(parent)
   claim if fails { identical(self, old self) }
   claim if succeeds { @has(result) and not (old self).has(result) }
+  claim @keeps_settings(old self)
+  claim if succeeds {
+    @settings(result.slot)
+      == Settings { parent: parent.slot, local, box: Bounds.empty(), is_hidden: false }
+  }
 
   parent_slot = @slot_of(parent)
   if not local.is_valid() { fail :invalid_transform }
@@ -90,6 +95,7 @@ export fn Scene.clone(edit self, node: Node) -> Node fails Problem {
   claim @keeps_handles(old self)
   claim (fails :no_such_node) == not (old self).has(node)
   claim if fails { identical(self, old self) }
+  claim @keeps_settings(old self)
 
   top = @slot_of(node)
   if top == tree.root { fail :is_root }
@@ -100,6 +106,10 @@ export fn Scene.clone(edit self, node: Node) -> Node fails Problem {
   var path: List<Cloned> = [@clone_one(top, @tree.parent(top))]
   for original in originals[1..] {
     invariant every cloned in path { @tree.is_live(cloned.clone) }
+    invariant @keeps_handles(old self) and @keeps_settings(old self)
+    invariant every slot in 0..old @tree.size() {
+      if old @tree.is_live(slot) { @tree.agrees_on(old @tree, slot) }
+    }
 
     while path[path.size - 1].original != @tree.parent(original) { _ = path.pop() }
     path.push(@clone_one(original, path[path.size - 1].clone))
@@ -123,6 +133,8 @@ export fn Scene.delete(edit self, node: Node) fails Problem {
     }
   }
 
+  claim @keeps_settings(old self)
+
   slot = @slot_of(node)
   if slot == tree.root { fail :is_root }
 
@@ -137,6 +149,9 @@ export fn Scene.set_local(edit self, node: Node, local: Transform) fails Problem
   claim @keeps_handles(old self)
   claim (fails :no_such_node) == not (old self).has(node)
   claim if fails { identical(self, old self) }
+  claim if succeeds {
+    @only_sets(old self, node, Settings { ..(old self).settings(node.slot), local })
+  }
 
   slot = @slot_of(node)
   if not local.is_valid() { fail :invalid_transform }
@@ -154,6 +169,9 @@ export fn Scene.reparent(edit self, node: Node, parent: Node) fails Problem {
   claim if fails { identical(self, old self) }
   claim if fails { fails :no_such_node | :cycle }
   claim if succeeds { @parent(node) == parent }
+  claim if succeeds {
+    @only_sets(old self, node, Settings { ..(old self).settings(node.slot), parent: parent.slot })
+  }
 
   @check_reparent(node, parent)
   if @tree.parent(node.slot) != parent.slot { @attach(node.slot, parent.slot) }
@@ -173,6 +191,13 @@ export fn Scene.reparent_in_place(edit self, node: Node, parent: Node) fails Pro
   }
 
   claim if (old self).has_flat_ancestor(parent) { fails }
+  claim if succeeds {
+    @only_sets(old self, node, Settings {
+      ..(old self).settings(node.slot),
+      parent: parent.slot,
+      local: @local(node),
+    })
+  }
 
   @check_reparent(node, parent)
   world = @world_of(node.slot)
@@ -196,6 +221,9 @@ export fn Scene.set_hidden(edit self, node: Node, is_hidden: Bool) fails Problem
   claim @keeps_handles(old self)
   claim (fails :no_such_node) == not (old self).has(node)
   claim if fails { identical(self, old self) }
+  claim if succeeds {
+    @only_sets(old self, node, Settings { ..(old self).settings(node.slot), is_hidden })
+  }
 
   slot = @slot_of(node)
   if is_hidden == @visibility.is_hidden(slot) { return }
@@ -212,6 +240,12 @@ export fn Scene.set_box(edit self, node: Node, box: Bounds<F64>?) fails Problem 
   claim @keeps_handles(old self)
   claim (fails :no_such_node) == not (old self).has(node)
   claim if fails { identical(self, old self) }
+  claim if succeeds {
+    @only_sets(old self, node, Settings {
+      ..(old self).settings(node.slot),
+      box: box else Bounds.empty(),
+    })
+  }
 
   slot = @slot_of(node)
   if box is some(corners) and not is_valid_box(corners) { fail :invalid_box }
@@ -225,6 +259,7 @@ export fn Scene.set_box(edit self, node: Node, box: Bounds<F64>?) fails Problem 
 // The box that the node was given, in its own coordinates.
 export fn Scene.box(self, node: Node) -> Bounds<F64>? fails Problem {
   claim if @has(node) { succeeds } else { fails :no_such_node }
+  claim if succeeds { (result else Bounds.empty()) == @settings(node.slot).box }
 
   @boxes.box(@slot_of(node))
 }
@@ -232,6 +267,7 @@ export fn Scene.box(self, node: Node) -> Bounds<F64>? fails Problem {
 // True if the node itself was hidden, whatever its ancestors are.
 export fn Scene.is_hidden(self, node: Node) -> Bool fails Problem {
   claim if @has(node) { succeeds } else { fails :no_such_node }
+  claim if succeeds { result == @settings(node.slot).is_hidden }
 
   @visibility.is_hidden(@slot_of(node))
 }
@@ -249,6 +285,7 @@ export fn Scene.is_visible(self, node: Node) -> Bool fails Problem {
 // A node's transform relative to its parent.
 export fn Scene.local(self, node: Node) -> Transform fails Problem {
   claim if @has(node) { succeeds } else { fails :no_such_node }
+  claim if succeeds { result == @settings(node.slot).local }
 
   @placements.local(@slot_of(node))
 }
@@ -264,6 +301,8 @@ export fn Scene.world(edit self, node: Node) -> Affine<F64> fails Problem {
       fails :overflow
     }
   }
+
+  claim @keeps_settings(old self)
 
   @world_of(@slot_of(node))
 }
@@ -281,6 +320,8 @@ export fn Scene.bounds(edit self, node: Node) -> Bounds<F64>? fails Problem {
       holds(box, result else Bounds.empty()) == @branch_fits(node, :all, box)
     }
   }
+
+  claim @keeps_settings(old self)
 
   checked_bounds(@extent_of(@slot_of(node)).all)
 }
@@ -300,6 +341,8 @@ export fn Scene.visible_bounds(edit self, node: Node) -> Bounds<F64>? fails Prob
       holds(box, result else Bounds.empty()) == @branch_fits(node, :visible, box)
     }
   }
+
+  claim @keeps_settings(old self)
 
   slot = @slot_of(node)
   proof @visibility.hides_branch(@tree, slot)
@@ -324,6 +367,9 @@ export fn Scene.children(self, node: Node) -> List<Node> fails Problem {
 // A node and all its descendants, in the order that an outline would show them.
 export fn Scene.branch(self, node: Node) -> List<Node> fails Problem {
   claim if @has(node) { succeeds } else { fails :no_such_node }
+  claim if succeeds {
+    every other: Node { result.has(other) == @descends(other, node) }
+  }
 
   @tree.branch(@slot_of(node)).map(slot => @tree.handle(slot))
 }
@@ -332,6 +378,7 @@ export fn Scene.branch(self, node: Node) -> List<Node> fails Problem {
 // root as a new node.
 export fn Scene.end_frame(edit self) -> Frame {
   claim @keeps_handles(old self)
+  claim @keeps_settings(old self)
 
   @journal.end_frame()
 }
@@ -357,6 +404,13 @@ fn Scene.add_node(
   is_hidden: Bool,
 ) -> Slot {
   proved require @tree.is_live(parent), local.is_valid(), is_proper(box else Bounds.empty())
+  claim @tree.was_added_to(old @tree, result) and @keeps_settings(old self)
+  claim identical(@settings(result), Settings {
+    parent,
+    local,
+    box: box else Bounds.empty(),
+    is_hidden,
+  })
 
   slot = @tree.add(parent)
   @placements.add(slot, local)
@@ -385,6 +439,7 @@ fn Scene.attach(edit self, slot: Slot, parent: Slot) {
   proved require @tree.is_live(slot), @tree.is_live(parent), not @tree.descends(parent, slot)
   claim @tree.was_moved_from(old @tree, slot, parent) and @placements.stale[slot]
   claim identical(@placements.locals, old @placements.locals)
+  claim identical(@boxes.own, old @boxes.own) and @visibility.hidden == old @visibility.hidden
 
   @mark_moved(slot)
   @tree.move(slot, parent)

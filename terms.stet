@@ -17,6 +17,36 @@ pub spec fn Scene.descends(self, node: Node, top: Node) -> Bool {
 // A number that's greater for a node than for its parent.
 pub spec fn Scene.level(self, node: Node) -> Int { @tree.level(node.slot) }
 
+// All that the caller has said about a node. Everything else is worked out from these.
+spec data Settings { parent: Int, local: Transform, box: Bounds<F64>, is_hidden: Bool }
+
+spec fn Scene.settings(self, slot: Int) -> Settings {
+  require @tree.is_live(slot)
+
+  Settings {
+    parent: @tree.parent_of(slot),
+    local: @placements.locals[slot],
+    box: @boxes.own[slot],
+    is_hidden: @visibility.hidden[slot],
+  }
+}
+
+// True if each node that's in both scenes has the same settings.
+spec fn Scene.keeps_settings(self, before: Scene) -> Bool { @keeps_other_settings(before, -1) }
+
+spec fn Scene.keeps_other_settings(self, before: Scene, edited: Int) -> Bool {
+  every slot in 0..@tree.size() {
+    if slot != edited and @tree.is_live(slot) and before.tree.is_live(slot) {
+      identical(@settings(slot), before.settings(slot))
+    }
+  }
+}
+
+// True if the node has these settings, and no other node's have changed.
+spec fn Scene.only_sets(self, before: Scene, node: Node, settings: Settings) -> Bool {
+  @has(node) and @settings(node.slot) == settings and @keeps_other_settings(before, node.slot)
+}
+
 // The product of the local transforms from the root down to the node, with no cache.
 pub spec fn Scene.true_world(self, node: Node) -> Affine<F64> {
   require @has(node)

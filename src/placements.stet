@@ -17,7 +17,7 @@ pub type Placements {
   pub readonly refresh_count: Int = 0,
 }
   claim @worlds.size == @locals.size and @stale.size == @locals.size and @path.is_empty()
-  claim every local in @locals { local.is_valid() }
+  claim every local in @locals { local.is_valid() and local == local }
 
 // A node's world transform, worked out from the root with no cache.
 pub spec fn true_world(tree: Tree, locals: [Transform], slot: Int) -> Affine<F64> {

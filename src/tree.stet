@@ -79,6 +79,19 @@ pub spec fn Tree.parent_of(self, slot: Int) -> Int {
 // True if one of the nodes descends from the other.
 pub spec fn Tree.are_in_line(self, a: Int, b: Int) -> Bool { @descends(a, b) or @descends(b, a) }
 
+// True if all that has changed is that there's a node in that slot.
+pub spec fn Tree.was_added_to(self, before: Tree, slot: Slot) -> Bool {
+  @is_live(slot)
+    and not before.is_live(slot)
+    and slot <= before.size()
+    and @size() == max(before.size(), slot + 1)
+    and (every other in 0..@size() { other == slot or @agrees_on(before, other) })
+    and every node: Node {
+      @has(node) == (before.has(node) or node == @handle(slot))
+        and (@has_expired(node) or not before.has_expired(node))
+    }
+}
+
 // True if all that has changed is that the node has that parent.
 pub spec fn Tree.was_moved_from(self, before: Tree, slot: Slot, parent: Slot) -> Bool {
   only_links_changed(before.entries, @entries, slot) and @parent_of(slot) == parent
@@ -120,13 +133,7 @@ pub fn Tree.room(self) -> Int { (1 << 32) - @entries.size + @vacant.size }
 pub fn Tree.add(edit self, parent: Slot) -> Slot {
   require @room() > 0
   proved require @is_live(parent)
-  claim @is_live(result) and not (old self).is_live(result) and @parent(result) == parent
-  claim every node: Node {
-    @has(node) == ((old self).has(node) or node == @handle(result))
-  }
-
-  claim @size() == max((old self).size(), result + 1) and result <= (old self).size()
-  claim every slot in 0..@size() { slot == result or @agrees_on(old self, slot) }
+  claim @was_added_to(old self, result) and @parent(result) == parent
 
   if @vacant.is_empty() {
     @vacant.push(u32(@entries.size))
