@@ -9,7 +9,7 @@ import vectors { vec3 }
 import extra/space { Affine, Bounds }
 import ./src/boxes { Boxes, Extent, Inputs, Probe, holds, is_proper, is_valid_box, placed }
 import ./src/in_place { stays_still, transform_under }
-import ./src/journal { Frame, Journal }
+import ./src/journal { Change, Frame, Journal, has_no_repeats }
 import ./src/placements { Placements }
 import ./src/transform { Transform }
 import ./src/tree { Node, Slot, Tree, Walk }
@@ -44,6 +44,7 @@ pub type Scene {
   claim @placements.is_sound(@tree)
   claim @visibility.is_sound(@tree)
   claim @boxes.is_sound(@tree, @placements, @visibility)
+  claim @journal.is_sound(@tree) and @journal.moves_whole_branches(@tree)
 
 // A Tree keeps the rules about handles in all its methods, so these extend them to any new export.
 claim never uses Tree.remove except [Scene.delete]
@@ -51,16 +52,17 @@ claim never uses Tree.new except [Scene.new]
 
 // Makes a scene that has only a root.
 export fn Scene.new() -> Scene {
-  var scene = Scene {
-    tree: Tree.new(),
+  claim every node: Node { result.has(node) == (node == result.root()) }
+  claim result.news(result.root()) == all_new(result.root()) and result.deleted().is_empty()
+
+  bare = Tree.new()
+  Scene {
+    journal: Journal.new(bare),
+    tree: bare,
     placements: Placements.new(),
     visibility: Visibility.new(),
     boxes: Boxes.new(),
-    journal: Journal.new(),
   }
-
-  scene.journal.add(scene.tree.handle(tree.root))
-  scene
 }
 
 // The node that all the others descend from.
@@ -81,6 +83,8 @@ export fn Scene.create(edit self, parent: Node, local: Transform) -> Node fails 
       == Settings { parent: parent.slot, local, box: Bounds.empty(), is_hidden: false }
   }
 
+  claim @records_changes_since(old self)
+
   parent_slot = @slot_of(parent)
   if not local.is_valid() { fail :invalid_transform }
   if @tree.room() < 1 { fail :full }
@@ -96,6 +100,7 @@ export fn Scene.clone(edit self, node: Node) -> Node fails Problem {
   claim (fails :no_such_node) == not (old self).has(node)
   claim if fails { identical(self, old self) }
   claim @keeps_settings(old self)
+  claim @records_changes_since(old self)
 
   top = @slot_of(node)
   if top == tree.root { fail :is_root }
@@ -106,7 +111,7 @@ export fn Scene.clone(edit self, node: Node) -> Node fails Problem {
   var path: List<Cloned> = [@clone_one(top, @tree.parent(top))]
   for original in originals[1..] {
     invariant every cloned in path { @tree.is_live(cloned.clone) }
-    invariant @keeps_handles(old self) and @keeps_settings(old self)
+    invariant @keeps_handles(old self) and @keeps_settings(old self) and @only_adds_to(old self)
     invariant every slot in 0..old @tree.size() {
       if old @tree.is_live(slot) { @tree.agrees_on(old @tree, slot) }
     }
@@ -134,12 +139,23 @@ export fn Scene.delete(edit self, node: Node) fails Problem {
   }
 
   claim @keeps_settings(old self)
+  claim @records_changes_since(old self)
 
   slot = @slot_of(node)
   if slot == tree.root { fail :is_root }
 
   @boxes.mark_ancestors_stale(@tree, slot)
   @journal.remove_branch(@tree, slot)
+  prove every other in 0..@tree.size() {
+    every above in 0..@tree.size() {
+      if @tree.descends(other, above) and @tree.descends(above, slot) {
+        @tree.descends(other, slot)
+      }
+    }
+  } by {
+    @tree.descent_is_transitive(other, above, slot)
+  }
+
   @tree.remove(slot)
   proof @boxes.stays_sound(@tree, @placements, @visibility, old @boxes, (old self).inputs())
 }
@@ -152,6 +168,8 @@ export fn Scene.set_local(edit self, node: Node, local: Transform) fails Problem
   claim if succeeds {
     @only_sets(old self, node, Settings { ..(old self).settings(node.slot), local })
   }
+
+  claim @records_changes_since(old self)
 
   slot = @slot_of(node)
   if not local.is_valid() { fail :invalid_transform }
@@ -172,6 +190,8 @@ export fn Scene.reparent(edit self, node: Node, parent: Node) fails Problem {
   claim if succeeds {
     @only_sets(old self, node, Settings { ..(old self).settings(node.slot), parent: parent.slot })
   }
+
+  claim @records_changes_since(old self)
 
   @check_reparent(node, parent)
   if @tree.parent(node.slot) != parent.slot { @attach(node.slot, parent.slot) }
@@ -199,6 +219,8 @@ export fn Scene.reparent_in_place(edit self, node: Node, parent: Node) fails Pro
     })
   }
 
+  claim @records_changes_since(old self)
+
   @check_reparent(node, parent)
   world = @world_of(node.slot)
   parent_world = @world_of(parent.slot)
@@ -210,6 +232,7 @@ export fn Scene.reparent_in_place(edit self, node: Node, parent: Node) fails Pro
   spec before = self
   @attach(node.slot, parent.slot)
   @placements.set_local(node.slot, local)
+  prove @keeps_other_settings(old self, node.slot)
   proof placements.world_is_unchanged(
     before.tree, before.placements.locals, @tree, @placements.locals, parent.slot,
   )
@@ -225,12 +248,14 @@ export fn Scene.set_hidden(edit self, node: Node, is_hidden: Bool) fails Problem
     @only_sets(old self, node, Settings { ..(old self).settings(node.slot), is_hidden })
   }
 
+  claim @records_changes_since(old self)
+
   slot = @slot_of(node)
   if is_hidden == @visibility.is_hidden(slot) { return }
 
   @visibility.set_hidden(slot, is_hidden)
   @boxes.mark_ancestors_stale(@tree, slot)
-  @journal.change(node).shown_or_hidden = true
+  @journal.record(Change { node, shown_or_hidden: true })
   @visibility.update(@tree, slot, edit @journal)
   proof @boxes.stays_sound(@tree, @placements, @visibility, old @boxes, (old self).inputs())
 }
@@ -247,12 +272,14 @@ export fn Scene.set_box(edit self, node: Node, box: Bounds<F64>?) fails Problem 
     })
   }
 
+  claim @records_changes_since(old self)
+
   slot = @slot_of(node)
   if box is some(corners) and not is_valid_box(corners) { fail :invalid_box }
   if box == @boxes.box(slot) { return }
 
   @boxes.set_box(@tree, slot, box)
-  @journal.change(node).resized = true
+  @journal.record(Change { node, resized: true })
   proof @boxes.stays_sound(@tree, @placements, @visibility, old @boxes, (old self).inputs())
 }
 
@@ -303,6 +330,7 @@ export fn Scene.world(edit self, node: Node) -> Affine<F64> fails Problem {
   }
 
   claim @keeps_settings(old self)
+  claim @records_changes_since(old self)
 
   @world_of(@slot_of(node))
 }
@@ -322,6 +350,7 @@ export fn Scene.bounds(edit self, node: Node) -> Bounds<F64>? fails Problem {
   }
 
   claim @keeps_settings(old self)
+  claim @records_changes_since(old self)
 
   checked_bounds(@extent_of(@slot_of(node)).all)
 }
@@ -343,6 +372,7 @@ export fn Scene.visible_bounds(edit self, node: Node) -> Bounds<F64>? fails Prob
   }
 
   claim @keeps_settings(old self)
+  claim @records_changes_since(old self)
 
   slot = @slot_of(node)
   proof @visibility.hides_branch(@tree, slot)
@@ -379,6 +409,14 @@ export fn Scene.branch(self, node: Node) -> List<Node> fails Problem {
 export fn Scene.end_frame(edit self) -> Frame {
   claim @keeps_handles(old self)
   claim @keeps_settings(old self)
+  claim every change: Change {
+    result.changed.has(change)
+      == (@has(change.node) and change == (old self).news(change.node) and not change.is_blank())
+  }
+
+  claim result.deleted == (old self).deleted()
+  claim has_no_repeats(result.changed.map(change => change.node)) and has_no_repeats(result.deleted)
+  claim @deleted().is_empty() and every node: Node { @news(node) == Change { node } }
 
   @journal.end_frame()
 }
@@ -412,6 +450,8 @@ fn Scene.add_node(
     is_hidden,
   })
 
+  claim @only_adds_to(old self)
+
   slot = @tree.add(parent)
   @placements.add(slot, local)
   @visibility.add(@tree, slot, is_hidden)
@@ -440,11 +480,21 @@ fn Scene.attach(edit self, slot: Slot, parent: Slot) {
   claim @tree.was_moved_from(old @tree, slot, parent) and @placements.stale[slot]
   claim identical(@placements.locals, old @placements.locals)
   claim identical(@boxes.own, old @boxes.own) and @visibility.hidden == old @visibility.hidden
+  claim @deleted() == (old self).deleted() and every node: Node {
+    if @has(node) {
+      @news(node) == (old self).news(node).merged(Change {
+        node,
+        moved: (old @tree).descends(node.slot, slot),
+        reparented: node.slot == slot,
+        shown_or_hidden: @visibility.visible[node.slot] != old @visibility.visible[node.slot],
+      })
+    }
+  }
 
   @mark_moved(slot)
   @tree.move(slot, parent)
   @boxes.mark_ancestors_stale(@tree, slot)
-  @journal.change(@tree.handle(slot)).reparented = true
+  @journal.record(Change { node: @tree.handle(slot), reparented: true })
   @visibility.update(@tree, slot, edit @journal)
   proof @boxes.stays_sound(@tree, @placements, @visibility, old @boxes, (old self).inputs())
 }
@@ -513,6 +563,7 @@ fn Scene.mark_moved(edit self, top: Slot) {
   claim identical(@placements.worlds, old @placements.worlds)
     and identical(@visibility, old @visibility)
   claim @boxes.was_marked_from(old @boxes, @tree, top)
+  claim @journal.has_marked(old @journal, @tree, Walk.over(top))
 
   proof @tree.flag_runs_down(@placements.stale)
   @boxes.mark_ancestors_stale(@tree, top)
@@ -525,6 +576,7 @@ fn Scene.mark_moved(edit self, top: Slot) {
       @placements.stale[other] == (old @placements.stale[other] or walk.has_passed(@tree, other))
     }
 
+    invariant @journal.has_marked(old @journal, @tree, walk)
     invariant @tree.rises(@boxes.stale, tree.root)
       and @boxes.was_marked_from(old @boxes, @tree, top)
     invariant every other in 0..@tree.size() {
@@ -532,11 +584,17 @@ fn Scene.mark_moved(edit self, top: Slot) {
     }
 
     if @placements.is_stale(slot) and @journal.has_moved(slot) {
+      prove every other in 0..@tree.size() {
+        if @tree.descends(other, slot) { (old @journal).lists_move(other) }
+      } by {
+        (old @journal).move_runs_down(@tree, other, slot)
+      }
+
       walk.advance(@tree, :past_branch)
       continue
     }
 
-    @journal.change(@tree.handle(slot)).moved = true
+    @journal.record(Change { node: @tree.handle(slot), moved: true })
     @placements.mark_stale(slot)
     prove every other in 0..@tree.size() {
       if @tree.descends(slot, other) { @tree.are_in_line(other, top) }

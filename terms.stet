@@ -83,6 +83,89 @@ spec fn Scene.branch_fits(self, top: Node, counted: Counted, box: Bounds<F64>) -
 const farthest = vec3(F64.max_value(), F64.max_value(), F64.max_value())
 const finite_space = Bounds { low: -farthest, high: farthest }
 
+// What the frame would say about the node if it ended now.
+pub spec fn Scene.news(self, node: Node) -> Change { @journal.news(node) }
+
+// The nodes that the frame would list as deleted if it ended now.
+pub spec fn Scene.deleted(self) -> [Node] { @journal.frame.deleted }
+
+// True if the frame has gained exactly the differences between the two scenes.
+pub spec fn Scene.records_changes_since(self, before: Scene) -> Bool {
+  (every node: Node {
+    if @has(node) {
+      @news(node)
+        == if before.has(node) {
+          both(before.news(node), @difference(before, node))
+        } else {
+          all_new(node)
+        }
+    }
+  })
+    and every node: Node {
+      has_gone = before.has(node) and not @has(node) and not before.news(node).created
+      @deleted().has(node) == (before.deleted().has(node) or has_gone)
+    }
+}
+
+spec fn both(a: Change, b: Change) -> Change {
+  Change {
+    node: a.node,
+    created: a.created or b.created,
+    moved: a.moved or b.moved,
+    reparented: a.reparented or b.reparented,
+    shown_or_hidden: a.shown_or_hidden or b.shown_or_hidden,
+    resized: a.resized or b.resized,
+  }
+}
+
+spec fn all_new(node: Node) -> Change {
+  Change {
+    node,
+    created: true,
+    moved: true,
+    reparented: true,
+    shown_or_hidden: true,
+    resized: true,
+  }
+}
+
+spec fn Scene.difference(self, before: Scene, node: Node) -> Change {
+  require @has(node), before.has(node)
+
+  (now, then) = (@settings(node.slot), before.settings(node.slot))
+  is_visible = @visibility.visible[node.slot]
+  Change {
+    node,
+    moved: @has_moved_since(before, node.slot),
+    reparented: now.parent != then.parent,
+    shown_or_hidden: now.is_hidden != then.is_hidden
+      or is_visible != before.visibility.visible[node.slot],
+    resized: not identical(now.box, then.box),
+  }
+}
+
+// True if the node or one of the ancestors that it had has another parent or local transform.
+spec fn Scene.has_moved_since(self, before: Scene, slot: Int) -> Bool {
+  any ancestor in 0..min(@tree.size(), before.tree.size()) {
+    before.tree.descends(slot, ancestor)
+      and (@tree.parent_of(ancestor) != before.tree.parent_of(ancestor)
+        or not identical(@placements.locals[ancestor], before.placements.locals[ancestor]))
+  }
+}
+
+// True if the frame has gained just some new nodes, and no other node has appeared or disappeared.
+spec fn Scene.only_adds_to(self, before: Scene) -> Bool {
+  @deleted() == before.deleted() and every node: Node {
+    if before.has(node) {
+      @has(node)
+        and @news(node) == before.news(node)
+        and @visibility.visible[node.slot] == before.visibility.visible[node.slot]
+    } else {
+      not @has(node) or @news(node) == all_new(node)
+    }
+  }
+}
+
 spec fn Scene.inputs(self) -> Inputs {
   Inputs { tree: @tree, placements: @placements, visibility: @visibility }
 }

@@ -1,6 +1,6 @@
 // What has changed in the current frame.
 
-import ./tree { Node, Slot, Tree, Walk }
+import ./tree { Node, Slot, Tree, Walk, root }
 
 // What happened to a node during a frame. For a new node, all of these are true.
 pub data Change {
@@ -25,13 +25,68 @@ pub data Frame {
 
 // For each slot, `positions` says where its node is in the frame's list of changes. A node that
 // comes and goes leaves nothing behind, so the journal stays small even if the frame never ends.
-pub type Journal { frame: Frame, positions: List<u32?> }
+pub type Journal { pub readonly frame: Frame, positions: List<u32?> }
+  claim every slot in 0..@positions.size {
+    if @positions[slot] is some(position) {
+      position < @frame.changed.size and @frame.changed[position].node.slot == slot
+    }
+  }
+  claim every position, change in @frame.changed {
+    change.node.slot < @positions.size
+      and @positions[change.node.slot] is some(at)
+      and at == position
+  }
 
-pub fn Journal.new() -> Journal { Journal { frame: Frame {}, positions: [] } }
+// What the frame says about the node so far, which is nothing if it isn't listed.
+pub spec fn Journal.news(self, node: Node) -> Change {
+  if @positions.get(node.slot) is some(some(position)) {
+    @frame.changed[position]
+  } else {
+    Change { node }
+  }
+}
 
-pub fn Journal.add(edit self, node: Node) {
-  @positions.grow_to(Int(node.slot) + 1, none)
-  @change(node) = Change {
+// True if the frame lists just the tree's nodes as changed, each for some reason, and lists just
+// deleted nodes as deleted, once each.
+pub spec fn Journal.is_sound(self, tree: Tree) -> Bool {
+  @positions.size == tree.size()
+    and (every change in @frame.changed { tree.has(change.node) and not change.is_blank() })
+    and (every node in @frame.deleted { tree.has_expired(node) })
+    and has_no_repeats(@frame.deleted)
+}
+
+// True if each node that's listed as moved has only such children.
+pub spec fn Journal.moves_whole_branches(self, tree: Tree) -> Bool {
+  every slot in 0..tree.size() {
+    if tree.is_live(slot) and @lists_move(tree.parent_of(slot)) { @lists_move(slot) }
+  }
+}
+
+pub spec fn Journal.lists_move(self, slot: Int) -> Bool {
+  0 <= slot < @positions.size
+    and @positions[slot] is some(position)
+    and @frame.changed[position].moved
+}
+
+pub proof fn Journal.move_runs_down(self, tree: Tree, slot: Int, top: Int) {
+  require @moves_whole_branches(tree)
+  decreases tree.level(slot)
+  claim if tree.descends(slot, top) and @lists_move(top) { @lists_move(slot) }
+
+  if slot != root and tree.is_live(slot) { @move_runs_down(tree, tree.parent_of(slot), top) }
+}
+
+pub spec fn has_no_repeats(nodes: [Node]) -> Bool {
+  every later in 0..nodes.size {
+    every earlier in 0..later { nodes[earlier] != nodes[later] }
+  }
+}
+
+pub spec fn Change.is_blank(self) -> Bool { self == Change { node: @node } }
+
+// The entry for a new node.
+pub fn Change.creation(node: Node) -> Change {
+  Change {
     node,
     created: true,
     moved: true,
@@ -41,35 +96,124 @@ pub fn Journal.add(edit self, node: Node) {
   }
 }
 
-// Returns the node's entry for this frame, and adds one if it has none.
-pub fn Journal.change(edit self, node: Node) -> edit Change {
-  position = @positions[node.slot] else {
-    @frame.changed.push(Change { node })
-    u32(@frame.changed.size - 1)
+pub fn Change.merged(self, later: Change) -> Change {
+  Change {
+    node: @node,
+    created: @created or later.created,
+    moved: @moved or later.moved,
+    reparented: @reparented or later.reparented,
+    shown_or_hidden: @shown_or_hidden or later.shown_or_hidden,
+    resized: @resized or later.resized,
+  }
+}
+
+// It starts with the root, as a new node.
+pub fn Journal.new(tree: Tree) -> Journal {
+  Journal { frame: Frame { changed: [Change.creation(tree.handle(root))] }, positions: [0] }
+}
+
+pub fn Journal.add(edit self, node: Node) {
+  @positions.grow_to(Int(node.slot) + 1, none)
+  @record(Change.creation(node))
+}
+
+// Adds to what the frame says about a node.
+pub fn Journal.record(edit self, change: Change) {
+  spec node = change.node
+  claim @positions.size == old @positions.size and @frame.deleted == old @frame.deleted
+  claim every other: Node {
+    @news(other)
+      == if other.slot == node.slot {
+        (old self).news(node).merged(change)
+      } else {
+        (old self).news(other)
+      }
   }
 
-  @positions[node.slot] = position
-  @frame.changed[position]
+  claim every slot in 0..@positions.size {
+    @lists_move(slot) == ((old self).lists_move(slot) or (slot == node.slot and change.moved))
+  }
+
+  claim every listed in @frame.changed { listed == @news(node) or (old @frame.changed).has(listed) }
+
+  if @positions[change.node.slot] is some(position) {
+    @frame.changed[position] = @frame.changed[position].merged(change)
+  } else {
+    @positions[change.node.slot] = u32(@frame.changed.size)
+    @frame.changed.push(change)
+  }
 }
 
 pub fn Journal.has_moved(self, slot: Slot) -> Bool {
   @positions[slot] is some(position) and @frame.changed[position].moved
 }
 
+// True if all that has changed is that the nodes that the walk has passed are listed as moved.
+pub spec fn Journal.has_marked(self, before: Journal, tree: Tree, walk: Walk) -> Bool {
+  @is_sound(tree)
+    and @frame.deleted == before.frame.deleted
+    and (every slot in 0..tree.size() {
+      @lists_move(slot) == (before.lists_move(slot) or walk.has_passed(tree, slot))
+    })
+    and every node: Node {
+      if tree.has(node) {
+        @news(node)
+          == before.news(node).merged(Change { node, moved: walk.has_passed(tree, node.slot) })
+      }
+    }
+}
+
 // Records that a node and its descendants are about to be deleted.
 pub fn Journal.remove_branch(edit self, tree: Tree, top: Slot) {
-  proved require tree.is_live(top)
+  proved require tree.is_live(top), @is_sound(tree)
+  claim @has_removed(old self, tree, Walk.over(top))
 
   var walk = Walk(top)
   while walk.at is some(slot) {
-    invariant walk.is_in(tree, top)
+    invariant walk.is_in(tree, top) and @has_removed(old self, tree, walk)
 
     @remove(tree.handle(slot))
     walk.advance(tree, :into_branch)
   }
 }
 
+// True if all that has changed is that the nodes that the walk has passed were removed.
+pub spec fn Journal.has_removed(self, before: Journal, tree: Tree, walk: Walk) -> Bool {
+  @positions.size == before.positions.size
+    and has_no_repeats(@frame.deleted)
+    and (every change in @frame.changed {
+      before.frame.changed.has(change) and not walk.has_passed(tree, change.node.slot)
+    })
+    and (every slot in 0..@positions.size {
+      walk.has_passed(tree, slot) or @lists_move(slot) == before.lists_move(slot)
+    })
+    and (every node: Node {
+      walk.has_passed(tree, node.slot) or @news(node) == before.news(node)
+    })
+    and every node: Node {
+      is_removed = tree.has(node) and walk.has_passed(tree, node.slot)
+      @frame.deleted.has(node)
+        == (before.frame.deleted.has(node) or (is_removed and not before.news(node).created))
+    }
+}
+
 pub fn Journal.remove(edit self, node: Node) {
+  claim @positions.size == old @positions.size
+  claim every change in @frame.changed {
+    (old @frame.changed).has(change) and change.node.slot != node.slot
+  }
+
+  claim every slot in 0..@positions.size {
+    slot == node.slot or @lists_move(slot) == (old self).lists_move(slot)
+  }
+
+  claim every other: Node {
+    other.slot == node.slot or @news(other) == (old self).news(other)
+  }
+
+  claim @frame.deleted
+    == old @frame.deleted + if (old self).news(node).created { [] } else { [node] }
+
   var is_new = false
   if @positions[node.slot].take() is some(position) {
     is_new = @frame.changed.swap_remove(position).created
@@ -80,6 +224,18 @@ pub fn Journal.remove(edit self, node: Node) {
 }
 
 pub fn Journal.end_frame(edit self) -> Frame {
-  for change in @frame.changed { @positions[change.node.slot] = none }
+  claim result == old @frame and @frame == Frame {} and @positions.size == old @positions.size
+
+  for done, change in @frame.changed {
+    invariant @positions.size == old @positions.size
+    invariant every slot in 0..@positions.size {
+      if @positions[slot] is some(position) {
+        position >= done and @positions[slot] == old @positions[slot]
+      }
+    }
+
+    @positions[change.node.slot] = none
+  }
+
   replace(edit @frame, Frame {})
 }

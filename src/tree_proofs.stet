@@ -227,3 +227,10 @@ spec fn greatest(levels: [Int]) -> Int {
   last = levels.last() else return 0
   max(greatest(levels[..levels.size - 1]), last)
 }
+
+pub proof fn Tree.descent_is_transitive(self, slot: Int, middle: Int, top: Int) {
+  decreases @level(slot)
+  claim if @descends(slot, middle) and @descends(middle, top) { @descends(slot, top) }
+
+  if slot != root and @is_live(slot) { @descent_is_transitive(@parent_of(slot), middle, top) }
+}

@@ -1,7 +1,7 @@
 // Which nodes are hidden, and so which can be seen.
 
-import ./journal { Journal }
-import ./tree { Slot, Tree, Walk, root }
+import ./journal { Change, Journal }
+import ./tree { Node, Slot, Tree, Walk, root }
 
 // A node is visible if neither it nor any of its ancestors is hidden.
 pub type Visibility { pub readonly hidden: List<Bool>, pub readonly visible: List<Bool> }
@@ -16,6 +16,27 @@ spec fn Visibility.follows_parent(self, tree: Tree, slot: Int) -> Bool {
 
   not tree.is_live(slot)
     or @visible[slot] == (not @hidden[slot] and (slot == root or @visible[tree.parent_of(slot)]))
+}
+
+// True if the journal has gained just the nodes that have appeared or disappeared.
+pub spec fn Visibility.has_recorded(
+  self,
+  before: Visibility,
+  tree: Tree,
+  journal: Journal,
+  earlier: Journal,
+) -> Bool {
+  require @hidden.size == tree.size(), before.hidden.size == tree.size()
+
+  journal.is_sound(tree)
+    and journal.frame.deleted == earlier.frame.deleted
+    and (every slot in 0..tree.size() { journal.lists_move(slot) == earlier.lists_move(slot) })
+    and every node: Node {
+      if tree.has(node) {
+        shown_or_hidden = @visible[node.slot] != before.visible[node.slot]
+        journal.news(node) == earlier.news(node).merged(Change { node, shown_or_hidden })
+      }
+    }
 }
 
 // It starts with the root.
@@ -41,11 +62,18 @@ pub fn Visibility.set_hidden(edit self, slot: Slot, is_hidden: Bool) { @hidden[s
 pub fn Visibility.update(edit self, tree: Tree, top: Slot, edit journal: Journal) {
   proved require tree.is_live(top), @hidden.size == tree.size()
   proved require every slot in 0..tree.size() { slot == top or @follows_parent(tree, slot) }
+  proved require journal.is_sound(tree)
   claim @is_sound(tree) and @hidden == old @hidden
+  claim @has_recorded(old self, tree, journal, old journal)
 
   var walk = Walk(top)
   while walk.at is some(slot) {
     invariant walk.is_in(tree, top) and @hidden == old @hidden
+    invariant @has_recorded(old self, tree, journal, old journal)
+    invariant every other in 0..tree.size() {
+      walk.has_passed(tree, other) or @visible[other] == old @visible[other]
+    }
+
     invariant if walk.at is some(at) { at == top or walk.has_passed(tree, tree.parent_of(at)) }
 
     // Only the top of a branch that's still to come can be wrong.
@@ -62,7 +90,7 @@ pub fn Visibility.update(edit self, tree: Tree, top: Slot, edit journal: Journal
     }
 
     @visible[slot] = is_visible
-    journal.change(tree.handle(slot)).shown_or_hidden = true
+    journal.record(Change { node: tree.handle(slot), shown_or_hidden: true })
     walk.advance(tree, :into_branch)
   }
 }
