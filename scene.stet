@@ -84,6 +84,7 @@ export fn Scene.create(edit self, parent: Node, local: Transform) -> Node fails 
   }
 
   claim @records_changes_since(old self)
+  claim @marks_only_around(old self, parent) and @refreshes() == (old self).refreshes()
 
   parent_slot = @slot_of(parent)
   if not local.is_valid() { fail :invalid_transform }
@@ -101,6 +102,7 @@ export fn Scene.clone(edit self, node: Node) -> Node fails Problem {
   claim if fails { identical(self, old self) }
   claim @keeps_settings(old self)
   claim @records_changes_since(old self)
+  claim @marks_only_around(old self, node) and @refreshes() == (old self).refreshes()
 
   top = @slot_of(node)
   if top == tree.root { fail :is_root }
@@ -112,6 +114,8 @@ export fn Scene.clone(edit self, node: Node) -> Node fails Problem {
   for original in originals[1..] {
     invariant every cloned in path { @tree.is_live(cloned.clone) }
     invariant @keeps_handles(old self) and @keeps_settings(old self) and @only_adds_to(old self)
+    invariant @only_marks_bounds_above(old self, top) and @refreshes() == (old self).refreshes()
+    invariant every cloned in path { @boxes.stale[cloned.clone] }
     invariant every slot in 0..old @tree.size() {
       if old @tree.is_live(slot) { @tree.agrees_on(old @tree, slot) }
     }
@@ -120,6 +124,7 @@ export fn Scene.clone(edit self, node: Node) -> Node fails Problem {
     path.push(@clone_one(original, path[path.size - 1].clone))
   }
 
+  prove every slot in 0..@tree.size() { not @has_moved_since(old self, slot) }
   @tree.handle(path[0].clone)
 }
 
@@ -140,6 +145,7 @@ export fn Scene.delete(edit self, node: Node) fails Problem {
 
   claim @keeps_settings(old self)
   claim @records_changes_since(old self)
+  claim @marks_only_around(old self, node) and @refreshes() == (old self).refreshes()
 
   slot = @slot_of(node)
   if slot == tree.root { fail :is_root }
@@ -170,6 +176,7 @@ export fn Scene.set_local(edit self, node: Node, local: Transform) fails Problem
   }
 
   claim @records_changes_since(old self)
+  claim @marks_only_around(old self, node) and @refreshes() == (old self).refreshes()
 
   slot = @slot_of(node)
   if not local.is_valid() { fail :invalid_transform }
@@ -192,6 +199,7 @@ export fn Scene.reparent(edit self, node: Node, parent: Node) fails Problem {
   }
 
   claim @records_changes_since(old self)
+  claim @marks_only_around(old self, node) and @refreshes() == (old self).refreshes()
 
   @check_reparent(node, parent)
   if @tree.parent(node.slot) != parent.slot { @attach(node.slot, parent.slot) }
@@ -220,6 +228,7 @@ export fn Scene.reparent_in_place(edit self, node: Node, parent: Node) fails Pro
   }
 
   claim @records_changes_since(old self)
+  claim @marks_only_around(old self, node)
 
   @check_reparent(node, parent)
   world = @world_of(node.slot)
@@ -249,6 +258,7 @@ export fn Scene.set_hidden(edit self, node: Node, is_hidden: Bool) fails Problem
   }
 
   claim @records_changes_since(old self)
+  claim @marks_only_around(old self, node) and @refreshes() == (old self).refreshes()
 
   slot = @slot_of(node)
   if is_hidden == @visibility.is_hidden(slot) { return }
@@ -273,6 +283,7 @@ export fn Scene.set_box(edit self, node: Node, box: Bounds<F64>?) fails Problem 
   }
 
   claim @records_changes_since(old self)
+  claim @marks_only_around(old self, node) and @refreshes() == (old self).refreshes()
 
   slot = @slot_of(node)
   if box is some(corners) and not is_valid_box(corners) { fail :invalid_box }
@@ -331,6 +342,8 @@ export fn Scene.world(edit self, node: Node) -> Affine<F64> fails Problem {
 
   claim @keeps_settings(old self)
   claim @records_changes_since(old self)
+  claim @refreshes_only_around(old self, node)
+  claim identical(@boxes, old @boxes) and @refreshes_only_above(old self, node.slot)
 
   @world_of(@slot_of(node))
 }
@@ -351,6 +364,7 @@ export fn Scene.bounds(edit self, node: Node) -> Bounds<F64>? fails Problem {
 
   claim @keeps_settings(old self)
   claim @records_changes_since(old self)
+  claim @refreshes_only_around(old self, node)
 
   checked_bounds(@extent_of(@slot_of(node)).all)
 }
@@ -373,6 +387,7 @@ export fn Scene.visible_bounds(edit self, node: Node) -> Bounds<F64>? fails Prob
 
   claim @keeps_settings(old self)
   claim @records_changes_since(old self)
+  claim @refreshes_only_around(old self, node)
 
   slot = @slot_of(node)
   proof @visibility.hides_branch(@tree, slot)
@@ -417,6 +432,7 @@ export fn Scene.end_frame(edit self) -> Frame {
   claim result.deleted == (old self).deleted()
   claim has_no_repeats(result.changed.map(change => change.node)) and has_no_repeats(result.deleted)
   claim @deleted().is_empty() and every node: Node { @news(node) == Change { node } }
+  claim identical(self, Scene { ..old self, journal: @journal })
 
   @journal.end_frame()
 }
@@ -451,8 +467,19 @@ fn Scene.add_node(
   })
 
   claim @only_adds_to(old self)
+  claim @boxes.stale[result] and @refreshes() == (old self).refreshes()
+  claim @only_marks_bounds_above(old self, parent)
+  claim every slot in 0..old @tree.size() {
+    @boxes.stale[slot] == old @boxes.stale[slot] or slot == result or not old @boxes.stale[parent]
+  }
 
   slot = @tree.add(parent)
+  prove every other in 0..@tree.size() {
+    @tree.descends(parent, other) == (old @tree).descends(parent, other)
+  } by {
+    @tree.adding_keeps_descent(old @tree, slot, parent, other)
+  }
+
   @placements.add(slot, local)
   @visibility.add(@tree, slot, is_hidden)
   @boxes.add(@tree, slot, box)
@@ -477,6 +504,7 @@ fn Scene.check_reparent(self, node: Node, parent: Node) fails Problem {
 
 fn Scene.attach(edit self, slot: Slot, parent: Slot) {
   proved require @tree.is_live(slot), @tree.is_live(parent), not @tree.descends(parent, slot)
+  proved require @tree.parent_of(slot) != parent
   claim @tree.was_moved_from(old @tree, slot, parent) and @placements.stale[slot]
   claim identical(@placements.locals, old @placements.locals)
   claim identical(@boxes.own, old @boxes.own) and @visibility.hidden == old @visibility.hidden
@@ -490,6 +518,8 @@ fn Scene.attach(edit self, slot: Slot, parent: Slot) {
       })
     }
   }
+
+  claim @marks_only_around(old self, @tree.handle(slot)) and @refreshes() == (old self).refreshes()
 
   @mark_moved(slot)
   @tree.move(slot, parent)
@@ -505,6 +535,7 @@ fn Scene.world_of(edit self, slot: Slot) -> Affine<F64> fails Problem {
   proved require @tree.is_live(slot)
   claim @differs_only_in_caches(old self)
   claim if is_finite(wanted) { succeeds and identical(result, wanted) } else { fails :overflow }
+  claim @refreshes_only_above(old self, slot) and @placements.has_counted_since(old @placements)
 
   world = @placements.world(@tree, slot)
   parts = [world.linear.x, world.linear.y, world.linear.z, world.at]
@@ -531,6 +562,8 @@ fn Scene.extent_of(edit self, slot: Slot) -> Extent {
   } by {
     @boxes.fresh_extent_is_true(@inputs(), Probe { box, is_of_shown: true }, slot)
   }
+
+  claim @refreshes_only_around(old self, @tree.handle(slot))
 
   @boxes.extent(@tree, edit @placements, @visibility, slot)
 }
@@ -564,6 +597,7 @@ fn Scene.mark_moved(edit self, top: Slot) {
     and identical(@visibility, old @visibility)
   claim @boxes.was_marked_from(old @boxes, @tree, top)
   claim @journal.has_marked(old @journal, @tree, Walk.over(top))
+  claim @refreshes() == (old self).refreshes()
 
   proof @tree.flag_runs_down(@placements.stale)
   @boxes.mark_ancestors_stale(@tree, top)
@@ -576,6 +610,8 @@ fn Scene.mark_moved(edit self, top: Slot) {
       @placements.stale[other] == (old @placements.stale[other] or walk.has_passed(@tree, other))
     }
 
+    invariant @placements.refresh_count == old @placements.refresh_count
+      and @boxes.refresh_count == old @boxes.refresh_count
     invariant @journal.has_marked(old @journal, @tree, walk)
     invariant @tree.rises(@boxes.stale, tree.root)
       and @boxes.was_marked_from(old @boxes, @tree, top)

@@ -166,6 +166,50 @@ spec fn Scene.only_adds_to(self, before: Scene) -> Bool {
   }
 }
 
+// True if an edit of `node` has left every cached answer usable, except for those of the nodes that
+// it moved, and the bounds of the node and of its old and new ancestors.
+spec fn Scene.marks_only_around(self, before: Scene, node: Node) -> Bool {
+  every slot in 0..@tree.size() {
+    if @tree.is_live(slot) and before.tree.is_live(slot) and not @has_moved_since(before, slot) {
+      is_above = before.tree.descends(node.slot, slot) or @tree.descends(node.slot, slot)
+      (before.placements.stale[slot] or not @placements.stale[slot])
+        and (before.boxes.stale[slot] or not @boxes.stale[slot] or is_above)
+    }
+  }
+}
+
+// True if a query has refreshed only stale answers, once each: the world transforms of the node's
+// ancestors and descendants, and the bounds of its descendants. Both count the node itself.
+spec fn Scene.refreshes_only_around(self, before: Scene, node: Node) -> Bool {
+  @tree.size() == before.tree.size()
+    and @placements.has_counted_since(before.placements)
+    and @boxes.has_counted_since(before.boxes)
+    and every slot in 0..@tree.size() {
+      (@placements.stale[slot] == before.placements.stale[slot]
+          or (not @placements.stale[slot] and @tree.are_in_line(slot, node.slot)))
+        and (@boxes.stale[slot] == before.boxes.stale[slot]
+          or (not @boxes.stale[slot] and @tree.descends(slot, node.slot)))
+    }
+}
+
+// True if the only world transforms that were refreshed are the node's and its ancestors'.
+spec fn Scene.refreshes_only_above(self, before: Scene, node: Int) -> Bool {
+  @tree.size() == before.tree.size() and every slot in 0..@tree.size() {
+    @placements.stale[slot] == before.placements.stale[slot]
+      or (not @placements.stale[slot] and @tree.descends(node, slot))
+  }
+}
+
+// True if the only old answers that were marked stale are the bounds of the node and its ancestors.
+spec fn Scene.only_marks_bounds_above(self, before: Scene, node: Int) -> Bool {
+  @tree.size() >= before.tree.size() and every slot in 0..before.tree.size() {
+    if before.tree.is_live(slot) {
+      @placements.stale[slot] == before.placements.stale[slot]
+        and (@boxes.stale[slot] == before.boxes.stale[slot] or before.tree.descends(node, slot))
+    }
+  }
+}
+
 spec fn Scene.inputs(self) -> Inputs {
   Inputs { tree: @tree, placements: @placements, visibility: @visibility }
 }

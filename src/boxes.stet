@@ -77,13 +77,21 @@ pub fn is_valid_box(box: Bounds<F64>) -> Bool { is_finite(box) and not box.is_em
 
 pub fn is_finite(box: Bounds<F64>) -> Bool { box.low.is_finite() and box.high.is_finite() }
 
+// True if the count has gone up by one for each node that's no longer stale.
+pub spec fn Boxes.has_counted_since(self, before: Boxes) -> Bool {
+  @refresh_count - before.refresh_count == before.stale.count_of(true) - @stale.count_of(true)
+}
+
 // It starts with the root.
 pub fn Boxes.new() -> Boxes {
   Boxes { own: [Bounds.empty()], extents: [no_extent], stale: [true] }
 }
 
 pub fn Boxes.add(edit self, tree: Tree, slot: Slot, box: Bounds<F64>?) {
-  proved require tree.is_live(slot), tree.size() == max(@own.size, slot + 1), slot <= @own.size
+  proved require tree.is_live(slot),
+    tree.size() == max(@own.size, slot + 1),
+    slot <= @own.size,
+    tree.parent_of(slot) < @own.size
   proved require every other in 0..@own.size {
     if other != slot and tree.is_live(other) and @stale[other] {
       tree.parent_of(other) < @own.size and @stale[tree.parent_of(other)]
@@ -97,6 +105,10 @@ pub fn Boxes.add(edit self, tree: Tree, slot: Slot, box: Bounds<F64>?) {
       or (identical(@own[other], old @own[other])
         and identical(@extents[other], old @extents[other])
         and (@stale[other] == old @stale[other] or (@stale[other] and tree.descends(slot, other))))
+  }
+
+  claim every other in 0..old @own.size {
+    @stale[other] == old @stale[other] or other == slot or not old @stale[tree.parent_of(slot)]
   }
 
   count = Int(slot) + 1
@@ -128,6 +140,7 @@ pub fn Boxes.mark_stale(edit self, tree: Tree, slot: Slot) {
 pub fn Boxes.mark_ancestors_stale(edit self, tree: Tree, slot: Slot) {
   proved require tree.is_live(slot), tree.rises(@stale, slot)
   claim tree.rises(@stale, root) and @stale[tree.parent_of(slot)]
+  claim if old @stale[tree.parent_of(slot)] { @stale == old @stale }
   claim every other in 0..tree.size() {
     @stale[other] == old @stale[other] or (@stale[other] and tree.descends(slot, other))
   }
@@ -138,6 +151,7 @@ pub fn Boxes.mark_ancestors_stale(edit self, tree: Tree, slot: Slot) {
     invariant tree.descends(slot, below)
       and at == tree.parent_of(below)
       and tree.rises(@stale, below)
+    invariant if old @stale[tree.parent_of(slot)] { below == slot and @stale == old @stale }
     invariant below == slot or @stale[tree.parent_of(slot)]
     invariant every other in 0..tree.size() {
       @stale[other] == old @stale[other] or (@stale[other] and tree.descends(slot, other))
@@ -165,6 +179,9 @@ pub fn Boxes.extent(
   claim placements.is_sound(tree) and identical(placements.locals, old placements.locals)
   claim @is_sound(tree, placements, visibility) and identical(@own, old @own)
   claim identical(result, @extents[top])
+  claim @has_counted_since(old self) and placements.has_counted_since(old placements)
+  claim placements.differs_only_in_line(old placements, tree, top)
+  claim placements.was_refreshed_from(old placements)
   claim every slot in 0..tree.size() {
     @stale[slot] == (old @stale[slot] and not tree.descends(slot, top))
   }
@@ -218,6 +235,8 @@ pub fn Boxes.extent(
 fn Boxes.start_extents(edit self, tree: Tree, edit placements: Placements, top: Slot) {
   proved require tree.is_live(top), placements.is_sound(tree), tree.rises(@stale, root)
   claim placements.is_sound(tree) and placements.was_refreshed_from(old placements)
+  claim @has_counted_since(old self) and placements.has_counted_since(old placements)
+  claim placements.differs_only_in_line(old placements, tree, top)
   claim @has_started(old self, tree, placements, Walk.over(top))
   claim @lists_children(old @stale, tree, Walk.over(top))
 
@@ -226,6 +245,8 @@ fn Boxes.start_extents(edit self, tree: Tree, edit placements: Placements, top: 
   while walk.at is some(slot) {
     invariant walk.is_in(tree, top)
     invariant placements.is_sound(tree) and placements.was_refreshed_from(old placements)
+    invariant @has_counted_since(old self) and placements.has_counted_since(old placements)
+    invariant placements.differs_only_in_line(old placements, tree, top)
     invariant @has_started(old self, tree, placements, walk)
     invariant @lists_children(old @stale, tree, walk)
     invariant if walk.at is some(at) { at == top or walk.has_passed(tree, tree.parent_of(at)) }
@@ -244,6 +265,12 @@ fn Boxes.start_extents(edit self, tree: Tree, edit placements: Placements, top: 
 
       walk.advance(tree, :past_branch)
       continue
+    }
+
+    prove every other in 0..tree.size() {
+      if tree.descends(slot, other) { tree.are_in_line(other, top) }
+    } by {
+      tree.ancestors_are_in_line(slot, other, top)
     }
 
     box = in_world(@own[slot], placements.world(tree, slot))

@@ -40,6 +40,22 @@ pub spec fn Placements.was_refreshed_from(self, before: Placements) -> Bool {
   }
 }
 
+// True if the count has gone up by one for each node that's no longer stale.
+pub spec fn Placements.has_counted_since(self, before: Placements) -> Bool {
+  @refresh_count - before.refresh_count == before.stale.count_of(true) - @stale.count_of(true)
+}
+
+pub spec fn Placements.differs_only_in_line(
+  self,
+  before: Placements,
+  tree: Tree,
+  top: Slot,
+) -> Bool {
+  @stale.size == before.stale.size and every slot in 0..@stale.size {
+    @stale[slot] == before.stale[slot] or tree.are_in_line(slot, top)
+  }
+}
+
 // It starts with the root.
 pub fn Placements.new() -> Placements {
   Placements { locals: [Transform {}], worlds: [Affine.identity()], stale: [true] }
@@ -86,7 +102,7 @@ pub fn Placements.world(edit self, tree: Tree, slot: Slot) -> Affine<F64> {
     old @stale[other] or identical(@worlds[other], old @worlds[other])
   }
 
-  claim @refresh_count - old @refresh_count == (old @stale).count_of(true) - @stale.count_of(true)
+  claim @has_counted_since(old self)
 
   var at = slot
   while @stale[at] {

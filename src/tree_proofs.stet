@@ -234,3 +234,13 @@ pub proof fn Tree.descent_is_transitive(self, slot: Int, middle: Int, top: Int) 
 
   if slot != root and @is_live(slot) { @descent_is_transitive(@parent_of(slot), middle, top) }
 }
+
+pub proof fn Tree.adding_keeps_descent(self, before: Tree, added: Slot, slot: Int, top: Int) {
+  require @was_added_to(before, added), before.is_live(slot)
+  decreases before.level(slot)
+  claim @descends(slot, top) == before.descends(slot, top)
+
+  if slot != root {
+    @adding_keeps_descent(before, added, before.parent_of(slot), top)
+  }
+}
