@@ -1,7 +1,8 @@
 // Laws about several calls, stated with the same exports that C uses. No build includes them.
 
-import extra/space { Bounds }
+import extra/space { Affine, Bounds }
 import ./scene { Scene }
+import ./src/journal { Frame }
 import ./src/transform { Transform }
 import ./src/tree { Node }
 
@@ -18,6 +19,17 @@ pub fn is_own_ancestor(scene: Scene, node: Node, steps: Size) -> Bool {
   }
 
   false
+}
+
+// Whatever is cached, a node is where its parent and its local transform put it.
+pub fn follows_parent(edit scene: Scene, node: Node) -> ProofOnly<Bool> {
+  claim if succeeds { result }
+
+  world = scene.world(node)
+  local = scene.local(node).matrix()
+  parent = scene.parent(node) else return proof_only(identical(world, local))
+  wanted = scene.world(parent).times(local)
+  proof_only(identical(world, wanted))
 }
 
 pub type Call =
@@ -47,7 +59,43 @@ pub fn delete_then_call(edit scene: Scene, top: Node, node: Node, calls: [Call])
   }
 }
 
+pub data Redrawn { before: Affine<F64>, frame: Frame, after: Affine<F64> }
+
+// An editor that only redraws the nodes that a frame lists as moved never leaves one out of place.
+pub fn call_then_redraw(edit scene: Scene, node: Node, calls: [Call]) -> Redrawn {
+  claim if succeeds {
+    identical(result.after, result.before)
+      or any change in result.frame.changed { change.node == node and change.moved }
+  }
+
+  before = scene.world(node)
+  for call in calls {
+    invariant scene.has_expired(node)
+      or (scene.has(node) and (scene.news(node).moved or identical(scene.true_world(node), before)))
+
+    if call is :end_frame { continue }
+    spec earlier = scene
+    make(edit scene, call) catch _ {}
+    proof if scene.has(node) { scene.moves_are_recorded(earlier, node) }
+  }
+
+  spec news = scene.news(node)
+  frame = scene.end_frame()
+  after = scene.world(node)
+  prove if news.moved { news.node == node and frame.changed.has(news) }
+  Redrawn { before, frame, after }
+}
+
 fn make(edit scene: Scene, call: Call) {
+  claim call is :end_frame or scene.records_changes_since(old scene)
+  claim every node: Node {
+    if (old scene).has_expired(node) { scene.has_expired(node) }
+  }
+
+  claim every node: Node {
+    if (old scene).has(node) { scene.has(node) or scene.has_expired(node) }
+  }
+
   match call {
     :create(parent, local) => _ = scene.create(parent, local)
     :clone(node) => _ = scene.clone(node)

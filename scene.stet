@@ -76,6 +76,7 @@ export fn Scene.create(edit self, parent: Node, local: Transform) -> Node fails 
   claim @keeps_handles(old self)
   claim (fails :no_such_node) == not (old self).has(parent)
   claim if fails { identical(self, old self) }
+  claim if (old self).has(parent) and local.is_valid() { succeeds or fails :full }
   claim if succeeds { @has(result) and not (old self).has(result) }
   claim @keeps_settings(old self)
   claim if succeeds {
@@ -177,6 +178,7 @@ export fn Scene.set_local(edit self, node: Node, local: Transform) fails Problem
 
   claim @records_changes_since(old self)
   claim @marks_only_around(old self, node) and @refreshes() == (old self).refreshes()
+  claim succeeds == ((old self).has(node) and local.is_valid())
 
   slot = @slot_of(node)
   if not local.is_valid() { fail :invalid_transform }
@@ -219,6 +221,11 @@ export fn Scene.reparent_in_place(edit self, node: Node, parent: Node) fails Pro
   }
 
   claim if (old self).has_flat_ancestor(parent) { fails }
+  claim if fails { fails :no_such_node | :cycle | :overflow | :not_invertible }
+  claim if fails :overflow {
+    not (is_finite((old self).true_world(node)) and is_finite((old self).true_world(parent)))
+  }
+
   claim if succeeds {
     @only_sets(old self, node, Settings {
       ..(old self).settings(node.slot),
@@ -259,6 +266,7 @@ export fn Scene.set_hidden(edit self, node: Node, is_hidden: Bool) fails Problem
 
   claim @records_changes_since(old self)
   claim @marks_only_around(old self, node) and @refreshes() == (old self).refreshes()
+  claim succeeds == (old self).has(node)
 
   slot = @slot_of(node)
   if is_hidden == @visibility.is_hidden(slot) { return }
@@ -284,6 +292,8 @@ export fn Scene.set_box(edit self, node: Node, box: Bounds<F64>?) fails Problem 
 
   claim @records_changes_since(old self)
   claim @marks_only_around(old self, node) and @refreshes() == (old self).refreshes()
+  claim succeeds
+    == ((old self).has(node) and (box is none or (box is some(corners) and is_valid_box(corners))))
 
   slot = @slot_of(node)
   if box is some(corners) and not is_valid_box(corners) { fail :invalid_box }

@@ -245,3 +245,15 @@ spec fn Scene.keeps_handles(self, before: Scene) -> Bool {
     if before.has(node) { @has(node) }
   }
 }
+
+pub proof fn Scene.moves_are_recorded(self, before: Scene, node: Node) {
+  require @has(node), before.has(node), @records_changes_since(before)
+  claim @news(node).moved
+    or (not before.news(node).moved and identical(@true_world(node), before.true_world(node)))
+
+  if not @news(node).moved {
+    placements.world_is_unchanged(
+      before.tree, before.placements.locals, @tree, @placements.locals, node.slot,
+    )
+  }
+}

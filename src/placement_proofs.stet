@@ -63,15 +63,16 @@ pub proof fn world_is_unchanged(
   new_locals: [Transform],
   slot: Int,
 ) {
-  require locals.size == tree.size(), new_locals.size == new_tree.size(), tree.is_live(slot)
+  require locals.size == tree.size(), new_locals.size == new_tree.size()
+  require tree.is_live(slot), new_tree.is_live(slot)
   require every ancestor in 0..tree.size() {
-    if tree.descends(slot, ancestor) {
-      new_tree.agrees_on(tree, ancestor) and identical(new_locals[ancestor], locals[ancestor])
+    if tree.descends(slot, ancestor) and ancestor < new_tree.size() {
+      new_tree.parent_of(ancestor) == tree.parent_of(ancestor)
+        and identical(new_locals[ancestor], locals[ancestor])
     }
   }
 
   decreases tree.level(slot)
-  claim new_tree.is_live(slot)
   claim identical(true_world(new_tree, new_locals, slot), true_world(tree, locals, slot))
 
   if slot != root {
