@@ -333,6 +333,23 @@ test "a box has to be finite and the right way out, but may be a point" {
   expect scene.bounds(room.chair) == Bounds { low: vec3(8.0, 0.0, 0.0), high: vec3(8.0, 0.0, 0.0) }
 }
 
+test "each of a box's numbers is checked" {
+  var (scene, room) = furnished(), n = [-1.0, -1.0, -1.0, 1.0, 1.0, 1.0]
+  wrong = each(0..6)
+  n[wrong] *= each(F64.nan(), F64.infinity(), -2.0)
+  box = Bounds { low: vec3(n[0], n[1], n[2]), high: vec3(n[3], n[4], n[5]) }
+  expect scene.set_box(room.desk, box) fails :invalid_box
+}
+
+test "a box that's huge, or far more long than wide, keeps its corners" {
+  var scene = Scene.new()
+  far = F64.max_value()
+  (low, high) = each((-far, far), (far, far), (1.0, 1e20), (5e-324, 5e-324))
+  box = Bounds { low: vec3(low, 0.0, 0.0), high: vec3(high, 1.0, 1.0) }
+  scene.set_box(scene.root(), box)
+  expect scene.bounds(scene.root()) == box
+}
+
 test "a box that overflows isn't left out of the bounds" {
   var (scene, room) = furnished()
   for node in [room.desk, room.lamp] { scene.set_local(node, scaled(1e200, 1.0, 1.0)) }

@@ -26,3 +26,16 @@ test "a transform needs finite numbers and a rotation" {
   expect not Transform { rotation: Rotation { w: 0.0 } }.is_valid()
   expect Transform { scale: Vec3.zero() }.is_valid()
 }
+
+test "each of a transform's numbers is checked" {
+  var n = [1.0; 13]
+  n[each(0..13)] = each(F64.nan(), F64.infinity(), -F64.infinity())
+  transform = Transform {
+    position: vec3(n[0], n[1], n[2]),
+    rotation: Rotation { x: n[3], y: n[4], z: n[5], w: n[6] },
+    scale: vec3(n[7], n[8], n[9]),
+    shear: Shear { xy: n[10], xz: n[11], yz: n[12] },
+  }
+
+  expect not transform.is_valid()
+}
