@@ -301,7 +301,6 @@ export fn Scene.set_box(edit self, node: Node, box: Bounds<F64>?) fails Problem 
 
   @boxes.set_box(@tree, slot, box)
   @journal.record(Change { node, resized: true })
-  proof @boxes.stays_sound(@tree, @placements, @visibility, old @boxes, (old self).inputs())
 }
 
 // The box that the node was given, in its own coordinates.

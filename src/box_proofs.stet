@@ -80,9 +80,6 @@ pub proof fn union_is_unchanged(
   }
 
   claim is_union(new_tree, new_hidden, new_extents, slot, own)
-
-  unfold is_union(tree, hidden, extents, slot, own)
-  unfold is_union(new_tree, new_hidden, new_extents, slot, own)
 }
 
 // All that an extent depends on.
@@ -255,13 +252,6 @@ proof fn gathers_one_more(
   claim has_gathered(tree, hidden, start, after, children, at)
 
   prove every i in at..children.size { identical(after[children[i]], before[children[i]]) }
-  prove every slot in 0..tree.size() {
-    has_gathered_at(tree, hidden, start, after, children, at, slot)
-  } by {
-    unfold has_gathered_at(tree, hidden, start, before, children, at + 1, slot)
-    unfold has_gathered_at(tree, hidden, start, after, children, at, slot)
-    cases slot == parent
-  }
 }
 
 proof fn gathering_makes_union(
@@ -282,9 +272,6 @@ proof fn gathering_makes_union(
   }
 
   claim is_union(tree, hidden, extents, slot, own)
-
-  unfold has_gathered_at(tree, hidden, start, extents, children, 0, slot)
-  unfold is_union(tree, hidden, extents, slot, own)
 }
 
 // No box is left out of the extent of a node that's above it.
@@ -300,24 +287,7 @@ proof fn Boxes.extent_holds_descendant(self, inputs: Inputs, probe: Probe, slot:
   claim holds(probe.box, placed(@own[slot], inputs.placements.worlds[slot]))
 
   parent = tree.parent_of(slot)
-  if slot != top {
-    @extent_holds_descendant(inputs, probe, parent, top)
-    unfold is_union(
-      tree,
-      inputs.visibility.hidden,
-      @extents,
-      parent,
-      placed(@own[parent], inputs.placements.worlds[parent]),
-    )
-  }
-
-  unfold is_union(
-    tree,
-    inputs.visibility.hidden,
-    @extents,
-    slot,
-    placed(@own[slot], inputs.placements.worlds[slot]),
-  )
+  if slot != top { @extent_holds_descendant(inputs, probe, parent, top) }
 }
 
 // An extent is no larger than the boxes below it make it.
@@ -342,14 +312,6 @@ proof fn Boxes.extent_is_tight(self, inputs: Inputs, probe: Probe, slot: Int, to
       @extent_is_tight(inputs, probe, child, top)
     }
   }
-
-  unfold is_union(
-    tree,
-    inputs.visibility.hidden,
-    @extents,
-    slot,
-    placed(@own[slot], inputs.placements.worlds[slot]),
-  )
 }
 
 // True if the probe holds the box of each node in the branch, or of each that's visible.

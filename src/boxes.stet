@@ -151,11 +151,7 @@ pub fn Boxes.mark_ancestors_stale(edit self, tree: Tree, slot: Slot) {
     invariant tree.descends(slot, below)
       and at == tree.parent_of(below)
       and tree.rises(@stale, below)
-    invariant if old @stale[tree.parent_of(slot)] { below == slot and @stale == old @stale }
     invariant below == slot or @stale[tree.parent_of(slot)]
-    invariant every other in 0..tree.size() {
-      @stale[other] == old @stale[other] or (@stale[other] and tree.descends(slot, other))
-    }
 
     proof tree.parent_is_ancestor(slot, below)
     @stale[at] = true
@@ -244,9 +240,6 @@ fn Boxes.start_extents(edit self, tree: Tree, edit placements: Placements, top: 
   var walk = Walk(top)
   while walk.at is some(slot) {
     invariant walk.is_in(tree, top)
-    invariant placements.is_sound(tree) and placements.was_refreshed_from(old placements)
-    invariant @has_counted_since(old self) and placements.has_counted_since(old placements)
-    invariant placements.differs_only_in_line(old placements, tree, top)
     invariant @has_started(old self, tree, placements, walk)
     invariant @lists_children(old @stale, tree, walk)
     invariant if walk.at is some(at) { at == top or walk.has_passed(tree, tree.parent_of(at)) }
@@ -290,8 +283,8 @@ fn Boxes.gather_extents(edit self, tree: Tree, visibility: Visibility) {
 
   // In reverse, each node's extent is complete before it's added to its parent's.
   for done, slot in reverse @visited {
+    // The extents are those of the nodes' own boxes, and of the children that have been done.
     invariant has_gathered(tree, visibility.hidden, old @extents, @extents, @visited, done)
-    invariant every extent in @extents { is_proper(extent.all) and is_proper(extent.shown) }
 
     spec before = @extents
     child = @extents[slot]

@@ -226,16 +226,7 @@ pub fn Journal.remove(edit self, node: Node) {
 pub fn Journal.end_frame(edit self) -> Frame {
   claim result == old @frame and @frame == Frame {} and @positions.size == old @positions.size
 
-  for done, change in @frame.changed {
-    invariant @positions.size == old @positions.size
-    invariant every slot in 0..@positions.size {
-      if @positions[slot] is some(position) {
-        position >= done and @positions[slot] == old @positions[slot]
-      }
-    }
-
-    @positions[change.node.slot] = none
-  }
+  for change in @frame.changed { @positions[change.node.slot] = none }
 
   replace(edit @frame, Frame {})
 }

@@ -106,6 +106,7 @@ pub fn Placements.world(edit self, tree: Tree, slot: Slot) -> Affine<F64> {
 
   var at = slot
   while @stale[at] {
+    // The path has the stale ancestors that are below `at`.
     invariant tree.descends(slot, at) and is_stale_path(tree, @path, slot, @stale)
     invariant at == if @path.last() is some(last) { tree.parent_of(last) } else { slot }
     invariant every step in @path { tree.level(at) < tree.level(step) }
@@ -124,14 +125,6 @@ pub fn Placements.world(edit self, tree: Tree, slot: Slot) -> Affine<F64> {
     } else {
       not @stale[slot]
     }
-
-    invariant every other in 0..tree.size() {
-      (@stale[other] == old @stale[other] and identical(@worlds[other], old @worlds[other]))
-        or (old @stale[other] and tree.descends(slot, other))
-    }
-
-    invariant @refresh_count - old @refresh_count
-      == (old @stale).count_of(true) - @stale.count_of(true)
 
     local = @locals[next].matrix()
     @worlds[next] = if next == root { local } else { @worlds[tree.parent(next)].times(local) }
@@ -156,7 +149,6 @@ pub fn Placements.is_flattened(self, tree: Tree, slot: Slot) -> Bool {
 
   var at = slot
   loop {
-    invariant tree.is_live(at)
     invariant every ancestor in 0..tree.size() {
       if tree.descends(slot, ancestor) and @locals[ancestor].is_flat() {
         tree.descends(at, ancestor)

@@ -238,7 +238,6 @@ pub fn Tree.branch(self, top: Slot) -> List<Slot> {
 
   var slots = List<Slot>(), walk = Walk(top)
   while walk.at is some(slot) {
-    invariant walk.is_in(self, top)
     invariant every other: Slot {
       slots.count_of(other) == if walk.has_passed(self, other) { 1 } else { 0 }
     }

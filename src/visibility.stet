@@ -68,13 +68,9 @@ pub fn Visibility.update(edit self, tree: Tree, top: Slot, edit journal: Journal
 
   var walk = Walk(top)
   while walk.at is some(slot) {
-    invariant walk.is_in(tree, top) and @hidden == old @hidden
-    invariant @has_recorded(old self, tree, journal, old journal)
     invariant every other in 0..tree.size() {
       walk.has_passed(tree, other) or @visible[other] == old @visible[other]
     }
-
-    invariant if walk.at is some(at) { at == top or walk.has_passed(tree, tree.parent_of(at)) }
 
     // Only the top of a branch that's still to come can be wrong.
     invariant every other in 0..tree.size() {

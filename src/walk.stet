@@ -70,7 +70,6 @@ fn Tree.after_branch(self, from: Slot, top: Slot) -> Slot? {
 
   var at = from
   while at != top and @entries[at].next == no_link {
-    invariant @descends(at, top)
     invariant every slot in 0..@size() {
       @follows_branch(slot, at, top) == @follows_branch(slot, from, top)
     }
@@ -83,9 +82,7 @@ fn Tree.after_branch(self, from: Slot, top: Slot) -> Slot? {
   }
 
   if at == top { return none }
-  prove every slot in 0..@size() { steps_across(self, slot, at, top) } by {
-    step_across(self, slot, at, top)
-  }
+  prove every slot in 0..@size() { steps_across(self, slot, at, top) }
 
   proof branch_does_not_follow_itself(self, @parent_of(at), @parent_of(at), top)
   @entries[at].next
