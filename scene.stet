@@ -365,6 +365,8 @@ export fn Scene.bounds(edit self, node: Node) -> Bounds<F64>? fails Problem {
   claim if @has(node) { succeeds or fails :overflow }
   claim if @has(node) { succeeds == @branch_fits(node, :all, finite_space) }
   claim if succeeds { (result is none) == @branch_fits(node, :all, Bounds.empty()) }
+
+  // It's the smallest box that holds every node's.
   claim if succeeds {
     every box: Bounds<F64> {
       holds(box, result else Bounds.empty()) == @branch_fits(node, :all, box)
@@ -593,6 +595,8 @@ fn checked_bounds(box: Bounds<F64>) -> Bounds<F64>? fails Problem {
   if boxes.is_finite(box) { box } else { fail :overflow }
 }
 
+// Call this before a node's parent or local transform changes.
+//
 // A node that's stale and has moved in this frame has only such descendants, so it's skipped. Both
 // are needed, since a query clears just the one, and the end of a frame just the other.
 fn Scene.mark_moved(edit self, top: Slot) {

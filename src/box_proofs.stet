@@ -353,3 +353,17 @@ pub proof fn Boxes.fresh_extent_is_true(self, inputs: Inputs, probe: Probe, top:
     }
   }
 }
+
+// True if all that has changed is that some ancestors or descendants of `top` were marked stale.
+pub spec fn Boxes.was_marked_from(self, before: Boxes, tree: Tree, top: Slot) -> Bool {
+  identical(@own, before.own)
+    and identical(@extents, before.extents)
+    and every slot in 0..@stale.size {
+      @stale[slot] == before.stale[slot] or (@stale[slot] and tree.are_in_line(slot, top))
+    }
+}
+
+// True if the count has gone up by one for each node that's no longer stale.
+pub spec fn Boxes.has_counted_since(self, before: Boxes) -> Bool {
+  @refresh_count - before.refresh_count == before.stale.count_of(true) - @stale.count_of(true)
+}

@@ -46,15 +46,6 @@ pub spec fn Boxes.is_sound(
     }
 }
 
-// True if all that has changed is that some ancestors or descendants of `top` were marked stale.
-pub spec fn Boxes.was_marked_from(self, before: Boxes, tree: Tree, top: Slot) -> Bool {
-  identical(@own, before.own)
-    and identical(@extents, before.extents)
-    and every slot in 0..@stale.size {
-      @stale[slot] == before.stale[slot] or (@stale[slot] and tree.are_in_line(slot, top))
-    }
-}
-
 // True if `inner` is empty, or lies inside `outer`.
 pub spec fn holds(outer: Bounds<F64>, inner: Bounds<F64>) -> Bool {
   opaque
@@ -76,11 +67,6 @@ pub spec fn placed(box: Bounds<F64>, world: Affine<F64>) -> Bounds<F64> {
 pub fn is_valid_box(box: Bounds<F64>) -> Bool { is_finite(box) and not box.is_empty() }
 
 pub fn is_finite(box: Bounds<F64>) -> Bool { box.low.is_finite() and box.high.is_finite() }
-
-// True if the count has gone up by one for each node that's no longer stale.
-pub spec fn Boxes.has_counted_since(self, before: Boxes) -> Bool {
-  @refresh_count - before.refresh_count == before.stale.count_of(true) - @stale.count_of(true)
-}
 
 // It starts with the root.
 pub fn Boxes.new() -> Boxes {
@@ -311,7 +297,8 @@ fn Extent.with_child(self, child: Extent, is_hidden: Bool) -> Extent {
   }
 }
 
-// A box that overflows becomes all of space, since a union might silently drop a NaN.
+// A box that overflows becomes all of space, since a union might silently drop a NaN. It never
+// comes out empty, but testing for that too lets the proofs rely on it.
 fn in_world(box: Bounds<F64>, world: Affine<F64>) -> Bounds<F64> {
   if box.is_empty() { return box }
   moved = world.transform_bounds(box)

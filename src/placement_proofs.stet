@@ -2,7 +2,8 @@
 
 part of placements
 
-// These two keep the arithmetic out of the prover's way.
+// These two keep the arithmetic out of the prover's way. A stored transform is always valid, but a
+// spec function needs an answer for the others too.
 pub spec fn matrix_of(local: Transform) -> Affine<F64> {
   opaque
   if local.is_valid() { local.matrix() } else { Affine.identity() }
@@ -77,5 +78,29 @@ pub proof fn world_is_unchanged(
 
   if slot != root {
     world_is_unchanged(tree, locals, new_tree, new_locals, tree.parent_of(slot))
+  }
+}
+
+// True if all that has changed is that some stale world transforms were worked out.
+pub spec fn Placements.was_refreshed_from(self, before: Placements) -> Bool {
+  identical(@locals, before.locals) and every slot in 0..@locals.size {
+    before.stale[slot] or (not @stale[slot] and identical(@worlds[slot], before.worlds[slot]))
+  }
+}
+
+// True if the count has gone up by one for each node that's no longer stale.
+pub spec fn Placements.has_counted_since(self, before: Placements) -> Bool {
+  @refresh_count - before.refresh_count == before.stale.count_of(true) - @stale.count_of(true)
+}
+
+// True if only the flags of the ancestors and descendants of `top` have changed.
+pub spec fn Placements.differs_only_in_line(
+  self,
+  before: Placements,
+  tree: Tree,
+  top: Slot,
+) -> Bool {
+  @stale.size == before.stale.size and every slot in 0..@stale.size {
+    @stale[slot] == before.stale[slot] or tree.are_in_line(slot, top)
   }
 }

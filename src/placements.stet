@@ -33,29 +33,6 @@ pub spec fn Placements.is_sound(self, tree: Tree) -> Bool {
   worlds_are_sound(tree, @locals, @worlds, @stale)
 }
 
-// True if all that has changed is that some stale world transforms were worked out.
-pub spec fn Placements.was_refreshed_from(self, before: Placements) -> Bool {
-  identical(@locals, before.locals) and every slot in 0..@locals.size {
-    before.stale[slot] or (not @stale[slot] and identical(@worlds[slot], before.worlds[slot]))
-  }
-}
-
-// True if the count has gone up by one for each node that's no longer stale.
-pub spec fn Placements.has_counted_since(self, before: Placements) -> Bool {
-  @refresh_count - before.refresh_count == before.stale.count_of(true) - @stale.count_of(true)
-}
-
-pub spec fn Placements.differs_only_in_line(
-  self,
-  before: Placements,
-  tree: Tree,
-  top: Slot,
-) -> Bool {
-  @stale.size == before.stale.size and every slot in 0..@stale.size {
-    @stale[slot] == before.stale[slot] or tree.are_in_line(slot, top)
-  }
-}
-
 // It starts with the root.
 pub fn Placements.new() -> Placements {
   Placements { locals: [Transform {}], worlds: [Affine.identity()], stale: [true] }

@@ -1,5 +1,7 @@
 // Which nodes are hidden, and so which can be seen.
 
+part visibility_proofs
+
 import ./journal { Change, Journal }
 import ./tree { Node, Slot, Tree, Walk, root }
 
@@ -16,27 +18,6 @@ spec fn Visibility.follows_parent(self, tree: Tree, slot: Int) -> Bool {
 
   not tree.is_live(slot)
     or @visible[slot] == (not @hidden[slot] and (slot == root or @visible[tree.parent_of(slot)]))
-}
-
-// True if the journal has gained just the nodes that have appeared or disappeared.
-pub spec fn Visibility.has_recorded(
-  self,
-  before: Visibility,
-  tree: Tree,
-  journal: Journal,
-  earlier: Journal,
-) -> Bool {
-  require @hidden.size == tree.size(), before.hidden.size == tree.size()
-
-  journal.is_sound(tree)
-    and journal.frame.deleted == earlier.frame.deleted
-    and (every slot in 0..tree.size() { journal.lists_move(slot) == earlier.lists_move(slot) })
-    and every node: Node {
-      if tree.has(node) {
-        shown_or_hidden = @visible[node.slot] != before.visible[node.slot]
-        journal.news(node) == earlier.news(node).merged(Change { node, shown_or_hidden })
-      }
-    }
 }
 
 // It starts with the root.
@@ -93,23 +74,4 @@ pub fn Visibility.update(edit self, tree: Tree, top: Slot, edit journal: Journal
 
 fn Visibility.should_be_visible(self, tree: Tree, slot: Slot) -> Bool {
   not @hidden[slot] and (slot == root or @visible[tree.parent(slot)])
-}
-
-pub proof fn Visibility.goes_by_ancestors(self, tree: Tree, slot: Int) {
-  require @is_sound(tree), tree.is_live(slot)
-  decreases tree.level(slot)
-  claim @visible[slot] == every ancestor in 0..tree.size() {
-    not (tree.descends(slot, ancestor) and @hidden[ancestor])
-  }
-
-  if slot != root { @goes_by_ancestors(tree, tree.parent_of(slot)) }
-}
-
-pub proof fn Visibility.hides_branch(self, tree: Tree, top: Int) {
-  require @is_sound(tree), tree.is_live(top)
-  claim every slot in 0..tree.size() {
-    if tree.descends(slot, top) and @visible[slot] { @visible[top] }
-  } by {
-    tree.flag_rises(@visible, slot, top)
-  }
 }
