@@ -63,7 +63,7 @@ Each call's name begins with `scene_Scene_`, and out/scene.h describes them all.
 - A handle's `slot` is a small number that no other live node has, so it can index your own tables.
 
 ## What it costs
-A node takes about 400 bytes. Moving one flags its descendants and its ancestors, without any arithmetic, and a later query refreshes the flagged nodes that it depends on. Refreshing a node's bounds reads all of its children, so put very many siblings in groups. Reparenting walks up from the new parent to rule out a cycle. Depth has no limit.
+A node takes about 400 bytes. Moving one flags its descendants and its ancestors, without any arithmetic, and a later query refreshes the flagged nodes that it depends on. Refreshing a node's bounds reads all of its children, so put very many siblings in groups. Reparenting walks up from the new parent to rule out a cycle, and in place, a flat ancestor too. Depth has no limit.
 
 These times are from hosts/c/large.c, with a million nodes that have up to 8 children each.
 
@@ -75,14 +75,39 @@ These times are from hosts/c/large.c, with a million nodes that have up to 8 chi
 | Reparent a node in place | 0.7 µs |
 
 ## What's proved
-These hold for every call that returns. The claims are in scene.stet, proved.stet and src/tree.stet.
+These hold for every call that returns, after any series of calls. The claims are on the exports in scene.stet, in terms that terms.stet defines, and those about several calls are in proved.stet. The header from `stet release` lists them as proved. The one from `stet build` says "not proved", since that command proves nothing.
+
+**The tree**
 - Following a node's parents never leads back to it. Reparenting is refused as a cycle exactly when the new parent is the node or one of its descendants.
 - Deleting a node deletes its descendants and no other node, and no other call deletes anything.
 - A deleted node's handle is refused by every call, whatever is done later. A live node's handle is never refused as a missing one.
+- An edit sets the parent, transform, box or hidden setting that it was asked to, and no other, of that node or any other. What a clone's new nodes hold is only tested.
 - An edit that's refused changes nothing, except that `reparent_in_place` may have refreshed cached world transforms.
 
+**No answer is out of date**
+- `world` gives, bit for bit, the product of the local transforms from the root down. It's refused as an overflow exactly when that isn't finite.
+- `is_visible` is true exactly when neither the node nor any ancestor is hidden.
+- `bounds` gives the smallest box that holds the box of each node in the branch, as that lies under such a product. `visible_bounds` does the same for the visible ones. Each is refused as an overflow exactly when one of those boxes isn't finite.
+- These stop at the arithmetic, which the claims share with the code. Turning one transform into a matrix, multiplying two matrices and placing one box are only tested.
+
+**Frames**
+- Each call adds to the frame exactly the nodes that it created, deleted, moved, reparented, showed, hid or resized. The exception is a node that's created and deleted in the same frame, which isn't listed. `end_frame` returns those, once each, and starts an empty frame.
+- A node that a frame doesn't list as moved has the same world transform as at any earlier point in that frame.
+
+**Reparenting in place**
+- It's refused if the new parent or any of its ancestors has a scale of zero, however the rounding falls.
+
+**Laziness**
+- An edit only flags the nodes that it moved, and the bounds of the node and of its old and new ancestors. Apart from `reparent_in_place`, it refreshes nothing.
+- A query only refreshes flagged nodes, once each. `world` refreshes just the node and its ancestors. The two bounds queries refresh just the branch, and its ancestors' world transforms.
+
 ## What's checked on every call
-Reparenting in place multiplies out the new local transform, and is refused unless that puts the node's position and axes where they were, within one part in a billion (NOTES.md says of what). The world transforms that it starts from are only tested, and so is that it accepts the parents that it should and refuses flat ones.
+Reparenting in place multiplies out the new local transform, and is refused unless that puts the node's position and axes where they were, within one part in a billion (NOTES.md says of what). It's proved that this check is that strict, and that it's about what `world` gives before and after the call. It isn't proved that any move passes it.
 
 ## What's only tested
-World transforms, bounds, visibility, clones, the order of children, each frame's changes, and that no more is refreshed than needs to be. tests/ compares all of those with a plain model, in random editing sessions. It isn't proved that every call returns: array indexes are checked at run time, and a bug there would end the process. The refusal when all 2^32 slots are in use has never been run.
+- That reparenting in place accepts the parents that it should, refuses those that are nearly flat, keeps the signs of a scale, keeps the node's descendants still, and refreshes no more than it needs to.
+- The arithmetic above, and which transforms and boxes count as valid.
+- That a clone is a faithful copy, what `children` lists, and the order of `branch`.
+- That an edit doesn't walk through a branch that it has no need to. No claim is about time.
+
+tests/ also compares every answer with a plain model, in random editing sessions. It isn't proved that every call returns: array indexes are checked at run time, and a bug there would end the process. The refusal when all 2^32 slots are in use has never been run.
