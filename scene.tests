@@ -2,7 +2,7 @@ import random
 import vectors { Vec3, vec3 }
 import ./src/journal { Change }
 import ./src/samples { gap, random_rotation, random_transform }
-import ./src/transform { Rotation }
+import ./src/transform { Rotation, Shear }
 
 fn at(x: F64, y: F64, z: F64) -> Transform { Transform { position: vec3(x, y, z) } }
 
@@ -156,6 +156,13 @@ test "a node that's reparented in place keeps the signs of its own x and y scale
   scene.reparent_in_place(room.lamp, room.chair)
   wanted = vec3(own.x, own.y, own.z * mirror.x * mirror.y)
   expect (scene.local(room.lamp).scale - wanted).length() < 1e-14
+}
+
+test "a turned node gains no shear under a parent that's only moved" {
+  var (scene, room) = furnished()
+  scene.set_local(room.lamp, Transform { rotation: Rotation { x: 0.5, y: 0.5, z: 0.5, w: 0.5 } })
+  scene.reparent_in_place(room.lamp, room.chair)
+  expect scene.local(room.lamp).shear == Shear {}
 }
 
 // The limit is the one in NOTES.md, and the parents run from well inside it to well outside.
