@@ -165,6 +165,35 @@ test "a turned node gains no shear under a parent that's only moved" {
   expect scene.local(room.lamp).shear == Shear {}
 }
 
+// Adds a chain of turned nodes that may resize or mirror, but keep all angles. Returns the last.
+fn Scene.add_even_chain(edit self, edit rng: random.Rng) -> Node {
+  var node = @root()
+  for _ in 0..=rng.below(20) {
+    local = random_transform(edit rng)
+    size = local.scale.z.abs()
+    scale = local.scale.map(factor => if factor < 0.0 { -size } else { size })
+    node = @create(node, Transform { ..local, scale })
+  }
+
+  node
+}
+
+test "a node is sheared just while it's under a parent that calls for it" (seed: u64) {
+  var scene = Scene.new(), rng = random.new(seed)
+  for stretch in [1e-6, 1e-3, 1.0, 100.0] {
+    node = scene.create(scene.add_even_chain(edit rng), random_transform(edit rng))
+    scene.reparent_in_place(node, scene.add_even_chain(edit rng))
+    expect scene.local(node).shear == Shear {}
+
+    uneven = scene.create(scene.add_even_chain(edit rng), scaled(1.0, 1.0 + stretch, 1.0))
+    scene.reparent_in_place(node, uneven)
+    expect scene.local(node).shear != Shear {}
+
+    scene.reparent_in_place(node, scene.add_even_chain(edit rng))
+    expect scene.local(node).shear == Shear {}
+  }
+}
+
 // The limit is the one in NOTES.md, and the parents run from well inside it to well outside.
 test "however thin a parent is, a node moves by at most one part in a billion" (seed: u64) {
   var rng = random.new(seed)
