@@ -7,6 +7,10 @@ import ./transform { Rotation, Shear, Transform }
 // How far rounding may move a node, as a fraction of the lengths that are involved.
 const tolerance = 1e-9
 
+// A shear up to this fraction of its axis is taken for rounding error. It's far below the
+// tolerance, since a descendant may magnify what's dropped.
+const least_shear = 1e-12
+
 // What NOTES.md means by "within rounding". It shares nothing with the code's own check, so that a
 // slip there can't change it too.
 pub spec fn stays_still(before: Affine<F64>, after: Affine<F64>, parent: Affine<F64>) -> Bool {
@@ -40,7 +44,25 @@ pub fn transform_under(
   at = inverse.apply(world.at - parent.at)
   local = decompose(Affine { linear: inverse.times(world.linear), at }, old_scale)
 
-  // The result may have overflowed, or lost its digits to a parent that's nearly flat.
+  // A thin parent can magnify what tidying drops, and that's no reason to refuse it.
+  if_still(tidied(local), parent, world) else if_still(local, parent, world)
+}
+
+// Takes out a shear that's only rounding error.
+fn tidied(local: Transform) -> Transform {
+  Shear { xy, xz, yz } = local.shear
+  least = local.scale.abs() * least_shear
+  is_square = xy.abs() <= least.y and xz.abs() <= least.z and yz.abs() <= least.z
+  if is_square { Transform { ..local, shear: Shear {} } } else { local }
+}
+
+// Returns `local` if it puts a node at `world`. It may have overflowed, or lost its digits to a
+// parent that's nearly flat.
+fn if_still(local: Transform, parent: Affine<F64>, world: Affine<F64>) -> Transform? {
+  claim if result is some(kept) {
+    kept.is_valid() and stays_still(world, parent.times(kept.matrix()), parent)
+  }
+
   if not local.is_valid() { return none }
   found = parent.times(local.matrix())
   proof check_is_strict_enough(found, world, parent)

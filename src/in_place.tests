@@ -44,7 +44,13 @@ test "a scale keeps its signs, and gains no shear that it doesn't need" (seed: u
   parent = Transform { rotation: random_rotation(edit rng), scale: unscaled * 2.0 }
   local = transform_under(parent.matrix(), node.matrix(), node.scale) else panic("it was refused")
   expect (local.scale * 2.0 - node.scale).length() < 1e-13
-  expect vec3(local.shear.xy, local.shear.xz, local.shear.yz).length() < 1e-13
+  expect local.shear == Shear {}
+}
+
+test "a tiny shear is kept if the parent magnifies it" {
+  parent = Transform { scale: vec3(1e6, 1.0, 1.0) }.matrix()
+  local = Transform { shear: Shear { xy: 1e-13 } }
+  expect transform_under(parent, parent.times(local.matrix()), unscaled) == local
 }
 
 test "a tiny, huge or thin parent is accepted" (seed: u64) {
