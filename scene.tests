@@ -283,6 +283,18 @@ test "a node can leave a flat parent in place" {
   expect gap(scene.world(room.lamp), before) < 1e-14
 }
 
+test "a card that's reparented in place comes back upright when it's given some thickness" {
+  var (scene, room) = furnished()
+  upright = Transform { rotation: Rotation { x: 0.5, y: 0.5, z: 0.5, w: 0.5 } }
+  scene.set_local(room.lamp, upright)
+  before = scene.world(room.lamp)
+
+  scene.set_local(room.lamp, Transform { ..upright, scale: vec3(1.0, 0.0, 1.0) })
+  scene.reparent_in_place(room.lamp, room.chair)
+  scene.set_local(room.lamp, Transform { ..scene.local(room.lamp), scale: vec3(1.0, 1.0, 1.0) })
+  expect gap(scene.world(room.lamp), before) < 1e-14
+}
+
 test "a node can't be attached to itself or a descendant" {
   var (scene, room) = furnished()
   node = each(scene.root(), room.desk)
