@@ -295,6 +295,44 @@ test "a card that's reparented in place comes back upright when it's given some 
   expect gap(scene.world(room.lamp), before) < 1e-14
 }
 
+// Returns the local transform that a node gets by going from one parent to another.
+fn after_move(from: Transform, local: Transform, to: Transform) -> Transform {
+  var scene = Scene.new()
+  node = scene.create(scene.create(scene.create(scene.root(), from), identity()), local)
+  scene.reparent_in_place(node, scene.create(scene.root(), to))
+  scene.local(node)
+}
+
+fn expect_same_rotation(a: Transform, b: Transform) {
+  (first, second) = (Transform { rotation: a.rotation }, Transform { rotation: b.rotation })
+  expect gap(first.matrix(), second.matrix()) < 1e-11
+}
+
+test "zero scales stay zero, and make no other difference to a move in place" (seed: u64) {
+  var rng = random.new(seed)
+  (from, to) = (random_transform(edit rng), random_transform(edit rng))
+  plain = random_transform(edit rng)
+  for shear in [Shear {}, Shear { xy: rng.normal(), xz: rng.normal(), yz: rng.normal() }] {
+    solid = Transform { ..plain, shear }
+    wanted = after_move(from, solid, to)
+    for axes in 0..7 {
+      kept = vec3(F64(axes % 2), F64(axes / 2 % 2), F64(axes / 4))
+      found = after_move(from, Transform { ..solid, scale: solid.scale.times(kept) }, to)
+      expect_same_rotation(found, wanted)
+      expect (found.scale - wanted.scale.times(kept)).length() < 1e-11
+      expect found.scale.times(kept) == found.scale
+    }
+  }
+}
+
+test "a node keeps its rotation as it leaves a group that's shrunk to nothing" (seed: u64) {
+  var rng = random.new(seed)
+  (local, to) = (random_transform(edit rng), random_transform(edit rng))
+  group = Transform { rotation: random_rotation(edit rng) }
+  found = after_move(Transform { ..group, scale: Vec3.zero() }, local, to)
+  expect_same_rotation(found, after_move(group, local, to))
+}
+
 test "a node can't be attached to itself or a descendant" {
   var (scene, room) = furnished()
   node = each(scene.root(), room.desk)
