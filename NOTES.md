@@ -21,6 +21,7 @@
 - A transform or a box with a NaN or an infinity is refused. If finite ones multiply out to more than a double holds, the queries that depend on them are refused as `overflow`, and so is reparenting in place.
 - A parent whose scale on one axis is some millions of times that on another may be refused as `not_invertible`. So is every descendant of a node that's flat, or too nearly flat to invert.
 - Reparenting in place keeps the signs of a node's x and y scales, so a change of mirroring shows up in z.
+- A node with a scale of zero keeps that zero when it's reparented in place, and gets the rotation that it would have got otherwise. So does a node that leaves a group that's shrunk to nothing, though its scale then becomes zero.
 - Reparenting in place takes a shear of less than 1e-12 of each axis's length for rounding, and drops it if the node stays still without it. A node that has been under a parent whose scales differ a thousandfold or more may keep a trace of shear after it leaves.
 - Reparenting a node to the parent that it already has changes nothing, not even its order among its siblings. In place, it's still refused if that parent can't be inverted.
 - Bounds are the box around each node's own box, as that lies in the world. A node with no box adds nothing, not even its position.

@@ -63,7 +63,7 @@ Each call's name begins with `scene_Scene_`, and out/scene.h describes them all.
 - A handle's `slot` is a small number that no other live node has, so it can index your own tables.
 
 ## What it costs
-A node takes about 400 bytes. Moving one flags its descendants and its ancestors, without any arithmetic, and a later query refreshes the flagged nodes that it depends on. Refreshing a node's bounds reads all of its children, so put very many siblings in groups. Reparenting walks up from the new parent to rule out a cycle, and in place, a flat ancestor too. Depth has no limit.
+A node takes about 400 bytes. Moving one flags its descendants and its ancestors, without any arithmetic, and a later query refreshes the flagged nodes that it depends on. Refreshing a node's bounds reads all of its children, so put very many siblings in groups. Reparenting walks up from the new parent to rule out a cycle, and in place, a flat ancestor too. Moving a flat node in place may also walk up from the old parent, to find its rotation. Depth has no limit.
 
 These times are from hosts/c/large.c, with a million nodes that have up to 8 children each.
 

@@ -242,7 +242,8 @@ export fn Scene.reparent_in_place(edit self, node: Node, parent: Node) fails Pro
   parent_world = @world_of(parent.slot)
   if @placements.is_flattened(@tree, parent.slot) { fail :not_invertible }
   old_scale = @placements.local(node.slot).scale
-  local = transform_under(parent_world, world, old_scale) else fail :not_invertible
+  directions = @placements.directions(@tree, node.slot)
+  local = transform_under(parent_world, world, old_scale, directions) else fail :not_invertible
   if @tree.parent(node.slot) == parent.slot { return }
 
   spec before = self

@@ -30,11 +30,13 @@ spec fn moves_a_billionth(from: Vec3<F64>, to: Vec3<F64>, length: F64) -> Bool {
 
 // Returns the transform that puts a node at `world` when it's under `parent`, or none if the parent
 // can't be inverted accurately enough for that. A mirror image can be written in several ways, so
-// the result's x and y scales get the signs that they have in `old_scale`.
+// the result's x and y scales get the signs that they have in `old_scale`. A flat node can be
+// turned in several ways, so `directions` says where its axes point in the world.
 pub fn transform_under(
   parent: Affine<F64>,
   world: Affine<F64>,
   old_scale: Vec3<F64>,
+  directions: Mat3<F64>,
 ) -> Transform? {
   claim if result is some(local) {
     local.is_valid() and stays_still(world, parent.times(local.matrix()), parent)
@@ -42,18 +44,26 @@ pub fn transform_under(
 
   inverse = try Inverse.of(parent.linear)
   at = inverse.apply(world.at - parent.at)
-  local = decompose(Affine { linear: inverse.times(world.linear), at }, old_scale)
+  matrix = Affine { linear: inverse.times(world.linear), at }
+  tidy = tidied(decompose(matrix, aim(inverse.times(directions), old_scale)), old_scale)
 
-  // A thin parent can magnify what tidying drops, and that's no reason to refuse it.
-  if_still(tidied(local), parent, world) else if_still(local, parent, world)
+  // Extreme scales can spoil the tidy answer, and that's no reason to refuse the parent.
+  if_still(tidy, parent, world)
+    else if_still(decompose(matrix, aim(matrix.linear, old_scale)), parent, world)
 }
 
-// Takes out a shear that's only rounding error.
-fn tidied(local: Transform) -> Transform {
+// Takes out the rounding error from a scale that was zero, and a shear that's nothing else.
+fn tidied(local: Transform, old_scale: Vec3<F64>) -> Transform {
+  scale = vec3(
+    if old_scale.x == 0.0 { 0.0 } else { local.scale.x },
+    if old_scale.y == 0.0 { 0.0 } else { local.scale.y },
+    if old_scale.z == 0.0 { 0.0 } else { local.scale.z },
+  )
+
   Shear { xy, xz, yz } = local.shear
-  least = local.scale.abs() * least_shear
+  least = scale.abs() * least_shear
   is_square = xy.abs() <= least.y and xz.abs() <= least.z and yz.abs() <= least.z
-  if is_square { Transform { ..local, shear: Shear {} } } else { local }
+  Transform { ..local, scale, shear: if is_square { Shear {} } else { local.shear } }
 }
 
 // Returns `local` if it puts a node at `world`. It may have overflowed, or lost its digits to a
@@ -103,16 +113,20 @@ fn is_near(found: Vec3<F64>, wanted: Vec3<F64>, length: F64) -> Bool {
   error.x <= limit and error.y <= limit and error.z <= limit
 }
 
-// Splits any matrix into a rotation, a scale and a shear (a QR decomposition). The rotation aims
-// the x axis, and then rolls about it to bring y as near as it can. Angles exist even for an axis
-// that has no length, so a flat node needs no special case.
-fn decompose(matrix: Affine<F64>, old_scale: Vec3<F64>) -> Transform {
-  x_axis = if old_scale.x < 0.0 { -matrix.linear.x } else { matrix.linear.x }
-  y_axis = if old_scale.y < 0.0 { -matrix.linear.y } else { matrix.linear.y }
+// The rotation that aims the x axis, and then rolls about it to bring y as near as it can. An axis
+// whose scale is negative is aimed the opposite way. One with no length gives an arbitrary angle.
+fn aim(axes: Mat3<F64>, scale: Vec3<F64>) -> Quat<F64> {
+  x_axis = if scale.x < 0.0 { -axes.x } else { axes.x }
+  y_axis = if scale.y < 0.0 { -axes.y } else { axes.y }
   yaw = x_axis.y.atan2(x_axis.x)
   pitch = (-x_axis.z).atan2(x_axis.x.hypot(x_axis.y))
   aimed_y = Quat.from_euler(:zyx, yaw, pitch, 0.0).inverse().rotate(y_axis)
-  turn = Quat.from_euler(:zyx, yaw, pitch, aimed_y.z.atan2(aimed_y.y))
+  Quat.from_euler(:zyx, yaw, pitch, aimed_y.z.atan2(aimed_y.y))
+}
+
+// Splits any matrix into a rotation, a scale and a shear (a QR decomposition), given a rotation
+// that's aimed along its axes.
+fn decompose(matrix: Affine<F64>, turn: Quat<F64>) -> Transform {
   rest = Mat3.from_quat(turn).transpose().times(matrix.linear)
   [x, y, z, w] = turn.parts
 
@@ -130,7 +144,7 @@ type Inverse { turn_back: Mat3<F64>, scale: Vec3<F64>, shear: Shear }
 
 // Returns none unless the matrix can be undone in every direction.
 fn Inverse.of(matrix: Mat3<F64>) -> Inverse? {
-  parts = decompose(Affine { linear: matrix, at: Vec3.zero() }, vec3(1.0, 1.0, 1.0))
+  parts = decompose(Affine { linear: matrix, at: Vec3.zero() }, aim(matrix, vec3(1.0, 1.0, 1.0)))
   turn_back = Mat3.from_quat(try parts.rotation.normalized()).transpose()
   inverse = Inverse { turn_back, scale: parts.scale, shear: parts.shear }
 

@@ -13,8 +13,12 @@ fn squeezed(edit rng: Rng, scale: Vec3<F64>) -> Affine<F64> {
   outer.matrix().times(Transform { rotation: random_rotation(edit rng) }.matrix())
 }
 
+fn moved_under(parent: Affine<F64>, world: Affine<F64>) -> Transform? {
+  transform_under(parent, world, unscaled, world.linear)
+}
+
 fn expect_still(parent: Affine<F64>, world: Affine<F64>, limit: F64) {
-  local = transform_under(parent, world, unscaled) else panic("the parent was refused")
+  local = moved_under(parent, world) else panic("the parent was refused")
   expect gap(parent.times(local.matrix()), world) < limit
 }
 
@@ -32,6 +36,16 @@ test "a flat node stays still" (seed: u64) {
   }
 }
 
+test "directions that don't fit a node can't move it, or get a parent refused" (seed: u64) {
+  var rng = random.new(seed)
+  (parent, world) = (sheared(edit rng), sheared(edit rng))
+  overflowed = Mat3.from_scale(unscaled * F64.infinity())
+  for directions in [sheared(edit rng).linear, overflowed] {
+    local = transform_under(parent, world, unscaled, directions) else panic("it was refused")
+    expect gap(parent.times(local.matrix()), world) < 1e-11
+  }
+}
+
 test "a node whose x axis points along z stays still" {
   offset = each(0.0, 1e-16, 1e-12, 1e-8)
   rotation = Rotation { x: offset, y: each(1.0, -1.0), z: each(0.0, 1e-9) }
@@ -42,7 +56,9 @@ test "a scale keeps its signs, and gains no shear that it doesn't need" (seed: u
   var rng = random.new(seed)
   node = random_transform(edit rng)
   parent = Transform { rotation: random_rotation(edit rng), scale: unscaled * 2.0 }
-  local = transform_under(parent.matrix(), node.matrix(), node.scale) else panic("it was refused")
+  world = node.matrix()
+  local =
+    transform_under(parent.matrix(), world, node.scale, world.linear) else panic("it was refused")
   expect (local.scale * 2.0 - node.scale).length() < 1e-13
   expect local.shear == Shear {}
 }
@@ -50,7 +66,7 @@ test "a scale keeps its signs, and gains no shear that it doesn't need" (seed: u
 test "a tiny shear is kept if the parent magnifies it" {
   parent = Transform { scale: vec3(1e6, 1.0, 1.0) }.matrix()
   local = Transform { shear: Shear { xy: 1e-13 } }
-  expect transform_under(parent, parent.times(local.matrix()), unscaled) == local
+  expect moved_under(parent, parent.times(local.matrix())) == local
 }
 
 test "a tiny, huge or thin parent is accepted" (seed: u64) {
@@ -78,8 +94,8 @@ fn expect_flat_parents_refused(seed: u64) {
   for kept in 0..7 {
     scale = vec3(F64(kept % 2), F64(kept / 2 % 2), F64(kept / 4))
     for parent in [Transform { scale }.matrix(), squeezed(edit rng, scale)] {
-      expect transform_under(parent, sheared(edit rng), unscaled) is none
-      expect transform_under(parent, parent, unscaled) is none
+      expect moved_under(parent, sheared(edit rng)) is none
+      expect moved_under(parent, parent) is none
     }
   }
 }
@@ -88,7 +104,7 @@ fn expect_flat_parents_refused(seed: u64) {
 test "a parent that's nearly flat is refused" (seed: u64) {
   var rng = random.new(seed)
   parent = squeezed(edit rng, vec3(1.0, 1.0, 1e-13))
-  expect transform_under(parent, sheared(edit rng), unscaled) is none
+  expect moved_under(parent, sheared(edit rng)) is none
 }
 
 // Whether this one is refused depends on how the child's rotation happens to round.
@@ -96,7 +112,7 @@ test "a needle of a parent never makes a node jump" (seed: u64) {
   var rng = random.new(seed)
   needle = Transform { rotation: random_rotation(edit rng), scale: vec3(1e-100, 1.0, 1e100) }
   world = sheared(edit rng)
-  if transform_under(needle.matrix(), world, unscaled) is some(local) {
+  if moved_under(needle.matrix(), world) is some(local) {
     expect gap(needle.matrix().times(local.matrix()), world) < 1e-7
   }
 }
@@ -105,7 +121,7 @@ test "a transform that would overflow or vanish is refused" {
   (parent_scale, node_scale) = each((1e-200, 1e200), (1e200, 1e-200))
   parent = Transform { scale: unscaled * parent_scale }.matrix()
   node = Transform { scale: unscaled * node_scale }.matrix()
-  expect transform_under(parent, node, unscaled) is none
+  expect moved_under(parent, node) is none
 }
 
 test "rounding is one part in a billion, of the position and of each axis" {

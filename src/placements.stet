@@ -2,7 +2,8 @@
 
 part placement_proofs
 
-import extra/space { Affine }
+import vectors { Vec3 }
+import extra/space { Affine, Mat3 }
 import ./in_place { is_invertible }
 import ./transform { Transform }
 import ./tree { Slot, Tree, root }
@@ -136,4 +137,23 @@ pub fn Placements.is_flattened(self, tree: Tree, slot: Slot) -> Bool {
     if at == root { return false }
     at = tree.parent(at)
   }
+}
+
+// The node's axes in the world, for finding its rotation. Its world transform has to be up to date.
+//
+// A rotation goes by the x and y axes. If a zero scale has left one of those with no direction of
+// its own, it gets the one that it would have if nothing were flat.
+pub fn Placements.directions(self, tree: Tree, slot: Slot) -> Mat3<F64> {
+  axes = @worlds[slot].linear
+  has_x = axes.x != Vec3.zero()
+  has_y = axes.y != Vec3.zero() and @locals[slot].scale.y != 0.0  // A shear alone lies along x.
+  if has_x and has_y { return axes }
+
+  var at = slot, solid = @locals[slot].unflattened().matrix().linear
+  while at != root {
+    at = tree.parent(at)
+    solid = @locals[at].unflattened().matrix().linear.times(solid)
+  }
+
+  Mat3 { ..axes, x: if has_x { axes.x } else { solid.x }, y: if has_y { axes.y } else { solid.y } }
 }

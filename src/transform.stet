@@ -37,6 +37,11 @@ pub fn Transform.is_valid(self) -> Bool {
 // True if it leaves no volume. A shear can't give any back, since it only leans on earlier axes.
 pub fn Transform.is_flat(self) -> Bool { @scale.x == 0.0 or @scale.y == 0.0 or @scale.z == 0.0 }
 
+// The same transform, with 1 for each scale that's zero.
+pub fn Transform.unflattened(self) -> Transform {
+  Transform { ..self, scale: @scale.map(factor => if factor == 0.0 { 1.0 } else { factor }) }
+}
+
 pub fn Transform.matrix(self) -> Affine<F64> {
   turn = Mat3.from_quat(@rotation.normalized() else panic("a transform is checked as it comes in"))
   linear = Mat3 {
