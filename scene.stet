@@ -77,6 +77,7 @@ export fn Scene.create(edit self, parent: Node, local: Transform) -> Node fails 
   claim (fails :no_such_node) == not (old self).has(parent)
   claim if fails { identical(self, old self) }
   claim if (old self).has(parent) and local.is_valid() { succeeds or fails :full }
+  claim if fails :full { old @tree.size() >= 1 << 32 }
   claim if succeeds { @has(result) and not (old self).has(result) }
   claim @keeps_settings(old self)
   claim if succeeds {
@@ -101,6 +102,10 @@ export fn Scene.clone(edit self, node: Node) -> Node fails Problem {
   claim @keeps_handles(old self)
   claim (fails :no_such_node) == not (old self).has(node)
   claim if fails { identical(self, old self) }
+  claim if (old self).has(node) and node != (old self).root() { succeeds or fails :full }
+  claim if fails :full { old @tree.size() + (old self).branch(node).size > 1 << 32 }
+  claim if succeeds { @has(result) and not (old self).has(result) }
+  claim if succeeds { @settings(result.slot) == (old self).settings(node.slot) }
   claim @keeps_settings(old self)
   claim @records_changes_since(old self)
   claim @marks_only_around(old self, node) and @refreshes() == (old self).refreshes()
@@ -110,9 +115,13 @@ export fn Scene.clone(edit self, node: Node) -> Node fails Problem {
   originals = @tree.branch(top)
   if @tree.room() < originals.size { fail :full }
 
+  first = @clone_one(top, @tree.parent(top))
+
   // This leads from the top down to the latest node that was copied.
-  var path: List<Cloned> = [@clone_one(top, @tree.parent(top))]
+  var path: List<Cloned> = [first]
   for original in originals[1..] {
+    invariant @tree.is_live(first.clone) and not old @tree.is_live(first.clone)
+    invariant @settings(first.clone) == (old self).settings(top)
     invariant every cloned in path { @tree.is_live(cloned.clone) }
     invariant @keeps_handles(old self) and @keeps_settings(old self) and @only_adds_to(old self)
     invariant @only_marks_bounds_above(old self, top) and @refreshes() == (old self).refreshes()
@@ -126,7 +135,7 @@ export fn Scene.clone(edit self, node: Node) -> Node fails Problem {
   }
 
   prove every slot in 0..@tree.size() { not @has_moved_since(old self, slot) }
-  @tree.handle(path[0].clone)
+  @tree.handle(first.clone)
 }
 
 // Deletes a node and all its descendants.
