@@ -426,6 +426,11 @@ export fn Scene.parent(self, node: Node) -> Node? fails Problem {
 // A node's children, in the order that they were attached.
 export fn Scene.children(self, node: Node) -> List<Node> fails Problem {
   claim if @has(node) { succeeds } else { fails :no_such_node }
+  claim if succeeds {
+    every other: Node {
+      result.has(other) == (@has(other) and @parent(other) == node)
+    }
+  }
 
   @tree.children(@slot_of(node)).map(slot => @tree.handle(slot))
 }

@@ -250,8 +250,32 @@ pub fn Tree.branch(self, top: Slot) -> List<Slot> {
 }
 
 pub fn Tree.children(self, parent: Slot) -> List<Slot> {
+  proved require @is_live(parent)
+  claim every slot: Slot {
+    result.count_of(slot) == if @is_child(slot, parent) { 1 } else { 0 }
+  }
+
   var slots = List<Slot>(), at = @entries[parent].first_child
+  prove every other: Slot { not @is_child_before(other, parent, at) } by {
+    if @is_child(other, parent) {
+      parent_has_first_child(@entries, @ranks.turns, other)
+      turns_order_siblings(self, other, at)
+    }
+  }
+
   while at != no_link {
+    invariant at == no_link or @is_child(at, parent)
+    invariant every other: Slot {
+      slots.count_of(other) == if @is_child_before(other, parent, at) { 1 } else { 0 }
+    }
+
+    prove every other: Slot {
+      @is_child_before(other, parent, @entries[at].next)
+        == (other == at or @is_child_before(other, parent, at))
+    } by {
+      if @is_child(other, parent) { turns_order_siblings(self, at, other) }
+    }
+
     slots.push(at)
     at = @entries[at].next
   }

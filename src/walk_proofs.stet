@@ -27,6 +27,12 @@ spec fn Tree.are_siblings(self, a: Int, b: Int) -> Bool {
   a != root and b != root and @is_live(a) and @is_live(b) and @parent_of(a) == @parent_of(b)
 }
 
+// True of the children that come before `at` in the parent's list, or of all if that's its end.
+spec fn Tree.is_child_before(self, slot: Int, parent: Int, at: Int) -> Bool {
+  @is_child(slot, parent)
+    and (at == no_link or (@is_live(at) and @ranks.turns[slot] < @ranks.turns[at]))
+}
+
 // A parent's list has its children in the order of their turns.
 proof fn turns_order_siblings(tree: Tree, a: Int, b: Int) {
   require tree.are_siblings(a, b)
