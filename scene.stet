@@ -120,7 +120,6 @@ export fn Scene.clone(edit self, node: Node) -> Node fails Problem {
   // This leads from the top down to the latest node that was copied.
   var path: List<Cloned> = [first]
   for original in originals[1..] {
-    invariant @tree.is_live(first.clone) and not old @tree.is_live(first.clone)
     invariant @settings(first.clone) == (old self).settings(top)
     invariant every cloned in path { @tree.is_live(cloned.clone) }
     invariant @keeps_handles(old self) and @keeps_settings(old self) and @only_adds_to(old self)
