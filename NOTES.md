@@ -3,7 +3,10 @@
 ## Open questions
 - **Does "the box around its descendants" count hidden ones?** The spec doesn't say, so there are two queries. `bounds` counts them and `visible_bounds` doesn't. Both count the node's own box too.
 - **May a node be sheared?** The spec gives a node a position, a rotation and a scale, but those can't keep a node still under a parent that's turned and unevenly scaled. Refusing isn't allowed there, and a jump isn't either, so a transform also has a shear, which is zero until it's needed.
-- **How much is "within rounding"?** We chose one part in a billion: of each axis's length, and of the node's or the new parent's distance from the world's origin, whichever is greater. A parent that can't be inverted that accurately counts as one that can't be inverted.
+- **How much is "within rounding"?** We chose one part in a billion: of each axis's length, and of the node's or the new parent's distance from the world's origin, whichever is greater. A parent that can't be inverted that accurately counts as one that can't be inverted. So a floor that's ten million times as wide as it's thick refuses most turned nodes, though their positions would be exact. The alternative is a looser limit for the axes.
+- **Must the descendants of a reparented node meet that limit too?** Only the node is checked. If it goes from one thin parent to another, a descendant that undoes the thinness magnifies the rounding. Ten units from the origin, we saw one move by 1e-8 when both parents were stretched a thousandfold, and by 0.01 when a millionfold. The alternative is to check the whole branch on each move, and refuse some parents that can be inverted.
+- **Should a scene refuse another scene's handles?** It can't tell them from its own, so a handle that's kept from a closed level may name a node in the next. The alternative is a larger handle, with a number that the editor gives each scene.
+- **Should `visible_bounds` skip hidden branches?** It refreshes them too, since it shares its flags with `bounds`. After a hidden branch of a million nodes has moved, that costs about 130 ms. The alternative is a second flag for each node.
 
 ## Rules that must always hold
 1. A node never becomes its own ancestor.

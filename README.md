@@ -81,7 +81,9 @@ These hold for every call that returns, after any series of calls. The claims ar
 - Following a node's parents never leads back to it. Reparenting is refused as a cycle exactly when the new parent is the node or one of its descendants.
 - Deleting a node deletes its descendants and no other node, and no other call deletes anything.
 - A deleted node's handle is refused by every call, whatever is done later. A live node's handle is never refused as a missing one.
-- An edit sets the parent, transform, box or hidden setting that it was asked to, and no other, of that node or any other. What a clone's new nodes hold is only tested.
+- An edit sets the parent, transform, box or hidden setting that it was asked to, and no other, of that node or any other. A clone is a new node with the same four as its original. What the clone's descendants hold is only tested.
+- `children` lists exactly a node's children, and `branch` exactly the node and its descendants.
+- `create` and `clone` are refused as `full` only if the new nodes wouldn't fit in 2^32 slots.
 - An edit that's refused changes nothing, except that `reparent_in_place` may have refreshed cached world transforms.
 
 **No answer is out of date**
@@ -102,12 +104,12 @@ These hold for every call that returns, after any series of calls. The claims ar
 - A query only refreshes flagged nodes, once each. `world` refreshes just the node and its ancestors. The two bounds queries refresh just the branch, and its ancestors' world transforms.
 
 ## What's checked on every call
-Reparenting in place multiplies out the new local transform, and is refused unless that puts the node's position and axes where they were, within one part in a billion (NOTES.md says of what). It's proved that this check is that strict, and that it's about what `world` gives before and after the call. It isn't proved that any move passes it.
+Reparenting in place multiplies out the new local transform, and is refused unless that puts the node's position and axes where they were, within one part in a billion (NOTES.md says of what). It's proved that this check is that strict, and that it's about what `world` gives before and after the call. It isn't proved that any move passes it. The node's descendants aren't checked, and between two very thin parents they can move by more (NOTES.md).
 
 ## What's only tested
-- That reparenting in place accepts the parents that it should, refuses those that are nearly flat, keeps the signs of a scale, keeps the node's descendants still, and refreshes no more than it needs to.
+- That reparenting in place accepts the parents that it should, refuses those that are nearly flat, keeps the signs of a scale, keeps a flat node's rotation, adds no needless shear, keeps descendants still under ordinary parents, and refreshes no more than it needs to.
 - The arithmetic above, and which transforms and boxes count as valid.
-- That a clone is a faithful copy, what `children` lists, and the order of `branch`.
+- That a clone's descendants are faithful copies, and the order of `children` and `branch`.
 - That an edit doesn't walk through a branch that it has no need to. No claim is about time.
 
 tests/ also compares every answer with a plain model, in random editing sessions. It isn't proved that every call returns: array indexes are checked at run time, and a bug there would end the process. The refusal when all 2^32 slots are in use has never been run.
