@@ -261,6 +261,8 @@ export fn Scene.reparent_in_place(edit self, node: Node, parent: Node) fails Pro
   proof placements.world_is_unchanged(
     before.tree, before.placements.locals, @tree, @placements.locals, parent.slot,
   )
+
+  proof placements.child_follows(@tree, @placements.locals, node.slot, parent_world, local)
 }
 
 // Hides or shows a node. Its descendants keep their own settings, but can't be seen while it's

@@ -56,6 +56,20 @@ pub proof fn fresh_world_is_true(placements: Placements, tree: Tree, slot: Int) 
   if slot != root { fresh_world_is_true(placements, tree, tree.parent_of(slot)) }
 }
 
+// One step of `true_world`, in the terms that the code uses.
+pub proof fn child_follows(
+  tree: Tree,
+  locals: [Transform],
+  slot: Int,
+  parent: Affine<F64>,
+  local: Transform,
+) {
+  require locals.size == tree.size(), tree.is_live(slot), slot != root, local.is_valid()
+  require identical(locals[slot], local)
+  require identical(true_world(tree, locals, tree.parent_of(slot)), parent)
+  claim identical(true_world(tree, locals, slot), parent.times(local.matrix()))
+}
+
 // A node's place depends only on its own and its ancestors' parents and local transforms.
 pub proof fn world_is_unchanged(
   tree: Tree,
