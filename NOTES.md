@@ -1,10 +1,6 @@
 # Notes
 
 ## Open questions
-- **Does "the box around its descendants" count hidden ones?** The spec doesn't say, so there are two queries. `bounds` counts them and `visible_bounds` doesn't. Both count the node's own box too.
-- **May a node be sheared?** The spec gives a node a position, a rotation and a scale, but those can't keep a node still under a parent that's turned and unevenly scaled. Refusing isn't allowed there, and a jump isn't either, so a transform also has a shear, which is zero until it's needed.
-- **How much is "within rounding"?** We chose one part in a billion: of each axis's length, and of the node's or the new parent's distance from the world's origin, whichever is greater. A parent that can't be inverted that accurately counts as one that can't be inverted. So a floor that's ten million times as wide as it's thick refuses most turned nodes, though their positions would be exact. The alternative is a looser limit for the axes.
-- **Must the descendants of a reparented node meet that limit too?** Only the node is checked. If it goes from one thin parent to another, a descendant that undoes the thinness magnifies the rounding. Ten units from the origin, we saw one move by 1e-8 when both parents were stretched a thousandfold, and by 0.01 when a millionfold. The alternative is to check the whole branch on each move, and refuse some parents that can be inverted.
 - **Should a scene refuse another scene's handles?** It can't tell them from its own, so a handle that's kept from a closed level may name a node in the next. The alternative is a larger handle, with a number that the editor gives each scene.
 - **Should `visible_bounds` skip hidden branches?** It refreshes them too, since it shares its flags with `bounds`. After a hidden branch of a million nodes has moved, that costs about 130 ms. The alternative is a second flag for each node.
 
@@ -21,13 +17,17 @@
 - Space has three dimensions, and numbers are doubles.
 - The root can be moved, hidden and given a box like any other node, but not deleted, cloned or reparented.
 - A scale may be zero or negative. A rotation may have any length but zero, and reads back as it was given.
+- A node may be sheared, since a position, a rotation and a scale can't keep it still under a parent that's turned and unevenly scaled. Its shear is zero until it's needed.
 - A transform or a box with a NaN or an infinity is refused. If finite ones multiply out to more than a double holds, the queries that depend on them are refused as `overflow`, and so is reparenting in place.
-- A parent whose scale on one axis is some millions of times that on another may be refused as `not_invertible`. So is every descendant of a node that's flat, or too nearly flat to invert.
+- "Within rounding" is one part in a billion: of each axis's length, and of the node's or the new parent's distance from the world's origin, whichever is greater.
+- A parent that's too thin for that is refused as `not_invertible`, which may happen once its scale on one axis is some millions of times that on another. A floor that's ten million times as wide as it's thick refuses most turned nodes, though their positions would be exact. Every descendant of a node that's flat, or too nearly flat to invert, is refused as a parent too.
+- Only the reparented node is held to that limit, and its descendants aren't checked. If it goes from one thin parent to another, a descendant that undoes the thinness magnifies the rounding. Ten units from the origin, one can move by 1e-8 when both parents are stretched a thousandfold, and by 0.01 when a millionfold.
 - Reparenting in place keeps the signs of a node's x and y scales, so a change of mirroring shows up in z.
 - A node with a scale of zero keeps that zero when it's reparented in place, and gets the rotation that it would have got otherwise. So does a node that leaves a group that's shrunk to nothing, though its scale then becomes zero.
 - Reparenting in place takes a shear of less than 1e-12 of each axis's length for rounding, and drops it if the node stays still without it. A node that has been under a parent whose scales differ a thousandfold or more may keep a trace of shear after it leaves.
 - Reparenting a node to the parent that it already has changes nothing, not even its order among its siblings. In place, it's still refused if that parent can't be inverted.
 - Bounds are the box around each node's own box, as that lies in the world. A node with no box adds nothing, not even its position.
+- `bounds` counts hidden nodes, and `visible_bounds` doesn't. Both count the node's own box as well as its descendants'.
 - A frame lists the descendants of a node that moved, and those that appeared or disappeared with it. It doesn't list a node just because its bounds or its children changed.
 - Setting a transform, a box or a hidden setting to what it already is doesn't count as a change. Changing it and then changing it back does.
 - A node that's created and deleted within one frame isn't listed at all.
