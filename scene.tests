@@ -3,6 +3,7 @@ import vectors { Vec3, vec3 }
 import ./src/journal { Change }
 import ./src/samples { gap, random_rotation, random_transform }
 import ./src/transform { Rotation, Shear }
+import ./tests/refusals { expect_refused }
 
 fn at(x: F64, y: F64, z: F64) -> Transform { Transform { position: vec3(x, y, z) } }
 
@@ -75,6 +76,44 @@ test "deleting a node deletes its branch, and its slots start afresh" {
   expect scene.position(cushion) == vec3(8.0, 0.25, 0.0)
   expect scene.branch(scene.root()) == [scene.root(), room.desk, room.chair, cushion]
   expect scene.world(each(room.lamp, room.bulb)) fails :no_such_node
+}
+
+// A scene with one node under the root, and another under that.
+fn stacked() -> (Scene, Node, Node) {
+  var scene = Scene.new()
+  base = scene.create(scene.root(), identity())
+  top = scene.create(base, identity())
+  _ = scene.end_frame()
+  (scene, base, top)
+}
+
+fn handles_of_a_closed_level() -> [Node; 3] {
+  (scene, desk, lamp) = stacked()
+  [scene.root(), desk, lamp]
+}
+
+test "a handle from a closed level deletes nothing in the next" {
+  [root, desk, lamp] = handles_of_a_closed_level()
+  var (scene, tower, flag) = stacked()
+  expect scene.delete(desk) fails :no_such_node
+  expect scene.has(tower) and scene.has(flag)
+  expect not scene.has(root) and not scene.has(desk) and not scene.has(lamp)
+}
+
+test "an open scene's handles are refused by another, ahead of any other reason" {
+  var (prefab, desk, lamp) = stacked()
+  var (level, _, flag) = stacked()
+  expect level.create(prefab.root(), identity()) fails :no_such_node
+  expect level.clone(prefab.root()) fails :no_such_node
+  expect level.delete(prefab.root()) fails :no_such_node
+  for (node, parent) in [(flag, desk), (desk, flag)] {
+    expect level.reparent(node, parent) fails :no_such_node
+    expect level.reparent_in_place(node, parent) fails :no_such_node
+  }
+
+  expect_refused(edit level, lamp, flag)
+  expect level.end_frame() == Frame {} and prefab.end_frame() == Frame {}
+  expect prefab.branch(prefab.root()) == [prefab.root(), desk, lamp]
 }
 
 test "the root can't be deleted or cloned" {

@@ -122,6 +122,20 @@ static void bad_numbers_are_refused(scene_Scene *scene, scene_Node root) {
   CHECK(message.size == strlen(expected) && memcmp(message.data, expected, message.size) == 0);
 }
 
+static void scenes_in_one_variable_share_no_handles(void) {
+  scene_Scene scene;
+  scene_Node zeros = {0}, first = zeros, previous = zeros;
+  for (int i = 0; i < 100000; i++) {
+    scene_Scene_new(&scene);
+    scene_Node root = scene_Scene_root(&scene);
+    CHECK(scene_Scene_has(&scene, &root) && !scene_Scene_has(&scene, &zeros));
+    CHECK(!scene_Scene_has(&scene, &first) && !scene_Scene_has(&scene, &previous));
+    if (i == 0) first = root;
+    previous = root;
+    scene_drop_Scene(&scene);
+  }
+}
+
 static void run(void (*test)(scene_Scene *scene, scene_Node root)) {
   scene_Scene scene;
   scene_Scene_new(&scene);
@@ -139,4 +153,5 @@ int main(void) {
   run(frames_list_the_changes);
   run(bad_handles_are_refused);
   run(bad_numbers_are_refused);
+  scenes_in_one_variable_share_no_handles();
 }
