@@ -8,6 +8,7 @@ import /src/samples { gap, random_transform, random_vector }
 import /src/transform { Transform }
 import /src/tree { Node }
 import ./model { Model, Object }
+import ./refusals { expect_refused }
 
 type Action =
   | create
@@ -194,6 +195,21 @@ test "a scene agrees with the model" (seed: u64) {
     session.expect_same_answers()
   }
 
+  session.end_frame()
+}
+
+// A twin makes the same calls, so its handles are as like the scene's own as they can be.
+test "a handle works only in the scene that made it" (seed: u64, is_twin: Bool) {
+  set_time_limit(120s)
+  var session = Session(seed), other = Session(if is_twin { seed } else { ~seed })
+  for _ in 0..50 {
+    session.step()
+    other.step()
+    own = session.model.objects[session.model.objects.size - 1].node
+    for node in other.handles { expect_refused(edit session.scene, node, own) }
+  }
+
+  session.expect_same_answers()
   session.end_frame()
 }
 
