@@ -1,12 +1,12 @@
 # Notes
 
 ## Open questions
-- **Should a scene refuse another scene's handles?** It can't tell them from its own, so a handle that's kept from a closed level may name a node in the next. The alternative is a larger handle, with a number that the editor gives each scene.
+- **May building the library take two more commands?** README.md's example and its `cc` line are as they were. But a Stet library that draws random numbers needs the generated scene_rt.c, and `stet release` doesn't put that in the archive, so README.md adds it. Without that step, the editor fails to link. The alternative is to compile scene_rt.c with the editor.
 - **Should `visible_bounds` skip hidden branches?** It refreshes them too, since it shares its flags with `bounds`. After a hidden branch of a million nodes has moved, that costs about 130 ms. The alternative is a second flag for each node.
 
 ## Rules that must always hold
 1. A node never becomes its own ancestor.
-2. A deleted node's handle is always refused, even after its slot is reused. Deleting a node deletes its descendants, and nothing else.
+2. A handle works only in the scene that made it, and only until its node is deleted, even if its slot is reused. Deleting a node deletes its descendants, and nothing else.
 3. A node that's reparented in place doesn't jump. If the new parent's transform can't be inverted, the move is refused.
 4. No answer is out of date: a world transform or a box is what working out the whole scene again would give.
 5. A frame's changes list every node that changed, once, and no node that was left alone.
@@ -15,6 +15,8 @@
 
 ## Other rules
 - Space has three dimensions, and numbers are doubles.
+- Another scene's handle is treated just as a deleted one is, as either node or parent. `has` is false, and the other calls fail as `no_such_node`, ahead of any other reason. So is a handle that's all zeros.
+- A scene draws random numbers when it's made, and at no other time. A copy of a scene, as a fork or a caller in Stet can make, counts as the same scene.
 - The root can be moved, hidden and given a box like any other node, but not deleted, cloned or reparented.
 - A scale may be zero or negative. A rotation may have any length but zero, and reads back as it was given.
 - A node may be sheared, since a position, a rotation and a scale can't keep it still under a parent that's turned and unevenly scaled. Its shear is zero until it's needed.

@@ -1,6 +1,6 @@
 # scene
 
-A scene hierarchy for a level editor written in C. It keeps a tree of positioned nodes, works out world transforms and bounds only when they're asked for, reparents without jumps, and refuses the handles of deleted nodes.
+A scene hierarchy for a level editor written in C. It keeps a tree of positioned nodes, works out world transforms and bounds only when they're asked for, reparents without jumps, and refuses the handles of deleted nodes and of other scenes.
 
 ## Using it
 Save this as first.c.
@@ -31,8 +31,17 @@ int main(void) {
 }
 ```
 
+Build the library. The last two lines add the part of Stet's runtime that gets random numbers from the system.
+
 ```sh
 stet release scene.stet --lib c -o out
+cc -O2 -c out/scene_rt.c -o out/scene_rt.o
+ar rs out/libscene.a out/scene_rt.o
+```
+
+Then build the example, and run it.
+
+```sh
 cc -O2 -iquote out first.c out/libscene.a -lm -o first
 ./first
 ```
@@ -59,8 +68,8 @@ Each call's name begins with `scene_Scene_`, and out/scene.h describes them all.
 - Start a transform from `scene_identity()`. One that's all zeros has no rotation, and is refused.
 - Free what you're given, with `scene_drop_NodeList`, `scene_drop_Frame` and `scene_drop_Scene`.
 - Use a scene from one thread at a time, even for queries. Running out of memory ends the process.
-- Use a handle only with the scene that made it. In another scene it may refer to some other node.
-- A handle's `slot` is a small number that no other live node has, so it can index your own tables.
+- A handle works only in the scene that made it. Any other scene refuses it as `no_such_node`, even after the first has been dropped. For this, `new` draws a random 64-bit id, which each of the scene's handles carries. The chance of confusing two given scenes is one in 2^64, which is less than one in 10^18. No answer but the handles depends on the draw.
+- A handle's `slot` is a small number that no other live node of its scene has, so it can index your own tables.
 
 ## What it costs
 A node takes about 400 bytes. Moving one flags its descendants and its ancestors, without any arithmetic, and a later query refreshes the flagged nodes that it depends on. Refreshing a node's bounds reads all of its children, so put very many siblings in groups. Reparenting walks up from the new parent to rule out a cycle, and in place, a flat ancestor too. Moving a flat node in place may also walk up from the old parent, to find its rotation. Depth has no limit.

@@ -49,13 +49,16 @@ pub type Scene {
 // A Tree keeps the rules about handles in all its methods, so these extend them to any new export.
 claim never uses Tree.remove except [Scene.delete]
 claim never uses Tree.new except [Scene.new]
+claim never uses Random except [Scene.new]
 
-// Makes a scene that has only a root.
+// Makes a scene that has only a root. It draws 64 random bits, to tell its handles from others'.
 export fn Scene.new() -> Scene {
   claim every node: Node { result.has(node) == (node == result.root()) }
   claim result.news(result.root()) == all_new(result.root()) and result.deleted().is_empty()
 
-  bare = Tree.new()
+  // `Random.below` draws ahead of time, so it would give a forked editor its parent's ids.
+  scene_id = Random.bytes(8).le64(0) else panic("eight bytes were drawn")
+  bare = Tree.new(scene_id)
   Scene {
     journal: Journal.new(bare),
     tree: bare,
@@ -68,7 +71,7 @@ export fn Scene.new() -> Scene {
 // The node that all the others descend from.
 export fn Scene.root(self) -> Node { @tree.handle(tree.root) }
 
-// True if the handle refers to a node that hasn't been deleted.
+// True if the handle refers to a node of this scene that hasn't been deleted.
 export fn Scene.has(self, node: Node) -> Bool { @tree.has(node) }
 
 // Adds a node as the parent's last child.

@@ -116,6 +116,23 @@ test "an open scene's handles are refused by another, ahead of any other reason"
   expect prefab.branch(prefab.root()) == [prefab.root(), desk, lamp]
 }
 
+fn scene_that_drew(bits: u64) -> Scene {
+  Random.bytes.answer_next(copy bits.le_bytes()[..])
+  Scene.new()
+}
+
+// README.md's odds rest on this.
+test "scenes whose draws differ in any one of 64 bits refuse each other's handles" {
+  (first, second) = (scene_that_drew(0), scene_that_drew(u64(1) << each(0..64)))
+  expect not first.has(second.root()) and not second.has(first.root())
+}
+
+test "a scene that draws all zeros works, and still refuses the handle that's all zeros" {
+  var scene = scene_that_drew(0)
+  desk = scene.create(scene.root(), identity())
+  expect_refused(edit scene, Node { slot: 0, generation: 0, scene_id: 0 }, desk)
+}
+
 test "the root can't be deleted or cloned" {
   var scene = Scene.new()
   expect scene.delete(scene.root()) fails :is_root

@@ -6,9 +6,9 @@
 
 part tree_proofs, walk, walk_proofs
 
-// Refers to a node of the scene that made it. Once the node is deleted, the handle is refused for
-// good. A handle that's all zeros never refers to anything.
-pub data Node { slot: u32, generation: u32 }
+// Refers to a node of the scene that made it, and any other scene refuses it. Once the node is
+// deleted, the handle is refused for good. A handle that's all zeros never refers to anything.
+pub data Node { slot: u32, generation: u32, scene_id: u64 }
 
 pub type Slot = u32
 
@@ -30,10 +30,16 @@ type Entry {
   next: Slot = no_link,
 }
 
-pub type Tree { entries: List<Entry>, vacant: List<Slot>, ranks: ProofOnly<Ranks> }
+pub type Tree {
+  pub readonly scene_id: u64,
+  entries: List<Entry>,
+  vacant: List<Slot>,
+  ranks: ProofOnly<Ranks>,
+}
   claim parents_are_sound(@entries, @ranks.levels)
   claim lists_are_sound(@entries, @ranks.turns, root)
   claim vacancies_are_sound(@entries, @vacant)
+  claim every method { @scene_id == old @scene_id }
   claim every method {
     every node: Node {
       if (old self).has_expired(node) { @has_expired(node) }
@@ -45,8 +51,9 @@ pub type Tree { entries: List<Entry>, vacant: List<Slot>, ranks: ProofOnly<Ranks
     }
   }
 
-pub fn Tree.new() -> Tree {
+pub fn Tree.new(scene_id: u64) -> Tree {
   Tree {
+    scene_id,
     entries: [Entry { is_live: true }],
     vacant: [],
     ranks: proof_only(Ranks { levels: [0], turns: [0] }),
@@ -54,12 +61,17 @@ pub fn Tree.new() -> Tree {
 }
 
 pub fn Tree.has(self, node: Node) -> Bool {
-  @entries.get(node.slot) is some(entry) and entry.is_live and entry.generation == node.generation
+  node.scene_id == @scene_id
+    and @entries.get(node.slot) is some(entry)
+    and entry.is_live
+    and entry.generation == node.generation
 }
 
 // True of a deleted node's handle. Generations only grow, so it stays true.
 pub spec fn Tree.has_expired(self, node: Node) -> Bool {
-  node.slot < @entries.size and node.generation < @entries[node.slot].generation
+  node.scene_id == @scene_id
+    and node.slot < @entries.size
+    and node.generation < @entries[node.slot].generation
 }
 
 pub spec fn Tree.is_live(self, slot: Int) -> Bool { is_live(@entries, slot) }
@@ -120,7 +132,7 @@ pub spec fn Tree.height(self, slot: Int) -> Int {
 }
 
 pub fn Tree.handle(self, slot: Slot) -> Node {
-  Node { slot, generation: @entries[slot].generation }
+  Node { slot, generation: @entries[slot].generation, scene_id: @scene_id }
 }
 
 // The root counts as its own parent here.

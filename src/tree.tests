@@ -1,6 +1,6 @@
 // The root has children 1 and 2, and 1 has children 3, 4 and 5.
 fn small_tree() -> Tree {
-  var tree = Tree.new()
+  var tree = Tree.new(7)
   for parent in [root, root, 1, 1, 1] { _ = tree.add(parent) }
   tree
 }
@@ -52,9 +52,10 @@ test "a removed branch's handles are refused after its slots are reused" {
 test "a handle that was never given out is refused" {
   var tree = small_tree()
   tree.remove(2)
-  expect not tree.has(Node { slot: 0, generation: 0 })
-  expect not tree.has(Node { slot: 2, generation: 2 })
-  expect not tree.has(Node { slot: 6, generation: 1 })
+  expect not tree.has(Node { slot: 0, generation: 0, scene_id: 7 })
+  expect not tree.has(Node { slot: 2, generation: 2, scene_id: 7 })
+  expect not tree.has(Node { slot: 6, generation: 1, scene_id: 7 })
+  expect not tree.has(Node { slot: 1, generation: 1, scene_id: 8 })
 }
 
 test "a slot that has run out of generations isn't used again" {

@@ -1,6 +1,6 @@
 // The root has child 1, which has the hidden child 2, which has child 3. A frame has just begun.
 fn chain() -> (Tree, Visibility, Journal) {
-  var tree = Tree.new(), visibility = Visibility.new(), journal = Journal.new(tree)
+  var tree = Tree.new(7), visibility = Visibility.new(), journal = Journal.new(tree)
   for parent in [root, 1, 2] {
     slot = tree.add(parent)
     visibility.add(tree, slot, slot == 2)

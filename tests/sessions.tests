@@ -213,6 +213,25 @@ test "a handle works only in the scene that made it" (seed: u64, is_twin: Bool) 
   session.end_frame()
 }
 
+// The model covers the other answers, but has no say in slots, costs or the order of a frame.
+test "twin scenes differ only in the id that their handles carry" (seed: u64) {
+  set_time_limit(120s)
+  var first = Session(seed), second = Session(seed)
+  for _ in 0..50 {
+    first.step()
+    second.step()
+  }
+
+  expect first.handles.map(without_id) == second.handles.map(without_id)
+  expect first.scene.refreshes() == second.scene.refreshes()
+  (a, b) = (first.scene.end_frame(), second.scene.end_frame())
+  expect a.deleted.map(without_id) == b.deleted.map(without_id)
+  expect a.changed.map(change => Change { ..change, node: without_id(change.node) })
+    == b.changed.map(change => Change { ..change, node: without_id(change.node) })
+}
+
+fn without_id(node: Node) -> Node { Node { ..node, scene_id: 0 } }
+
 test "a call only costs a refresh of what it moved, and of the bounds around what it changed" (
   seed: u64,
 ) {

@@ -47,7 +47,7 @@ static inline scene_Vec3F64 position(scene_Scene *scene, scene_Node node) {
 }
 
 static inline bool same_node(scene_Node a, scene_Node b) {
-  return a.slot == b.slot && a.generation == b.generation;
+  return a.slot == b.slot && a.generation == b.generation && a.scene_id == b.scene_id;
 }
 
 static inline bool is_at(scene_Vec3F64 point, double x, double y, double z) {

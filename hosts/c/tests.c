@@ -104,7 +104,7 @@ static void bad_handles_are_refused(scene_Scene *scene, scene_Node root) {
   scene_Node reused = create(scene, root, at(2, 0, 0));
   CHECK(reused.slot == deleted.slot && scene_Scene_has(scene, &reused));
 
-  scene_Node bad[] = {deleted, {0, 0}, {UINT32_MAX, UINT32_MAX}};
+  scene_Node bad[] = {deleted, {0}, {UINT32_MAX, UINT32_MAX, root.scene_id}};
   for (size_t i = 0; i < 3; i++) {
     CHECK(!scene_Scene_has(scene, &bad[i]));
     REFUSED(scene_Scene_world(scene, &bad[i]), no_such_node);
