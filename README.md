@@ -90,6 +90,7 @@ These hold for every call that returns, after any series of calls. The claims ar
 - Following a node's parents never leads back to it. Reparenting is refused as a cycle exactly when the new parent is the node or one of its descendants.
 - Deleting a node deletes its descendants and no other node, and no other call deletes anything.
 - A deleted node's handle is refused by every call, whatever is done later. A live node's handle is never refused as a missing one.
+- A scene keeps its id for good, and every call refuses a handle that has another id, or that's all zeros. That the id is 64 bits from the system's random numbers, and that no other answer depends on it, is only tested. The compiler checks that only `new` draws any.
 - An edit sets the parent, transform, box or hidden setting that it was asked to, and no other, of that node or any other. A clone is a new node with the same four as its original. What the clone's descendants hold is only tested.
 - `children` lists exactly a node's children, and `branch` exactly the node and its descendants.
 - `create` and `clone` are refused as `full` only if the new nodes wouldn't fit in 2^32 slots.

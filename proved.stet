@@ -59,6 +59,19 @@ pub fn delete_then_call(edit scene: Scene, top: Node, node: Node, calls: [Call])
   }
 }
 
+// A scene that drew another id never takes a node of `maker` for its own, whatever is called.
+pub fn call_with_stranger(edit scene: Scene, maker: Scene, node: Node, calls: [Call]) {
+  claim if maker.has(node) and maker.root().scene_id != (old scene).root().scene_id {
+    not scene.has(node)
+  }
+
+  for call in calls {
+    invariant scene.root() == (old scene).root()
+
+    make(edit scene, call) catch _ { continue }
+  }
+}
+
 pub data Redrawn { before: Affine<F64>, frame: Frame, after: Affine<F64> }
 
 // An editor that only redraws the nodes that a frame lists as moved never leaves one out of place.
@@ -87,6 +100,7 @@ pub fn call_then_redraw(edit scene: Scene, node: Node, calls: [Call]) -> Redrawn
 }
 
 fn make(edit scene: Scene, call: Call) {
+  claim scene.root() == (old scene).root()
   claim call is :end_frame or scene.records_changes_since(old scene)
   claim every node: Node {
     if (old scene).has_expired(node) { scene.has_expired(node) }

@@ -72,7 +72,11 @@ export fn Scene.new() -> Scene {
 export fn Scene.root(self) -> Node { @tree.handle(tree.root) }
 
 // True if the handle refers to a node of this scene that hasn't been deleted.
-export fn Scene.has(self, node: Node) -> Bool { @tree.has(node) }
+export fn Scene.has(self, node: Node) -> Bool {
+  claim if result { node.scene_id == @root().scene_id and node.generation != 0 }
+
+  @tree.has(node)
+}
 
 // Adds a node as the parent's last child.
 export fn Scene.create(edit self, parent: Node, local: Transform) -> Node fails Problem {

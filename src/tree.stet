@@ -39,6 +39,7 @@ pub type Tree {
   claim parents_are_sound(@entries, @ranks.levels)
   claim lists_are_sound(@entries, @ranks.turns, root)
   claim vacancies_are_sound(@entries, @vacant)
+  claim every entry in @entries { entry.generation > 0 }
   claim every method { @scene_id == old @scene_id }
   claim every method {
     every node: Node {
