@@ -467,6 +467,43 @@ test "only the bounds in and above a moved branch are refreshed" {
   expect scene.refreshes() == Refreshes { worlds: 7, bounds: 9 }
 }
 
+// The box that's 1 high and 1 deep, and runs along x.
+fn span(from: F64, to: F64) -> Bounds<F64> {
+  Bounds { low: vec3(from, 0.0, 0.0), high: vec3(to, 1.0, 1.0) }
+}
+
+test "dragging an island doesn't refresh its hidden trees, which are right when they're needed" {
+  var scene = Scene.new()
+  root = scene.root()
+  island = scene.create(root, identity())
+  group = scene.create(island, identity())
+  scene.set_hidden(group, true)
+  trees = List.filled_by(1000, x => scene.create(group, at(F64(x), 0.0, 0.0)))
+  for node in trees + [island] { scene.set_box(node, span(0.0, 1.0)) }
+  _ = (scene.bounds(root), scene.visible_bounds(root), scene.end_frame())
+
+  scene.set_local(island, at(5.0, 0.0, 0.0))
+  var spent = scene.refreshes()
+  expect scene.visible_bounds(root) == span(5.0, 6.0)
+  expect scene.refreshes() == Refreshes { worlds: spent.worlds + 1, bounds: spent.bounds + 2 }
+  expect scene.changes().count(change => change.moved) == 1002
+
+  expect scene.bounds(root) == span(5.0, 1005.0)
+  scene.set_local(island, at(7.0, 0.0, 0.0))
+  expect scene.visible_bounds(root) == span(7.0, 8.0)
+  scene.set_hidden(group, false)
+  expect scene.visible_bounds(root) == span(7.0, 1007.0)
+
+  scene.set_hidden(group, true)
+  _ = scene.visible_bounds(root)
+  scene.set_local(trees[999], at(2000.0, 0.0, 0.0))
+  spent = scene.refreshes()
+  expect scene.visible_bounds(root) == span(7.0, 8.0) and scene.refreshes().worlds == spent.worlds
+  scene.reparent(trees[999], root)
+  expect scene.visible_bounds(root) == span(7.0, 2001.0)
+  expect scene.bounds(island) == span(7.0, 1006.0)
+}
+
 test "a box has to be finite and the right way out, but may be a point" {
   var (scene, room) = furnished()
   high = vec3(0.0, each(-1.0, F64.nan(), F64.infinity()), 0.0)
