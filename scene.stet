@@ -417,6 +417,7 @@ export fn Scene.visible_bounds(edit self, node: Node) -> Bounds<F64>? fails Prob
   claim @keeps_settings(old self)
   claim @records_changes_since(old self)
   claim @refreshes_only_around(old self, node)
+  claim @refreshes_nothing_unseen(old self)
 
   slot = @slot_of(node)
   proof @visibility.hides_branch(@tree, slot)

@@ -192,6 +192,16 @@ spec fn Scene.refreshes_only_around(self, before: Scene, node: Node) -> Bool {
     }
 }
 
+// True if each node that isn't visible has the cached answers that it had, stale or not.
+spec fn Scene.refreshes_nothing_unseen(self, before: Scene) -> Bool {
+  @tree.size() == before.tree.size() and every slot in 0..@tree.size() {
+    @visibility.visible[slot]
+      or (@placements.stale[slot] == before.placements.stale[slot]
+        and @boxes.stale[slot] == before.boxes.stale[slot]
+        and identical(@boxes.extents[slot], before.boxes.extents[slot]))
+  }
+}
+
 // True if the only world transforms that were refreshed are the node's and its ancestors'.
 spec fn Scene.refreshes_only_above(self, before: Scene, node: Int) -> Bool {
   @tree.size() == before.tree.size() and every slot in 0..@tree.size() {

@@ -123,7 +123,11 @@ fn Session.act(edit self, action: Action, node: Node, parent: Node) fails Proble
       @scene.set_box(node, box)
       @model.object(node).box = box
     }
-    :query => if @rng.chance(0.5) { _ = @scene.world(node) } else { _ = @scene.bounds(node) }
+    :query => match @rng.below(3) {
+      0 => _ = @scene.world(node)
+      1 => _ = @scene.bounds(node)
+      else => _ = @scene.visible_bounds(node)
+    }
     :end_frame => @end_frame()
   }
 }
@@ -168,9 +172,10 @@ fn expect_same_box(found: Bounds<F64>?, wanted: Bounds<F64>?) {
   }
 }
 
-// This asks a copy of the scene, so that the session's own caches stay as stale as they were.
+// This asks copies of the scene, so that the session's own caches stay as stale as they were. One
+// query may refresh what another needs, so the copies are asked in opposite orders.
 fn Session.expect_same_answers(self) {
-  var scene = copy @scene
+  var scene = copy @scene, reversed = copy @scene
   for node in @handles { expect scene.has(node) == @model.has(node) }
   for object in @model.objects {
     node = object.node
@@ -184,6 +189,10 @@ fn Session.expect_same_answers(self) {
     expect_same_box(scene.bounds(node), @model.bounds(branch))
     visible = branch.filter(each => @model.is_visible(each))
     expect_same_box(scene.visible_bounds(node), @model.bounds(visible))
+
+    expect reversed.visible_bounds(node) == scene.visible_bounds(node)
+    expect reversed.bounds(node) == scene.bounds(node)
+    expect reversed.world(node) == scene.world(node)
   }
 }
 
@@ -251,6 +260,38 @@ test "a call only costs a refresh of what it moved, and of the bounds around wha
       nodes.count(node => moved.has(node) or contents(before, node) != contents(after, node))
     expect session.scene.refreshes().worlds - spent.worlds == moved.size
     expect session.scene.refreshes().bounds - spent.bounds <= affected
+  }
+}
+
+// What it would cost to bring the node's branch up to date, as world transforms and bounds. The
+// visible nodes' world transforms are left out.
+fn Session.work_left(self, node: Node) -> (Int, Int) {
+  var scene = copy @scene
+  for object in @model.objects {
+    if @model.is_visible(object.node) { _ = scene.world(object.node) }
+  }
+
+  spent = scene.refreshes()
+  _ = scene.bounds(node)
+  (scene.refreshes().worlds - spent.worlds, scene.refreshes().bounds - spent.bounds)
+}
+
+test "asking what can be seen refreshes nothing that can't be seen, and nothing twice" (seed: u64) {
+  set_time_limit(120s)
+  var session = Session(seed)
+  for _ in 0..30 {
+    for _ in 0..3 { session.step() }
+
+    nodes = session.model.objects.map(object => object.node)
+    unseen = nodes.filter(node => not session.model.is_visible(node))
+    before = unseen.map(node => session.work_left(node))
+    top = nodes[session.rng.below(nodes.size)]
+    _ = session.scene.visible_bounds(top)
+    expect unseen.map(node => session.work_left(node)) == before
+
+    spent = session.scene.refreshes()
+    for node in session.model.branch(top) { _ = session.scene.visible_bounds(node) }
+    expect session.scene.refreshes() == spent
   }
 }
 
