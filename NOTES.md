@@ -2,7 +2,6 @@
 
 ## Open questions
 - **May building the library take two more commands?** README.md's example and its `cc` line are as they were. But a Stet library that draws random numbers needs the generated scene_rt.c, and `stet release` doesn't put that in the archive, so README.md adds it. Without that step, the editor fails to link. The alternative is to compile scene_rt.c with the editor.
-- **Should `visible_bounds` skip hidden branches?** It refreshes them too, since it shares its flags with `bounds`. After a hidden branch of a million nodes has moved, that costs about 130 ms. The alternative is a second flag for each node.
 
 ## Rules that must always hold
 1. A node never becomes its own ancestor.
@@ -12,6 +11,7 @@
 5. A frame's changes list every node that changed, once, and no node that was left alone.
 6. A call that's refused changes nothing.
 7. Only the branches that need it are refreshed.
+8. Asking what can be seen refreshes nothing that can't be seen, and doesn't walk through a hidden branch.
 
 ## Other rules
 - Space has three dimensions, and numbers are doubles.
@@ -30,6 +30,7 @@
 - Reparenting a node to the parent that it already has changes nothing, not even its order among its siblings. In place, it's still refused if that parent can't be inverted.
 - Bounds are the box around each node's own box, as that lies in the world. A node with no box adds nothing, not even its position.
 - `bounds` counts hidden nodes, and `visible_bounds` doesn't. Both count the node's own box as well as its descendants'.
-- A frame lists the descendants of a node that moved, and those that appeared or disappeared with it. It doesn't list a node just because its bounds or its children changed.
+- `refreshes` counts a node's bounds each time that they're worked out. Above a hidden branch that has changed, that's once for `visible_bounds`, and again if `bounds` follows. Where nothing is hidden, either query leaves the other nothing to do.
+- A frame lists the descendants of a node that moved, hidden or not, and those that appeared or disappeared with it. It doesn't list a node just because its bounds or its children changed.
 - Setting a transform, a box or a hidden setting to what it already is doesn't count as a change. Changing it and then changing it back does.
 - A node that's created and deleted within one frame isn't listed at all.

@@ -72,7 +72,7 @@ Each call's name begins with `scene_Scene_`, and out/scene.h describes them all.
 - A handle's `slot` is a small number that no other live node of its scene has, so it can index your own tables.
 
 ## What it costs
-A node takes about 400 bytes. Moving one flags its descendants and its ancestors, without any arithmetic, and a later query refreshes the flagged nodes that it depends on. Refreshing a node's bounds reads all of its children, so put very many siblings in groups. Reparenting walks up from the new parent to rule out a cycle, and in place, a flat ancestor too. Moving a flat node in place may also walk up from the old parent, to find its rotation. Depth has no limit.
+A node takes about 400 bytes. Moving one flags its descendants and its ancestors, without any arithmetic, and a later query refreshes the flagged nodes that it depends on. Refreshing a node's bounds reads all of its children, so put very many siblings in groups. `visible_bounds` stops at the top of a hidden branch, so it's cheaper to hide a group than each of its nodes. Reparenting walks up from the new parent to rule out a cycle, and in place, a flat ancestor too. Moving a flat node in place may also walk up from the old parent, to find its rotation. Depth has no limit.
 
 These times are from hosts/c/large.c, with a million nodes that have up to 8 children each.
 
@@ -80,6 +80,7 @@ These times are from hosts/c/large.c, with a million nodes that have up to 8 chi
 |-|-|
 | Move a leaf, and get the whole level's bounds | 0.02 ms, or 16 ms if all the nodes are siblings |
 | Move every node, and get the whole level's bounds | 100 ms |
+| Move a node whose descendants are all hidden, end the frame, and get the visible bounds | 10 ms, nearly all of it to list them as moved |
 | Read a world transform that's up to date | 15 ns |
 | Reparent a node in place | 0.7 µs |
 
@@ -112,6 +113,7 @@ These hold for every call that returns, after any series of calls. The claims ar
 **Laziness**
 - An edit only flags the nodes that it moved, and the bounds of the node and of its old and new ancestors. Apart from `reparent_in_place`, it refreshes nothing.
 - A query only refreshes flagged nodes, once each. `world` refreshes just the node and its ancestors. The two bounds queries refresh just the branch, and its ancestors' world transforms.
+- `visible_bounds` refreshes no world transform and no bounds of a node that isn't visible.
 
 ## What's checked on every call
 Reparenting in place multiplies out the new local transform, and is refused unless that puts the node's position and axes where they were, within one part in a billion (NOTES.md says of what). It's proved that this check is that strict, and that it's about what `world` gives before and after the call. It isn't proved that any move passes it. The node's descendants aren't checked, and between two very thin parents they can move by more (NOTES.md).
@@ -120,6 +122,7 @@ Reparenting in place multiplies out the new local transform, and is refused unle
 - That reparenting in place accepts the parents that it should, refuses those that are nearly flat, keeps the signs of a scale, keeps a flat node's rotation, adds no needless shear, keeps descendants still under ordinary parents, and refreshes no more than it needs to.
 - The arithmetic above, and which transforms and boxes count as valid.
 - That a clone's descendants are faithful copies, and the order of `children` and `branch`.
-- That an edit doesn't walk through a branch that it has no need to. No claim is about time.
+- That an edit doesn't walk through a branch that it has no need to, nor `visible_bounds` through a hidden one. No claim is about time.
+- That where nothing is hidden, either bounds query leaves the other nothing to refresh.
 
 tests/ also compares every answer with a plain model, in random editing sessions. It isn't proved that every call returns: array indexes are checked at run time, and a bug there would end the process. The refusal when all 2^32 slots are in use has never been run.

@@ -7,7 +7,7 @@ part terms
 
 import vectors { vec3 }
 import extra/space { Affine, Bounds }
-import ./src/boxes { Boxes, Extent, Inputs, Probe, holds, is_proper, is_valid_box, placed }
+import ./src/boxes { Boxes, Counted, Extent, Inputs, Probe, holds, is_proper, is_valid_box, placed }
 import ./src/in_place { stays_still, transform_under }
 import ./src/journal { Change, Frame, Journal, has_no_repeats }
 import ./src/placements { Placements }
@@ -131,7 +131,7 @@ export fn Scene.clone(edit self, node: Node) -> Node fails Problem {
     invariant every cloned in path { @tree.is_live(cloned.clone) }
     invariant @keeps_handles(old self) and @keeps_settings(old self) and @only_adds_to(old self)
     invariant @only_marks_bounds_above(old self, top) and @refreshes() == (old self).refreshes()
-    invariant every cloned in path { @boxes.stale[cloned.clone] }
+    invariant every cloned in path { @boxes.shown_stale[cloned.clone] }
     invariant every slot in 0..old @tree.size() {
       if old @tree.is_live(slot) { @tree.agrees_on(old @tree, slot) }
     }
@@ -369,7 +369,7 @@ export fn Scene.world(edit self, node: Node) -> Affine<F64> fails Problem {
 
   claim @keeps_settings(old self)
   claim @records_changes_since(old self)
-  claim @refreshes_only_around(old self, node)
+  claim @refreshes_only_around(old self, node, :all)
   claim identical(@boxes, old @boxes) and @refreshes_only_above(old self, node.slot)
 
   @world_of(@slot_of(node))
@@ -393,12 +393,12 @@ export fn Scene.bounds(edit self, node: Node) -> Bounds<F64>? fails Problem {
 
   claim @keeps_settings(old self)
   claim @records_changes_since(old self)
-  claim @refreshes_only_around(old self, node)
+  claim @refreshes_only_around(old self, node, :all)
 
-  checked_bounds(@extent_of(@slot_of(node)).all)
+  checked_bounds(@extent_of(@slot_of(node), :all).all)
 }
 
-// Like `bounds`, but it only counts the nodes that are visible.
+// Like `bounds`, but it only counts the nodes that are visible, and refreshes no others.
 export fn Scene.visible_bounds(edit self, node: Node) -> Bounds<F64>? fails Problem {
   claim @keeps_handles(old self)
   claim (fails :no_such_node) == not (old self).has(node)
@@ -416,12 +416,12 @@ export fn Scene.visible_bounds(edit self, node: Node) -> Bounds<F64>? fails Prob
 
   claim @keeps_settings(old self)
   claim @records_changes_since(old self)
-  claim @refreshes_only_around(old self, node)
+  claim @refreshes_only_around(old self, node, :visible)
   claim @refreshes_nothing_unseen(old self)
 
   slot = @slot_of(node)
   proof @visibility.hides_branch(@tree, slot)
-  if @visibility.is_visible(slot) { checked_bounds(@extent_of(slot).shown) } else { none }
+  if @visibility.is_visible(slot) { checked_bounds(@extent_of(slot, :visible).shown) } else { none }
 }
 
 // A node's parent, or none for the root.
@@ -502,10 +502,10 @@ fn Scene.add_node(
   })
 
   claim @only_adds_to(old self)
-  claim @boxes.stale[result] and @refreshes() == (old self).refreshes()
+  claim @boxes.shown_stale[result] and @refreshes() == (old self).refreshes()
   claim @only_marks_bounds_above(old self, parent)
   claim every slot in 0..old @tree.size() {
-    @boxes.stale[slot] == old @boxes.stale[slot] or slot == result or not old @boxes.stale[parent]
+    @boxes.has_same_flags(old @boxes, slot) or slot == result or not old @boxes.shown_stale[parent]
   }
 
   slot = @tree.add(parent)
@@ -577,30 +577,23 @@ fn Scene.world_of(edit self, slot: Slot) -> Affine<F64> fails Problem {
   if parts.all(part => part.is_finite()) { world } else { fail :overflow }
 }
 
-fn Scene.extent_of(edit self, slot: Slot) -> Extent {
-  proved require @tree.is_live(slot)
+fn Scene.extent_of(edit self, slot: Slot, counted: Counted) -> Extent {
+  proved require @tree.is_live(slot), counted == :all or @visibility.visible[slot]
   claim identical(self, Scene { ..old self, placements: @placements, boxes: @boxes })
   claim identical(@placements.locals, old @placements.locals)
     and identical(@boxes.own, old @boxes.own)
   claim is_proper(result.all) and is_proper(result.shown)
   claim every box: Bounds<F64> {
-    holds(box, result.all) == @boxes.branch_fits(@inputs(), Probe { box, is_of_shown: false }, slot)
+    Probe { box, counted }.holds(result)
+      == @boxes.branch_fits(@inputs(), Probe { box, counted }, slot)
   } by {
-    @boxes.fresh_extent_is_true(@inputs(), Probe { box, is_of_shown: false }, slot)
+    @boxes.fresh_extent_is_true(@inputs(), Probe { box, counted }, slot)
   }
 
-  claim every box: Bounds<F64> {
-    if @visibility.visible[slot] {
-      holds(box, result.shown)
-        == @boxes.branch_fits(@inputs(), Probe { box, is_of_shown: true }, slot)
-    }
-  } by {
-    @boxes.fresh_extent_is_true(@inputs(), Probe { box, is_of_shown: true }, slot)
-  }
+  claim @refreshes_only_around(old self, @tree.handle(slot), counted)
+  claim counted == :all or @refreshes_nothing_unseen(old self)
 
-  claim @refreshes_only_around(old self, @tree.handle(slot))
-
-  @boxes.extent(@tree, edit @placements, @visibility, slot)
+  @boxes.extent(@tree, edit @placements, @visibility, slot, counted)
 }
 
 fn checked_bounds(box: Bounds<F64>) -> Bounds<F64>? fails Problem {
@@ -632,7 +625,7 @@ fn Scene.mark_moved(edit self, top: Slot) {
 
   claim identical(@placements.worlds, old @placements.worlds)
     and identical(@visibility, old @visibility)
-  claim @boxes.was_marked_from(old @boxes, @tree, top)
+  claim @boxes.was_marked_from(old @boxes, @tree, top) and @boxes.shown_stale[@tree.parent_of(top)]
   claim @journal.has_marked(old @journal, @tree, Walk.over(top))
   claim @refreshes() == (old self).refreshes()
 
@@ -652,8 +645,9 @@ fn Scene.mark_moved(edit self, top: Slot) {
     invariant @journal.has_marked(old @journal, @tree, walk)
     invariant @tree.rises(@boxes.stale, tree.root)
       and @boxes.was_marked_from(old @boxes, @tree, top)
+      and @boxes.shown_stale[@tree.parent_of(top)]
     invariant every other in 0..@tree.size() {
-      if @tree.is_live(other) and @placements.stale[other] { @boxes.stale[other] }
+      if @tree.is_live(other) and @placements.stale[other] { @boxes.shown_stale[other] }
     }
 
     if @placements.is_stale(slot) and @journal.has_moved(slot) {
@@ -661,6 +655,13 @@ fn Scene.mark_moved(edit self, top: Slot) {
         if @tree.descends(other, slot) { (old @journal).lists_move(other) }
       } by {
         (old @journal).move_runs_down(@tree, other, slot)
+      }
+
+      // This step isn't needed, but it saves the prover a long search.
+      prove every other in 0..@tree.size() {
+        if @tree.descends(other, slot) { old @placements.stale[other] }
+      } by {
+        @tree.flag_reaches(old @placements.stale, other, slot)
       }
 
       walk.advance(@tree, :past_branch)

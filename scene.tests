@@ -504,6 +504,14 @@ test "dragging an island doesn't refresh its hidden trees, which are right when 
   expect scene.bounds(island) == span(7.0, 1006.0)
 }
 
+// A walk that refreshes nothing changes no answer, so this looks at what it listed on the way.
+test "visible bounds don't walk through a hidden branch" {
+  var (scene, room) = furnished()
+  scene.set_hidden(room.desk, true)
+  _ = scene.visible_bounds(scene.root())
+  expect scene.boxes.visited == [room.desk.slot, room.chair.slot]
+}
+
 test "a box has to be finite and the right way out, but may be a point" {
   var (scene, room) = furnished()
   high = vec3(0.0, each(-1.0, F64.nan(), F64.infinity()), 0.0)

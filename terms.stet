@@ -68,8 +68,6 @@ pub spec fn Scene.can_be_seen(self, node: Node) -> Bool {
   }
 }
 
-spec type Counted = all | visible
-
 // True if the box holds that of each counted node in the branch, as that truly lies in the world.
 // The branch's bounds are the one box that's held by just the boxes that this is true of.
 spec fn Scene.branch_fits(self, top: Node, counted: Counted, box: Bounds<F64>) -> Bool {
@@ -173,22 +171,24 @@ spec fn Scene.marks_only_around(self, before: Scene, node: Node) -> Bool {
     if @tree.is_live(slot) and before.tree.is_live(slot) and not @has_moved_since(before, slot) {
       is_above = before.tree.descends(node.slot, slot) or @tree.descends(node.slot, slot)
       (before.placements.stale[slot] or not @placements.stale[slot])
-        and (before.boxes.stale[slot] or not @boxes.stale[slot] or is_above)
+        and (@boxes.has_same_flags(before.boxes, slot) or is_above)
     }
   }
 }
 
 // True if a query has refreshed only stale answers, once each: the world transforms of the node's
 // ancestors and descendants, and the bounds of its descendants. Both count the node itself.
-spec fn Scene.refreshes_only_around(self, before: Scene, node: Node) -> Bool {
+spec fn Scene.refreshes_only_around(self, before: Scene, node: Node, counted: Counted) -> Bool {
   @tree.size() == before.tree.size()
     and @placements.has_counted_since(before.placements)
-    and @boxes.has_counted_since(before.boxes)
+    and @boxes.has_counted_since(before.boxes, counted)
     and every slot in 0..@tree.size() {
       (@placements.stale[slot] == before.placements.stale[slot]
           or (not @placements.stale[slot] and @tree.are_in_line(slot, node.slot)))
         and (@boxes.stale[slot] == before.boxes.stale[slot]
           or (not @boxes.stale[slot] and @tree.descends(slot, node.slot)))
+        and (@boxes.shown_stale[slot] == before.boxes.shown_stale[slot]
+          or (not @boxes.shown_stale[slot] and @tree.descends(slot, node.slot)))
     }
 }
 
@@ -197,7 +197,7 @@ spec fn Scene.refreshes_nothing_unseen(self, before: Scene) -> Bool {
   @tree.size() == before.tree.size() and every slot in 0..@tree.size() {
     @visibility.visible[slot]
       or (@placements.stale[slot] == before.placements.stale[slot]
-        and @boxes.stale[slot] == before.boxes.stale[slot]
+        and @boxes.has_same_flags(before.boxes, slot)
         and identical(@boxes.extents[slot], before.boxes.extents[slot]))
   }
 }
@@ -215,7 +215,7 @@ spec fn Scene.only_marks_bounds_above(self, before: Scene, node: Int) -> Bool {
   @tree.size() >= before.tree.size() and every slot in 0..before.tree.size() {
     if before.tree.is_live(slot) {
       @placements.stale[slot] == before.placements.stale[slot]
-        and (@boxes.stale[slot] == before.boxes.stale[slot] or before.tree.descends(node, slot))
+        and (@boxes.has_same_flags(before.boxes, slot) or before.tree.descends(node, slot))
     }
   }
 }

@@ -295,6 +295,22 @@ test "asking what can be seen refreshes nothing that can't be seen, and nothing 
   }
 }
 
+test "where nothing is hidden, either bounds query leaves the other nothing to do" (seed: u64) {
+  set_time_limit(120s)
+  var session = Session(seed)
+  for _ in 0..50 {
+    session.step()
+    var scene = copy session.scene
+    root = scene.root()
+    for node in scene.branch(root) { scene.set_hidden(node, false) }
+
+    _ = if session.rng.chance(0.5) { scene.bounds(root) } else { scene.visible_bounds(root) }
+    spent = scene.refreshes()
+    _ = (scene.bounds(root), scene.visible_bounds(root))
+    expect scene.refreshes() == spent
+  }
+}
+
 fn contents(model: Model, top: Node) -> List<Object> {
   model.branch(top).map(node => model.object(node))
 }

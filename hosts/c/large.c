@@ -24,6 +24,10 @@ static scene_Vec3F64 far_corner(scene_Scene *scene, scene_Node node) {
   return OK(scene_Scene_bounds(scene, &node)).value.high;
 }
 
+static scene_Vec3F64 far_visible_corner(scene_Scene *scene, scene_Node node) {
+  return OK(scene_Scene_visible_bounds(scene, &node)).value.high;
+}
+
 // Each node is one step along x from its parent, and has up to `fan_out` children.
 static void try_shape(const char *shape, size_t fan_out) {
   puts(shape);
@@ -59,12 +63,36 @@ static void try_shape(const char *shape, size_t fan_out) {
   CHECK(is_at(far_corner(scene, root), depth + 1, 6, 1001));
   lap("move the top 1000 times, and get the bounds");
 
+  set_local(scene, top, at(1, 1, 1000));
+  end_frame(scene, node_count, 0);
+  CHECK(is_at(far_visible_corner(scene, root), depth + 1, 7, 1001));
+  lap("move the top, and get the visible bounds");
+
+  before = scene_Scene_refreshes(scene);
+  CHECK(is_at(far_corner(scene, root), depth + 1, 7, 1001));
+  CHECK(scene_Scene_refreshes(scene).bounds == before.bounds);
+  lap("then get the bounds");
+
   for (size_t i = 0; i < node_count; i++) CHECK(position(scene, nodes[i]).z == 1000);
   lap("read every world transform");
 
   CHECK(SUCCEEDED(scene_Scene_set_hidden(scene, &top, true)));
   end_frame(scene, node_count, 0);
   lap("hide the top");
+
+  give_cube(scene, root);
+  set_local(scene, root, at(0, -1, 0));
+  end_frame(scene, node_count + 1, 0);
+  lap("move the hidden nodes' parent");
+
+  before = scene_Scene_refreshes(scene);
+  CHECK(is_at(far_visible_corner(scene, root), 1, 0, 1));
+  after = scene_Scene_refreshes(scene);
+  CHECK(after.worlds - before.worlds == 1 && after.bounds - before.bounds == 1);
+  lap("then get the visible bounds");
+
+  CHECK(is_at(far_corner(scene, root), depth + 1, 6, 1001));
+  lap("then get the bounds");
 
   scene_Node clone = OK(scene_Scene_clone(scene, &top));
   CHECK(is_at(far_corner(scene, clone), depth + 1, 6, 1001));
