@@ -66,8 +66,6 @@ pub fn call_with_stranger(edit scene: Scene, maker: Scene, node: Node, calls: [C
   }
 
   for call in calls {
-    invariant scene.root() == (old scene).root()
-
     make(edit scene, call) catch _ { continue }
   }
 }

@@ -288,7 +288,6 @@ fn Boxes.start_extents(
       if tree.descends(slot, other) { tree.are_in_line(other, top) and due[other] }
     } by {
       tree.ancestors_are_in_line(slot, other, top)
-      tree.flag_rises(due, slot, other)
     }
 
     box = in_world(@own[slot], placements.world(tree, slot))
@@ -308,6 +307,7 @@ fn Boxes.mark_incomplete(edit self, tree: Tree) {
   claim @has_passed_up(old @stale, tree, 0)
 
   for done, slot in reverse @visited {
+    // In reverse, a node's children have all had their say before its own flag is read.
     invariant @has_passed_up(old @stale, tree, done)
 
     if @stale[slot] { @stale[tree.parent(slot)] = true }
