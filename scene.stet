@@ -657,13 +657,6 @@ fn Scene.mark_moved(edit self, top: Slot) {
         (old @journal).move_runs_down(@tree, other, slot)
       }
 
-      // This step isn't needed, but it saves the prover a long search.
-      prove every other in 0..@tree.size() {
-        if @tree.descends(other, slot) { old @placements.stale[other] }
-      } by {
-        @tree.flag_reaches(old @placements.stale, other, slot)
-      }
-
       walk.advance(@tree, :past_branch)
       continue
     }
