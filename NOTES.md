@@ -1,7 +1,7 @@
 # Notes
 
 ## Open questions
-- **May building the library take two more commands?** README.md's example and its `cc` line are as they were. But a Stet library that draws random numbers needs the generated scene_rt.c, and `stet release` doesn't put that in the archive, so README.md adds it. Without that step, the editor fails to link. The alternative is to compile scene_rt.c with the editor.
+- **May a step grow each time that it hides, shows or reparents the same node?** A step keeps one transform and one box for a node, however often they're set, so a drag doesn't grow. But it keeps a small entry for each hiding, showing and reparenting, since their order decides which descendants appear and disappear, and so what an undo's frame has to list. The alternative is a frame that lists only the step's net effect.
 
 ## Rules that must always hold
 1. A node never becomes its own ancestor.
@@ -12,6 +12,9 @@
 6. A call that's refused changes nothing.
 7. Only the branches that need it are refreshed.
 8. Asking what can be seen refreshes nothing that can't be seen, and doesn't walk through a hidden branch.
+9. Undo and redo put the scene back exactly as it was, apart from the handles of nodes that were brought back.
+10. A deleted node's handle is refused for good, whatever is undone or redone.
+11. After an undo or a redo, no answer is out of date, and the frame misses no change.
 
 ## Other rules
 - Space has three dimensions, and numbers are doubles.
@@ -34,3 +37,10 @@
 - A frame lists the descendants of a node that moved, hidden or not, and those that appeared or disappeared with it. It doesn't list a node just because its bounds or its children changed.
 - Setting a transform, a box or a hidden setting to what it already is doesn't count as a change. Changing it and then changing it back does.
 - A node that's created and deleted within one frame isn't listed at all.
+- A step begins with an edit, and gathers every edit until it's closed, across frames. Beginning one discards whatever could be redone, and then the oldest step if there are too many.
+- Setting the history's limit, even to the same number, forgets every step, including an open one. A new scene's limit is zero.
+- Queries, refused calls and edits that count as no change leave the history alone. So a redo that's refused leaves an open step open.
+- A step whose edits cancel out is still a step. A frame treats a redo as the step's edits made again, and an undo as their opposites in reverse order, so it lists a node that the step changed and changed back. It doesn't list siblings that only make room.
+- A node that undo or redo brings back has a new handle, which is paired with the one that it last had. A node that was created and deleted within the step has no pair.
+- Undo and redo are refused as `full` unless there's already a slot for each node that they'd add, counting those that were created and deleted within the step.
+- Undo and redo refresh nothing, and flag no branch that the step left alone.
