@@ -12,7 +12,7 @@ import ./src/in_place { stays_still, transform_under }
 import ./src/journal { Change, Frame, Journal, has_no_repeats }
 import ./src/placements { Placements }
 import ./src/transform { Transform }
-import ./src/tree { Node, Slot, Tree, Walk }
+import ./src/tree { Node, Place, Slot, Tree, Walk }
 import ./src/visibility { Visibility }
 
 // Why a call was refused.
@@ -99,7 +99,7 @@ export fn Scene.create(edit self, parent: Node, local: Transform) -> Node fails 
   if not local.is_valid() { fail :invalid_transform }
   if @tree.room() < 1 { fail :full }
 
-  slot = @add_node(parent_slot, local, none, false)
+  slot = @add_node(@tree.last_place(parent_slot), local, none, false)
   @tree.handle(slot)
 }
 
@@ -219,7 +219,7 @@ export fn Scene.reparent(edit self, node: Node, parent: Node) fails Problem {
   claim @marks_only_around(old self, node) and @refreshes() == (old self).refreshes()
 
   @check_reparent(node, parent)
-  if @tree.parent(node.slot) != parent.slot { @attach(node.slot, parent.slot) }
+  if @tree.parent(node.slot) != parent.slot { @attach(node.slot, @tree.last_place(parent.slot)) }
 }
 
 // Makes a node the last child of another parent, and changes its local transform so that it keeps
@@ -262,7 +262,7 @@ export fn Scene.reparent_in_place(edit self, node: Node, parent: Node) fails Pro
   if @tree.parent(node.slot) == parent.slot { return }
 
   spec before = self
-  @attach(node.slot, parent.slot)
+  @attach(node.slot, @tree.last_place(parent.slot))
   @placements.set_local(node.slot, local)
   prove @keeps_other_settings(old self, node.slot)
   proof placements.world_is_unchanged(
@@ -487,12 +487,14 @@ fn Scene.slot_of(self, node: Node) -> Slot fails Problem {
 // Takes a slot, and overwrites whatever a deleted node left in it.
 fn Scene.add_node(
   edit self,
-  parent: Slot,
+  place: Place,
   local: Transform,
   box: Bounds<F64>?,
   is_hidden: Bool,
 ) -> Slot {
-  proved require @tree.is_live(parent), local.is_valid(), is_proper(box else Bounds.empty())
+  spec parent = place.parent
+
+  proved require @tree.has_place(place), local.is_valid(), is_proper(box else Bounds.empty())
   claim @tree.was_added_to(old @tree, result) and @keeps_settings(old self)
   claim identical(@settings(result), Settings {
     parent,
@@ -508,7 +510,7 @@ fn Scene.add_node(
     @boxes.has_same_flags(old @boxes, slot) or slot == result or not old @boxes.shown_stale[parent]
   }
 
-  slot = @tree.add(parent)
+  slot = @tree.add(place)
   prove every other in 0..@tree.size() {
     @tree.descends(parent, other) == (old @tree).descends(parent, other)
   } by {
@@ -529,7 +531,8 @@ fn Scene.clone_one(edit self, original: Slot, parent: Slot) -> Cloned {
   proved require @tree.is_live(parent)
 
   is_hidden = @visibility.is_hidden(original)
-  clone = @add_node(parent, @placements.local(original), @boxes.box(original), is_hidden)
+  place = @tree.last_place(parent)
+  clone = @add_node(place, @placements.local(original), @boxes.box(original), is_hidden)
   Cloned { original, clone }
 }
 
@@ -537,8 +540,10 @@ fn Scene.check_reparent(self, node: Node, parent: Node) fails Problem {
   if @tree.is_within(@slot_of(parent), @slot_of(node)) { fail :cycle }
 }
 
-fn Scene.attach(edit self, slot: Slot, parent: Slot) {
-  proved require @tree.is_live(slot), @tree.is_live(parent), not @tree.descends(parent, slot)
+fn Scene.attach(edit self, slot: Slot, place: Place) {
+  spec parent = place.parent
+
+  proved require @tree.is_live(slot), @tree.has_place(place), not @tree.descends(parent, slot)
   proved require @tree.parent_of(slot) != parent
   claim @tree.was_moved_from(old @tree, slot, parent) and @placements.stale[slot]
   claim identical(@placements.locals, old @placements.locals)
@@ -557,7 +562,7 @@ fn Scene.attach(edit self, slot: Slot, parent: Slot) {
   claim @marks_only_around(old self, @tree.handle(slot)) and @refreshes() == (old self).refreshes()
 
   @mark_moved(slot)
-  @tree.move(slot, parent)
+  @tree.move(slot, place)
   @boxes.mark_ancestors_stale(@tree, slot)
   @journal.record(Change { node: @tree.handle(slot), reparented: true })
   @visibility.update(@tree, slot, edit @journal)

@@ -1,8 +1,8 @@
 // What is attached to what, and which handles are still good.
 //
 // Each node has a slot, and other modules keep their data about it at the same index. A node's
-// children form a doubly linked list, so that any of them can leave in constant time. Nothing here
-// recurses, since a branch may be deeper than the C caller's stack allows.
+// children form a doubly linked list, so that one can come or go anywhere in constant time. Nothing
+// here recurses, since a branch may be deeper than the C caller's stack allows.
 
 part tree_proofs, walk, walk_proofs
 
@@ -29,6 +29,9 @@ type Entry {
   previous: Slot = no_link,
   next: Slot = no_link,
 }
+
+// A place among a parent's children, which is just after `previous`, or first if that's none.
+pub data Place { parent: Slot, previous: Slot? }
 
 pub type Tree {
   pub readonly scene_id: u64,
@@ -139,14 +142,30 @@ pub fn Tree.handle(self, slot: Slot) -> Node {
 // The root counts as its own parent here.
 pub fn Tree.parent(self, slot: Slot) -> Slot { @entries[slot].parent }
 
+pub fn Tree.place_of(self, slot: Slot) -> Place {
+  Place { parent: @entries[slot].parent, previous: linked(@entries[slot].previous) }
+}
+
+// The place after the parent's last child.
+pub fn Tree.last_place(self, parent: Slot) -> Place {
+  claim result.parent == parent and if @is_live(parent) { @has_place(result) }
+
+  Place { parent, previous: linked(@entries[parent].last_child) }
+}
+
+pub spec fn Tree.has_place(self, place: Place) -> Bool {
+  @is_live(place.parent)
+    and if place.previous is some(previous) { @is_child(previous, place.parent) }
+}
+
 // How many more nodes there are slots for.
 pub fn Tree.room(self) -> Int { (1 << 32) - @entries.size + @vacant.size }
 
-// Adds a node as the parent's last child. Its slot is a vacant one, or else the next new one.
-pub fn Tree.add(edit self, parent: Slot) -> Slot {
+// Adds a node. Its slot is a vacant one, or else the next new one.
+pub fn Tree.add(edit self, place: Place) -> Slot {
   require @room() > 0
-  proved require @is_live(parent)
-  claim @was_added_to(old self, result) and @parent(result) == parent
+  proved require @has_place(place)
+  claim @was_added_to(old self, result) and @place_of(result) == place
 
   if @vacant.is_empty() {
     @vacant.push(u32(@entries.size))
@@ -156,22 +175,24 @@ pub fn Tree.add(edit self, parent: Slot) -> Slot {
 
   slot = @vacant.remove(@vacant.size - 1)
   @entries[slot] = Entry { generation: @entries[slot].generation, is_live: true }
-  link(edit @entries, edit @ranks, slot, parent)
+  link(edit @entries, edit @ranks, slot, place)
   @ranks = proof_only(
-    Ranks { ..@ranks, levels: @ranks.levels.with_item_at(slot, @ranks.levels[parent] + 1) }
+    Ranks { ..@ranks, levels: @ranks.levels.with_item_at(slot, @ranks.levels[place.parent] + 1) }
   )
   slot
 }
 
-// Makes a node the parent's last child.
-pub fn Tree.move(edit self, slot: Slot, parent: Slot) {
-  proved require @is_live(slot), @is_live(parent), not @descends(parent, slot)
-  claim @parent(slot) == parent and only_links_changed(old @entries, @entries, slot)
+pub fn Tree.move(edit self, slot: Slot, place: Place) {
+  spec parent = place.parent
+
+  proved require @is_live(slot), @has_place(place), not @descends(parent, slot)
+  proved require place.previous != slot
+  claim @place_of(slot) == place and only_links_changed(old @entries, @entries, slot)
 
   proof everything_reaches_root(@entries, @ranks.levels, parent)
   @ranks = proof_only(Ranks { ..@ranks, levels: lowered(@entries, @ranks.levels, slot, parent) })
   unlink(edit @entries, @ranks, slot)
-  link(edit @entries, edit @ranks, slot, parent)
+  link(edit @entries, edit @ranks, slot, place)
 }
 
 pub fn Tree.is_within(self, slot: Slot, top: Slot) -> Bool {
@@ -296,24 +317,34 @@ pub fn Tree.children(self, parent: Slot) -> List<Slot> {
   slots
 }
 
-fn link(edit entries: [Entry], edit ranks: ProofOnly<Ranks>, slot: Slot, parent: Slot) {
-  proved require slot != root, slot != parent, is_live(entries, slot), is_live(entries, parent)
+fn linked(slot: Slot) -> Slot? {
+  if slot == no_link { none } else { slot }
+}
+
+fn link(edit entries: [Entry], edit ranks: ProofOnly<Ranks>, slot: Slot, place: Place) {
+  proved require slot != root, slot != place.parent
+  proved require is_live(entries, slot), is_live(entries, place.parent)
+  proved require if place.previous is some(sibling) {
+    is_listed(entries, sibling, place.parent, slot)
+  }
+
   proved require lists_are_sound(entries, ranks.turns, slot)
   claim lists_are_sound(entries, ranks.turns, root)
   claim ranks.levels == old ranks.levels
-  claim entries[slot].parent == parent and only_links_changed(old entries, entries, slot)
+  claim entries[slot].parent == place.parent and linked(entries[slot].previous) == place.previous
+  claim only_links_changed(old entries, entries, slot)
 
-  previous = entries[parent].last_child
-  ranks =
-    proof_only(Ranks { ..ranks, turns: ranks.turns.with_item_at(slot, ranks.turns[previous] + 1) })
-  if previous == no_link {
-    entries[parent].first_child = slot
+  (parent, previous) = (place.parent, place.previous else no_link)
+  ranks = proof_only(Ranks { ..ranks, turns: with_turn_after(ranks.turns, slot, previous) })
+  next = if previous == no_link {
+    replace(edit entries[parent].first_child, slot)
   } else {
-    entries[previous].next = slot
+    replace(edit entries[previous].next, slot)
   }
 
-  entries[parent].last_child = slot
-  entries[slot] = Entry { ..entries[slot], parent, previous, next: no_link }
+  if next == no_link { entries[parent].last_child = slot } else { entries[next].previous = slot }
+
+  entries[slot] = Entry { ..entries[slot], parent, previous, next }
 }
 
 fn unlink(edit entries: [Entry], ranks: ProofOnly<Ranks>, slot: Slot) {

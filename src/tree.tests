@@ -1,7 +1,7 @@
 // The root has children 1 and 2, and 1 has children 3, 4 and 5.
 fn small_tree() -> Tree {
   var tree = Tree.new(7)
-  for parent in [root, root, 1, 1, 1] { _ = tree.add(parent) }
+  for parent in [root, root, 1, 1, 1] { _ = tree.add(tree.last_place(parent)) }
   tree
 }
 
@@ -28,10 +28,24 @@ test "the first, a middle or the last child can move away" {
   var tree = small_tree()
   child: Slot = each(3, 4, 5)
   others = tree.children(1).filter(slot => slot != child)
-  tree.move(child, 2)
+  tree.move(child, tree.last_place(2))
   expect tree.children(1) == others and tree.children(2) == [child] and tree.parent(child) == 2
-  tree.move(child, 1)
+  tree.move(child, tree.last_place(1))
   expect tree.children(1) == others + [child] and tree.children(2).is_empty()
+}
+
+test "a child can go back to the place that it left, and a new node can take it" {
+  var tree = small_tree()
+  child: Slot = each(3, 4, 5)
+  place = tree.place_of(child)
+  tree.move(child, tree.last_place(2))
+  tree.move(child, place)
+  expect tree.children(1) == [3, 4, 5]
+
+  tree.move(child, tree.last_place(2))
+  expect tree.add(place) == 6 and tree.add(tree.last_place(1)) == 7
+  siblings: List<Slot> = [3, 4, 5, 7]
+  expect tree.children(1) == siblings.map(slot => if slot == child { 6 } else { slot })
 }
 
 test "a node is within itself and its ancestors, and nothing else" {
@@ -45,7 +59,7 @@ test "a removed branch's handles are refused after its slots are reused" {
   removed = tree.branch(1).map(slot => tree.handle(slot))
   tree.remove(1)
   expect tree.branch(root) == [0, 2]
-  for _ in removed { expect tree.add(2) <= 5 }
+  for _ in removed { expect tree.add(tree.last_place(2)) <= 5 }
   expect removed.all(node => not tree.has(node))
 }
 
@@ -65,5 +79,5 @@ test "a slot that has run out of generations isn't used again" {
   room = tree.room()
   tree.remove(2)
   expect tree.room() == room
-  expect tree.add(root) == 6 and not tree.has(node)
+  expect tree.add(tree.last_place(root)) == 6 and not tree.has(node)
 }

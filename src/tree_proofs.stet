@@ -116,6 +116,23 @@ spec fn lowered(entries: [Entry], levels: [Int], top: Int, parent: Int) -> List<
   })
 }
 
+// The turns after `slot` has taken the one that follows `previous`, and the later ones have made
+// way.
+spec fn with_turn_after(turns: [Int], slot: Int, previous: Int) -> List<Int> {
+  require 0 <= previous < turns.size
+
+  taken = if previous == no_link { 0 } else { turns[previous] + 1 }
+  range_list(0, turns.size).map(other => {
+    if other == slot {
+      taken
+    } else if turns[other] >= taken {
+      turns[other] + 1
+    } else {
+      turns[other]
+    }
+  })
+}
+
 // A child's previous siblings lead back to a first one.
 proof fn parent_has_first_child(entries: [Entry], turns: [Int], slot: Int) {
   require lists_are_sound(entries, turns, root), slot != root, is_live(entries, slot)

@@ -2,7 +2,7 @@
 fn chain() -> (Tree, Visibility, Journal) {
   var tree = Tree.new(7), visibility = Visibility.new(), journal = Journal.new(tree)
   for parent in [root, 1, 2] {
-    slot = tree.add(parent)
+    slot = tree.add(tree.last_place(parent))
     visibility.add(tree, slot, slot == 2)
     journal.add(tree.handle(slot))
   }
