@@ -3,14 +3,16 @@
 // Every call checks its handles and numbers before it changes anything, so one that's refused
 // leaves the scene as it was.
 
-part terms
+part terms, undo
 
 import vectors { vec3 }
 import extra/space { Affine, Bounds }
 import ./src/boxes { Boxes, Counted, Extent, Inputs, Probe, holds, is_proper, is_valid_box, placed }
+import ./src/history { Direction, Edit, History }
 import ./src/in_place { stays_still, transform_under }
 import ./src/journal { Change, Frame, Journal, has_no_repeats }
 import ./src/placements { Placements }
+import ./src/roster { Id }
 import ./src/transform { Transform }
 import ./src/tree { Node, Place, Slot, Tree, Walk }
 import ./src/visibility { Visibility }
@@ -25,6 +27,8 @@ pub table Problem   | message: Str {
   invalid_box       | "a box needs finite corners, with low at or below high on each axis"
   overflow          | "the transforms multiply out to more than a double can hold"
   full              | "the scene has no slots left"
+  nothing_to_undo   | "there's no step to undo"
+  nothing_to_redo   | "there's no step to redo"
 }
 
 // Describes a problem in English. The text is a constant, and has no zero byte after it.
@@ -40,6 +44,7 @@ pub type Scene {
   visibility: Visibility,
   boxes: Boxes,
   journal: Journal,
+  history: History,
 }
   claim @placements.is_sound(@tree)
   claim @visibility.is_sound(@tree)
@@ -65,6 +70,7 @@ export fn Scene.new() -> Scene {
     placements: Placements.new(),
     visibility: Visibility.new(),
     boxes: Boxes.new(),
+    history: History.new(0),
   }
 }
 
@@ -197,10 +203,7 @@ export fn Scene.set_local(edit self, node: Node, local: Transform) fails Problem
 
   slot = @slot_of(node)
   if not local.is_valid() { fail :invalid_transform }
-  if local == @placements.local(slot) { return }
-
-  @mark_moved(slot)
-  @placements.set_local(slot, local)
+  if local != @placements.local(slot) { @replace_local(node, local) }
 }
 
 // Makes a node the last child of another parent. It keeps its local transform, so it may jump.
@@ -289,6 +292,7 @@ export fn Scene.set_hidden(edit self, node: Node, is_hidden: Bool) fails Problem
   slot = @slot_of(node)
   if is_hidden == @visibility.is_hidden(slot) { return }
 
+  @history.record_hidden(node, @visibility.is_hidden(slot))
   @visibility.set_hidden(slot, is_hidden)
   @boxes.mark_ancestors_stale(@tree, slot)
   @journal.record(Change { node, shown_or_hidden: true })
@@ -315,10 +319,7 @@ export fn Scene.set_box(edit self, node: Node, box: Bounds<F64>?) fails Problem 
 
   slot = @slot_of(node)
   if box is some(corners) and not is_valid_box(corners) { fail :invalid_box }
-  if box == @boxes.box(slot) { return }
-
-  @boxes.set_box(@tree, slot, box)
-  @journal.record(Change { node, resized: true })
+  if box != @boxes.box(slot) { @replace_box(node, box) }
 }
 
 // The box that the node was given, in its own coordinates.
@@ -482,6 +483,23 @@ export fn Scene.refreshes(self) -> Refreshes {
 
 fn Scene.slot_of(self, node: Node) -> Slot fails Problem {
   if @tree.has(node) { node.slot } else { fail :no_such_node }
+}
+
+// This and `replace_box` don't skip an equal value, since undo has to put back the sign of a zero.
+fn Scene.replace_local(edit self, node: Node, local: Transform) {
+  proved require @has(node), local.is_valid()
+
+  @history.record_local(node, @placements.local(node.slot))
+  @mark_moved(node.slot)
+  @placements.set_local(node.slot, local)
+}
+
+fn Scene.replace_box(edit self, node: Node, box: Bounds<F64>?) {
+  proved require @has(node), is_proper(box else Bounds.empty())
+
+  @history.record_box(node, @boxes.box(node.slot))
+  @boxes.set_box(@tree, node.slot, box)
+  @journal.record(Change { node, resized: true })
 }
 
 // Takes a slot, and overwrites whatever a deleted node left in it.

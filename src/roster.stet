@@ -54,4 +54,5 @@ fn Roster.member(self, id: Id) -> edit Member {
   @members.get(id) else panic("an id lasts as long as it's mentioned")
 }
 
-fn key_of(node: Node) -> u64 { (u64(node.slot) << 32) | u64(node.generation) }
+// A number that no other handle of the same scene has.
+pub fn key_of(node: Node) -> u64 { (u64(node.slot) << 32) | u64(node.generation) }

@@ -1,0 +1,126 @@
+// The steps that can be undone and redone.
+//
+// A step holds the opposite of each edit that was made in it. Taking it back makes those, last
+// first, and records their opposites in turn, as the step that leads the other way.
+
+import sorted { SortedSet }
+import extra/space { Bounds }
+import ./boxes { is_valid_box }
+import ./roster { Id, Roster }
+import ./transform { Transform }
+import ./tree { Node }
+
+pub type Direction = undo | redo
+
+pub type ValidTransform = Transform where it.is_valid()
+pub type ValidBox = Bounds<F64> where is_valid_box(it)
+
+// The large parts are boxed, so that the other edits stay small.
+pub type Edit =
+  | set_local(Id, Box<ValidTransform>)
+  | set_box(Id, Box<ValidBox?>)
+  | set_hidden(Id, Bool)
+
+pub type Step = List<Edit>
+
+// A step only needs a node's first transform and box, so the sets say whose it already has. It
+// needs every other edit, since their order decides which nodes a frame lists as shown or hidden.
+type OpenStep {
+  edits: Step = [],
+  moved: SortedSet<u64> = SortedSet.new(),
+  resized: SortedSet<u64> = SortedSet.new(),
+}
+
+// The next step to undo is the open one, or else the last that's done. The next to redo is the last
+// that's undone.
+pub type History {
+  pub readonly limit: u64,
+  done: Deque<Step> = Deque(),
+  open: OpenStep? = none,
+  undone: List<Step> = [],
+  roster: Roster = Roster.new(),
+}
+
+pub fn History.new(limit: u64) -> History { History { limit } }
+
+pub fn History.is_kept(self) -> Bool { @limit > 0 }
+
+pub fn History.count(self, direction: Direction) -> Int {
+  match direction {
+    :undo => @done.size + Int(@open is not none)
+    :redo => @undone.size
+  }
+}
+
+// The handle that the node has, or last had.
+pub fn History.node(self, id: Id) -> Node { @roster.node(id) }
+
+// Records the transform that a node is about to lose. The next two do the same for other settings.
+pub fn History.record_local(edit self, node: Node, local: Transform) {
+  if @is_kept() and @open_step().moved.add(roster.key_of(node)) {
+    // allow(slow-guard): it loops over a transform's few numbers, once for each node in a step.
+    @record(:set_local(@roster.mention(node), Box.of(local)))
+  }
+}
+
+pub fn History.record_box(edit self, node: Node, box: Bounds<F64>?) {
+  if @is_kept() and @open_step().resized.add(roster.key_of(node)) {
+    @record(:set_box(@roster.mention(node), Box.of(box)))
+  }
+}
+
+pub fn History.record_hidden(edit self, node: Node, is_hidden: Bool) {
+  if @is_kept() { @record(:set_hidden(@roster.mention(node), is_hidden)) }
+}
+
+pub fn History.close_step(edit self) {
+  if @open.take() is some(step) { @done.push_back(take step.edits) }
+}
+
+// Takes out the next step in that direction, and opens an empty one without discarding any. Make
+// the step's edits, and then pass it to `end_replay`.
+pub fn History.begin_replay(edit self, direction: Direction) -> Step {
+  @close_step()
+  step = match direction {
+    :undo => @done.pop_back()
+    :redo => @undone.pop()
+  }
+
+  @open = OpenStep {}
+  step else panic("the steps are counted first")
+}
+
+// Keeps what has been recorded since `begin_replay`, as the next step in the other direction.
+pub fn History.end_replay(edit self, direction: Direction, replayed: Step) {
+  opposite = @open.take() else panic("a replay has an open step")
+  match direction {
+    :undo => @undone.push(take opposite.edits)
+    :redo => @done.push_back(take opposite.edits)
+  }
+
+  forget(edit @roster, replayed)
+}
+
+fn History.record(edit self, take opposite: Edit) { @open_step().edits.push(opposite) }
+
+// Begins a step, if none is open.
+fn History.open_step(edit self) -> edit OpenStep {
+  if @open is none {
+    while @undone.pop() is some(step) { forget(edit @roster, step) }
+    if u64(@done.size) == @limit and @done.pop_front() is some(oldest) {
+      forget(edit @roster, oldest)
+    }
+
+    @open = OpenStep {}
+  }
+
+  @open else panic("a step is open")
+}
+
+fn forget(edit roster: Roster, step: Step) {
+  for opposite in step {
+    match opposite {
+      :set_local(id, _) | :set_box(id, _) | :set_hidden(id, _) => roster.release(id)
+    }
+  }
+}

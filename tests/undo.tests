@@ -1,0 +1,123 @@
+// Undo and redo, case by case.
+
+import vectors { Vec3, vec3 }
+import extra/space { Bounds }
+import /scene { Scene }
+import /src/journal { Change, Frame }
+import /src/transform { Transform }
+import /src/tree { Node }
+
+const cube = Bounds { low: vec3(0.0, 0.0, 0.0), high: vec3(1.0, 1.0, 1.0) }
+
+fn at(x: F64, y: F64, z: F64) -> Transform { Transform { position: vec3(x, y, z) } }
+
+fn position(edit scene: Scene, node: Node) -> Vec3<F64> { scene.world(node).at }
+
+fn counts(scene: Scene) -> (Int, Int) { (scene.undo_count(), scene.redo_count()) }
+
+fn start(edit scene: Scene) {
+  _ = scene.end_frame()
+  scene.set_history_limit(10)
+}
+
+fn expect_frame(edit scene: Scene, changed: [Change], deleted: [Node] = []) {
+  frame = scene.end_frame()
+  expect frame.changed.size == changed.size and Set.of(frame.changed) == Set.of(changed)
+  expect frame.deleted.size == deleted.size and Set.of(frame.deleted) == Set.of(deleted)
+}
+
+data Office { root: Node, door: Node, desk: Node, lamp: Node, chair: Node }
+
+fn started_office() -> (Scene, Office) {
+  var scene = Scene.new()
+  root = scene.root()
+  door = scene.create(root, Transform {})
+  desk = scene.create(root, at(10.0, 0.0, 0.0))
+  chair = scene.create(root, Transform {})
+  lamp = scene.create(desk, at(0.0, 2.0, 0.0))
+  scene.set_hidden(lamp, true)
+  scene.set_box(lamp, cube)
+  start(edit scene)
+  (scene, Office { root, door, desk, lamp, chair })
+}
+
+test "a drag over many frames is one step, and only a real edit discards the redo" {
+  var (scene, office) = started_office()
+  for x in 11..=110 {
+    scene.set_local(office.desk, at(F64(x), 0.0, 0.0))
+    _ = (scene.bounds(office.root), scene.end_frame())
+  }
+
+  expect counts(scene) == (1, 0)
+  spent = scene.refreshes()
+  scene.undo()
+  expect scene.refreshes() == spent
+  expect position(edit scene, office.lamp) == vec3(10.0, 2.0, 0.0)
+  expect_frame(edit scene, [office.desk, office.lamp].map(node => Change { node, moved: true }))
+
+  expect scene.delete(office.root) fails :is_root
+  scene.set_hidden(office.lamp, true)
+  scene.reparent(office.desk, office.root)
+  scene.close_step()
+  expect counts(scene) == (0, 1)
+  scene.redo()
+  expect position(edit scene, office.lamp) == vec3(110.0, 2.0, 0.0)
+
+  scene.undo()
+  scene.set_hidden(office.lamp, false)
+  expect counts(scene) == (1, 0)
+  expect scene.redo() fails :nothing_to_redo
+}
+
+test "a scene keeps as many steps as its limit, and setting that forgets them" {
+  var scene = Scene.new()
+  node = scene.create(scene.root(), Transform {})
+  scene.close_step()
+  expect scene.undo() fails :nothing_to_undo
+
+  scene.set_history_limit(2)
+  for x in [1.0, 2.0, 3.0] {
+    scene.close_step()
+    scene.set_local(node, at(x, 0.0, 0.0))
+  }
+
+  expect counts(scene) == (2, 0)
+  for _ in 0..2 { scene.undo() }
+  expect position(edit scene, node) == vec3(1.0, 0.0, 0.0)
+  expect scene.undo() fails :nothing_to_undo
+
+  scene.redo()
+  scene.set_history_limit(2)
+  expect position(edit scene, node) == vec3(2.0, 0.0, 0.0) and counts(scene) == (0, 0)
+}
+
+test "a refused redo leaves the step open, and a redone step is closed" {
+  var (scene, office) = started_office()
+  scene.set_hidden(office.door, true)
+  expect scene.redo() fails :nothing_to_redo
+  scene.set_box(office.door, cube)
+  expect counts(scene) == (1, 0)
+
+  scene.undo()
+  expect not scene.is_hidden(office.door) and scene.box(office.door) is none
+  scene.redo()
+  scene.set_box(office.door, none)
+  expect counts(scene) == (2, 0)
+}
+
+test "undo and redo put back the sign of a zero, and list what was changed and changed back" {
+  var (scene, office) = started_office()
+  for x in [-1.0, -0.0] {
+    scene.set_local(office.lamp, at(x, 2.0, 0.0))
+    scene.set_box(office.lamp, Bounds { ..cube, low: vec3(x, 0.0, 0.0) })
+  }
+
+  for is_undo in [true, false] {
+    _ = scene.end_frame()
+    if is_undo { scene.undo() } else { scene.redo() }
+    zero = if is_undo { 0.0 } else { -0.0 }
+    expect scene.local(office.lamp).position.x.bits() == zero.bits()
+    expect scene.box(office.lamp) is some(box) and box.low.x.bits() == zero.bits()
+    expect_frame(edit scene, [Change { node: office.lamp, moved: true, resized: true }])
+  }
+}

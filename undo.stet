@@ -1,0 +1,49 @@
+// Undo and redo. They make the same edits as any caller, so the caches and the frame follow along.
+
+part of scene
+
+// Sets how many steps the scene keeps, and forgets all that it has. A new scene keeps none.
+export fn Scene.set_history_limit(edit self, steps: u64) { @history = History.new(steps) }
+
+// Ends the open step, if there is one, so that the next edit begins another.
+export fn Scene.close_step(edit self) { @history.close_step() }
+
+// How many steps can be undone, counting an open one.
+export fn Scene.undo_count(self) -> Int { @history.count(:undo) }
+
+// How many steps can be redone.
+export fn Scene.redo_count(self) -> Int { @history.count(:redo) }
+
+// Closes any open step, and takes back the latest step that's in effect.
+export fn Scene.undo(edit self) fails Problem {
+  if @undo_count() == 0 { fail :nothing_to_undo }
+  @replay(:undo)
+}
+
+// Makes the last step that was undone again, and leaves it closed.
+export fn Scene.redo(edit self) fails Problem {
+  if @redo_count() == 0 { fail :nothing_to_redo }
+  @replay(:redo)
+}
+
+fn Scene.replay(edit self, direction: Direction) {
+  step = @history.begin_replay(direction)
+  for recorded in reverse step {
+    @apply(recorded) catch _ { panic("an edit fits the scene that it was recorded in") }
+  }
+
+  @history.end_replay(direction, step)
+}
+
+fn Scene.apply(edit self, recorded: Edit) fails Problem {
+  match recorded {
+    :set_local(id, local) => @replace_local(@recorded_node(id), local)
+    :set_box(id, box) => @replace_box(@recorded_node(id), box)
+    :set_hidden(id, is_hidden) => @set_hidden(@recorded_node(id), is_hidden)
+  }
+}
+
+fn Scene.recorded_node(self, id: Id) -> Node fails Problem {
+  node = @history.node(id)
+  if @has(node) { node } else { fail :no_such_node }
+}
