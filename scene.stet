@@ -8,7 +8,7 @@ part terms, undo
 import vectors { vec3 }
 import extra/space { Affine, Bounds }
 import ./src/boxes { Boxes, Counted, Extent, Inputs, Probe, holds, is_proper, is_valid_box, placed }
-import ./src/history { Direction, Edit, History }
+import ./src/history { Direction, Edit, History, SavedPlace }
 import ./src/in_place { stays_still, transform_under }
 import ./src/journal { Change, Frame, Journal, has_no_repeats }
 import ./src/placements { Placements }
@@ -264,6 +264,7 @@ export fn Scene.reparent_in_place(edit self, node: Node, parent: Node) fails Pro
   local = transform_under(parent_world, world, old_scale, directions) else fail :not_invertible
   if @tree.parent(node.slot) == parent.slot { return }
 
+  @history.record_local(node, @placements.local(node.slot))
   spec before = self
   @attach(node.slot, @tree.last_place(parent.slot))
   @placements.set_local(node.slot, local)
@@ -579,6 +580,7 @@ fn Scene.attach(edit self, slot: Slot, place: Place) {
 
   claim @marks_only_around(old self, @tree.handle(slot)) and @refreshes() == (old self).refreshes()
 
+  @history.record_place(@tree, @tree.handle(slot))
   @mark_moved(slot)
   @tree.move(slot, place)
   @boxes.mark_ancestors_stale(@tree, slot)

@@ -40,10 +40,29 @@ fn Scene.apply(edit self, recorded: Edit) fails Problem {
     :set_local(id, local) => @replace_local(@recorded_node(id), local)
     :set_box(id, box) => @replace_box(@recorded_node(id), box)
     :set_hidden(id, is_hidden) => @set_hidden(@recorded_node(id), is_hidden)
+    :reparent(id, place) => @put_back(@recorded_node(id), @recorded_place(place))
   }
+}
+
+fn Scene.put_back(edit self, node: Node, place: Place) fails Problem {
+  proved require @has(node), @tree.has_place(place)
+  require @tree.parent(node.slot) != place.parent
+
+  if @tree.branch_has(node.slot, place.parent) { fail :cycle }
+  @attach(node.slot, place)
 }
 
 fn Scene.recorded_node(self, id: Id) -> Node fails Problem {
   node = @history.node(id)
   if @has(node) { node } else { fail :no_such_node }
+}
+
+fn Scene.recorded_place(self, saved: SavedPlace) -> Place fails Problem {
+  claim if succeeds { @tree.has_place(result) }
+
+  parent = @recorded_node(saved.parent).slot
+  sibling = saved.previous else return Place { parent, previous: none }
+  previous = @recorded_node(sibling).slot
+  if previous == tree.root or @tree.parent(previous) != parent { fail :no_such_node }
+  Place { parent, previous }
 }

@@ -8,18 +8,22 @@ import extra/space { Bounds }
 import ./boxes { is_valid_box }
 import ./roster { Id, Roster }
 import ./transform { Transform }
-import ./tree { Node }
+import ./tree { Node, Slot, Tree }
 
 pub type Direction = undo | redo
 
 pub type ValidTransform = Transform where it.is_valid()
 pub type ValidBox = Bounds<F64> where is_valid_box(it)
 
+// A tree.Place, by ids.
+pub data SavedPlace { parent: Id, previous: Id? }
+
 // The large parts are boxed, so that the other edits stay small.
 pub type Edit =
   | set_local(Id, Box<ValidTransform>)
   | set_box(Id, Box<ValidBox?>)
   | set_hidden(Id, Bool)
+  | reparent(Id, SavedPlace)
 
 pub type Step = List<Edit>
 
@@ -55,7 +59,8 @@ pub fn History.count(self, direction: Direction) -> Int {
 // The handle that the node has, or last had.
 pub fn History.node(self, id: Id) -> Node { @roster.node(id) }
 
-// Records the transform that a node is about to lose. The next two do the same for other settings.
+// Records the transform that a node is about to lose. The next three do the same for other
+// settings.
 pub fn History.record_local(edit self, node: Node, local: Transform) {
   if @is_kept() and @open_step().moved.add(roster.key_of(node)) {
     // allow(slow-guard): it loops over a transform's few numbers, once for each node in a step.
@@ -71,6 +76,13 @@ pub fn History.record_box(edit self, node: Node, box: Bounds<F64>?) {
 
 pub fn History.record_hidden(edit self, node: Node, is_hidden: Bool) {
   if @is_kept() { @record(:set_hidden(@roster.mention(node), is_hidden)) }
+}
+
+pub fn History.record_place(edit self, tree: Tree, node: Node) {
+  if not @is_kept() { return }
+
+  place = save_place(edit @roster, tree, node.slot)
+  @record(:reparent(@roster.mention(node), place))
 }
 
 pub fn History.close_step(edit self) {
@@ -117,10 +129,27 @@ fn History.open_step(edit self) -> edit OpenStep {
   @open else panic("a step is open")
 }
 
+fn save_place(edit roster: Roster, tree: Tree, slot: Slot) -> SavedPlace {
+  place = tree.place_of(slot)
+  SavedPlace {
+    parent: roster.mention(tree.handle(place.parent)),
+    previous: place.previous.map(sibling => roster.mention(tree.handle(sibling))),
+  }
+}
+
+fn release_place(edit roster: Roster, place: SavedPlace) {
+  roster.release(place.parent)
+  if place.previous is some(sibling) { roster.release(sibling) }
+}
+
 fn forget(edit roster: Roster, step: Step) {
   for opposite in step {
     match opposite {
       :set_local(id, _) | :set_box(id, _) | :set_hidden(id, _) => roster.release(id)
+      :reparent(id, place) => {
+        roster.release(id)
+        release_place(edit roster, place)
+      }
     }
   }
 }

@@ -208,6 +208,26 @@ pub fn Tree.is_within(self, slot: Slot, top: Slot) -> Bool {
   at == top
 }
 
+// Like `is_within`, but it also walks the branch, and stops as soon as either search is over. So a
+// small branch is quick however deep the node is.
+pub fn Tree.branch_has(self, top: Slot, slot: Slot) -> Bool {
+  proved require @is_live(top), @is_live(slot)
+  claim result == @descends(slot, top)
+
+  var above = slot, walk = Walk(top)
+  while walk.at is some(below) {
+    invariant @is_live(above) and @descends(above, top) == @descends(slot, top)
+    invariant walk.is_in(self, top) and not walk.has_passed(self, slot)
+
+    if below == slot or above == top { return true }
+    if above == root { return false }
+    above = @entries[above].parent
+    walk.advance(self, :into_branch)
+  }
+
+  false
+}
+
 // Removes a node and all its descendants, leaves first.
 pub fn Tree.remove(edit self, top: Slot) {
   proved require top != root, @is_live(top)

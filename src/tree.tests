@@ -54,6 +54,12 @@ test "a node is within itself and its ancestors, and nothing else" {
   expect not tree.is_within(1, 4) and not tree.is_within(4, 2) and not tree.is_within(root, 1)
 }
 
+test "a branch has just the nodes that are within it" {
+  tree = small_tree()
+  (top, slot) = (u32(each(0..6)), u32(each(0..6)))
+  expect tree.branch_has(top, slot) == tree.is_within(slot, top)
+}
+
 test "a removed branch's handles are refused after its slots are reused" {
   var tree = small_tree()
   removed = tree.branch(1).map(slot => tree.handle(slot))

@@ -4,7 +4,7 @@ import vectors { Vec3, vec3 }
 import extra/space { Bounds }
 import /scene { Scene }
 import /src/journal { Change, Frame }
-import /src/transform { Transform }
+import /src/transform { Rotation, Transform }
 import /src/tree { Node }
 
 const cube = Bounds { low: vec3(0.0, 0.0, 0.0), high: vec3(1.0, 1.0, 1.0) }
@@ -120,4 +120,40 @@ test "undo and redo put back the sign of a zero, and list what was changed and c
     expect scene.box(office.lamp) is some(box) and box.low.x.bits() == zero.bits()
     expect_frame(edit scene, [Change { node: office.lamp, moved: true, resized: true }])
   }
+}
+
+test "undo puts a node back among its siblings, exactly, even under a flat parent" {
+  var scene = Scene.new()
+  group = scene.create(scene.root(), Transform { scale: vec3(0.0, 1.0, 1.0) })
+  uneven = Transform { rotation: Rotation { y: 1.0, w: 2.0 }, scale: vec3(1.0, 2.0, 3.0) }
+  shelf = scene.create(scene.root(), uneven)
+  given = Transform { position: vec3(1.0, 2.0, 3.0), rotation: Rotation { z: 1.0, w: 2.0 } }
+  p = scene.create(group, Transform {})
+  q = scene.create(group, given)
+  r = scene.create(group, Transform {})
+  start(edit scene)
+  scene.reparent_in_place(q, shelf)
+  shelved = scene.local(q)
+
+  scene.undo()
+  expect scene.children(group) == [p, q, r] and scene.local(q) == given
+  scene.redo()
+  expect scene.children(shelf) == [q] and scene.local(q) == shelved
+}
+
+test "a frame lists a descendant only if the step's edits, in their order, let it be seen" {
+  var (scene, office) = started_office()
+  bulb = scene.create(office.lamp, Transform {})
+  scene.close_step()
+  is_ever_seen = each(true, false)
+  toggled = if is_ever_seen { [office.lamp, office.desk] } else { [office.desk, office.lamp] }
+  for node in toggled { scene.set_hidden(node, not scene.is_hidden(node)) }
+
+  nodes = [office.desk, office.lamp, bulb][..2 + Int(is_ever_seen)]
+  listed = nodes.map(node => Change { node, shown_or_hidden: true })
+  _ = scene.end_frame()
+  scene.undo()
+  expect_frame(edit scene, listed)
+  scene.redo()
+  expect_frame(edit scene, listed)
 }
