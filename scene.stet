@@ -8,7 +8,7 @@ part terms, undo
 import vectors { vec3 }
 import extra/space { Affine, Bounds }
 import ./src/boxes { Boxes, Counted, Extent, Inputs, Probe, holds, is_proper, is_valid_box, placed }
-import ./src/history { Direction, Edit, History, SavedPlace }
+import ./src/history { Direction, Edit, History, SavedNode, SavedPlace }
 import ./src/in_place { stays_still, transform_under }
 import ./src/journal { Change, Frame, Journal, has_no_repeats }
 import ./src/placements { Placements }
@@ -106,6 +106,7 @@ export fn Scene.create(edit self, parent: Node, local: Transform) -> Node fails 
   if @tree.room() < 1 { fail :full }
 
   slot = @add_node(@tree.last_place(parent_slot), local, none, false)
+  @history.record_creation(@tree.handle(slot))
   @tree.handle(slot)
 }
 
@@ -146,6 +147,7 @@ export fn Scene.clone(edit self, node: Node) -> Node fails Problem {
     path.push(@clone_one(original, path[path.size - 1].clone))
   }
 
+  @history.record_creation(@tree.handle(first.clone))
   prove every slot in 0..@tree.size() { not @has_moved_since(old self, slot) }
   @tree.handle(first.clone)
 }
@@ -172,6 +174,7 @@ export fn Scene.delete(edit self, node: Node) fails Problem {
   slot = @slot_of(node)
   if slot == tree.root { fail :is_root }
 
+  if @history.is_kept() { @record_deletion(slot) }
   @boxes.mark_ancestors_stale(@tree, slot)
   @journal.remove_branch(@tree, slot)
   prove every other in 0..@tree.size() {

@@ -14,34 +14,68 @@ export fn Scene.undo_count(self) -> Int { @history.count(:undo) }
 // How many steps can be redone.
 export fn Scene.redo_count(self) -> Int { @history.count(:redo) }
 
-// Closes any open step, and takes back the latest step that's in effect.
-export fn Scene.undo(edit self) fails Problem {
+// A node that undo or redo brought back: the handle that it last had, which stays refused, and the
+// one that it has now. Its new slot may be another's old one, so read all the old before you write.
+pub data Revival { was: Node, now: Node }
+
+// Closes any open step, and takes back the latest step that's in effect. It returns the nodes that
+// it brought back, in no particular order.
+export fn Scene.undo(edit self) -> List<Revival> fails Problem {
   if @undo_count() == 0 { fail :nothing_to_undo }
   @replay(:undo)
 }
 
-// Makes the last step that was undone again, and leaves it closed.
-export fn Scene.redo(edit self) fails Problem {
+// Makes the last step that was undone again, and leaves it closed. It returns the nodes that it
+// brought back, in no particular order.
+export fn Scene.redo(edit self) -> List<Revival> fails Problem {
   if @redo_count() == 0 { fail :nothing_to_redo }
   @replay(:redo)
 }
 
-fn Scene.replay(edit self, direction: Direction) {
+fn Scene.record_deletion(edit self, top: Slot) {
+  proved require @tree.is_live(top)
+
+  for slot in reverse @tree.branch(top) {
+    is_hidden = @visibility.is_hidden(slot)
+
+    // allow(slow-guard): it only loops over a transform's few numbers.
+    @history.record_deletion(@tree, slot, @placements.local(slot), @boxes.box(slot), is_hidden)
+  }
+}
+
+fn Scene.replay(edit self, direction: Direction) -> List<Revival> fails Problem {
+  if @tree.room() < @history.room_needed(direction) { fail :full }
+
   step = @history.begin_replay(direction)
+  var revivals = List<Revival>()
   for recorded in reverse step {
-    @apply(recorded) catch _ { panic("an edit fits the scene that it was recorded in") }
+    @apply(recorded, edit revivals) catch _ {
+      panic("an edit fits the scene that it was recorded in")
+    }
   }
 
   @history.end_replay(direction, step)
+  revivals.retain(revival => @has(revival.now))
+  revivals
 }
 
-fn Scene.apply(edit self, recorded: Edit) fails Problem {
+fn Scene.apply(edit self, recorded: Edit, edit revivals: List<Revival>) fails Problem {
   match recorded {
+    :create(id, saved) => revivals.push(@revive(id, saved))
+    :delete(id) => @delete(@recorded_node(id))
     :set_local(id, local) => @replace_local(@recorded_node(id), local)
     :set_box(id, box) => @replace_box(@recorded_node(id), box)
     :set_hidden(id, is_hidden) => @set_hidden(@recorded_node(id), is_hidden)
     :reparent(id, place) => @put_back(@recorded_node(id), @recorded_place(place))
   }
+}
+
+fn Scene.revive(edit self, id: Id, saved: SavedNode) -> Revival fails Problem {
+  slot = @add_node(@recorded_place(saved.place), saved.local, saved.box, saved.is_hidden)
+  now = @tree.handle(slot)
+  was = @history.renew(id, now)
+  @history.record_creation(now)
+  Revival { was, now }
 }
 
 fn Scene.put_back(edit self, node: Node, place: Place) fails Problem {

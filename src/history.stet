@@ -18,8 +18,13 @@ pub type ValidBox = Bounds<F64> where is_valid_box(it)
 // A tree.Place, by ids.
 pub data SavedPlace { parent: Id, previous: Id? }
 
+// All that it takes to bring a node back.
+pub data SavedNode { place: SavedPlace, local: ValidTransform, box: ValidBox?, is_hidden: Bool }
+
 // The large parts are boxed, so that the other edits stay small.
 pub type Edit =
+  | create(Id, Box<SavedNode>)
+  | delete(Id)
   | set_local(Id, Box<ValidTransform>)
   | set_box(Id, Box<ValidBox?>)
   | set_hidden(Id, Bool)
@@ -56,8 +61,40 @@ pub fn History.count(self, direction: Direction) -> Int {
   }
 }
 
+// How many nodes the next step in that direction creates.
+pub fn History.room_needed(self, direction: Direction) -> Int {
+  if direction == :redo { return creations(@undone[@undone.size - 1]) }
+  if @open is some(step) { creations(step.edits) } else { creations(@done[@done.size - 1]) }
+}
+
+fn creations(step: Step) -> Int { step.count(recorded => recorded is :create(_, _)) }
+
 // The handle that the node has, or last had.
 pub fn History.node(self, id: Id) -> Node { @roster.node(id) }
+
+// Notes that a node has been brought back, and returns the handle that it last had.
+pub fn History.renew(edit self, id: Id, node: Node) -> Node { @roster.renew(id, node) }
+
+// Records that a node and its descendants are new.
+pub fn History.record_creation(edit self, top: Node) {
+  if @is_kept() { @record(:delete(@roster.mention(top))) }
+}
+
+// Records a node that's about to be deleted. Record a branch in the reverse of an outline's order,
+// so that each node comes back after its parent and its previous sibling.
+pub fn History.record_deletion(
+  edit self,
+  tree: Tree,
+  slot: Slot,
+  local: ValidTransform,
+  box: ValidBox?,
+  is_hidden: Bool,
+) {
+  require @is_kept()
+
+  saved = SavedNode { place: save_place(edit @roster, tree, slot), local, box, is_hidden }
+  @record(:create(@roster.mention(tree.handle(slot)), Box.of(saved)))
+}
 
 // Records the transform that a node is about to lose. The next three do the same for other
 // settings.
@@ -145,7 +182,11 @@ fn release_place(edit roster: Roster, place: SavedPlace) {
 fn forget(edit roster: Roster, step: Step) {
   for opposite in step {
     match opposite {
-      :set_local(id, _) | :set_box(id, _) | :set_hidden(id, _) => roster.release(id)
+      :create(id, saved) => {
+        roster.release(id)
+        release_place(edit roster, saved.place)
+      }
+      :delete(id) | :set_local(id, _) | :set_box(id, _) | :set_hidden(id, _) => roster.release(id)
       :reparent(id, place) => {
         roster.release(id)
         release_place(edit roster, place)

@@ -1,11 +1,13 @@
 // Undo and redo, case by case.
 
+import arrays
 import vectors { Vec3, vec3 }
 import extra/space { Bounds }
-import /scene { Scene }
-import /src/journal { Change, Frame }
+import /scene { Revival, Scene }
+import /src/journal { Change }
 import /src/transform { Rotation, Transform }
 import /src/tree { Node }
+import ./refusals { expect_refused }
 
 const cube = Bounds { low: vec3(0.0, 0.0, 0.0), high: vec3(1.0, 1.0, 1.0) }
 
@@ -24,6 +26,14 @@ fn expect_frame(edit scene: Scene, changed: [Change], deleted: [Node] = []) {
   frame = scene.end_frame()
   expect frame.changed.size == changed.size and Set.of(frame.changed) == Set.of(changed)
   expect frame.deleted.size == deleted.size and Set.of(frame.deleted) == Set.of(deleted)
+}
+
+// The new handles of these nodes, which have to be just the ones that were brought back.
+fn renewed<n>(revivals: [Revival], nodes: [Node; n]) -> [Node; n] {
+  expect revivals.size == n
+  arrays.map(nodes, node => {
+    (revivals.first_where(revival => revival.was == node) else panic("a node has no pair")).now
+  })
 }
 
 data Office { root: Node, door: Node, desk: Node, lamp: Node, chair: Node }
@@ -50,7 +60,7 @@ test "a drag over many frames is one step, and only a real edit discards the red
 
   expect counts(scene) == (1, 0)
   spent = scene.refreshes()
-  scene.undo()
+  expect scene.undo().is_empty()
   expect scene.refreshes() == spent
   expect position(edit scene, office.lamp) == vec3(10.0, 2.0, 0.0)
   expect_frame(edit scene, [office.desk, office.lamp].map(node => Change { node, moved: true }))
@@ -60,10 +70,10 @@ test "a drag over many frames is one step, and only a real edit discards the red
   scene.reparent(office.desk, office.root)
   scene.close_step()
   expect counts(scene) == (0, 1)
-  scene.redo()
+  expect scene.redo().is_empty()
   expect position(edit scene, office.lamp) == vec3(110.0, 2.0, 0.0)
 
-  scene.undo()
+  expect scene.undo().is_empty()
   scene.set_hidden(office.lamp, false)
   expect counts(scene) == (1, 0)
   expect scene.redo() fails :nothing_to_redo
@@ -82,11 +92,11 @@ test "a scene keeps as many steps as its limit, and setting that forgets them" {
   }
 
   expect counts(scene) == (2, 0)
-  for _ in 0..2 { scene.undo() }
+  for _ in 0..2 { expect scene.undo().is_empty() }
   expect position(edit scene, node) == vec3(1.0, 0.0, 0.0)
   expect scene.undo() fails :nothing_to_undo
 
-  scene.redo()
+  expect scene.redo().is_empty()
   scene.set_history_limit(2)
   expect position(edit scene, node) == vec3(2.0, 0.0, 0.0) and counts(scene) == (0, 0)
 }
@@ -98,9 +108,9 @@ test "a refused redo leaves the step open, and a redone step is closed" {
   scene.set_box(office.door, cube)
   expect counts(scene) == (1, 0)
 
-  scene.undo()
+  expect scene.undo().is_empty()
   expect not scene.is_hidden(office.door) and scene.box(office.door) is none
-  scene.redo()
+  expect scene.redo().is_empty()
   scene.set_box(office.door, none)
   expect counts(scene) == (2, 0)
 }
@@ -114,7 +124,7 @@ test "undo and redo put back the sign of a zero, and list what was changed and c
 
   for is_undo in [true, false] {
     _ = scene.end_frame()
-    if is_undo { scene.undo() } else { scene.redo() }
+    _ = if is_undo { scene.undo() } else { scene.redo() }
     zero = if is_undo { 0.0 } else { -0.0 }
     expect scene.local(office.lamp).position.x.bits() == zero.bits()
     expect scene.box(office.lamp) is some(box) and box.low.x.bits() == zero.bits()
@@ -135,9 +145,9 @@ test "undo puts a node back among its siblings, exactly, even under a flat paren
   scene.reparent_in_place(q, shelf)
   shelved = scene.local(q)
 
-  scene.undo()
+  expect scene.undo().is_empty()
   expect scene.children(group) == [p, q, r] and scene.local(q) == given
-  scene.redo()
+  expect scene.redo().is_empty()
   expect scene.children(shelf) == [q] and scene.local(q) == shelved
 }
 
@@ -152,8 +162,92 @@ test "a frame lists a descendant only if the step's edits, in their order, let i
   nodes = [office.desk, office.lamp, bulb][..2 + Int(is_ever_seen)]
   listed = nodes.map(node => Change { node, shown_or_hidden: true })
   _ = scene.end_frame()
-  scene.undo()
+  expect scene.undo().is_empty()
   expect_frame(edit scene, listed)
-  scene.redo()
+  expect scene.redo().is_empty()
   expect_frame(edit scene, listed)
+}
+
+test "a deleted branch comes back in its place, with new handles each time" {
+  var (scene, office) = started_office()
+  scene.delete(office.desk)
+  scene.close_step()
+  _ = scene.end_frame()
+
+  [desk, lamp] = renewed(scene.undo(), [office.desk, office.lamp])
+  for node in [office.desk, office.lamp] { expect_refused(edit scene, node, office.door) }
+  expect scene.children(office.root) == [office.door, desk, office.chair]
+  expect scene.bounds(office.root)
+    == Bounds { low: vec3(10.0, 2.0, 0.0), high: vec3(11.0, 3.0, 1.0) }
+  expect scene.visible_bounds(office.root) is none
+  expect_frame(edit scene, [Change.creation(desk), Change.creation(lamp)])
+
+  expect scene.redo().is_empty()
+  expect_frame(edit scene, [], deleted: [desk, lamp])
+  expect renewed(scene.undo(), [desk, lamp]).all(node => scene.has(node))
+  for node in [office.desk, office.lamp, desk, lamp] {
+    expect_refused(edit scene, node, office.door)
+  }
+}
+
+test "earlier and later steps apply to a node that was brought back" {
+  var scene = Scene.new()
+  start(edit scene)
+  first_crate = scene.create(scene.root(), at(1.0, 0.0, 0.0))
+  scene.close_step()
+  scene.set_local(first_crate, at(2.0, 0.0, 0.0))
+  scene.close_step()
+  first_lid = scene.create(first_crate, at(0.0, 1.0, 0.0))
+  scene.close_step()
+  scene.delete(first_crate)
+
+  [crate, lid] = renewed(scene.undo(), [first_crate, first_lid])
+  expect position(edit scene, lid) == vec3(2.0, 1.0, 0.0)
+  expect scene.undo().is_empty() and not scene.has(lid)
+  expect scene.undo().is_empty() and position(edit scene, crate) == vec3(1.0, 0.0, 0.0)
+  expect scene.undo().is_empty() and scene.branch(scene.root()) == [scene.root()]
+  expect scene.undo() fails :nothing_to_undo
+
+  _ = renewed(scene.redo(), [crate])
+  expect scene.redo().is_empty()
+  [last_lid] = renewed(scene.redo(), [lid])
+  expect position(edit scene, last_lid) == vec3(2.0, 1.0, 0.0) and counts(scene) == (3, 1)
+}
+
+test "a step can swap a parent and its child, and a node that came and went in it has no pair" {
+  var scene = Scene.new()
+  root = scene.root()
+  a = scene.create(root, Transform {})
+  b = scene.create(a, Transform {})
+  start(edit scene)
+  scene.reparent(b, root)
+  scene.reparent(a, b)
+  scene.delete(scene.create(a, Transform {}))
+  _ = scene.end_frame()
+
+  expect scene.undo().is_empty() and scene.parent(b) == a and scene.parent(a) == root
+  expect_frame(edit scene, [a, b].map(node => Change { node, moved: true, reparented: true }))
+  expect scene.redo().is_empty() and scene.parent(a) == b and scene.parent(b) == root
+  expect scene.branch(root) == [root, b, a]
+}
+
+test "one step gathers edits of every kind" {
+  var (scene, office) = started_office()
+  twin = scene.clone(office.desk)
+  twin_lamp = scene.children(twin)[0]
+  scene.set_local(twin, at(20.0, 0.0, 0.0))
+  scene.set_box(twin, cube)
+  scene.set_hidden(office.lamp, false)
+  scene.delete(office.door)
+  view = Bounds { low: vec3(10.0, 0.0, 0.0), high: vec3(21.0, 3.0, 1.0) }
+  expect scene.visible_bounds(office.root) == view
+
+  [door] = renewed(scene.undo(), [office.door])
+  expect scene.children(office.root) == [door, office.desk, office.chair]
+  expect scene.visible_bounds(office.root) is none
+
+  [new_twin, new_lamp] = renewed(scene.redo(), [twin, twin_lamp])
+  expect scene.children(office.root) == [office.desk, office.chair, new_twin]
+  expect scene.children(new_twin) == [new_lamp] and scene.is_hidden(new_lamp)
+  expect scene.visible_bounds(office.root) == view
 }
