@@ -3,12 +3,14 @@
 import random { Rng }
 import extra/space { Bounds }
 import /scene { Problem, Scene }
+import /src/history { Direction }
 import /src/journal { Change }
 import /src/samples { gap, random_transform, random_vector }
 import /src/transform { Transform }
 import /src/tree { Node }
 import ./model { Model, Object }
 import ./refusals { expect_refused }
+import ./timeline { Timeline, renew_in }
 
 type Action =
   | create
@@ -33,6 +35,7 @@ type Session {
   handles: List<Node>,
   frame_start: Model = Model { objects: [] },
   changes: Set<Change> = Set(),
+  timeline: Timeline = Timeline {},
 }
 
 fn Session.new(seed: u64) -> Session {
@@ -61,6 +64,62 @@ fn Session.step(edit self) {
   }
 
   for object in @model.objects { @changes.add(@model.change_since(before, object.node)) }
+  @timeline.record(before, @model)
+}
+
+// Takes one random action, which may be about the history.
+fn Session.step_with_history(edit self) {
+  match @rng.below(100) {
+    0 => @set_history_limit(@rng.below(6))
+    1..=12 => {
+      @scene.close_step()
+      @timeline.is_open = false
+    }
+    13..=26 => {
+      for _ in 0..@rng.below(5) { @replay(:undo) }
+      for _ in 0..@rng.below(5) { @replay(:redo) }
+    }
+    else => @step()
+  }
+}
+
+fn Session.set_history_limit(edit self, limit: Int) {
+  @scene.set_history_limit(u64(limit))
+  @timeline = Timeline { limit }
+}
+
+// Undoes or redoes a step, and returns the states that the model went through.
+fn Session.replay(edit self, direction: Direction) -> ignorable List<Model> {
+  var states = (if direction == :undo { @timeline.undo() } else { @timeline.redo() }) else {
+    match direction {
+      :undo => expect @scene.undo() fails :nothing_to_undo
+      :redo => expect @scene.redo() fails :nothing_to_redo
+    }
+
+    return []
+  }
+
+  spent = @scene.refreshes()
+  revivals = if direction == :undo { @scene.undo() } else { @scene.redo() }
+  expect @scene.refreshes() == spent
+
+  nodes = states[states.size - 1].objects.map(object => object.node)
+  missing = nodes.filter(node => not @model.has(node))
+  expect revivals.size == missing.size
+  expect Set.of(revivals.map(revival => revival.was)) == Set.of(missing)
+  for revival in revivals {
+    expect not @handles.has(revival.now)
+    @handles.push(revival.now)
+    @timeline.renew(revival.was, revival.now)
+    renew_in(edit states, revival.was, revival.now)
+  }
+
+  for state in states[1..] {
+    for object in state.objects { @changes.add(state.change_since(@model, object.node)) }
+    @model = state
+  }
+
+  states
 }
 
 fn Session.refusal(self, action: Action, node: Node, parent: Node) -> Problem? {
@@ -176,6 +235,7 @@ fn expect_same_box(found: Bounds<F64>?, wanted: Bounds<F64>?) {
 // query may refresh what another needs, so the copies are asked in opposite orders.
 fn Session.expect_same_answers(self) {
   var scene = copy @scene, reversed = copy @scene
+  expect scene.undo_count() == @timeline.done.size and scene.redo_count() == @timeline.undone.size
   for node in @handles { expect scene.has(node) == @model.has(node) }
   for object in @model.objects {
     node = object.node
@@ -205,6 +265,51 @@ test "a scene agrees with the model" (seed: u64) {
   }
 
   session.end_frame()
+}
+
+test "a scene with a history agrees with the model" (seed: u64) {
+  set_time_limit(120s)
+  var session = Session(seed)
+  for _ in 0..20 { session.step() }
+  session.set_history_limit(6)
+  for _ in 0..150 {
+    session.step_with_history()
+    session.expect_same_answers()
+  }
+
+  session.end_frame()
+}
+
+test "undo and redo list just what the step changed, and cost no refresh outside it" (seed: u64) {
+  set_time_limit(120s)
+  var session = Session(seed)
+  root = session.scene.root()
+  session.set_history_limit(1)
+  for _ in 0..20 {
+    for _ in 0..session.rng.below(20) { session.step() }
+    for direction in Direction.all {
+      _ = session.scene.bounds(root)
+      session.end_frame()
+      spent = session.scene.refreshes()
+      states = session.replay(direction)
+      session.end_frame()
+      _ = session.scene.bounds(root)
+
+      var moved = Set<Node>(), affected = Set<Node>()
+      for at in 1..states.size {
+        (before, after) = (states[at - 1], states[at])
+        for node in after.branch(root).filter(each => session.model.has(each)) {
+          if after.change_since(before, node).moved { moved.add(node) }
+          if moved.has(node) or contents(before, node) != contents(after, node) {
+            affected.add(node)
+          }
+        }
+      }
+
+      expect session.scene.refreshes().worlds - spent.worlds == moved.size
+      expect session.scene.refreshes().bounds - spent.bounds <= affected.size
+    }
+  }
 }
 
 // A twin makes the same calls, so its handles are as like the scene's own as they can be.

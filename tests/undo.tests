@@ -251,3 +251,12 @@ test "one step gathers edits of every kind" {
   expect scene.children(new_twin) == [new_lamp] and scene.is_hidden(new_lamp)
   expect scene.visible_bounds(office.root) == view
 }
+
+test "an edit that counts as no change begins no step" {
+  var (scene, office) = started_office()
+  scene.set_local(office.lamp, at(-0.0, 2.0, 0.0))
+  scene.set_box(office.lamp, cube)
+  scene.set_box(office.door, none)
+  scene.reparent_in_place(office.lamp, office.desk)
+  expect counts(scene) == (0, 0)
+}
