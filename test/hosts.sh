@@ -24,3 +24,6 @@ diff -u hosts/c/editor.expected dist/editor.txt
 
 build large
 dist/large
+
+build large_history
+dist/large_history

@@ -42,6 +42,12 @@ static inline void give_cube(scene_Scene *scene, scene_Node node) {
   CHECK(SUCCEEDED(scene_Scene_set_box(scene, &node, cube)));
 }
 
+static inline void end_frame(scene_Scene *scene, size_t changed, size_t deleted) {
+  scene_Frame frame = scene_Scene_end_frame(scene);
+  CHECK(frame.changed.size == changed && frame.deleted.size == deleted);
+  scene_drop_Frame(&frame);
+}
+
 static inline scene_Vec3F64 position(scene_Scene *scene, scene_Node node) {
   return OK(scene_Scene_world(scene, &node)).at;
 }

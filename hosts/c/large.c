@@ -14,12 +14,6 @@ static void lap(const char *what) {
   start = now;
 }
 
-static void end_frame(scene_Scene *scene, size_t changed, size_t deleted) {
-  scene_Frame frame = scene_Scene_end_frame(scene);
-  CHECK(frame.changed.size == changed && frame.deleted.size == deleted);
-  scene_drop_Frame(&frame);
-}
-
 static scene_Vec3F64 far_corner(scene_Scene *scene, scene_Node node) {
   return OK(scene_Scene_bounds(scene, &node)).value.high;
 }
