@@ -15,7 +15,7 @@ export fn Scene.undo_count(self) -> Int { @history.count(:undo) }
 export fn Scene.redo_count(self) -> Int { @history.count(:redo) }
 
 // A node that undo or redo brought back: the handle that it last had, which stays refused, and the
-// one that it has now. Its new slot may be another's old one, so read all the old before you write.
+// one that it has now. Their slots may differ.
 pub data Revival { was: Node, now: Node }
 
 // Closes any open step, and takes back the latest step that's in effect. It returns the nodes that

@@ -3,9 +3,13 @@
 #include <math.h>
 #include <stdio.h>
 #include <stdlib.h>
+#include <string.h>
 
-// The editor's own data about a node goes in a table, by the node's slot.
-static const char *names[16];
+// The editor's own data about each node. It goes by the whole handle, since a deleted node may come
+// back after another has taken its slot. A real editor would use a hash table.
+typedef struct { scene_Node node; const char *name; } Object;
+static Object objects[16];
+static size_t object_count;
 
 static void report(scene_Problem problem) {
   scene_Str message = scene_explain(problem);
@@ -25,9 +29,28 @@ static void report(scene_Problem problem) {
   })
 
 static scene_Node name(scene_Node node, const char *text) {
-  if (node.slot >= sizeof names / sizeof *names) abort();  // A real editor would grow the table.
-  names[node.slot] = text;
+  if (object_count == sizeof objects / sizeof *objects) abort();
+  objects[object_count++] = (Object){node, text};
   return node;
+}
+
+static Object *object_of(scene_Node node) {
+  for (size_t i = 0; i < object_count; i++) {
+    if (memcmp(&objects[i].node, &node, sizeof node) == 0) return &objects[i];
+  }
+  abort();
+}
+
+// Reattaches the editor's data to the nodes that an undo or a redo brought back.
+static void reattach(scene_RevivalListOrProblem revivals) {
+  if (revivals.kind == scene_RevivalListOrProblem_failed) {
+    report(revivals.failed);
+    return;
+  }
+  for (size_t i = 0; i < revivals.ok.size; i++) {
+    object_of(revivals.ok.data[i].was)->node = revivals.ok.data[i].now;
+  }
+  scene_drop_RevivalList(&revivals.ok);
 }
 
 // Adds a cube with sides of 1.
@@ -52,7 +75,7 @@ static void draw(scene_Scene *scene) {
   if (frame.deleted.size > 0) printf("  %zu deleted\n", frame.deleted.size);
   for (size_t i = 0; i < frame.changed.size; i++) {
     scene_Change change = frame.changed.data[i];
-    printf("  %s%s is at ", change.created ? "new " : "", names[change.node.slot]);
+    printf("  %s%s is at ", change.created ? "new " : "", object_of(change.node)->name);
     print_point(MUST(scene_Scene_world(scene, &change.node)).ok.at);
     puts(MUST(scene_Scene_is_visible(scene, &change.node)).ok ? "" : ", out of sight");
   }
@@ -79,14 +102,18 @@ int main(void) {
   scene_Node crate = add(&scene, level, "crate", (scene_Vec3F64){4, 2, 0});
   draw(&scene);
 
+  scene_Scene_set_history_limit(&scene, 100);
+
   puts("Hang the crate on the hook, without moving it");
   MUST(scene_Scene_reparent_in_place(&scene, &crate, &hook));
+  scene_Scene_close_step(&scene);
   draw(&scene);
 
   puts("Swing the crane a quarter turn");
   scene_Transform swung = MUST(scene_Scene_local(&scene, &crane)).ok;
   swung.rotation = (scene_Rotation){.y = sin(M_PI / 4), .w = cos(M_PI / 4)};
   MUST(scene_Scene_set_local(&scene, &crane, &swung));
+  scene_Scene_close_step(&scene);
   draw(&scene);
 
   puts("Try to put the crane in the crate");
@@ -97,16 +124,30 @@ int main(void) {
   scene_Node spare = name(MUST(scene_Scene_clone(&scene, &crate)).ok, "spare crate");
   MUST(scene_Scene_reparent_in_place(&scene, &spare, &level));
   MUST(scene_Scene_set_hidden(&scene, &hook, true));
+  scene_Scene_close_step(&scene);
   draw(&scene);
 
   puts("Delete the crate, and add a barrel, which gets its slot");
   MUST(scene_Scene_delete(&scene, &crate));
   add(&scene, level, "barrel", (scene_Vec3F64){-2, 0, 0});
+  scene_Scene_close_step(&scene);
   draw(&scene);
 
   puts("Ask where the deleted crate is");
   scene_AffineF64OrProblem world = scene_Scene_world(&scene, &crate);
   if (world.kind == scene_AffineF64OrProblem_failed) report(world.failed);
+
+  puts("Undo, which brings the crate back and removes the barrel");
+  reattach(scene_Scene_undo(&scene));
+  draw(&scene);
+
+  puts("Undo again, which shows the hook and removes the copy");
+  reattach(scene_Scene_undo(&scene));
+  draw(&scene);
+
+  puts("Redo both, and try one more");
+  for (int i = 0; i < 3; i++) reattach(scene_Scene_redo(&scene));
+  draw(&scene);
 
   scene_drop_Scene(&scene);
 }

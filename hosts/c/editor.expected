@@ -25,3 +25,19 @@ Delete the crate, and add a barrel, which gets its slot
   the view spans (-2.5, -0.5, -4.5) to (0.5, 2.5, 0.5)
 Ask where the deleted crate is
   refused: the node was deleted, or never existed
+Undo, which brings the crate back and removes the barrel
+  1 deleted
+  new crate is at (0, 2, -4), out of sight
+  the view spans (-0.5, -0.5, -4.5) to (0.5, 2.5, 0.5)
+Undo again, which shows the hook and removes the copy
+  1 deleted
+  hook is at (0, 3, -4)
+  crate is at (0, 2, -4)
+  the view spans (-0.5, -0.5, -4.5) to (0.5, 3.5, 0.5)
+Redo both, and try one more
+  refused: there's no step to redo
+  1 deleted
+  new spare crate is at (0, 2, -4)
+  hook is at (0, 3, -4), out of sight
+  new barrel is at (-2, 0, 0)
+  the view spans (-2.5, -0.5, -4.5) to (0.5, 2.5, 0.5)
