@@ -106,7 +106,7 @@ export fn Scene.create(edit self, parent: Node, local: Transform) -> Node fails 
   if @tree.room() < 1 { fail :full }
 
   slot = @add_node(@tree.last_place(parent_slot), local, none, false)
-  @history.record_creation(@tree.handle(slot))
+  if @history.is_kept() { @history.record_creation(@tree.handle(slot)) }
   @tree.handle(slot)
 }
 
@@ -147,7 +147,7 @@ export fn Scene.clone(edit self, node: Node) -> Node fails Problem {
     path.push(@clone_one(original, path[path.size - 1].clone))
   }
 
-  @history.record_creation(@tree.handle(first.clone))
+  if @history.is_kept() { @history.record_creation(@tree.handle(first.clone)) }
   prove every slot in 0..@tree.size() { not @has_moved_since(old self, slot) }
   @tree.handle(first.clone)
 }
@@ -267,7 +267,7 @@ export fn Scene.reparent_in_place(edit self, node: Node, parent: Node) fails Pro
   local = transform_under(parent_world, world, old_scale, directions) else fail :not_invertible
   if @tree.parent(node.slot) == parent.slot { return }
 
-  @history.record_local(node, @placements.local(node.slot))
+  if @history.is_kept() { @history.record_local(node, @placements.local(node.slot)) }
   spec before = self
   @attach(node.slot, @tree.last_place(parent.slot))
   @placements.set_local(node.slot, local)
@@ -281,7 +281,7 @@ export fn Scene.reparent_in_place(edit self, node: Node, parent: Node) fails Pro
 
 // Hides or shows a node. Its descendants keep their own settings, but can't be seen while it's
 // hidden.
-export fn Scene.set_hidden(edit self, node: Node, is_hidden: Bool) fails Problem {
+export inline fn Scene.set_hidden(edit self, node: Node, is_hidden: Bool) fails Problem {
   claim @keeps_handles(old self)
   claim (fails :no_such_node) == not (old self).has(node)
   claim if fails { identical(self, old self) }
@@ -296,7 +296,7 @@ export fn Scene.set_hidden(edit self, node: Node, is_hidden: Bool) fails Problem
   slot = @slot_of(node)
   if is_hidden == @visibility.is_hidden(slot) { return }
 
-  @history.record_hidden(node, @visibility.is_hidden(slot))
+  if @history.is_kept() { @history.record_hidden(node, @visibility.is_hidden(slot)) }
   @visibility.set_hidden(slot, is_hidden)
   @boxes.mark_ancestors_stale(@tree, slot)
   @journal.record(Change { node, shown_or_hidden: true })
@@ -490,18 +490,18 @@ fn Scene.slot_of(self, node: Node) -> Slot fails Problem {
 }
 
 // This and `replace_box` don't skip an equal value, since undo has to put back the sign of a zero.
-fn Scene.replace_local(edit self, node: Node, local: Transform) {
+inline fn Scene.replace_local(edit self, node: Node, local: Transform) {
   proved require @has(node), local.is_valid()
 
-  @history.record_local(node, @placements.local(node.slot))
+  if @history.is_kept() { @history.record_local(node, @placements.local(node.slot)) }
   @mark_moved(node.slot)
   @placements.set_local(node.slot, local)
 }
 
-fn Scene.replace_box(edit self, node: Node, box: Bounds<F64>?) {
+inline fn Scene.replace_box(edit self, node: Node, box: Bounds<F64>?) {
   proved require @has(node), is_proper(box else Bounds.empty())
 
-  @history.record_box(node, @boxes.box(node.slot))
+  if @history.is_kept() { @history.record_box(node, @boxes.box(node.slot)) }
   @boxes.set_box(@tree, node.slot, box)
   @journal.record(Change { node, resized: true })
 }
@@ -583,7 +583,7 @@ fn Scene.attach(edit self, slot: Slot, place: Place) {
 
   claim @marks_only_around(old self, @tree.handle(slot)) and @refreshes() == (old self).refreshes()
 
-  @history.record_place(@tree, @tree.handle(slot))
+  if @history.is_kept() { @history.record_place(@tree, @tree.handle(slot)) }
   @mark_moved(slot)
   @tree.move(slot, place)
   @boxes.mark_ancestors_stale(@tree, slot)

@@ -52,6 +52,7 @@ pub type History {
 
 pub fn History.new(limit: u64) -> History { History { limit } }
 
+// Ask this before recording anything, so that a scene with no history doesn't read old settings.
 pub fn History.is_kept(self) -> Bool { @limit > 0 }
 
 pub fn History.count(self, direction: Direction) -> Int {
@@ -76,9 +77,7 @@ pub fn History.node(self, id: Id) -> Node { @roster.node(id) }
 pub fn History.renew(edit self, id: Id, node: Node) -> Node { @roster.renew(id, node) }
 
 // Records that a node and its descendants are new.
-pub fn History.record_creation(edit self, top: Node) {
-  if @is_kept() { @record(:delete(@roster.mention(top))) }
-}
+pub fn History.record_creation(edit self, top: Node) { @record(:delete(@roster.mention(top))) }
 
 // Records a node that's about to be deleted. Record a branch in the reverse of an outline's order,
 // so that each node comes back after its parent and its previous sibling.
@@ -90,8 +89,6 @@ pub fn History.record_deletion(
   box: ValidBox?,
   is_hidden: Bool,
 ) {
-  require @is_kept()
-
   saved = SavedNode { place: save_place(edit @roster, tree, slot), local, box, is_hidden }
   @record(:create(@roster.mention(tree.handle(slot)), Box.of(saved)))
 }
@@ -99,25 +96,23 @@ pub fn History.record_deletion(
 // Records the transform that a node is about to lose. The next three do the same for other
 // settings.
 pub fn History.record_local(edit self, node: Node, local: Transform) {
-  if @is_kept() and @open_step().moved.add(roster.key_of(node)) {
+  if @open_step().moved.add(roster.key_of(node)) {
     // allow(slow-guard): it loops over a transform's few numbers, once for each node in a step.
     @record(:set_local(@roster.mention(node), Box.of(local)))
   }
 }
 
 pub fn History.record_box(edit self, node: Node, box: Bounds<F64>?) {
-  if @is_kept() and @open_step().resized.add(roster.key_of(node)) {
+  if @open_step().resized.add(roster.key_of(node)) {
     @record(:set_box(@roster.mention(node), Box.of(box)))
   }
 }
 
 pub fn History.record_hidden(edit self, node: Node, is_hidden: Bool) {
-  if @is_kept() { @record(:set_hidden(@roster.mention(node), is_hidden)) }
+  @record(:set_hidden(@roster.mention(node), is_hidden))
 }
 
 pub fn History.record_place(edit self, tree: Tree, node: Node) {
-  if not @is_kept() { return }
-
   place = save_place(edit @roster, tree, node.slot)
   @record(:reparent(@roster.mention(node), place))
 }
@@ -154,6 +149,8 @@ fn History.record(edit self, take opposite: Edit) { @open_step().edits.push(oppo
 
 // Begins a step, if none is open.
 fn History.open_step(edit self) -> edit OpenStep {
+  require @is_kept()
+
   if @open is none {
     while @undone.pop() is some(step) { forget(edit @roster, step) }
     if u64(@done.size) == @limit and @done.pop_front() is some(oldest) {
