@@ -45,6 +45,10 @@ pub type Call =
   | bounds(Node)
   | visible_bounds(Node)
   | end_frame
+  | set_history_limit(u64)
+  | close_step
+  | undo
+  | redo
 
 // A deleted node never comes back, and nor do its descendants, whatever is called afterward.
 pub fn delete_then_call(edit scene: Scene, top: Node, node: Node, calls: [Call]) {
@@ -87,6 +91,7 @@ pub fn call_then_redraw(edit scene: Scene, node: Node, calls: [Call]) -> Redrawn
     if call is :end_frame { continue }
     spec earlier = scene
     make(edit scene, call) catch _ {}
+    proof if call is not :undo | :redo { scene.exact_frame_misses_nothing(earlier) }
     proof if scene.has(node) { scene.moves_are_recorded(earlier, node) }
   }
 
@@ -99,7 +104,8 @@ pub fn call_then_redraw(edit scene: Scene, node: Node, calls: [Call]) -> Redrawn
 
 fn make(edit scene: Scene, call: Call) {
   claim scene.root() == (old scene).root()
-  claim call is :end_frame or scene.records_changes_since(old scene)
+  claim call is :end_frame | :undo | :redo or scene.records_changes_since(old scene)
+  claim if call is :undo | :redo { scene.misses_no_change_since(old scene) }
   claim every node: Node {
     if (old scene).has_expired(node) { scene.has_expired(node) }
   }
@@ -121,5 +127,9 @@ fn make(edit scene: Scene, call: Call) {
     :bounds(node) => _ = scene.bounds(node)
     :visible_bounds(node) => _ = scene.visible_bounds(node)
     :end_frame => _ = scene.end_frame()
+    :set_history_limit(steps) => scene.set_history_limit(steps)
+    :close_step => scene.close_step()
+    :undo => _ = scene.undo()
+    :redo => _ = scene.redo()
   }
 }

@@ -272,6 +272,13 @@ export fn Scene.reparent_in_place(edit self, node: Node, parent: Node) fails Pro
   @attach(node.slot, @tree.last_place(parent.slot))
   @placements.set_local(node.slot, local)
   prove @keeps_other_settings(old self, node.slot)
+  prove identical(@settings(node.slot), Settings {
+    ..(old self).settings(node.slot),
+    parent: parent.slot,
+    local,
+  })
+
+  prove @boxes.own[node.slot] == @boxes.own[node.slot]
   proof placements.world_is_unchanged(
     before.tree, before.placements.locals, @tree, @placements.locals, parent.slot,
   )
@@ -492,6 +499,7 @@ fn Scene.slot_of(self, node: Node) -> Slot fails Problem {
 // This and `replace_box` don't skip an equal value, since undo has to put back the sign of a zero.
 inline fn Scene.replace_local(edit self, node: Node, local: Transform) {
   proved require @has(node), local.is_valid()
+  claim identical(@placements.locals, (old @placements.locals).with_item_at(node.slot, local))
 
   if @history.is_kept() { @history.record_local(node, @placements.local(node.slot)) }
   @mark_moved(node.slot)

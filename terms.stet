@@ -98,11 +98,39 @@ pub spec fn Scene.records_changes_since(self, before: Scene) -> Bool {
           all_new(node)
         }
     }
-  })
-    and every node: Node {
-      has_gone = before.has(node) and not @has(node) and not before.news(node).created
-      @deleted().has(node) == (before.deleted().has(node) or has_gone)
+  }) and @records_deletions_since(before)
+}
+
+spec fn Scene.records_deletions_since(self, before: Scene) -> Bool {
+  every node: Node {
+    has_gone = before.has(node) and not @has(node) and not before.news(node).created
+    @deleted().has(node) == (before.deleted().has(node) or has_gone)
+  }
+}
+
+// True if the frame has gained at least the differences between the two scenes. This holds across
+// several edits, which may also list a node that they changed and changed back.
+pub spec fn Scene.misses_no_change_since(self, before: Scene) -> Bool {
+  @records_deletions_since(before) and every node: Node {
+    if @has(node) {
+      if before.has(node) { @lists_changes_to(node, before) } else { @news(node) == all_new(node) }
     }
+  }
+}
+
+// A frame lists whole branches as moved, so it's enough to look at the node's own settings.
+spec fn Scene.lists_changes_to(self, node: Node, before: Scene) -> Bool {
+  require @has(node), before.has(node)
+
+  (now, then, news) = (@settings(node.slot), before.settings(node.slot), @news(node))
+  looks_the_same = now.is_hidden == then.is_hidden
+    and @visibility.visible[node.slot] == before.visibility.visible[node.slot]
+  news == both(before.news(node), news)
+    and news.created == before.news(node).created
+    and (news.moved or (now.parent == then.parent and identical(now.local, then.local)))
+    and (news.reparented or now.parent == then.parent)
+    and (news.shown_or_hidden or looks_the_same)
+    and (news.resized or identical(now.box, then.box))
 }
 
 spec fn both(a: Change, b: Change) -> Change {
@@ -249,6 +277,13 @@ spec fn Scene.revives_nothing(self, before: Scene) -> Bool {
   }
 }
 
+// Every handle that had been deleted still is, and any that's gone since then is gone for good.
+pub spec fn Scene.deletes_for_good(self, before: Scene) -> Bool {
+  @revives_nothing(before) and every node: Node {
+    if before.has(node) { @has(node) or @has_expired(node) }
+  }
+}
+
 // No node was deleted, and none came back.
 spec fn Scene.keeps_handles(self, before: Scene) -> Bool {
   @revives_nothing(before) and every node: Node {
@@ -256,14 +291,34 @@ spec fn Scene.keeps_handles(self, before: Scene) -> Bool {
   }
 }
 
+// What holds of any series of edits that undo or redo makes.
+spec fn Scene.was_edited_from(self, before: Scene) -> Bool {
+  opaque
+  @root() == before.root()
+    and @deletes_for_good(before)
+    and @misses_no_change_since(before)
+    and @refreshes() == before.refreshes()
+}
+
+proof fn Scene.edits_add_up(self, middle: Scene, before: Scene) {
+  require @was_edited_from(middle), middle.was_edited_from(before)
+  claim @was_edited_from(before)
+}
+
+pub proof fn Scene.exact_frame_misses_nothing(self, before: Scene) {
+  require @records_changes_since(before)
+  claim @misses_no_change_since(before)
+}
+
 pub proof fn Scene.moves_are_recorded(self, before: Scene, node: Node) {
-  require @has(node), before.has(node), @records_changes_since(before)
+  require @has(node), before.has(node), @misses_no_change_since(before)
+  decreases @level(node)
   claim @news(node).moved
     or (not before.news(node).moved and identical(@true_world(node), before.true_world(node)))
 
-  if not @news(node).moved {
-    placements.world_is_unchanged(
-      before.tree, before.placements.locals, @tree, @placements.locals, node.slot,
-    )
+  if not @news(node).moved and node.slot != tree.root {
+    parent = @tree.handle(@tree.parent(node.slot))
+    prove @has(parent) and not @news(parent).moved
+    @moves_are_recorded(before, parent)
   }
 }

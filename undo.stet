@@ -3,10 +3,18 @@
 part of scene
 
 // Sets how many steps the scene keeps, and forgets all that it has. A new scene keeps none.
-export fn Scene.set_history_limit(edit self, steps: u64) { @history = History.new(steps) }
+export fn Scene.set_history_limit(edit self, steps: u64) {
+  claim identical(self, Scene { ..old self, history: @history })
+
+  @history = History.new(steps)
+}
 
 // Ends the open step, if there is one, so that the next edit begins another.
-export fn Scene.close_step(edit self) { @history.close_step() }
+export fn Scene.close_step(edit self) {
+  claim identical(self, Scene { ..old self, history: @history })
+
+  @history.close_step()
+}
 
 // How many steps can be undone, counting an open one.
 export fn Scene.undo_count(self) -> Int { @history.count(:undo) }
@@ -21,6 +29,15 @@ pub data Revival { was: Node, now: Node }
 // Closes any open step, and takes back the latest step that's in effect. It returns the nodes that
 // it brought back, in no particular order.
 export fn Scene.undo(edit self) -> List<Revival> fails Problem {
+  claim (fails :nothing_to_undo) == ((old self).undo_count() == 0)
+  claim if fails {
+    (fails :nothing_to_undo | :full) and identical(self, old self)
+  }
+
+  claim @root() == (old self).root() and @deletes_for_good(old self)
+  claim @misses_no_change_since(old self)
+  claim @refreshes() == (old self).refreshes()
+
   if @undo_count() == 0 { fail :nothing_to_undo }
   @replay(:undo)
 }
@@ -28,12 +45,22 @@ export fn Scene.undo(edit self) -> List<Revival> fails Problem {
 // Makes the last step that was undone again, and leaves it closed. It returns the nodes that it
 // brought back, in no particular order.
 export fn Scene.redo(edit self) -> List<Revival> fails Problem {
+  claim (fails :nothing_to_redo) == ((old self).redo_count() == 0)
+  claim if fails {
+    (fails :nothing_to_redo | :full) and identical(self, old self)
+  }
+
+  claim @root() == (old self).root() and @deletes_for_good(old self)
+  claim @misses_no_change_since(old self)
+  claim @refreshes() == (old self).refreshes()
+
   if @redo_count() == 0 { fail :nothing_to_redo }
   @replay(:redo)
 }
 
 fn Scene.record_deletion(edit self, top: Slot) {
   proved require @tree.is_live(top)
+  claim identical(self, Scene { ..old self, history: @history })
 
   for slot in reverse @tree.branch(top) {
     is_hidden = @visibility.is_hidden(slot)
@@ -44,14 +71,25 @@ fn Scene.record_deletion(edit self, top: Slot) {
 }
 
 fn Scene.replay(edit self, direction: Direction) -> List<Revival> fails Problem {
+  claim if succeeds {
+    @was_edited_from(old self)
+  } else {
+    (fails :full) and identical(self, old self)
+  }
+
   if @tree.room() < @history.room_needed(direction) { fail :full }
 
   step = @history.begin_replay(direction)
   var revivals = List<Revival>()
   for recorded in reverse step {
+    invariant @was_edited_from(old self)
+
+    spec earlier = self
     @apply(recorded, edit revivals) catch _ {
       panic("an edit fits the scene that it was recorded in")
     }
+
+    proof @edits_add_up(earlier, old self)
   }
 
   @history.end_replay(direction, step)
@@ -60,6 +98,8 @@ fn Scene.replay(edit self, direction: Direction) -> List<Revival> fails Problem 
 }
 
 fn Scene.apply(edit self, recorded: Edit, edit revivals: List<Revival>) fails Problem {
+  claim if succeeds { @was_edited_from(old self) }
+
   match recorded {
     :create(id, saved) => revivals.push(@revive(id, saved))
     :delete(id) => @delete(@recorded_node(id))
@@ -71,6 +111,8 @@ fn Scene.apply(edit self, recorded: Edit, edit revivals: List<Revival>) fails Pr
 }
 
 fn Scene.revive(edit self, id: Id, saved: SavedNode) -> Revival fails Problem {
+  claim if succeeds { @was_edited_from(old self) }
+
   slot = @add_node(@recorded_place(saved.place), saved.local, saved.box, saved.is_hidden)
   now = @tree.handle(slot)
   was = @history.renew(id, now)
@@ -81,6 +123,7 @@ fn Scene.revive(edit self, id: Id, saved: SavedNode) -> Revival fails Problem {
 fn Scene.put_back(edit self, node: Node, place: Place) fails Problem {
   proved require @has(node), @tree.has_place(place)
   require @tree.parent(node.slot) != place.parent
+  claim if succeeds { @was_edited_from(old self) }
 
   if @tree.branch_has(node.slot, place.parent) { fail :cycle }
   @attach(node.slot, place)

@@ -59,6 +59,7 @@ pub spec fn Placements.has_same_locals(self, other: Placements) -> Bool {
 // Mark the node's branch stale first.
 pub fn Placements.set_local(edit self, slot: Slot, local: Transform) {
   proved require local.is_valid()
+  claim identical(@locals, (old @locals).with_item_at(slot, local)) and local == local
 
   @locals[slot] = local
 }
