@@ -98,6 +98,7 @@ export fn Scene.create(edit self, parent: Node, local: Transform) -> Node fails 
       == Settings { parent: parent.slot, local, box: Bounds.empty(), is_hidden: false }
   }
 
+  claim @records_edit_if(old self, succeeds)
   claim @records_changes_since(old self)
   claim @marks_only_around(old self, parent) and @refreshes() == (old self).refreshes()
 
@@ -121,6 +122,7 @@ export fn Scene.clone(edit self, node: Node) -> Node fails Problem {
   claim if succeeds { @has(result) and not (old self).has(result) }
   claim if succeeds { @settings(result.slot) == (old self).settings(node.slot) }
   claim @keeps_settings(old self)
+  claim @records_edit_if(old self, succeeds)
   claim @records_changes_since(old self)
   claim @marks_only_around(old self, node) and @refreshes() == (old self).refreshes()
 
@@ -168,6 +170,7 @@ export fn Scene.delete(edit self, node: Node) fails Problem {
   }
 
   claim @keeps_settings(old self)
+  claim @records_edit_if(old self, succeeds)
   claim @records_changes_since(old self)
   claim @marks_only_around(old self, node) and @refreshes() == (old self).refreshes()
 
@@ -200,6 +203,7 @@ export fn Scene.set_local(edit self, node: Node, local: Transform) fails Problem
     @only_sets(old self, node, Settings { ..(old self).settings(node.slot), local })
   }
 
+  claim @records_edit_if(old self, succeeds and @has_changed(old self, node))
   claim @records_changes_since(old self)
   claim @marks_only_around(old self, node) and @refreshes() == (old self).refreshes()
   claim succeeds == ((old self).has(node) and local.is_valid())
@@ -221,6 +225,7 @@ export fn Scene.reparent(edit self, node: Node, parent: Node) fails Problem {
     @only_sets(old self, node, Settings { ..(old self).settings(node.slot), parent: parent.slot })
   }
 
+  claim @records_edit_if(old self, succeeds and @has_changed(old self, node))
   claim @records_changes_since(old self)
   claim @marks_only_around(old self, node) and @refreshes() == (old self).refreshes()
 
@@ -255,6 +260,7 @@ export fn Scene.reparent_in_place(edit self, node: Node, parent: Node) fails Pro
     })
   }
 
+  claim @records_edit_if(old self, succeeds and @has_changed(old self, node))
   claim @records_changes_since(old self)
   claim @marks_only_around(old self, node)
 
@@ -296,6 +302,7 @@ export inline fn Scene.set_hidden(edit self, node: Node, is_hidden: Bool) fails 
     @only_sets(old self, node, Settings { ..(old self).settings(node.slot), is_hidden })
   }
 
+  claim @records_edit_if(old self, succeeds and @has_changed(old self, node))
   claim @records_changes_since(old self)
   claim @marks_only_around(old self, node) and @refreshes() == (old self).refreshes()
   claim succeeds == (old self).has(node)
@@ -323,6 +330,7 @@ export fn Scene.set_box(edit self, node: Node, box: Bounds<F64>?) fails Problem 
     })
   }
 
+  claim @records_edit_if(old self, succeeds and @has_changed(old self, node))
   claim @records_changes_since(old self)
   claim @marks_only_around(old self, node) and @refreshes() == (old self).refreshes()
   claim succeeds
@@ -380,6 +388,7 @@ export fn Scene.world(edit self, node: Node) -> Affine<F64> fails Problem {
   }
 
   claim @keeps_settings(old self)
+  claim identical(@history, old @history)
   claim @records_changes_since(old self)
   claim @refreshes_only_around(old self, node, :all)
   claim identical(@boxes, old @boxes) and @refreshes_only_above(old self, node.slot)
@@ -404,6 +413,7 @@ export fn Scene.bounds(edit self, node: Node) -> Bounds<F64>? fails Problem {
   }
 
   claim @keeps_settings(old self)
+  claim identical(@history, old @history)
   claim @records_changes_since(old self)
   claim @refreshes_only_around(old self, node, :all)
 
@@ -427,6 +437,7 @@ export fn Scene.visible_bounds(edit self, node: Node) -> Bounds<F64>? fails Prob
   }
 
   claim @keeps_settings(old self)
+  claim identical(@history, old @history)
   claim @records_changes_since(old self)
   claim @refreshes_only_around(old self, node, :visible)
   claim @refreshes_nothing_unseen(old self)
@@ -575,6 +586,7 @@ fn Scene.attach(edit self, slot: Slot, place: Place) {
 
   proved require @tree.is_live(slot), @tree.has_place(place), not @tree.descends(parent, slot)
   proved require @tree.parent_of(slot) != parent
+  claim @history.has_recorded_since(old @history)
   claim @tree.was_moved_from(old @tree, slot, parent) and @placements.stale[slot]
   claim identical(@placements.locals, old @placements.locals)
   claim identical(@boxes.own, old @boxes.own) and @visibility.hidden == old @visibility.hidden

@@ -47,6 +47,21 @@ spec fn Scene.only_sets(self, before: Scene, node: Node, settings: Settings) -> 
   @has(node) and @settings(node.slot) == settings and @keeps_other_settings(before, node.slot)
 }
 
+spec fn Scene.has_changed(self, before: Scene, node: Node) -> Bool {
+  @has(node)
+    and before.has(node)
+    and not identical(@settings(node.slot), before.settings(node.slot))
+}
+
+// True if a call that changed something is in an open step, and any other left the history alone.
+spec fn Scene.records_edit_if(self, before: Scene, is_change: Bool) -> Bool {
+  if is_change {
+    @history.has_recorded_since(before.history)
+  } else {
+    identical(@history, before.history)
+  }
+}
+
 // The product of the local transforms from the root down to the node, with no cache.
 pub spec fn Scene.true_world(self, node: Node) -> Affine<F64> {
   require @has(node)
@@ -289,6 +304,16 @@ spec fn Scene.keeps_handles(self, before: Scene) -> Bool {
   @revives_nothing(before) and every node: Node {
     if before.has(node) { @has(node) }
   }
+}
+
+// True if the pairs' new handles are just those of the nodes that have appeared.
+spec fn Scene.pairs_new_nodes(self, before: Scene, revivals: [Revival]) -> Bool {
+  (every revival in revivals { @has(revival.now) and not before.has(revival.now) })
+    and every node: Node {
+      if @has(node) and not before.has(node) {
+        any revival in revivals { revival.now == node }
+      }
+    }
 }
 
 // What holds of any series of edits that undo or redo makes.

@@ -5,6 +5,7 @@ part of scene
 // Sets how many steps the scene keeps, and forgets all that it has. A new scene keeps none.
 export fn Scene.set_history_limit(edit self, steps: u64) {
   claim identical(self, Scene { ..old self, history: @history })
+  claim @history.limit == steps and @undo_count() == 0 and @redo_count() == 0
 
   @history = History.new(steps)
 }
@@ -12,6 +13,7 @@ export fn Scene.set_history_limit(edit self, steps: u64) {
 // Ends the open step, if there is one, so that the next edit begins another.
 export fn Scene.close_step(edit self) {
   claim identical(self, Scene { ..old self, history: @history })
+  claim @history.has_same_counts(old @history) and not @history.is_open()
 
   @history.close_step()
 }
@@ -37,6 +39,11 @@ export fn Scene.undo(edit self) -> List<Revival> fails Problem {
   claim @root() == (old self).root() and @deletes_for_good(old self)
   claim @misses_no_change_since(old self)
   claim @refreshes() == (old self).refreshes()
+  claim if succeeds {
+    @history.has_shifted(old @history, -1) and not @history.is_open()
+  }
+
+  claim if succeeds { @pairs_new_nodes(old self, result) }
 
   if @undo_count() == 0 { fail :nothing_to_undo }
   @replay(:undo)
@@ -53,6 +60,11 @@ export fn Scene.redo(edit self) -> List<Revival> fails Problem {
   claim @root() == (old self).root() and @deletes_for_good(old self)
   claim @misses_no_change_since(old self)
   claim @refreshes() == (old self).refreshes()
+  claim if succeeds {
+    @history.has_shifted(old @history, 1) and not @history.is_open()
+  }
+
+  claim if succeeds { @pairs_new_nodes(old self, result) }
 
   if @redo_count() == 0 { fail :nothing_to_redo }
   @replay(:redo)
@@ -61,8 +73,17 @@ export fn Scene.redo(edit self) -> List<Revival> fails Problem {
 fn Scene.record_deletion(edit self, top: Slot) {
   proved require @tree.is_live(top)
   claim identical(self, Scene { ..old self, history: @history })
+  claim @history.has_recorded_since(old @history)
 
-  for slot in reverse @tree.branch(top) {
+  doomed = @tree.branch(top)
+  prove doomed.count_of(top) == 1
+  for left, slot in reverse doomed {
+    invariant if left == doomed.size {
+      identical(@history, old @history)
+    } else {
+      @history.has_recorded_since(old @history)
+    }
+
     is_hidden = @visibility.is_hidden(slot)
 
     // allow(slow-guard): it only loops over a transform's few numbers.
@@ -77,18 +98,31 @@ fn Scene.replay(edit self, direction: Direction) -> List<Revival> fails Problem 
     (fails :full) and identical(self, old self)
   }
 
+  claim if succeeds {
+    @history.has_shifted(old @history, if direction == :undo { -1 } else { 1 })
+      and not @history.is_open()
+      and @pairs_new_nodes(old self, result)
+  }
+
   if @tree.room() < @history.room_needed(direction) { fail :full }
 
   step = @history.begin_replay(direction)
+  spec begun = @history
   var revivals = List<Revival>()
   for recorded in reverse step {
     invariant @was_edited_from(old self)
-
-    spec earlier = self
-    @apply(recorded, edit revivals) catch _ {
-      panic("an edit fits the scene that it was recorded in")
+    invariant @history.is_open() and @history.has_same_counts(begun)
+    invariant every revival in revivals { not (old self).has(revival.now) }
+    invariant every node: Node {
+      if @has(node) and not (old self).has(node) {
+        any revival in revivals { revival.now == node }
+      }
     }
 
+    spec earlier = self
+    revived = @apply(recorded) catch _ { panic("an edit fits the scene that it was recorded in") }
+
+    if revived is some(revival) { revivals.push(revival) }
     proof @edits_add_up(earlier, old self)
   }
 
@@ -97,17 +131,27 @@ fn Scene.replay(edit self, direction: Direction) -> List<Revival> fails Problem 
   revivals
 }
 
-fn Scene.apply(edit self, recorded: Edit, edit revivals: List<Revival>) fails Problem {
+fn Scene.apply(edit self, recorded: Edit) -> Revival? fails Problem {
+  proved require @history.is_open()
+  claim if succeeds { @history.has_recorded_since(old @history) }
+  claim if succeeds {
+    every node: Node {
+      (@has(node) and not (old self).has(node)) == (result is some(revival) and revival.now == node)
+    }
+  }
+
   claim if succeeds { @was_edited_from(old self) }
 
   match recorded {
-    :create(id, saved) => revivals.push(@revive(id, saved))
+    :create(id, saved) => return @revive(id, saved)
     :delete(id) => @delete(@recorded_node(id))
     :set_local(id, local) => @replace_local(@recorded_node(id), local)
     :set_box(id, box) => @replace_box(@recorded_node(id), box)
     :set_hidden(id, is_hidden) => @set_hidden(@recorded_node(id), is_hidden)
     :reparent(id, place) => @put_back(@recorded_node(id), @recorded_place(place))
   }
+
+  none
 }
 
 fn Scene.revive(edit self, id: Id, saved: SavedNode) -> Revival fails Problem {

@@ -49,6 +49,27 @@ pub type History {
   undone: List<Step> = [],
   roster: Roster = Roster.new(),
 }
+  claim @done.size + Int(@open is not none) + @undone.size <= @limit
+
+pub spec fn History.is_open(self) -> Bool { @open is not none }
+
+// True if an edit has joined the open step or else begun one, unless no history is kept.
+pub spec fn History.has_recorded_since(self, before: History) -> Bool {
+  if before.is_open() { return @is_open() and @has_same_counts(before) }
+  @limit == before.limit
+    and @is_open() == @is_kept()
+    and @count(:undo) == min(before.count(:undo) + 1, @limit)
+    and @count(:redo) == 0
+}
+
+pub spec fn History.has_same_counts(self, before: History) -> Bool { @has_shifted(before, 0) }
+
+// True if that many steps have gone from those that can be redone to those that can be undone.
+pub spec fn History.has_shifted(self, before: History, steps: Int) -> Bool {
+  @limit == before.limit
+    and @count(:undo) == before.count(:undo) + steps
+    and @count(:redo) == before.count(:redo) - steps
+}
 
 pub fn History.new(limit: u64) -> History { History { limit } }
 
@@ -77,7 +98,11 @@ pub fn History.node(self, id: Id) -> Node { @roster.node(id) }
 pub fn History.renew(edit self, id: Id, node: Node) -> Node { @roster.renew(id, node) }
 
 // Records that a node and its descendants are new.
-pub fn History.record_creation(edit self, top: Node) { @record(:delete(@roster.mention(top))) }
+pub fn History.record_creation(edit self, top: Node) {
+  claim @has_recorded_since(old self)
+
+  @record(:delete(@roster.mention(top)))
+}
 
 // Records a node that's about to be deleted. Record a branch in the reverse of an outline's order,
 // so that each node comes back after its parent and its previous sibling.
@@ -89,6 +114,8 @@ pub fn History.record_deletion(
   box: ValidBox?,
   is_hidden: Bool,
 ) {
+  claim @has_recorded_since(old self)
+
   saved = SavedNode { place: save_place(edit @roster, tree, slot), local, box, is_hidden }
   @record(:create(@roster.mention(tree.handle(slot)), Box.of(saved)))
 }
@@ -96,6 +123,8 @@ pub fn History.record_deletion(
 // Records the transform that a node is about to lose. The next three do the same for other
 // settings.
 pub fn History.record_local(edit self, node: Node, local: Transform) {
+  claim @has_recorded_since(old self)
+
   if @open_step().moved.add(roster.key_of(node)) {
     // allow(slow-guard): it loops over a transform's few numbers, once for each node in a step.
     @record(:set_local(@roster.mention(node), Box.of(local)))
@@ -103,16 +132,22 @@ pub fn History.record_local(edit self, node: Node, local: Transform) {
 }
 
 pub fn History.record_box(edit self, node: Node, box: Bounds<F64>?) {
+  claim @has_recorded_since(old self)
+
   if @open_step().resized.add(roster.key_of(node)) {
     @record(:set_box(@roster.mention(node), Box.of(box)))
   }
 }
 
 pub fn History.record_hidden(edit self, node: Node, is_hidden: Bool) {
+  claim @has_recorded_since(old self)
+
   @record(:set_hidden(@roster.mention(node), is_hidden))
 }
 
 pub fn History.record_place(edit self, tree: Tree, node: Node) {
+  claim @has_recorded_since(old self)
+
   place = save_place(edit @roster, tree, node.slot)
   @record(:reparent(@roster.mention(node), place))
 }
