@@ -1,6 +1,6 @@
 # scene
 
-A scene hierarchy for a level editor written in C. It keeps a tree of positioned nodes, works out world transforms and bounds only when they're asked for, reparents without jumps, and refuses the handles of deleted nodes and of other scenes.
+A scene hierarchy for a level editor written in C. It keeps a tree of positioned nodes, works out world transforms and bounds only when they're asked for, reparents without jumps, undoes and redoes edits, and refuses the handles of deleted nodes and of other scenes.
 
 ## Using it
 Save this as first.c.
@@ -62,14 +62,22 @@ Each call's name begins with `scene_Scene_`, and out/scene.h describes them all.
 | `bounds`, `visible_bounds` | The box around a node and its descendants, or just the visible ones |
 | `parent`, `children`, `branch` | Read the tree |
 | `end_frame` | List the nodes that were changed or deleted since the last frame |
+| `set_history_limit`, `close_step` | Say how many steps to keep, which is none at first, and end the open step |
+| `undo`, `redo` | Take back a step or make it again, and list the nodes that came back |
+| `undo_count`, `redo_count` | Count the steps that can be undone, including an open one, and redone |
 | `refreshes` | Count the world transforms and bounds that have been worked out |
 
 - A call that can be refused returns either `ok` or `failed`, and `scene_explain` puts the reason in words.
 - Start a transform from `scene_identity()`. One that's all zeros has no rotation, and is refused.
-- Free what you're given, with `scene_drop_NodeList`, `scene_drop_Frame` and `scene_drop_Scene`.
+- Free what you're given, with `scene_drop_NodeList`, `scene_drop_Frame`, `scene_drop_RevivalList` and `scene_drop_Scene`.
 - Use a scene from one thread at a time, even for queries. Running out of memory ends the process.
 - A handle works only in the scene that made it. Any other scene refuses it as `no_such_node`, even after the first has been dropped. For this, `new` draws a random 64-bit id, which each of the scene's handles carries. The chance of confusing two given scenes is one in 2^64, which is less than one in 10^18. No answer but the handles depends on the draw.
 - A handle's `slot` is a small number that no other live node of its scene has, so it can index your own tables.
+
+### Undo and redo
+Call `set_history_limit` once the level is loaded, since it forgets all history. An edit then begins a step, which gathers every edit until you call `close_step` or `undo`, however many frames that takes. Beginning a step discards whatever could be redone, and the oldest step if there are too many.
+
+A node that `undo` or `redo` brings back gets a new handle, and its old ones stay refused. Both return a `scene_Revival` for each such node, where `was` is the handle that it last had and `now` is its new one. Keep a deleted node's data by its whole handle, since another node may take its slot meanwhile. hosts/c/editor.c does that for names. The two calls are refused as `nothing_to_undo` or `nothing_to_redo`, or as `full`, and for no other reason.
 
 ## What it costs
 A node takes about 400 bytes. Moving one flags its descendants and its ancestors, without any arithmetic, and a later query refreshes the flagged nodes that it depends on. Refreshing a node's bounds reads all of its children, so put very many siblings in groups. `visible_bounds` stops at the top of a hidden branch, so it's cheaper to hide a group than each of its nodes. Reparenting walks up from the new parent to rule out a cycle, and in place, a flat ancestor too. Moving a flat node in place may also walk up from the old parent, to find its rotation. Depth has no limit.
@@ -84,13 +92,21 @@ These times are from hosts/c/large.c, with a million nodes that have up to 8 chi
 | Read a world transform that's up to date | 15 ns |
 | Reparent a node in place | 0.7 µs |
 
+A scene with no history takes nothing extra for a node. With one, a step keeps a node's first transform and box, however often they're set, so a drag doesn't grow. It keeps some tens of bytes each time that it creates, clones, hides, shows or reparents a node, and about 300 for each node that it deletes, or that undoing it deletes. Undo and redo cost about what the step's edits did, with a drag counted once, plus a search of a sorted index for each node that they name. The edit that begins a step pays for freeing those that it discards. These times are from hosts/c/large_history.c, which needs glibc to measure memory.
+
+| Job | Time |
+|-|-|
+| Undo or redo the deletion of one of a million siblings, and end the frame | 0.3 µs |
+| Move one of 100 nodes in a drag | 50 ns |
+| Delete a million nodes with a history, or undo or redo that | 300 to 600 ms |
+
 ## What's proved
-These hold for every call that returns, after any series of calls. The claims are on the exports in scene.stet, in terms that terms.stet defines, and those about several calls are in proved.stet. The header from `stet release` lists them as proved. The one from `stet build` says "not proved", since that command proves nothing.
+These hold for every call that returns, after any series of calls. The claims are on the exports in scene.stet and undo.stet, in terms that terms.stet defines, and those about several calls are in proved.stet. The header from `stet release` lists them as proved. The one from `stet build` says "not proved", since that command proves nothing.
 
 **The tree**
 - Following a node's parents never leads back to it. Reparenting is refused as a cycle exactly when the new parent is the node or one of its descendants.
-- Deleting a node deletes its descendants and no other node, and no other call deletes anything.
-- A deleted node's handle is refused by every call, whatever is done later. A live node's handle is never refused as a missing one.
+- Deleting a node deletes its descendants and no other node, and no other call deletes anything, apart from `undo` and `redo`.
+- A deleted node's handle is refused by every call, whatever is done, undone or redone later. A live node's handle is never refused as a missing one.
 - A scene keeps its id for good, and every call refuses a handle that has another id, or that's all zeros. That the id is 64 bits from the system's random numbers, and that no other answer depends on it, is only tested. The compiler checks that only `new` draws any.
 - An edit sets the parent, transform, box or hidden setting that it was asked to, and no other, of that node or any other. A clone is a new node with the same four as its original. What the clone's descendants hold is only tested.
 - `children` lists exactly a node's children, and `branch` exactly the node and its descendants.
@@ -104,8 +120,16 @@ These hold for every call that returns, after any series of calls. The claims ar
 - These stop at the arithmetic, which the claims share with the code. Turning one transform into a matrix, multiplying two matrices and placing one box are only tested.
 
 **Frames**
-- Each call adds to the frame exactly the nodes that it created, deleted, moved, reparented, showed, hid or resized. The exception is a node that's created and deleted in the same frame, which isn't listed. `end_frame` returns those, once each, and starts an empty frame.
+- Each call but `undo` and `redo` adds to the frame exactly the nodes that it created, deleted, moved, reparented, showed, hid or resized. The exception is a node that's created and deleted in the same frame, which isn't listed. `end_frame` returns those, once each, and starts an empty frame.
 - A node that a frame doesn't list as moved has the same world transform as at any earlier point in that frame.
+
+**Undo and redo**
+- No answer is out of date after either, in the sense above, and neither refreshes anything.
+- The frame gains every node that they created, deleted, moved, showed, hid or resized, with the same exception as above, and loses nothing that it said of a node that's left. Which other nodes it lists, and which it calls reparented, is only tested.
+- Each is refused as having no step exactly when its count is zero, and otherwise only as `full`. A refusal changes nothing, history included.
+- The new handles in the pairs are exactly those of the nodes that appeared. The old ones are only tested.
+- With a limit above zero, an edit that changes something joins the open step, or else opens one, which leaves none to redo and one more to undo, up to the limit. Undo and redo move one step from one count to the other, and leave none open. Queries, refused calls and edits that change nothing leave the history alone.
+- What a step holds isn't proved. So that undo and redo put the scene back exactly is only tested.
 
 **Reparenting in place**
 - It's refused if the new parent or any of its ancestors has a scale of zero, however the rounding falls.
@@ -118,7 +142,11 @@ These hold for every call that returns, after any series of calls. The claims ar
 ## What's checked on every call
 Reparenting in place multiplies out the new local transform, and is refused unless that puts the node's position and axes where they were, within one part in a billion (NOTES.md says of what). It's proved that this check is that strict, and that it's about what `world` gives before and after the call. It isn't proved that any move passes it. The node's descendants aren't checked, and between two very thin parents they can move by more (NOTES.md).
 
+Undo and redo check that each recorded edit still fits the scene: that its nodes exist, and that it makes no cycle. Only a bug could fail that check, and it would end the process.
+
 ## What's only tested
+- That undo and redo restore the nodes, their order and their settings, bit for bit, flag no branch that the step left alone, and aren't refused as `full` while there's room. The model for this keeps a copy of the whole scene at every edit.
+- That a history's memory doesn't grow with a drag, with forgotten steps, or with undoing and redoing.
 - That reparenting in place accepts the parents that it should, refuses those that are nearly flat, keeps the signs of a scale, keeps a flat node's rotation, adds no needless shear, keeps descendants still under ordinary parents, and refreshes no more than it needs to.
 - The arithmetic above, and which transforms and boxes count as valid.
 - That a clone's descendants are faithful copies, and the order of `children` and `branch`.
