@@ -277,7 +277,6 @@ export fn Scene.reparent_in_place(edit self, node: Node, parent: Node) fails Pro
   spec before = self
   @attach(node.slot, @tree.last_place(parent.slot))
   @placements.set_local(node.slot, local)
-  prove @keeps_other_settings(old self, node.slot)
   prove identical(@settings(node.slot), Settings {
     ..(old self).settings(node.slot),
     parent: parent.slot,

@@ -343,7 +343,6 @@ pub proof fn Scene.moves_are_recorded(self, before: Scene, node: Node) {
 
   if not @news(node).moved and node.slot != tree.root {
     parent = @tree.handle(@tree.parent(node.slot))
-    prove @has(parent) and not @news(parent).moved
     @moves_are_recorded(before, parent)
   }
 }

@@ -76,7 +76,6 @@ fn Scene.record_deletion(edit self, top: Slot) {
   claim @history.has_recorded_since(old @history)
 
   doomed = @tree.branch(top)
-  prove doomed.count_of(top) == 1
   for left, slot in reverse doomed {
     invariant if left == doomed.size {
       identical(@history, old @history)
@@ -110,6 +109,7 @@ fn Scene.replay(edit self, direction: Direction) -> List<Revival> fails Problem 
   spec begun = @history
   var revivals = List<Revival>()
   for recorded in reverse step {
+    // Each edit keeps the rules about handles and frames, and those add up over the step.
     invariant @was_edited_from(old self)
     invariant @history.is_open() and @history.has_same_counts(begun)
     invariant every revival in revivals { not (old self).has(revival.now) }
