@@ -1,6 +1,5 @@
 // Undo and redo, case by case.
 
-import arrays
 import vectors { Vec3, vec3 }
 import extra/space { Bounds }
 import /scene { Revival, Scene }
@@ -31,9 +30,13 @@ fn expect_frame(edit scene: Scene, changed: [Change], deleted: [Node] = []) {
 // The new handles of these nodes, which have to be just the ones that were brought back.
 fn renewed<n>(revivals: [Revival], nodes: [Node; n]) -> [Node; n] {
   expect revivals.size == n
-  arrays.map(nodes, node => {
-    (revivals.first_where(revival => revival.was == node) else panic("a node has no pair")).now
-  })
+  var handles = nodes
+  for index, node in nodes {
+    pair = revivals.first_where(revival => revival.was == node) else panic("a node has no pair")
+    handles[index] = pair.now
+  }
+
+  handles
 }
 
 data Office { root: Node, door: Node, desk: Node, lamp: Node, chair: Node }
