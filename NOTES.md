@@ -1,7 +1,7 @@
 # Notes
 
 ## Open questions
-- **May a step grow each time that it hides, shows or reparents the same node?** A step keeps one transform and one box for a node, however often they're set, so a drag doesn't grow. But it keeps a small entry for each hiding, showing and reparenting, since their order decides which descendants appear and disappear, and so what an undo's frame has to list. The alternative is a frame that lists only the step's net effect.
+None.
 
 ## Rules that must always hold
 1. A node never becomes its own ancestor.
@@ -15,12 +15,14 @@
 9. Undo and redo put the scene back exactly as it was, apart from the handles of nodes that were brought back.
 10. A deleted node's handle is refused for good, whatever is undone or redone.
 11. After an undo or a redo, no answer is out of date, and the frame misses no change.
+12. Ungrouping removes the group and no other node, and the rest of the outline keeps its order.
+13. Undoing an ungrouping gives the children back their order and their local transforms, bit for bit.
 
 ## Other rules
 - Space has three dimensions, and numbers are doubles.
 - Another scene's handle is treated just as a deleted one is, as either node or parent. `has` is false, and the other calls fail as `no_such_node`, ahead of any other reason. So is a handle that's all zeros.
 - A scene draws random numbers when it's made, and at no other time. A copy of a scene, as a fork or a caller in Stet can make, counts as the same scene.
-- The root can be moved, hidden and given a box like any other node, but not deleted, cloned or reparented.
+- The root can be moved, hidden and given a box like any other node, but not deleted, cloned, reparented or ungrouped.
 - A scale may be zero or negative. A rotation may have any length but zero, and reads back as it was given.
 - A node may be sheared, since a position, a rotation and a scale can't keep it still under a parent that's turned and unevenly scaled. Its shear is zero until it's needed.
 - A transform or a box with a NaN or an infinity is refused. If finite ones multiply out to more than a double holds, the queries that depend on them are refused as `overflow`, and so is reparenting in place.
@@ -31,6 +33,7 @@
 - A node with a scale of zero keeps that zero when it's reparented in place, and gets the rotation that it would have got otherwise. So does a node that leaves a group that's shrunk to nothing, though its scale then becomes zero.
 - Reparenting in place takes a shear of less than 1e-12 of each axis's length for rounding, and drops it if the node stays still without it. A node that has been under a parent whose scales differ a thousandfold or more may keep a trace of shear after it leaves.
 - Reparenting a node to the parent that it already has changes nothing, not even its order among its siblings. In place, it's still refused if that parent can't be inverted.
+- Ungrouping moves every child or none. If any child couldn't be reparented in place, it's refused as `not_invertible` or `overflow`, as the first such child would be. So a group under a flat parent can't be ungrouped, unless it has no children.
 - Bounds are the box around each node's own box, as that lies in the world. A node with no box adds nothing, not even its position.
 - `bounds` counts hidden nodes, and `visible_bounds` doesn't. Both count the node's own box as well as its descendants'.
 - `refreshes` counts a node's bounds each time that they're worked out. Above a hidden branch that has changed, that's once for `visible_bounds`, and again if `bounds` follows. Where nothing is hidden, either query leaves the other nothing to do.
@@ -38,6 +41,7 @@
 - Setting a transform, a box or a hidden setting to what it already is doesn't count as a change. Changing it and then changing it back does.
 - A node that's created and deleted within one frame isn't listed at all.
 - A step begins with an edit, and gathers every edit until it's closed, across frames. Beginning one discards whatever could be redone, and then the oldest step if there are too many.
+- A step keeps one transform and one box for a node, however often they're set. It may grow each time that it hides, shows or reparents a node, even the same one.
 - Setting the history's limit, even to the same number, forgets every step, including an open one. A new scene's limit is zero.
 - Queries, refused calls and edits that count as no change leave the history alone. So a redo that's refused leaves an open step open.
 - A step whose edits cancel out is still a step. A frame treats a redo as the step's edits made again, and an undo as their opposites in reverse order, so it lists a node that the step changed and changed back. It doesn't list siblings that only make room.
