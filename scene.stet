@@ -268,15 +268,11 @@ export fn Scene.reparent_in_place(edit self, node: Node, parent: Node) fails Pro
   world = @world_of(node.slot)
   parent_world = @world_of(parent.slot)
   if @placements.is_flattened(@tree, parent.slot) { fail :not_invertible }
-  old_scale = @placements.local(node.slot).scale
-  directions = @placements.directions(@tree, node.slot)
-  local = transform_under(parent_world, world, old_scale, directions) else fail :not_invertible
+  local = @local_under(node.slot, world, parent_world)
   if @tree.parent(node.slot) == parent.slot { return }
 
-  if @history.is_kept() { @history.record_local(node, @placements.local(node.slot)) }
   spec before = self
-  @attach(node.slot, @tree.last_place(parent.slot))
-  @placements.set_local(node.slot, local)
+  @attach_with_local(node, @tree.last_place(parent.slot), local)
   prove identical(@settings(node.slot), Settings {
     ..(old self).settings(node.slot),
     parent: parent.slot,
@@ -609,6 +605,25 @@ fn Scene.attach(edit self, slot: Slot, place: Place) {
   @journal.record(Change { node: @tree.handle(slot), reparented: true })
   @visibility.update(@tree, slot, edit @journal)
   proof @boxes.stays_sound(@tree, @placements, @visibility, old @boxes, (old self).inputs())
+}
+
+// The local transform that would keep a node still under another parent. `world` is its world
+// transform, which has to be up to date.
+fn Scene.local_under(self, slot: Slot, world: Affine<F64>, parent_world: Affine<F64>) -> Transform
+    fails Problem {
+  old_scale = @placements.local(slot).scale
+  directions = @placements.directions(@tree, slot)
+  transform_under(parent_world, world, old_scale, directions) else fail :not_invertible
+}
+
+fn Scene.attach_with_local(edit self, node: Node, place: Place, local: Transform) {
+  proved require @has(node), @tree.has_place(place), local.is_valid()
+  proved require not @tree.descends(place.parent, node.slot),
+    @tree.parent_of(node.slot) != place.parent
+
+  if @history.is_kept() { @history.record_local(node, @placements.local(node.slot)) }
+  @attach(node.slot, place)
+  @placements.set_local(node.slot, local)
 }
 
 fn Scene.world_of(edit self, slot: Slot) -> Affine<F64> fails Problem {
