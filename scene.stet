@@ -3,7 +3,7 @@
 // Every call checks its handles and numbers before it changes anything, so one that's refused
 // leaves the scene as it was.
 
-part terms, undo
+part terms, undo, ungroup
 
 import vectors { vec3 }
 import extra/space { Affine, Bounds }
@@ -20,7 +20,7 @@ import ./src/visibility { Visibility }
 // Why a call was refused.
 pub table Problem   | message: Str {
   no_such_node      | "the node was deleted, or never existed"
-  is_root           | "the root can't be deleted or cloned"
+  is_root           | "the root can't be deleted, cloned or ungrouped"
   cycle             | "a node can't be attached to itself or to one of its descendants"
   not_invertible    | "the new parent's transform can't be inverted"
   invalid_transform | "a transform needs finite numbers, and a rotation that isn't zero"
@@ -450,7 +450,8 @@ export fn Scene.parent(self, node: Node) -> Node? fails Problem {
   if slot == tree.root { none } else { @tree.handle(@tree.parent(slot)) }
 }
 
-// A node's children, in the order that they were attached.
+// A node's children, in the order that they were attached, except that those of an ungrouped node
+// are where it was.
 export fn Scene.children(self, node: Node) -> List<Node> fails Problem {
   claim if @has(node) { succeeds } else { fails :no_such_node }
   claim if succeeds {

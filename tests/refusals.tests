@@ -11,6 +11,7 @@ pub fn expect_refused(edit scene: Scene, bad: Node, own: Node) {
   expect not scene.has(bad)
   expect scene.clone(bad) fails :no_such_node
   expect scene.delete(bad) fails :no_such_node
+  expect scene.ungroup(bad) fails :no_such_node
   expect scene.set_hidden(bad, true) fails :no_such_node
   for (node, parent) in [(bad, own), (own, bad), (bad, bad)] {
     expect scene.reparent(node, parent) fails :no_such_node
