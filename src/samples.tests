@@ -29,3 +29,12 @@ pub fn gap(a: Affine<F64>, b: Affine<F64>) -> F64 {
   axes = a.linear - b.linear
   (a.at - b.at).length() + axes.x.length() + axes.y.length() + axes.z.length()
 }
+
+// Unlike the transforms themselves, these differ if just the sign of a zero does.
+pub fn bits(local: Transform) -> List<u64> {
+  Transform { position, rotation, scale, shear } = local
+  triples = [position, scale, vec3(shear.xy, shear.xz, shear.yz)]
+  numbers =
+    triples.flat_map(v => [v.x, v.y, v.z]) + [rotation.x, rotation.y, rotation.z, rotation.w]
+  numbers.map(number => number.bits())
+}

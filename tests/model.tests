@@ -15,7 +15,7 @@ pub data Object {
   is_hidden: Bool = false,
 }
 
-// The objects are in the order that they were attached.
+// Siblings are in the order that an outline shows them.
 pub data Model { objects: List<Object> }
 
 pub fn Model.has(self, node: Node) -> Bool { @objects.any(object => object.node == node) }
@@ -78,6 +78,14 @@ pub fn Model.attach(edit self, node: Node, parent: Node) {
   moved = Object { ..@object(node), parent }
   @objects.retain(object => object.node != node)
   @objects.push(moved)
+}
+
+// Puts the group's children where it was. The caller gives them their new transforms.
+pub fn Model.ungroup(edit self, group: Node) {
+  parent = @object(group).parent
+  lifted = @children(group).map(child => Object { ..@object(child), parent })
+  @objects.retain(object => object.parent != group)
+  @objects = @objects.flat_map(object => if object.node == group { lifted } else { [object] })
 }
 
 pub fn Model.change_since(self, before: Model, node: Node) -> Change {

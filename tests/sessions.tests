@@ -5,7 +5,7 @@ import extra/space { Bounds }
 import /scene { Problem, Scene }
 import /src/history { Direction }
 import /src/journal { Change }
-import /src/samples { gap, random_transform, random_vector }
+import /src/samples { bits, gap, random_transform, random_vector }
 import /src/transform { Transform }
 import /src/tree { Node }
 import ./model { Model, Object }
@@ -20,6 +20,7 @@ type Action =
   | flatten
   | reparent
   | reparent_in_place
+  | ungroup
   | hide
   | resize
   | query
@@ -53,7 +54,7 @@ fn Session.pick(edit self) -> Node {
 // Takes one random action.
 fn Session.step(edit self) {
   var action = Action.all[@rng.below(Action.all.size)]
-  if action == :delete and @model.objects.size < most_nodes / 2 { action = :create }
+  if action is :delete | :ungroup and @model.objects.size < most_nodes / 2 { action = :create }
   if action is :create | :clone and @model.objects.size >= most_nodes { action = :delete }
   (node, parent) = (@pick(), @pick())
   before = copy @model
@@ -125,7 +126,12 @@ fn Session.replay(edit self, direction: Direction) -> ignorable List<Model> {
 fn Session.refusal(self, action: Action, node: Node, parent: Node) -> Problem? {
   if action == :end_frame { return none }
   if not @model.has(node) { return :no_such_node }
-  if action is :clone | :delete and @model.object(node).parent is none { return :is_root }
+  old_parent = @model.object(node).parent
+  if action is :clone | :delete | :ungroup and old_parent is none { return :is_root }
+  if action == :ungroup and old_parent is some(above) and @model.is_flat(above) {
+    return if @model.children(node).is_empty() { none } else { :not_invertible }
+  }
+
   if action is not :reparent | :reparent_in_place { return none }
   if not @model.has(parent) { return :no_such_node }
   if @model.branch(node).has(parent) { return :cycle }
@@ -170,6 +176,18 @@ fn Session.act(edit self, action: Action, node: Node, parent: Node) fails Proble
       if @model.object(node).parent != parent { @model.object(node).local = @scene.local(node) }
       @model.attach(node, parent)
       expect gap(@model.world(node), world) < 1e-7
+    }
+    :ungroup => {
+      @scene.ungroup(node)
+      before = copy @model
+      @model.ungroup(node)
+      for child in before.children(node) {
+        @model.object(child).local = @scene.local(child)
+        expect gap(@model.world(child), before.world(child)) < 1e-7
+      }
+
+      root = @scene.root()
+      expect @scene.branch(root) == before.branch(root).filter(each => each != node)
     }
     :hide => {
       is_hidden = @rng.chance(0.4)
@@ -242,7 +260,7 @@ fn Session.expect_same_answers(self) {
     branch = @model.branch(node)
     expect scene.parent(node) == object.parent and scene.children(node) == @model.children(node)
     expect scene.branch(node) == branch
-    expect scene.local(node) == object.local and scene.box(node) == object.box
+    expect bits(scene.local(node)) == bits(object.local) and scene.box(node) == object.box
     expect scene.is_hidden(node) == object.is_hidden
     expect scene.is_visible(node) == @model.is_visible(node)
     expect scene.world(node) == @model.world(node)

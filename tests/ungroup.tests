@@ -1,9 +1,11 @@
 // Ungrouping, case by case.
 
+import random { Rng }
 import vectors { Vec3, vec3 }
 import extra/space { Bounds }
-import /scene { Scene, explain }
+import /scene { Problem, Scene, explain }
 import /src/journal { Change }
+import /src/samples { bits, random_transform }
 import /src/transform { Rotation, Shear, Transform }
 import /src/tree { Node }
 import ./cases { at, counts, cube, expect_frame, position, renewed, start }
@@ -182,4 +184,67 @@ test "a parent that's too thin for one child gets none of them" {
   scene.delete(too_long)
   scene.ungroup(group)
   expect scene.children(floor) == [fits]
+}
+
+// Some of its nodes are flat, thin or huge, so that moves in place are refused for every reason.
+fn awkward_scene(edit rng: Rng) -> Scene {
+  var scene = Scene.new()
+  for _ in 0..12 {
+    var local = random_transform(edit rng)
+    match rng.below(8) {
+      0 => local.scale.y = 0.0
+      1 => local.scale.y = 1e-7
+      2 | 3 => local.scale = local.scale * 1e200
+      else => local.position.x = -0.0
+    }
+
+    nodes = scene.branch(scene.root())
+    node = scene.create(nodes[rng.below(nodes.size)], local)
+    scene.set_hidden(node, rng.chance(0.3))
+  }
+
+  start(edit scene)
+  scene
+}
+
+fn ungroup_by_hand(edit scene: Scene, group: Node) fails Problem {
+  parent = scene.parent(group) else fail :is_root
+  for child in scene.children(group) { scene.reparent_in_place(child, parent) }
+  scene.delete(group)
+}
+
+fn locals(scene: Scene, nodes: [Node]) -> List<List<u64>> {
+  nodes.map(node => bits(scene.local(node)))
+}
+
+test "apart from order, ungrouping is reparenting in place and deleting, and undo is exact" (
+  seed: u64,
+) {
+  var rng = random.new(seed)
+  built = awkward_scene(edit rng)
+  root = built.root()
+  outline = built.branch(root)
+  for group in outline {
+    var scene = copy built, by_hand = copy built
+    ungroup_by_hand(edit by_hand, group) catch problem {
+      expect scene.ungroup(group) fails problem
+      expect scene.branch(root) == outline and locals(scene, outline) == locals(built, outline)
+      expect counts(scene) == (0, 0)
+      expect_frame(edit scene, [])
+      continue
+    }
+
+    scene.ungroup(group)
+    rest = outline.filter(node => node != group)
+    expect scene.branch(root) == rest and locals(scene, rest) == locals(by_hand, rest)
+    expect scene.refreshes() == by_hand.refreshes()
+    frame = by_hand.end_frame()
+    expect_frame(edit scene, frame.changed, frame.deleted)
+
+    [revived] = renewed(scene.undo(), [group])
+    expect scene.children(revived) == built.children(group)
+    expect locals(scene, scene.branch(root)) == locals(built, outline)
+    expect scene.redo().is_empty()
+    expect scene.branch(root) == rest and locals(scene, rest) == locals(by_hand, rest)
+  }
 }
