@@ -52,6 +52,16 @@ static void a_parent_that_is_flat_but_for_rounding_is_refused(scene_Scene *scene
   REFUSED(scene_Scene_reparent_in_place(scene, &node, &parent), not_invertible);
 }
 
+static void nodes_are_ungrouped(scene_Scene *scene, scene_Node root) {
+  scene_Node desk = create(scene, root, at(10, 0, 0));
+  scene_Node lamp = create(scene, desk, at(0, 2, 0));
+  CHECK(SUCCEEDED(scene_Scene_ungroup(scene, &desk)));
+  CHECK(same_node(OK(scene_Scene_parent(scene, &lamp)).value, root));
+  CHECK(is_at(position(scene, lamp), 10, 2, 0));
+  REFUSED(scene_Scene_ungroup(scene, &desk), no_such_node);
+  REFUSED(scene_Scene_ungroup(scene, &root), is_root);
+}
+
 static void nodes_are_hidden(scene_Scene *scene, scene_Node root) {
   scene_Node desk = create(scene, root, at(10, 0, 0));
   CHECK(OK(scene_Scene_is_visible(scene, &desk)));
@@ -147,6 +157,7 @@ int main(void) {
   run(nodes_follow_their_parents);
   run(nodes_are_reparented);
   run(a_parent_that_is_flat_but_for_rounding_is_refused);
+  run(nodes_are_ungrouped);
   run(nodes_are_hidden);
   run(bounds_hold_the_boxes);
   run(branches_are_cloned);
