@@ -91,6 +91,13 @@ static void draw(scene_Scene *scene) {
   puts("");
 }
 
+static void print_outline(scene_Scene *scene, scene_Node node, int depth) {
+  printf("  | %*s%s\n", 2 * depth, "", object_of(node)->name);
+  scene_NodeList children = MUST(scene_Scene_children(scene, &node)).ok;
+  for (size_t i = 0; i < children.size; i++) print_outline(scene, children.data[i], depth + 1);
+  scene_drop_NodeList(&children);
+}
+
 int main(void) {
   scene_Scene scene;
   scene_Scene_new(&scene);
@@ -148,6 +155,23 @@ int main(void) {
   puts("Redo both, and try one more");
   for (int i = 0; i < 3; i++) reattach(scene_Scene_redo(&scene));
   draw(&scene);
+
+  puts("Add a cab to the crane");
+  add(&scene, crane, "cab", (scene_Vec3F64){1, 1, 0});
+  scene_Scene_close_step(&scene);
+  draw(&scene);
+  print_outline(&scene, level, 0);
+
+  puts("Ungroup the crane, which leaves its parts where they were, in the world and the outline");
+  MUST(scene_Scene_ungroup(&scene, &crane));
+  scene_Scene_close_step(&scene);
+  draw(&scene);
+  print_outline(&scene, level, 0);
+
+  puts("Undo, which puts them back under the crane");
+  reattach(scene_Scene_undo(&scene));
+  draw(&scene);
+  print_outline(&scene, level, 0);
 
   scene_drop_Scene(&scene);
 }

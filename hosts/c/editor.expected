@@ -41,3 +41,33 @@ Redo both, and try one more
   hook is at (0, 3, -4), out of sight
   new barrel is at (-2, 0, 0)
   the view spans (-2.5, -0.5, -4.5) to (0.5, 2.5, 0.5)
+Add a cab to the crane
+  new cab is at (0, 1, -1)
+  the view spans (-2.5, -0.5, -4.5) to (0.5, 2.5, 0.5)
+  | level
+  |   crane
+  |     hook
+  |     cab
+  |   spare crate
+  |   barrel
+Ungroup the crane, which leaves its parts where they were, in the world and the outline
+  1 deleted
+  hook is at (0, 3, -4), out of sight
+  cab is at (0, 1, -1)
+  the view spans (-2.5, -0.5, -4.5) to (0.5, 2.5, 0.5)
+  | level
+  |   hook
+  |   cab
+  |   spare crate
+  |   barrel
+Undo, which puts them back under the crane
+  new crane is at (0, 0, 0)
+  cab is at (0, 1, -1)
+  hook is at (0, 3, -4), out of sight
+  the view spans (-2.5, -0.5, -4.5) to (0.5, 2.5, 0.5)
+  | level
+  |   crane
+  |     hook
+  |     cab
+  |   spare crate
+  |   barrel
