@@ -39,6 +39,7 @@ pub type Call =
   | set_local(Node, Transform)
   | reparent(Node, Node)
   | reparent_in_place(Node, Node)
+  | ungroup(Node)
   | set_hidden(Node, Bool)
   | set_box(Node, Bounds<F64>?)
   | world(Node)
@@ -121,6 +122,7 @@ fn make(edit scene: Scene, call: Call) {
     :set_local(node, local) => scene.set_local(node, local)
     :reparent(node, parent) => scene.reparent(node, parent)
     :reparent_in_place(node, parent) => scene.reparent_in_place(node, parent)
+    :ungroup(node) => scene.ungroup(node)
     :set_hidden(node, is_hidden) => scene.set_hidden(node, is_hidden)
     :set_box(node, box) => scene.set_box(node, box)
     :world(node) => _ = scene.world(node)

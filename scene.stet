@@ -3,7 +3,7 @@
 // Every call checks its handles and numbers before it changes anything, so one that's refused
 // leaves the scene as it was.
 
-part terms, undo, ungroup
+part terms, undo, ungroup, ungroup_proofs
 
 import vectors { vec3 }
 import extra/space { Affine, Bounds }
@@ -160,7 +160,10 @@ export fn Scene.delete(edit self, node: Node) fails Problem {
   claim if fails { identical(self, old self) }
   claim succeeds == ((old self).has(node) and node != (old self).root())
   claim @revives_nothing(old self)
-  claim if succeeds { @has_expired(node) }
+  claim if succeeds {
+    @has_expired(node) and @tree.was_removed_from(old @tree, node.slot)
+  }
+
   claim if succeeds {
     every other: Node {
       if (old self).has(other) {
@@ -460,6 +463,8 @@ export fn Scene.children(self, node: Node) -> List<Node> fails Problem {
     }
   }
 
+  claim if succeeds { @tree.are_in_order(result.map(child => child.slot)) }
+
   @tree.children(@slot_of(node)).map(slot => @tree.handle(slot))
 }
 
@@ -584,6 +589,7 @@ fn Scene.attach(edit self, slot: Slot, place: Place) {
   proved require @tree.parent_of(slot) != parent
   claim @history.has_recorded_since(old @history)
   claim @tree.was_moved_from(old @tree, slot, parent) and @placements.stale[slot]
+  claim @tree.was_reordered_from(old @tree, slot, place)
   claim identical(@placements.locals, old @placements.locals)
   claim identical(@boxes.own, old @boxes.own) and @visibility.hidden == old @visibility.hidden
   claim @deleted() == (old self).deleted() and every node: Node {
@@ -621,6 +627,8 @@ fn Scene.attach_with_local(edit self, node: Node, place: Place, local: Transform
   proved require @has(node), @tree.has_place(place), local.is_valid()
   proved require not @tree.descends(place.parent, node.slot),
     @tree.parent_of(node.slot) != place.parent
+  claim @was_attached_from(old self, node, place, local)
+  claim @history.has_recorded_since(old @history)
 
   if @history.is_kept() { @history.record_local(node, @placements.local(node.slot)) }
   @attach(node.slot, place)

@@ -277,6 +277,83 @@ spec fn Scene.has_flat_ancestor(self, node: Node) -> Bool {
   }
 }
 
+spec fn Scene.parent_handle(self, slot: Slot) -> Node {
+  require @tree.is_live(slot)
+
+  @tree.handle(@tree.parent(slot))
+}
+
+spec fn Scene.has_flat_parent(self, slot: Slot) -> Bool {
+  @tree.is_live(slot) and @has_flat_ancestor(@parent_handle(slot))
+}
+
+spec fn Scene.has_children(self, parent: Slot) -> Bool {
+  any slot: Slot { @tree.is_child(slot, parent) }
+}
+
+// True if the group's children have its parent, and nothing else has changed about any node but
+// the group, apart from those children's local transforms.
+spec fn Scene.only_lifts_children(self, before: Scene, group: Slot) -> Bool {
+  opaque
+  @tree.size() == before.tree.size() and every slot in 0..@tree.size() {
+    if slot != group and before.tree.is_live(slot) {
+      then = before.settings(slot)
+      lifted = Settings {
+        ..then,
+        parent: before.tree.parent_of(group),
+        local: @placements.locals[slot],
+      }
+
+      @tree.is_live(slot)
+        and identical(
+          @settings(slot),
+          if before.tree.is_child(slot, group) { lifted } else { then },
+        )
+    }
+  }
+}
+
+// True if each node that was the group's child is where it was in the world, within rounding.
+spec fn Scene.keeps_children_still(self, before: Scene, group: Slot) -> Bool {
+  opaque
+  every child: Node {
+    if before.has(child) and before.tree.is_child(child.slot, group) {
+      @keeps_child_still(before, group, child)
+    }
+  }
+}
+
+spec fn Scene.keeps_child_still(self, before: Scene, group: Slot, child: Node) -> Bool {
+  opaque
+  @has(child)
+    and before.has(child)
+    and before.tree.is_live(group)
+    and stays_still(
+      before.true_world(child),
+      @true_world(child),
+      before.true_world(before.parent_handle(group)),
+    )
+}
+
+// What `attach_with_local` does.
+spec fn Scene.was_attached_from(
+  self,
+  before: Scene,
+  node: Node,
+  place: Place,
+  local: Transform,
+) -> Bool {
+  before.has(node)
+    and @root() == before.root()
+    and @tree.was_moved_from(before.tree, node.slot, place.parent)
+    and @tree.was_reordered_from(before.tree, node.slot, place)
+    and identical(@placements.locals, before.placements.locals.with_item_at(node.slot, local))
+    and identical(@boxes.own, before.boxes.own)
+    and @visibility.hidden == before.visibility.hidden
+    and @records_changes_since(before)
+    and @marks_only_around(before, node)
+}
+
 spec fn Scene.differs_only_in_caches(self, before: Scene) -> Bool {
   identical(self, Scene { ..before, placements: @placements })
     and @placements.has_same_locals(before.placements)

@@ -4,7 +4,7 @@
 // children form a doubly linked list, so that one can come or go anywhere in constant time. Nothing
 // here recurses, since a branch may be deeper than the C caller's stack allows.
 
-part tree_proofs, walk, walk_proofs
+part lift_proofs, tree_proofs, walk, walk_proofs
 
 // Refers to a node of the scene that made it, and any other scene refuses it. Once the node is
 // deleted, the handle is refused for good. A handle that's all zeros never refers to anything.
@@ -113,6 +113,31 @@ pub spec fn Tree.was_moved_from(self, before: Tree, slot: Slot, parent: Slot) ->
   only_links_changed(before.entries, @entries, slot) and @parent_of(slot) == parent
 }
 
+// True if the node has gone to that place in the order of siblings, and the others have made way.
+pub spec fn Tree.was_reordered_from(self, before: Tree, slot: Slot, place: Place) -> Bool {
+  opaque
+  before.has_place(place)
+    and @ranks.turns == with_turn_after(before.ranks.turns, slot, place.previous else no_link)
+}
+
+// True if all that has changed is that the branch is gone.
+pub spec fn Tree.was_removed_from(self, before: Tree, top: Slot) -> Bool {
+  @size() == before.size() and @ranks.turns == before.ranks.turns and every slot in 0..@size() {
+    if before.descends(slot, top) { not @is_live(slot) } else { @agrees_on(before, slot) }
+  }
+}
+
+// True if the two are siblings, and `a` comes first.
+pub spec fn Tree.is_before(self, a: Int, b: Int) -> Bool {
+  @are_siblings(a, b) and @ranks.turns[a] < @ranks.turns[b]
+}
+
+pub spec fn Tree.are_in_order(self, slots: [Slot]) -> Bool {
+  every later in 0..slots.size {
+    every earlier in 0..later { @is_before(slots[earlier], slots[later]) }
+  }
+}
+
 pub spec fn Tree.is_child(self, slot: Int, parent: Int) -> Bool {
   slot != root and @is_live(slot) and @parent_of(slot) == parent
 }
@@ -188,6 +213,7 @@ pub fn Tree.move(edit self, slot: Slot, place: Place) {
   proved require @is_live(slot), @has_place(place), not @descends(parent, slot)
   proved require place.previous != slot
   claim @place_of(slot) == place and only_links_changed(old @entries, @entries, slot)
+  claim @was_reordered_from(old self, slot, place)
 
   proof everything_reaches_root(@entries, @ranks.levels, parent)
   @ranks = proof_only(Ranks { ..@ranks, levels: lowered(@entries, @ranks.levels, slot, parent) })
@@ -239,10 +265,7 @@ pub fn Tree.remove(edit self, top: Slot) {
     if (old self).has(node) { @has(node) or @has_expired(node) }
   }
 
-  claim @size() == (old self).size()
-  claim every slot in 0..@size() {
-    if (old self).descends(slot, top) { not @is_live(slot) } else { @agrees_on(old self, slot) }
-  }
+  claim @was_removed_from(old self, top)
 
   spec before = self
   var at = top
@@ -309,6 +332,8 @@ pub fn Tree.children(self, parent: Slot) -> List<Slot> {
     result.count_of(slot) == if @is_child(slot, parent) { 1 } else { 0 }
   }
 
+  claim @are_in_order(result)
+
   var slots = List<Slot>(), at = @entries[parent].first_child
   prove every other: Slot { not @is_child_before(other, parent, at) } by {
     if @is_child(other, parent) {
@@ -319,6 +344,7 @@ pub fn Tree.children(self, parent: Slot) -> List<Slot> {
 
   while at != no_link {
     invariant at == no_link or @is_child(at, parent)
+    invariant @are_in_order(slots) and every slot in slots { @is_child_before(slot, parent, at) }
     invariant every other: Slot {
       slots.count_of(other) == if @is_child_before(other, parent, at) { 1 } else { 0 }
     }
@@ -351,6 +377,7 @@ fn link(edit entries: [Entry], edit ranks: ProofOnly<Ranks>, slot: Slot, place: 
   proved require lists_are_sound(entries, ranks.turns, slot)
   claim lists_are_sound(entries, ranks.turns, root)
   claim ranks.levels == old ranks.levels
+  claim ranks.turns == with_turn_after(old ranks.turns, slot, place.previous else no_link)
   claim entries[slot].parent == place.parent and linked(entries[slot].previous) == place.previous
   claim only_links_changed(old entries, entries, slot)
 

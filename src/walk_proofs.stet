@@ -57,7 +57,7 @@ proof fn turns_order_siblings(tree: Tree, a: Int, b: Int) {
 }
 
 // The parent's child whose branch has the slot.
-spec fn Tree.child_toward(self, slot: Int, parent: Int) -> Int {
+pub spec fn Tree.child_toward(self, slot: Int, parent: Int) -> Int {
   require slot != parent, @descends(slot, parent)
   decreases @level(slot)
   claim result != root and @is_live(result) and @parent_of(result) == parent
