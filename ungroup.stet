@@ -32,6 +32,7 @@ export fn Scene.ungroup(edit self, node: Node) fails Problem {
   lifts = @plan_lifts(group)
   proof @lifting_begins(given, group, lifts)
   for done, lift in lifts {
+    // Each child goes just ahead of the group, and so behind those that have already left.
     invariant @is_lifting_from(given, group, lifts, done)
     invariant @tree.was_lifted_from(given.tree, group) and @records_edit_if(given, done > 0)
 

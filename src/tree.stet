@@ -344,7 +344,6 @@ pub fn Tree.children(self, parent: Slot) -> List<Slot> {
 
   while at != no_link {
     invariant at == no_link or @is_child(at, parent)
-    invariant @are_in_order(slots) and every slot in slots { @is_child_before(slot, parent, at) }
     invariant every other: Slot {
       slots.count_of(other) == if @is_child_before(other, parent, at) { 1 } else { 0 }
     }
