@@ -1,7 +1,7 @@
 # Notes
 
 ## Open questions
-None.
+- **Should a group under a parent that can't be inverted be ungroupable?** The ticket doesn't say. It's refused today, since its children are reparented in place, which rule 3 refuses there. The alternative is to multiply the group's local transform into each child's, which needs no inverse, but would make an exception to that rule.
 
 ## Rules that must always hold
 1. A node never becomes its own ancestor.

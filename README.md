@@ -1,6 +1,6 @@
 # scene
 
-A scene hierarchy for a level editor written in C. It keeps a tree of positioned nodes, works out world transforms and bounds only when they're asked for, reparents without jumps, undoes and redoes edits, and refuses the handles of deleted nodes and of other scenes.
+A scene hierarchy for a level editor written in C. It keeps a tree of positioned nodes, works out world transforms and bounds only when they're asked for, reparents and ungroups without jumps, undoes and redoes edits, and refuses the handles of deleted nodes and of other scenes.
 
 ## Using it
 Save this as first.c.
@@ -56,6 +56,7 @@ Each call's name begins with `scene_Scene_`, and out/scene.h describes them all.
 | `create`, `clone`, `delete` | Add a node, or copy or delete a whole branch |
 | `set_local`, `local` | A node's position, rotation (a quaternion) and scale, relative to its parent |
 | `reparent`, `reparent_in_place` | Change a node's parent, keeping its local transform or its place in the world |
+| `ungroup` | Delete a node, and leave its children where it was, in the world and among its siblings |
 | `set_hidden`, `is_hidden`, `is_visible` | Hide a branch, and ask about a node's own setting or whether it can be seen |
 | `set_box`, `box` | The space that a node itself takes up, which is none at first |
 | `world` | A node's position and axes in the world |
@@ -74,13 +75,18 @@ Each call's name begins with `scene_Scene_`, and out/scene.h describes them all.
 - A handle works only in the scene that made it. Any other scene refuses it as `no_such_node`, even after the first has been dropped. For this, `new` draws a random 64-bit id, which each of the scene's handles carries. The chance of confusing two given scenes is one in 2^64, which is less than one in 10^18. No answer but the handles depends on the draw.
 - A handle's `slot` is a small number that no other live node of its scene has, so it can index your own tables.
 
+### Ungrouping
+`ungroup` reparents each of a node's children in place to the node's parent, and deletes the node. The children take its place in the outline, in their order, and keep their handles. Its box and hidden setting go with it, so a hidden group's children may come into view. Undo brings the group back with a new handle.
+
+It moves every child or none. If one couldn't be reparented in place, as when the group's parent has a scale of zero, the call is refused as `not_invertible` or `overflow`. A node with no children is simply deleted, and the root is refused as `is_root`.
+
 ### Undo and redo
 Call `set_history_limit` once the level is loaded, since it forgets all history. An edit then begins a step, which gathers every edit until you call `close_step` or `undo`, however many frames that takes. Beginning a step discards whatever could be redone, and the oldest step if there are too many.
 
 A node that `undo` or `redo` brings back gets a new handle, and its old ones stay refused. Both return a `scene_Revival` for each such node, where `was` is the handle that it last had and `now` is its new one. Keep a deleted node's data by its whole handle, since another node may take its slot meanwhile. hosts/c/editor.c does that for names. The two calls are refused as `nothing_to_undo` or `nothing_to_redo`, or as `full`, and for no other reason.
 
 ## What it costs
-A node takes about 400 bytes. Moving one flags its descendants and its ancestors, without any arithmetic, and a later query refreshes the flagged nodes that it depends on. Refreshing a node's bounds reads all of its children, so put very many siblings in groups. `visible_bounds` stops at the top of a hidden branch, so it's cheaper to hide a group than each of its nodes. Reparenting walks up from the new parent to rule out a cycle, and in place, a flat ancestor too. Moving a flat node in place may also walk up from the old parent, to find its rotation. Depth has no limit.
+A node takes about 400 bytes. Moving one flags its descendants and its ancestors, without any arithmetic, and a later query refreshes the flagged nodes that it depends on. Refreshing a node's bounds reads all of its children, so put very many siblings in groups. `visible_bounds` stops at the top of a hidden branch, so it's cheaper to hide a group than each of its nodes. Reparenting walks up from the new parent to rule out a cycle, and in place, a flat ancestor too. Moving a flat node in place may also walk up from the old parent, to find its rotation. Ungrouping costs about what reparenting each child in place does, however many siblings the group has, but looks for a flat ancestor only once. Depth has no limit.
 
 These times are from hosts/c/large.c, with a million nodes that have up to 8 children each.
 
@@ -92,26 +98,28 @@ These times are from hosts/c/large.c, with a million nodes that have up to 8 chi
 | Read a world transform that's up to date | 15 ns |
 | Reparent a node in place | 0.7 µs |
 
-A scene with no history takes nothing extra for a node. With one, a step keeps a node's first transform and box, however often they're set, so a drag doesn't grow. It keeps some tens of bytes each time that it creates, clones, hides, shows or reparents a node, and about 300 for each node that it deletes, or that undoing it deletes. Undo and redo cost about what the step's edits did, with a drag counted once, plus a search of a sorted index for each node that they name. The edit that begins a step pays for freeing those that it discards. These times are from hosts/c/large_history.c, which needs glibc to measure memory.
+A scene with no history takes nothing extra for a node. With one, a step keeps a node's first transform and box, however often they're set, so a drag doesn't grow. It keeps some tens of bytes each time that it creates, clones, hides, shows or reparents a node, and about 300 for each node that it deletes, or that undoing it deletes. Ungrouping keeps about 250 for each child. Undo and redo cost about what the step's edits did, with a drag counted once, plus a search of a sorted index for each node that they name. The edit that begins a step pays for freeing those that it discards. These times are from hosts/c/large_history.c, which needs glibc to measure memory.
 
 | Job | Time |
 |-|-|
 | Undo or redo the deletion of one of a million siblings, and end the frame | 0.3 µs |
 | Move one of 100 nodes in a drag | 50 ns |
 | Delete a million nodes with a history, or undo or redo that | 300 to 600 ms |
+| Ungroup one of a million siblings, which has two children | 3 µs, or 5 µs with a history |
+| Ungroup a node that has a million children, with a history | 1.2 s, and 0.6 s to undo |
 
 ## What's proved
-These hold for every call that returns, after any series of calls. The claims are on the exports in scene.stet and undo.stet, in terms that terms.stet defines, and those about several calls are in proved.stet. The header from `stet release` lists them as proved. The one from `stet build` says "not proved", since that command proves nothing.
+These hold for every call that returns, after any series of calls. The claims are on the exports in scene.stet, undo.stet and ungroup.stet, in terms that terms.stet defines, and those about several calls are in proved.stet. The header from `stet release` lists them as proved. The one from `stet build` says "not proved", since that command proves nothing.
 
 **The tree**
 - Following a node's parents never leads back to it. Reparenting is refused as a cycle exactly when the new parent is the node or one of its descendants.
-- Deleting a node deletes its descendants and no other node, and no other call deletes anything, apart from `undo` and `redo`.
+- Deleting a node deletes its descendants and no other node, and no other call deletes anything, apart from `ungroup`, `undo` and `redo`.
 - A deleted node's handle is refused by every call, whatever is done, undone or redone later. A live node's handle is never refused as a missing one.
 - A scene keeps its id for good, and every call refuses a handle that has another id, or that's all zeros. That the id is 64 bits from the system's random numbers, and that no other answer depends on it, is only tested. The compiler checks that only `new` draws any.
 - An edit sets the parent, transform, box or hidden setting that it was asked to, and no other, of that node or any other. A clone is a new node with the same four as its original. What the clone's descendants hold is only tested.
 - `children` lists exactly a node's children, and `branch` exactly the node and its descendants.
 - `create` and `clone` are refused as `full` only if the new nodes wouldn't fit in 2^32 slots.
-- An edit that's refused changes nothing, except that `reparent_in_place` may have refreshed cached world transforms.
+- An edit that's refused changes nothing, except that `reparent_in_place` and `ungroup` may have refreshed cached world transforms.
 
 **No answer is out of date**
 - `world` gives, bit for bit, the product of the local transforms from the root down. It's refused as an overflow exactly when that isn't finite.
@@ -134,22 +142,29 @@ These hold for every call that returns, after any series of calls. The claims ar
 **Reparenting in place**
 - It's refused if the new parent or any of its ancestors has a scale of zero, however the rounding falls.
 
+**Ungrouping**
+- It removes the group and no other node. The group's children get its parent and new local transforms, and no node's parent, transform, box or hidden setting changes otherwise.
+- In the order that `children` lists, the children stand where the group did, and any two nodes that were siblings keep their order. That `branch` follows that order is only tested.
+- It's refused as the root exactly for the root. Any other node with no children is always accepted. One with children is refused if any of its ancestors has a scale of zero.
+
 **Laziness**
-- An edit only flags the nodes that it moved, and the bounds of the node and of its old and new ancestors. Apart from `reparent_in_place`, it refreshes nothing.
+- An edit only flags the nodes that it moved, and the bounds of the node and of its old and new ancestors. Apart from `reparent_in_place` and `ungroup`, it refreshes nothing.
 - A query only refreshes flagged nodes, once each. `world` refreshes just the node and its ancestors. The two bounds queries refresh just the branch, and its ancestors' world transforms.
 - `visible_bounds` refreshes no world transform and no bounds of a node that isn't visible.
 
 ## What's checked on every call
-Reparenting in place multiplies out the new local transform, and is refused unless that puts the node's position and axes where they were, within one part in a billion (NOTES.md says of what). It's proved that this check is that strict, and that it's about what `world` gives before and after the call. It isn't proved that any move passes it. The node's descendants aren't checked, and between two very thin parents they can move by more (NOTES.md).
+Reparenting in place multiplies out the new local transform, and is refused unless that puts the node's position and axes where they were, within one part in a billion (NOTES.md says of what). It's proved that this check is that strict, and that it's about what `world` gives before and after the call. It isn't proved that any move passes it. The node's descendants aren't checked, and between two very thin parents they can move by more (NOTES.md). All of this goes for each child of a node that's ungrouped, too.
 
 Undo and redo check that each recorded edit still fits the scene: that its nodes exist, and that it makes no cycle. Only a bug could fail that check, and it would end the process.
 
 ## What's only tested
 - That undo and redo restore the nodes, their order and their settings, bit for bit, flag no branch that the step left alone, and aren't refused as `full` while there's room. The model for this keeps a copy of the whole scene at every edit.
+- That undoing an ungrouping gives the children back their order and their local transforms, bit for bit.
+- That ungrouping a node with children gives the same transforms, refusals and number of refreshes as reparenting each in place and deleting it.
 - That a history's memory doesn't grow with a drag, with forgotten steps, or with undoing and redoing.
 - That reparenting in place accepts the parents that it should, refuses those that are nearly flat, keeps the signs of a scale, keeps a flat node's rotation, adds no needless shear, keeps descendants still under ordinary parents, and refreshes no more than it needs to.
 - The arithmetic above, and which transforms and boxes count as valid.
-- That a clone's descendants are faithful copies, and the order of `children` and `branch`.
+- That a clone's descendants are faithful copies, the order of `branch`, and what calls other than `ungroup` do to the order of `children`.
 - That an edit doesn't walk through a branch that it has no need to, nor `visible_bounds` through a hidden one. No claim is about time.
 - That where nothing is hidden, either bounds query leaves the other nothing to refresh.
 

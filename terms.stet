@@ -1,4 +1,4 @@
-// The terms that the claims in scene.stet and undo.stet are written in. None of this is in a build.
+// The terms that the claims on the scene's calls are written in. None of this is in a build.
 
 part of scene
 
