@@ -115,8 +115,9 @@ These hold for every call that returns, after any series of calls. The claims ar
 - Following a node's parents never leads back to it. Reparenting is refused as a cycle exactly when the new parent is the node or one of its descendants.
 - Deleting a node deletes its descendants and no other node, and no other call deletes anything, apart from `ungroup`, `undo` and `redo`.
 - A deleted node's handle is refused by every call, whatever is done, undone or redone later. A live node's handle is never refused as a missing one.
-- A scene keeps its id for good, and every call refuses a handle that has another id, or that's all zeros. That the id is 64 bits from the system's random numbers, and that no other answer depends on it, is only tested. The compiler checks that only `new` draws any.
-- An edit sets the parent, transform, box or hidden setting that it was asked to, and no other, of that node or any other. A clone is a new node with the same four as its original. What the clone's descendants hold is only tested.
+- A scene keeps its id for good, and every call refuses a handle that has another id, or that's all zeros. It's only tested that the id is 64 random bits, that no other answer depends on it, and that no call but `new` draws random numbers.
+- An edit changes just the parent, transform, box or hidden setting that it was asked to.
+- A clone is a new node with its original's parent, transform, box and hidden setting. Copying the descendants is only tested.
 - `children` lists exactly a node's children, and `branch` exactly the node and its descendants.
 - `create` and `clone` are refused as `full` only if the new nodes wouldn't fit in 2^32 slots.
 - An edit that's refused changes nothing, except that `reparent_in_place` and `ungroup` may have refreshed cached world transforms.
@@ -125,30 +126,34 @@ These hold for every call that returns, after any series of calls. The claims ar
 - `world` gives, bit for bit, the product of the local transforms from the root down. It's refused as an overflow exactly when that isn't finite.
 - `is_visible` is true exactly when neither the node nor any ancestor is hidden.
 - `bounds` gives the smallest box that holds the box of each node in the branch, as that lies under such a product. `visible_bounds` does the same for the visible ones. Each is refused as an overflow exactly when one of those boxes isn't finite.
-- These stop at the arithmetic, which the claims share with the code. Turning one transform into a matrix, multiplying two matrices and placing one box are only tested.
+- The arithmetic itself is only tested: turning one transform into a matrix, multiplying two matrices and placing one box.
 
 **Frames**
-- Each call but `undo` and `redo` adds to the frame exactly the nodes that it created, deleted, moved, reparented, showed, hid or resized. The exception is a node that's created and deleted in the same frame, which isn't listed. `end_frame` returns those, once each, and starts an empty frame.
+- Each call but `undo` and `redo` adds to the frame exactly the nodes that it created, deleted, moved, reparented, showed, hid or resized. A node counts as moved if it or an ancestor got another parent or local transform, even if it stayed still.
+- `end_frame` returns those nodes, once each, and starts an empty frame. It leaves out a node that was created and deleted in the same frame.
 - A node that a frame doesn't list as moved has the same world transform as at any earlier point in that frame.
 
 **Undo and redo**
-- No answer is out of date after either, in the sense above, and neither refreshes anything.
-- The frame gains every node that they created, deleted, moved, showed, hid or resized, with the same exception as above, and loses nothing that it said of a node that's left. Which other nodes it lists, and which it calls reparented, is only tested.
-- Each is refused as having no step exactly when its count is zero, and otherwise only as `full`. A refusal changes nothing, history included.
-- The new handles in the pairs are exactly those of the nodes that appeared. The old ones are only tested.
-- With a limit above zero, an edit that changes something joins the open step, or else opens one, which leaves none to redo and one more to undo, up to the limit. Undo and redo move one step from one count to the other, and leave none open. Queries, refused calls and edits that change nothing leave the history alone.
-- What a step holds isn't proved. So that undo and redo put the scene back exactly is only tested.
+- It's only tested that they put the scene back exactly, since no claim says what a step holds.
+- No answer is out of date after either, and neither refreshes anything.
+- The frame gains every node that they created, deleted, moved, showed, hid or resized, and keeps what it already said of each node that still exists. Which other nodes it lists, and which it calls reparented, is only tested.
+- They're refused as `nothing_to_undo` or `nothing_to_redo` exactly when that count is zero. The only other refusal is `full`, and it's only tested that they aren't refused while there's room. A refusal changes nothing, history included.
+- The `now` handles that they return are exactly those of the nodes that came back. The `was` handles are only tested.
+- With a limit above zero, an edit that changes something joins the open step, or else opens one. Opening a step leaves none to redo and one more to undo, up to the limit. Undo and redo move one step from one count to the other, and leave none open. Queries, refused calls and edits that change nothing leave the history alone.
 
 **Reparenting in place**
-- It's refused if the new parent or any of its ancestors has a scale of zero, however the rounding falls.
+- It's refused if the new parent or any of its ancestors has a scale of zero, however the rounding falls. Accepting an ordinary parent is only tested, and keeping the node still is checked on every call (see below).
 
 **Ungrouping**
 - It removes the group and no other node. The group's children get its parent and new local transforms, and no node's parent, transform, box or hidden setting changes otherwise.
 - In the order that `children` lists, the children stand where the group did, and any two nodes that were siblings keep their order. That `branch` follows that order is only tested.
-- It's refused as the root exactly for the root. Any other node with no children is always accepted. One with children is refused if any of its ancestors has a scale of zero.
+- The root, and no other node, is refused as `is_root`. Any other node with no children is always accepted.
+- A group with children is refused if any of its ancestors has a scale of zero. Accepting an ordinary group is only tested, and keeping its children still is checked on every call.
 
 **Laziness**
-- An edit only flags the nodes that it moved, and the bounds of the node and of its old and new ancestors. Apart from `reparent_in_place` and `ungroup`, it refreshes nothing.
+
+These are about which cached answers are flagged as out of date, and what `refreshes` counts. How long a call takes is only tested.
+- An edit flags only the nodes that it moved, and the bounds of the edited node and of its old and new ancestors. Apart from `reparent_in_place` and `ungroup`, it refreshes nothing.
 - A query only refreshes flagged nodes, once each. `world` refreshes just the node and its ancestors. The two bounds queries refresh just the branch, and its ancestors' world transforms.
 - `visible_bounds` refreshes no world transform and no bounds of a node that isn't visible.
 
@@ -165,7 +170,7 @@ Undo and redo check that each recorded edit still fits the scene: that its nodes
 - That reparenting in place accepts the parents that it should, refuses those that are nearly flat, keeps the signs of a scale, keeps a flat node's rotation, adds no needless shear, keeps descendants still under ordinary parents, and refreshes no more than it needs to.
 - The arithmetic above, and which transforms and boxes count as valid.
 - That a clone's descendants are faithful copies, the order of `branch`, and what calls other than `ungroup` do to the order of `children`.
-- That an edit doesn't walk through a branch that it has no need to, nor `visible_bounds` through a hidden one. No claim is about time.
+- That an edit doesn't walk through a branch that it has no need to, nor `visible_bounds` through a hidden one.
 - That where nothing is hidden, either bounds query leaves the other nothing to refresh.
 
 tests/ also compares every answer with a plain model, in random editing sessions. It isn't proved that every call returns: array indexes are checked at run time, and a bug there would end the process. The refusal when all 2^32 slots are in use has never been run.
