@@ -17,6 +17,7 @@
 11. After an undo or a redo, no answer is out of date, and the frame misses no change.
 12. Ungrouping removes the group and no other node, and the rest of the outline keeps its order.
 13. Undoing an ungrouping gives the children back their order and their local transforms, bit for bit.
+14. A zero in a node's own scale doesn't change the rotation that it gets when it's kept in place. It gets the one that it would with 1 there, whether or not an ancestor is flat.
 
 ## Other rules
 - Space has three dimensions, and numbers are doubles.
@@ -30,7 +31,8 @@
 - A parent that's too thin for that is refused as `not_invertible`, which may happen once its scale on one axis is some millions of times that on another. A floor that's ten million times as wide as it's thick refuses most turned nodes, though their positions would be exact. Every descendant of a node that's flat, or too nearly flat to invert, is refused as a parent too.
 - Only the reparented node is held to that limit, and its descendants aren't checked. If it goes from one thin parent to another, a descendant that undoes the thinness magnifies the rounding. Ten units from the origin, one can move by 1e-8 when both parents are stretched a thousandfold, and by 0.01 when a millionfold.
 - Reparenting in place keeps the signs of a node's x and y scales, so a change of mirroring shows up in z.
-- A node with a scale of zero keeps that zero when it's reparented in place, and gets the rotation that it would have got otherwise. So does a node that leaves a group that's shrunk to nothing, though its scale then becomes zero.
+- A node with a scale of zero keeps that zero when it's reparented in place.
+- A node that leaves a group that's shrunk to nothing gets a scale of zero, and the rotation that it would get with 1 in place of each of its ancestors' zeros.
 - Reparenting in place takes a shear of less than 1e-12 of each axis's length for rounding, and drops it if the node stays still without it. A node that has been under a parent whose scales differ a thousandfold or more may keep a trace of shear after it leaves.
 - Reparenting a node to the parent that it already has changes nothing, not even its order among its siblings. In place, it's still refused if that parent can't be inverted.
 - Ungrouping moves every child or none. If any child couldn't be reparented in place, it's refused as `not_invertible` or `overflow`, as the first such child would be. So a group under a flat parent can't be ungrouped, unless it has no children.

@@ -140,17 +140,18 @@ pub fn Placements.is_flattened(self, tree: Tree, slot: Slot) -> Bool {
   }
 }
 
-// The node's axes in the world, for finding its rotation. Its world transform has to be up to date.
+// The axes in the world that a node's rotation goes by. They're those that it would have with 1 for
+// each zero in its own scale. Its world transform has to be up to date.
 //
-// A rotation goes by the x and y axes. If a zero scale has left one of those with no direction of
+// A rotation goes by the x and y axes. If an ancestor has left one of those with no direction of
 // its own, it gets the one that it would have if nothing were flat.
 pub fn Placements.directions(self, tree: Tree, slot: Slot) -> Mat3<F64> {
-  axes = @worlds[slot].linear
-  has_x = axes.x != Vec3.zero()
-  has_y = axes.y != Vec3.zero() and @locals[slot].scale.y != 0.0  // A shear alone lies along x.
+  own = @locals[slot].unflattened().matrix().linear
+  axes = @worlds[tree.parent(slot)].linear.times(own)
+  (has_x, has_y) = (axes.x != Vec3.zero(), axes.y != Vec3.zero())
   if has_x and has_y { return axes }
 
-  var at = slot, solid = @locals[slot].unflattened().matrix().linear
+  var at = slot, solid = own
   while at != root {
     at = tree.parent(at)
     solid = @locals[at].unflattened().matrix().linear.times(solid)
