@@ -27,3 +27,6 @@ dist/large
 
 build large_history
 dist/large_history
+
+build flat_groups
+dist/flat_groups
