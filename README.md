@@ -86,7 +86,7 @@ Call `set_history_limit` once the level is loaded, since it forgets all history.
 A node that `undo` or `redo` brings back gets a new handle, and its old ones stay refused. Both return a `scene_Revival` for each such node, where `was` is the handle that it last had and `now` is its new one. Keep a deleted node's data by its whole handle, since another node may take its slot meanwhile. hosts/c/editor.c does that for names. The two calls are refused as `nothing_to_undo` or `nothing_to_redo`, or as `full`, and for no other reason.
 
 ## What it costs
-A node takes about 400 bytes. Moving one flags its descendants and its ancestors, without any arithmetic, and a later query refreshes the flagged nodes that it depends on. Refreshing a node's bounds reads all of its children, so put very many siblings in groups. `visible_bounds` stops at the top of a hidden branch, so it's cheaper to hide a group than each of its nodes. Reparenting walks up from the new parent to rule out a cycle, and in place, a flat ancestor too. Moving a flat node in place may also walk up from the old parent, to find its rotation. Ungrouping costs about what reparenting each child in place does, however many siblings the group has, but looks for a flat ancestor only once. Depth has no limit.
+A node takes about 400 bytes. Moving one flags its descendants and its ancestors, without any arithmetic, and a later query refreshes the flagged nodes that it depends on. Refreshing a node's bounds reads all of its children, so put very many siblings in groups. `visible_bounds` stops at the top of a hidden branch, so it's cheaper to hide a group than each of its nodes. Reparenting walks up from the new parent to rule out a cycle, and in place, a flat ancestor too. Moving a flat node in place may also walk up from the old parent, to find its rotation. Ungrouping costs about what reparenting each child in place does, however many siblings the group has, but makes each of those walks at most once, whichever nodes are flat. Depth has no limit.
 
 These times are from hosts/c/large.c, with a million nodes that have up to 8 children each.
 

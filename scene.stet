@@ -11,7 +11,7 @@ import ./src/boxes { Boxes, Counted, Extent, Inputs, Probe, holds, is_proper, is
 import ./src/history { Direction, Edit, History, SavedNode, SavedPlace }
 import ./src/in_place { stays_still, transform_under }
 import ./src/journal { Change, Frame, Journal, has_no_repeats }
-import ./src/placements { Placements }
+import ./src/placements { Ancestry, Placements }
 import ./src/roster { Id }
 import ./src/transform { Transform }
 import ./src/tree { Node, Place, Slot, Tree, Walk }
@@ -271,7 +271,8 @@ export fn Scene.reparent_in_place(edit self, node: Node, parent: Node) fails Pro
   world = @world_of(node.slot)
   parent_world = @world_of(parent.slot)
   if @placements.is_flattened(@tree, parent.slot) { fail :not_invertible }
-  local = @local_under(node.slot, world, parent_world)
+  var ancestry: Ancestry? = none
+  local = @local_under(node.slot, world, parent_world, edit ancestry)
   if @tree.parent(node.slot) == parent.slot { return }
 
   spec before = self
@@ -615,11 +616,17 @@ fn Scene.attach(edit self, slot: Slot, place: Place) {
 }
 
 // The local transform that would keep a node still under another parent. `world` is its world
-// transform, which has to be up to date.
-fn Scene.local_under(self, slot: Slot, world: Affine<F64>, parent_world: Affine<F64>) -> Transform
-    fails Problem {
+// transform, which has to be up to date. `ancestry` is filled in if it's needed, for a sibling to
+// use.
+fn Scene.local_under(
+  self,
+  slot: Slot,
+  world: Affine<F64>,
+  parent_world: Affine<F64>,
+  edit ancestry: Ancestry?,
+) -> Transform fails Problem {
   old_scale = @placements.local(slot).scale
-  directions = @placements.directions(@tree, slot)
+  directions = @placements.directions(@tree, slot, edit ancestry)
   transform_under(parent_world, world, old_scale, directions) else fail :not_invertible
 }
 

@@ -72,7 +72,7 @@ fn Scene.plan_lifts(edit self, group: Slot) -> List<Lift> fails Problem {
   parent = @tree.parent(group)
   parent_world = @world_of(parent)
   is_flattened = @placements.is_flattened(@tree, parent)
-  var lifts = List<Lift>()
+  var lifts = List<Lift>(), ancestry: Ancestry? = none
   for done, child in children {
     invariant @differs_only_in_caches(old self) and @flags_no_world(old self)
     invariant lifts.size == done and (done == 0 or not is_flattened)
@@ -82,7 +82,8 @@ fn Scene.plan_lifts(edit self, group: Slot) -> List<Lift> fails Problem {
 
     world = @world_of(child)
     if is_flattened { fail :not_invertible }  // An overflow comes first, as in `reparent_in_place`.
-    lift = Lift { child: @tree.handle(child), local: @local_under(child, world, parent_world) }
+    local = @local_under(child, world, parent_world, edit ancestry)
+    lift = Lift { child: @tree.handle(child), local }
     prove (old self).is_good_lift(group, lift)
     lifts.push(lift)
   }

@@ -140,22 +140,36 @@ pub fn Placements.is_flattened(self, tree: Tree, slot: Slot) -> Bool {
   }
 }
 
-// The axes in the world that a node's rotation goes by. They're those that it would have with 1 for
-// each zero in its own scale. Its world transform has to be up to date.
-//
-// A rotation goes by the x and y axes. If an ancestor has left one of those with no direction of
-// its own, it gets the one that it would have if nothing were flat.
-pub fn Placements.directions(self, tree: Tree, slot: Slot) -> Mat3<F64> {
-  own = @locals[slot].unflattened().matrix().linear
-  axes = @worlds[tree.parent(slot)].linear.times(own)
-  (has_x, has_y) = (axes.x != Vec3.zero(), axes.y != Vec3.zero())
-  if has_x and has_y { return axes }
+// What it takes a walk to the root to find out about a node's ancestors. Siblings can share one.
+pub type Ancestry {
+  // The parent's axes in the world, with 1 in place of each zero scale.
+  solid: Mat3<F64>,
+}
 
-  var at = slot, solid = own
+fn Placements.ancestry(self, tree: Tree, slot: Slot) -> Ancestry {
+  var at = slot, solid = Mat3<F64>.identity()
   while at != root {
     at = tree.parent(at)
     solid = @locals[at].unflattened().matrix().linear.times(solid)
   }
 
+  Ancestry { solid }
+}
+
+// The axes in the world that a node's rotation goes by. They're those that it would have with 1 for
+// each zero in its own scale. Its world transform has to be up to date.
+//
+// A rotation goes by the x and y axes. If an ancestor has left one of those with no direction of
+// its own, it gets the one that it would have if nothing were flat. That takes its ancestry, which
+// is kept in `known` for the node's siblings.
+pub fn Placements.directions(self, tree: Tree, slot: Slot, edit known: Ancestry?) -> Mat3<F64> {
+  own = @locals[slot].unflattened().matrix().linear
+  axes = @worlds[tree.parent(slot)].linear.times(own)
+  (has_x, has_y) = (axes.x != Vec3.zero(), axes.y != Vec3.zero())
+  if has_x and has_y { return axes }
+
+  ancestry = known else @ancestry(tree, slot)
+  known = ancestry
+  solid = ancestry.solid.times(own)
   Mat3 { ..axes, x: if has_x { axes.x } else { solid.x }, y: if has_y { axes.y } else { solid.y } }
 }
