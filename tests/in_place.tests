@@ -78,6 +78,59 @@ fn turn_gap(a: Rotation, b: Rotation) -> F64 {
   gap(Transform { rotation: a }.matrix(), Transform { rotation: b }.matrix())
 }
 
+fn expect_unsheared(found: Transform, rotation: Rotation, scale: Vec3<F64>) {
+  expect turn_gap(found.rotation, rotation) < 1e-11 and found.shear == Shear {}
+  error = (found.scale - scale).abs()
+  limit = scale.abs() * 1e-11  // So a zero has to be exact.
+  expect error.x <= limit.x and error.y <= limit.y and error.z <= limit.z
+}
+
+fn sin_and_cos(degrees: Int) -> (F64, F64) {
+  angle = F64(degrees).to_radians()
+  (angle.sin(), angle.cos())
+}
+
+test "a crate keeps its quarter turn as it leaves a flat group" {
+  (sin, cos) = sin_and_cos(45)
+  rotation = each(Rotation { z: 1.0, w: 1.0 }, Rotation { z: sin, w: cos })
+  var (scene, crate) = leave(each(Way.all), scaled(1.0, 0.0, 1.0), Transform { rotation })
+  expect_unsheared(scene.local(crate), rotation, vec3(0.0, 1.0, 1.0))
+
+  scene.set_local(crate, Transform { ..scene.local(crate), scale: vec3(1.0, 1.0, 1.0) })
+  axes = scene.world(crate).linear
+  expect (axes.x - vec3(0.0, 1.0, 0.0)).length() < 1e-14
+  expect (axes.y - vec3(-1.0, 0.0, 0.0)).length() < 1e-14
+}
+
+test "a crate keeps any right-angle turn as it leaves any flat group" {
+  (way, scale) = (each(Way.all), zeros_and_ones(each(0..7)))
+  for rotation in right_angles() {
+    crate = Transform { rotation }
+    kept = crate.matrix().linear.transpose().apply(scale).map(part => part.abs().round())
+    expect_unsheared(after_leaving(way, Transform { scale }, crate), rotation, kept)
+  }
+}
+
+test "a crate on its side keeps its heading as it leaves a flat group" {
+  way = each(Way.all)
+  for degrees in 0..360 {
+    ((sin, cos), (sin_45, cos_45)) = (sin_and_cos(degrees), sin_and_cos(45))
+    rotation = Rotation { x: sin * sin_45, y: sin * cos_45, z: cos * sin_45, w: cos * cos_45 }
+    found = after_leaving(way, scaled(1.0, 0.0, 1.0), Transform { rotation })
+    expect_unsheared(found, rotation, vec3(0.0, 1.0, 1.0))
+  }
+}
+
+test "a small scale or shear that's real is kept" {
+  way = each(Way.all)
+  found = after_leaving(way, scaled(1.0, 0.0, 1.0), scaled(1e-12, 1.0, 1.0))
+  expect_unsheared(found, Rotation {}, vec3(1e-12, 0.0, 1.0))
+
+  shear = Shear { xy: 1e-8 }
+  expect after_leaving(way, Transform { position: vec3(1.0, 0.0, 0.0) }, Transform { shear }).shear
+    == shear
+}
+
 test "a flat tile that leaves a flat layer still lies in it" {
   (way, layer) = (each(Way.all), scaled(1.0, 1.0, 0.0))
   rotation = Rotation { x: 1.0, y: 1.0, w: 2.0 }
