@@ -164,3 +164,82 @@ test "zeros in a node's own scale stay, and don't change its rotation, whatever 
     }
   }
 }
+
+fn opposite(turn: Rotation) -> Rotation { Rotation { ..turn, w: -turn.w } }
+
+// A turned node, and below it others that stretch, mirror, resize and flatten along axes that line
+// up. So a node at its end needs no shear if it's turned by right angles, whatever the zeros
+// become.
+fn square_chain(edit rng: Rng) -> List<Transform> {
+  var chain: List<Transform> = [Transform { rotation: random_rotation(edit rng) }]
+  for _ in 0..=rng.below(3) {
+    kept = zeros_and_ones(if rng.chance(0.3) { 7 } else { rng.below(7) })
+    scale = random_transform(edit rng).scale.times(kept) * 10.0.powi(rng.below(17) - 8)
+    chain.push(Transform { rotation: right_angles()[rng.below(24)], scale })
+    if rng.chance(0.3) {
+      turn = random_rotation(edit rng)
+      chain.extend([Transform { rotation: turn }, Transform { rotation: opposite(turn) }])
+    }
+  }
+
+  chain
+}
+
+// Puts a fraction of each transform's largest scale in place of its zeros.
+fn thickened(chain: [Transform], fraction: F64) -> List<Transform> {
+  chain.map(local => {
+    size = if local.scale == Vec3.zero() { 1.0 } else { local.scale.max_abs_component() }
+    Transform {
+      ..local,
+      scale: local.scale.map(factor => if factor == 0.0 { fraction * size } else { factor }),
+    }
+  })
+}
+
+// An axis was flattened if its scale depends on what's put in place of the zeros.
+fn expect_as_if_thin(chain: [Transform], local: Transform, to: Transform) {
+  thin = after_move(thickened(chain, 0.5), local, to)
+  thinner = after_move(thickened(chain, 0.25), local, to)
+  expect thin.shear == Shear {} and thinner.shear == Shear {}
+  kept = thinner.scale.over(thin.scale).map(ratio => if ratio > 0.75 { 1.0 } else { 0.0 })
+  expect_unsheared(after_move(chain, local, to), thin.rotation, thin.scale.times(kept))
+}
+
+test "a node that needs no shear under thin ancestors gets the same turn, and none, under flat ones" (
+  seed: u64,
+) {
+  var rng = random.new(seed)
+  chain = square_chain(edit rng)
+  to = Transform { rotation: random_rotation(edit rng), scale: vec3(2.0, -2.0, 2.0) }
+  for rotation in right_angles() {
+    local = Transform { ..random_transform(edit rng), rotation }
+    expect_as_if_thin(chain, local, to)
+
+    // This one is sheared, but only to make up for its parent.
+    parent = random_transform(edit rng)
+    expect_as_if_thin(chain + [parent], after_move([], local, parent), to)
+  }
+}
+
+test "under a flat group, an axis that a scale or a slight turn has made short is kept" {
+  (way, short) = (each(Way.all), each(1e-6, 1e-12, 1e-20, 1e-200))
+  wanted = vec3(short, 0.0, 1.0)
+  expect_unsheared(
+    after_leaving(way, Transform { scale: wanted }, Transform {}),
+    Rotation {},
+    wanted,
+  )
+  expect_unsheared(
+    after_leaving(way, scaled(1.0, 0.0, 1.0), scaled(short, 1.0, 1.0)),
+    Rotation {},
+    wanted,
+  )
+
+  tilted = Transform { rotation: Rotation { z: 1e-12 } }
+  expect (after_leaving(way, scaled(0.0, 1.0, 1.0), tilted).scale.x - 2e-12).abs() < 1e-20
+}
+
+test "with no flat ancestor, even an axis that's mostly rounding error is kept" {
+  crate = Transform { rotation: Rotation { z: 1.0, w: 1.0 } }
+  expect after_leaving(each(Way.all), scaled(1.0, 1e-20, 1.0), crate).scale.x > 0.0
+}
