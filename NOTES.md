@@ -1,7 +1,7 @@
 # Notes
 
 ## Open questions
-- **Should a group under a parent that can't be inverted be ungroupable?** The ticket doesn't say. It's refused today, since its children are reparented in place, which rule 3 refuses there. The alternative is to multiply the group's local transform into each child's, which needs no inverse, but would make an exception to that rule.
+None.
 
 ## Rules that must always hold
 1. A node never becomes its own ancestor.
@@ -28,14 +28,16 @@
 - A node may be sheared, since a position, a rotation and a scale can't keep it still under a parent that's turned and unevenly scaled. Its shear is zero until it's needed.
 - A transform or a box with a NaN or an infinity is refused. If finite ones multiply out to more than a double holds, the queries that depend on them are refused as `overflow`, and so is reparenting in place.
 - "Within rounding" is one part in a billion: of each axis's length, and of the node's or the new parent's distance from the world's origin, whichever is greater.
-- A parent that's too thin for that is refused as `not_invertible`, which may happen once its scale on one axis is some millions of times that on another. A floor that's ten million times as wide as it's thick refuses most turned nodes, though their positions would be exact. Every descendant of a node that's flat, or too nearly flat to invert, is refused as a parent too.
+- Under a flat ancestor, an axis that's only rounding error becomes zero, and that isn't a jump. It's at most 1e-12 of its own scale times the largest scale of each ancestor, with each shear added to its axis's scale. An axis counts as such when it's turned to within about 1e-13 radians of a direction that's flattened. One that a small scale has made short is kept.
+- A parent that's too thin for that is refused as `not_invertible`, which may happen once its scale on one axis is some millions of times that on another. A floor that's ten million times as wide as it's thick refuses most turned nodes, though their positions would be exact. Thinness adds up through turned ancestors: two nested, turned nodes with scale (10000, 1, 10000) refuse most nodes. Every descendant of a node that's flat, or too nearly flat to invert, is refused as a parent too.
 - Only the reparented node is held to that limit, and its descendants aren't checked. If it goes from one thin parent to another, a descendant that undoes the thinness magnifies the rounding. Ten units from the origin, one can move by 1e-8 when both parents are stretched a thousandfold, and by 0.01 when a millionfold.
 - Reparenting in place keeps the signs of a node's x and y scales, so a change of mirroring shows up in z.
 - A node with a scale of zero keeps that zero when it's reparented in place.
-- A node that leaves a group that's shrunk to nothing gets a scale of zero, and the rotation that it would get with 1 in place of each of its ancestors' zeros.
+- If a node with no zero scale would need no shear with every small positive number in place of its ancestors' zeros, it gets none with the zeros. It gets the rotation that it would get then, and a scale of exactly zero on each flattened axis. Otherwise, where a flattened node's axes leave its rotation open, it may get any that obeys the other rules.
+- A node that leaves a group that's shrunk to nothing gets a scale of zero. If no other ancestor is flat, it gets the rotation that it would get if the group's scale were 1, sheared or not.
 - Reparenting in place takes a shear of less than 1e-12 of each axis's length for rounding, and drops it if the node stays still without it. A node that has been under a parent whose scales differ a thousandfold or more may keep a trace of shear after it leaves.
 - Reparenting a node to the parent that it already has changes nothing, not even its order among its siblings. In place, it's still refused if that parent can't be inverted.
-- Ungrouping moves every child or none. If any child couldn't be reparented in place, it's refused as `not_invertible` or `overflow`, as the first such child would be. So a group under a flat parent can't be ungrouped, unless it has no children.
+- Ungrouping moves every child or none. If any child couldn't be reparented in place, it's refused as `not_invertible` or `overflow`, as the first such child would be. So a group under a parent that can't be inverted can't be ungrouped, unless it has no children.
 - Bounds are the box around each node's own box, as that lies in the world. A node with no box adds nothing, not even its position.
 - `bounds` counts hidden nodes, and `visible_bounds` doesn't. Both count the node's own box as well as its descendants'.
 - `refreshes` counts a node's bounds each time that they're worked out. Above a hidden branch that has changed, that's once for `visible_bounds`, and again if `bounds` follows. Where nothing is hidden, either query leaves the other nothing to do.

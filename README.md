@@ -80,13 +80,18 @@ Each call's name begins with `scene_Scene_`, and out/scene.h describes them all.
 
 It moves every child or none. If one couldn't be reparented in place, as when the group's parent has a scale of zero, the call is refused as `not_invertible` or `overflow`. A node with no children is simply deleted, and the root is refused as `is_root`.
 
+### Flat nodes
+A zero in a node's own scale stays zero when the node is ungrouped or reparented in place, and doesn't change the rotation that it gets. A node that leaves a flat ancestor stays as flat as it was. If it would need no shear with any small thickness in place of the ancestor's zeros, it gets the rotation that it would get then, no shear, and a scale of exactly zero on each flattened axis.
+
+Otherwise its axes may leave its rotation open, as when a slanted node is flattened to a line, and it may get any rotation that keeps it still. So set its rotation and its shear too when you give it back its thickness.
+
 ### Undo and redo
 Call `set_history_limit` once the level is loaded, since it forgets all history. An edit then begins a step, which gathers every edit until you call `close_step` or `undo`, however many frames that takes. Beginning a step discards whatever could be redone, and the oldest step if there are too many.
 
 A node that `undo` or `redo` brings back gets a new handle, and its old ones stay refused. Both return a `scene_Revival` for each such node, where `was` is the handle that it last had and `now` is its new one. Keep a deleted node's data by its whole handle, since another node may take its slot meanwhile. hosts/c/editor.c does that for names. The two calls are refused as `nothing_to_undo` or `nothing_to_redo`, or as `full`, and for no other reason.
 
 ## What it costs
-A node takes about 400 bytes. Moving one flags its descendants and its ancestors, without any arithmetic, and a later query refreshes the flagged nodes that it depends on. Refreshing a node's bounds reads all of its children, so put very many siblings in groups. `visible_bounds` stops at the top of a hidden branch, so it's cheaper to hide a group than each of its nodes. Reparenting walks up from the new parent to rule out a cycle, and in place, a flat ancestor too. Moving a flat node in place may also walk up from the old parent, to find its rotation. Ungrouping costs about what reparenting each child in place does, however many siblings the group has, but makes each of those walks at most once, whichever nodes are flat. Depth has no limit.
+A node takes about 400 bytes. Moving one flags its descendants and its ancestors, without any arithmetic, and a later query refreshes the flagged nodes that it depends on. Refreshing a node's bounds reads all of its children, so put very many siblings in groups. `visible_bounds` stops at the top of a hidden branch, so it's cheaper to hide a group than each of its nodes. Reparenting walks up from the new parent to rule out a cycle, and in place, a flat ancestor too. If an ancestor has flattened one of a node's axes, moving it in place may also walk up from the old parent. Ungrouping costs about what reparenting each child in place does, however many siblings the group has, but makes each of those walks at most once, whichever nodes are flat. Depth has no limit.
 
 These times are from hosts/c/large.c, with a million nodes that have up to 8 children each.
 
@@ -158,7 +163,7 @@ These are about which cached answers are flagged as out of date, and what `refre
 - `visible_bounds` refreshes no world transform and no bounds of a node that isn't visible.
 
 ## What's checked on every call
-Reparenting in place multiplies out the new local transform, and is refused unless that puts the node's position and axes where they were, within one part in a billion (NOTES.md says of what). It's proved that this check is that strict, and that it's about what `world` gives before and after the call. It isn't proved that any move passes it. The node's descendants aren't checked, and between two very thin parents they can move by more (NOTES.md). All of this goes for each child of a node that's ungrouped, too.
+Reparenting in place multiplies out the new local transform, and is refused unless that puts the node's position and axes where they were, within one part in a billion (NOTES.md says of what). Under a flat ancestor, an axis may become zero instead, if it's at most 1e-12 of its own scale times the largest scale of each ancestor. It's proved that this check is that strict, and that it's about what `world` gives before and after the call. It isn't proved that any move passes it. The node's descendants aren't checked, and between two very thin parents they can move by more (NOTES.md). All of this goes for each child of a node that's ungrouped, too.
 
 Undo and redo check that each recorded edit still fits the scene: that its nodes exist, and that it makes no cycle. Only a bug could fail that check, and it would end the process.
 
@@ -167,8 +172,8 @@ Undo and redo check that each recorded edit still fits the scene: that its nodes
 - That undoing an ungrouping gives the children back their order and their local transforms, bit for bit.
 - That ungrouping a node with children gives the same transforms, refusals and number of refreshes as reparenting each in place and deleting it.
 - That a history's memory doesn't grow with a drag, with forgotten steps, or with undoing and redoing.
-- That reparenting in place accepts the parents that it should, refuses those that are nearly flat, keeps the signs of a scale, keeps a flat node's rotation, adds no needless shear, keeps descendants still under ordinary parents, and refreshes no more than it needs to.
-- The arithmetic above, and which transforms and boxes count as valid.
+- That reparenting in place accepts the parents that it should, refuses those that are nearly flat, keeps the signs of a scale, gives a flat or flattened node the rotation above, keeps a short axis that's real, adds no needless shear, keeps descendants still under ordinary parents, and refreshes no more than it needs to.
+- The arithmetic above, adding up an axis's scale and shears, and which transforms and boxes count as valid.
 - That a clone's descendants are faithful copies, the order of `branch`, and what calls other than `ungroup` do to the order of `children`.
 - That an edit doesn't walk through a branch that it has no need to, nor `visible_bounds` through a hidden one.
 - That where nothing is hidden, either bounds query leaves the other nothing to refresh.

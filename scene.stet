@@ -5,7 +5,7 @@
 
 part terms, undo, ungroup, ungroup_proofs
 
-import vectors { vec3 }
+import vectors { Vec3, vec3 }
 import extra/space { Affine, Bounds }
 import ./src/boxes { Boxes, Counted, Extent, Inputs, Probe, holds, is_proper, is_valid_box, placed }
 import ./src/history { Direction, Edit, History, SavedNode, SavedPlace }
@@ -246,7 +246,7 @@ export fn Scene.reparent_in_place(edit self, node: Node, parent: Node) fails Pro
   claim if succeeds { @parent(node) == parent }
   claim if succeeds {
     (from, to) = ((old self).true_world(node), @true_world(node))
-    identical(to, from) or stays_still(from, to, (old self).true_world(parent))
+    identical(to, from) or (old self).would_stay_still(node.slot, to, (old self).true_world(parent))
   }
 
   claim if (old self).has_flat_ancestor(parent) { fails }
@@ -625,9 +625,15 @@ fn Scene.local_under(
   parent_world: Affine<F64>,
   edit ancestry: Ancestry?,
 ) -> Transform fails Problem {
-  old_scale = @placements.local(slot).scale
-  directions = @placements.directions(@tree, slot, edit ancestry)
-  transform_under(parent_world, world, old_scale, directions) else fail :not_invertible
+  proved require @tree.is_live(slot), identical(world, @true_world(@tree.handle(slot)))
+  proved require @placements.is_ancestry(@tree, @tree.parent_of(slot), ancestry)
+  claim @placements.is_ancestry(@tree, @tree.parent_of(slot), ancestry)
+  claim if succeeds {
+    result.is_valid() and @would_stay_still(slot, parent_world.times(result.matrix()), parent_world)
+  }
+
+  stance = @placements.stance(@tree, slot, edit ancestry)
+  transform_under(parent_world, world, stance) else fail :not_invertible
 }
 
 fn Scene.attach_with_local(edit self, node: Node, place: Place, local: Transform) {

@@ -287,6 +287,17 @@ spec fn Scene.has_flat_parent(self, slot: Slot) -> Bool {
   @tree.is_live(slot) and @has_flat_ancestor(@parent_handle(slot))
 }
 
+// True if it wouldn't be a jump for the node to be at `after`, under a parent that's at `parent`.
+// Under a flat ancestor, an axis that's short enough to be rounding error may become zero.
+spec fn Scene.would_stay_still(self, slot: Slot, after: Affine<F64>, parent: Affine<F64>) -> Bool {
+  opaque
+  if not @tree.is_live(slot) { return false }
+  before = @true_world(@tree.handle(slot))
+  stays_still(before, after, parent, Vec3.zero())
+    or (@placements.has_flat_above(@tree, @tree.parent_of(slot))
+      and stays_still(before, after, parent, @placements.noise_limits(@tree, slot)))
+}
+
 spec fn Scene.has_children(self, parent: Slot) -> Bool {
   any slot: Slot { @tree.is_child(slot, parent) }
 }
@@ -328,8 +339,8 @@ spec fn Scene.keeps_child_still(self, before: Scene, group: Slot, child: Node) -
   @has(child)
     and before.has(child)
     and before.tree.is_live(group)
-    and stays_still(
-      before.true_world(child),
+    and before.would_stay_still(
+      child.slot,
       @true_world(child),
       before.true_world(before.parent_handle(group)),
     )

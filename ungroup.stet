@@ -76,6 +76,7 @@ fn Scene.plan_lifts(edit self, group: Slot) -> List<Lift> fails Problem {
   for done, child in children {
     invariant @differs_only_in_caches(old self) and @flags_no_world(old self)
     invariant lifts.size == done and (done == 0 or not is_flattened)
+    invariant @placements.is_ancestry(@tree, group, ancestry)
     invariant every at, lift in lifts {
       lift.child.slot == children[at] and (old self).is_good_lift(group, lift)
     }

@@ -16,7 +16,7 @@ spec fn Scene.is_still_lift(self, group: Slot, lift: Lift) -> Bool {
   opaque
   if not (@has(lift.child) and @tree.is_live(group) and lift.local.is_valid()) { return false }
   parent = @true_world(@parent_handle(group))
-  stays_still(@true_world(lift.child), parent.times(lift.local.matrix()), parent)
+  @would_stay_still(lift.child.slot, parent.times(lift.local.matrix()), parent)
 }
 
 // True if there's a good lift for each of the group's children, in their order.

@@ -2,6 +2,7 @@
 
 import vectors { Vec3, vec3 }
 import extra/space { Affine, Mat3, Quat }
+import ./flat_axes { FlatAxes }
 import ./transform { Rotation, Shear, Transform }
 
 // How far rounding may move a node, as a fraction of the lengths that are involved.
@@ -11,16 +12,27 @@ const tolerance = 1e-9
 // tolerance, since a descendant may magnify what's dropped.
 const least_shear = 1e-12
 
-// What NOTES.md means by "within rounding". It shares nothing with the code's own check, so that a
-// slip there can't change it too.
-pub spec fn stays_still(before: Affine<F64>, after: Affine<F64>, parent: Affine<F64>) -> Bool {
+// What NOTES.md means by "within rounding". An axis that's no longer than its part of `noise` may
+// become zero instead. It shares nothing with the code's own check, so that a slip there can't
+// change it too.
+pub spec fn stays_still(
+  before: Affine<F64>,
+  after: Affine<F64>,
+  parent: Affine<F64>,
+  noise: Vec3<F64>,
+) -> Bool {
   opaque
   distance = max(before.at.max_abs_component(), parent.at.max_abs_component())
   (from, to) = (before.linear, after.linear)
   moves_a_billionth(before.at, after.at, distance)
-    and moves_a_billionth(from.x, to.x, from.x.max_abs_component())
-    and moves_a_billionth(from.y, to.y, from.y.max_abs_component())
-    and moves_a_billionth(from.z, to.z, from.z.max_abs_component())
+    and axis_stays(from.x, to.x, noise.x)
+    and axis_stays(from.y, to.y, noise.y)
+    and axis_stays(from.z, to.z, noise.z)
+}
+
+spec fn axis_stays(from: Vec3<F64>, to: Vec3<F64>, noise: F64) -> Bool {
+  length = from.max_abs_component()
+  moves_a_billionth(from, to, length) or (length <= noise and to == Vec3.zero())
 }
 
 spec fn moves_a_billionth(from: Vec3<F64>, to: Vec3<F64>, length: F64) -> Bool {
@@ -28,28 +40,63 @@ spec fn moves_a_billionth(from: Vec3<F64>, to: Vec3<F64>, length: F64) -> Bool {
   (to.x - from.x).abs() <= most and (to.y - from.y).abs() <= most and (to.z - from.z).abs() <= most
 }
 
-// Returns the transform that puts a node at `world` when it's under `parent`, or none if the parent
-// can't be inverted accurately enough for that. A mirror image can be written in several ways, so
-// the result's x and y scales get the signs that they have in `old_scale`. A flat node can be
-// turned in several ways, so `directions` says where its axes point in the world.
-pub fn transform_under(
-  parent: Affine<F64>,
-  world: Affine<F64>,
-  old_scale: Vec3<F64>,
+// What a node's matrix in the world doesn't say about how it lies there.
+pub data Stance {
+  // Its own scale. A mirror image can be written in several ways, so x and y keep their signs.
+  scale: Vec3<F64>,
+  // Its axes in the world with 1 for each zero in its own scale, which its rotation goes by. One
+  // that an ancestor has flattened is exactly zero, and goes by `solid` instead.
   directions: Mat3<F64>,
-) -> Transform? {
+  // The same if its ancestors weren't flat either.
+  solid: Mat3<F64> = Mat3.identity(),
+  // The axes that become zero, if they're no longer than `noise`.
+  flat: FlatAxes = FlatAxes {},
+  noise: Vec3<F64> = Vec3.zero(),
+}
+
+// Returns the transform that puts a node at `world` when it's under `parent`, or none if the parent
+// can't be inverted accurately enough for that.
+pub fn transform_under(parent: Affine<F64>, world: Affine<F64>, stance: Stance) -> Transform? {
   claim if result is some(local) {
-    local.is_valid() and stays_still(world, parent.times(local.matrix()), parent)
+    local.is_valid() and stays_still(world, parent.times(local.matrix()), parent, stance.noise)
   }
 
+  Stance { scale, flat, noise, .. } = stance
   inverse = try Inverse.of(parent.linear)
   at = inverse.apply(world.at - parent.at)
-  matrix = Affine { linear: inverse.times(world.linear), at }
-  tidy = tidied(decompose(matrix, aim(inverse.times(directions), old_scale)), old_scale)
+  cleared = Affine { linear: inverse.times(flat.cleared(world.linear, noise)), at }
+  directions = filled(inverse.times(stance.directions), inverse.times(stance.solid))
+  tidy = tidied(decompose(cleared, aim(directions, scale)), scale)
+  if if_still(tidy, parent, world, noise) is some(local) { return local }
 
   // Extreme scales can spoil the tidy answer, and that's no reason to refuse the parent.
-  if_still(tidy, parent, world)
-    else if_still(decompose(matrix, aim(matrix.linear, old_scale)), parent, world)
+  linear = inverse.times(world.linear)
+  if_still(decompose(Affine { linear, at }, aim(linear, scale)), parent, world, noise)
+}
+
+// Gives a direction to an x or a y axis that's zero. It's square to the other axes, so that they
+// need no shear for it, and otherwise as near as can be to the one in `solid`.
+fn filled(axes: Mat3<F64>, solid: Mat3<F64>) -> Mat3<F64> {
+  x = if axes.x == Vec3.zero() { square_to(axes.y, axes.z, solid.x) } else { axes.x }
+  y = if axes.y == Vec3.zero() { square_to(x, axes.z, solid.y) } else { axes.y }
+  Mat3 { ..axes, x, y }
+}
+
+// The direction nearest to `guess` that's square to two others, either of which may be zero.
+fn square_to(first: Vec3<F64>, second: Vec3<F64>, guess: Vec3<F64>) -> Vec3<F64> {
+  (a, b, wanted) = (direction(first), direction(second), direction(guess))
+  normal = a.cross(b)
+  if normal != Vec3.zero() {
+    return if normal.dot(wanted) < 0.0 { -normal } else { normal }
+  }
+
+  line = if a == Vec3.zero() { b } else { a }
+  if line == Vec3.zero() { wanted } else { line.cross(wanted).cross(line) }
+}
+
+// Resizes a vector so that products with it can't overflow or vanish. Zero stays zero.
+fn direction(vector: Vec3<F64>) -> Vec3<F64> {
+  if vector == Vec3.zero() { vector } else { vector / vector.max_abs_component() }
 }
 
 // Takes out the rounding error from a scale that was zero, and a shear that's nothing else.
@@ -68,19 +115,31 @@ fn tidied(local: Transform, old_scale: Vec3<F64>) -> Transform {
 
 // Returns `local` if it puts a node at `world`. It may have overflowed, or lost its digits to a
 // parent that's nearly flat.
-fn if_still(local: Transform, parent: Affine<F64>, world: Affine<F64>) -> Transform? {
+fn if_still(
+  local: Transform,
+  parent: Affine<F64>,
+  world: Affine<F64>,
+  noise: Vec3<F64>,
+) -> Transform? {
   claim if result is some(kept) {
-    kept.is_valid() and stays_still(world, parent.times(kept.matrix()), parent)
+    kept.is_valid() and stays_still(world, parent.times(kept.matrix()), parent, noise)
   }
 
   if not local.is_valid() { return none }
   found = parent.times(local.matrix())
-  proof check_is_strict_enough(found, world, parent)
-  if is_within_rounding(found, world, parent.at) { local } else { none }
+  proof check_is_strict_enough(found, world, parent, noise)
+  if is_within_rounding(found, world, parent.at, noise) { local } else { none }
 }
 
-proof fn check_is_strict_enough(found: Affine<F64>, wanted: Affine<F64>, parent: Affine<F64>) {
-  claim if is_within_rounding(found, wanted, parent.at) { stays_still(wanted, found, parent) }
+proof fn check_is_strict_enough(
+  found: Affine<F64>,
+  wanted: Affine<F64>,
+  parent: Affine<F64>,
+  noise: Vec3<F64>,
+) {
+  claim if is_within_rounding(found, wanted, parent.at, noise) {
+    stays_still(wanted, found, parent, noise)
+  }
 }
 
 // True if the matrix can be undone in every direction, to within the tolerance.
@@ -95,15 +154,22 @@ pub fn is_invertible(matrix: Mat3<F64>) -> Bool {
   directions.determinant().abs() > 1e-3 or Inverse.of(matrix) is not none
 }
 
-fn is_within_rounding(found: Affine<F64>, wanted: Affine<F64>, parent_at: Vec3<F64>) -> Bool {
+fn is_within_rounding(
+  found: Affine<F64>,
+  wanted: Affine<F64>,
+  parent_at: Vec3<F64>,
+  noise: Vec3<F64>,
+) -> Bool {
   distance = max(wanted.at.max_abs_component(), parent_at.max_abs_component())
-  is_near(found.at, wanted.at, distance) and has_same_axes(found.linear, wanted.linear)
+  is_near(found.at, wanted.at, distance)
+    and is_same_axis(found.linear.x, wanted.linear.x, noise.x)
+    and is_same_axis(found.linear.y, wanted.linear.y, noise.y)
+    and is_same_axis(found.linear.z, wanted.linear.z, noise.z)
 }
 
-fn has_same_axes(found: Mat3<F64>, wanted: Mat3<F64>) -> Bool {
-  is_near(found.x, wanted.x, wanted.x.max_abs_component())
-    and is_near(found.y, wanted.y, wanted.y.max_abs_component())
-    and is_near(found.z, wanted.z, wanted.z.max_abs_component())
+fn is_same_axis(found: Vec3<F64>, wanted: Vec3<F64>, noise: F64) -> Bool {
+  length = wanted.max_abs_component()
+  is_near(found, wanted, length) or (found == Vec3.zero() and length <= noise)
 }
 
 // This is false for a NaN. Subnormal numbers have too few digits for a relative tolerance alone.

@@ -14,7 +14,7 @@ fn squeezed(edit rng: Rng, scale: Vec3<F64>) -> Affine<F64> {
 }
 
 fn moved_under(parent: Affine<F64>, world: Affine<F64>) -> Transform? {
-  transform_under(parent, world, unscaled, world.linear)
+  transform_under(parent, world, Stance { scale: unscaled, directions: world.linear })
 }
 
 fn expect_still(parent: Affine<F64>, world: Affine<F64>, limit: F64) {
@@ -41,7 +41,8 @@ test "directions that don't fit a node can't move it, or get a parent refused" (
   (parent, world) = (sheared(edit rng), sheared(edit rng))
   overflowed = Mat3.from_scale(unscaled * F64.infinity())
   for directions in [sheared(edit rng).linear, overflowed] {
-    local = transform_under(parent, world, unscaled, directions) else panic("it was refused")
+    local = transform_under(parent, world, Stance { scale: unscaled, directions })
+      else panic("it was refused")
     expect gap(parent.times(local.matrix()), world) < 1e-11
   }
 }
@@ -57,8 +58,8 @@ test "a scale keeps its signs, and gains no shear that it doesn't need" (seed: u
   node = random_transform(edit rng)
   parent = Transform { rotation: random_rotation(edit rng), scale: unscaled * 2.0 }
   world = node.matrix()
-  local =
-    transform_under(parent.matrix(), world, node.scale, world.linear) else panic("it was refused")
+  stance = Stance { scale: node.scale, directions: world.linear }
+  local = transform_under(parent.matrix(), world, stance) else panic("it was refused")
   expect (local.scale * 2.0 - node.scale).length() < 1e-13
   expect local.shear == Shear {}
 }
@@ -136,5 +137,12 @@ test "rounding is one part in a billion, of the position and of each axis" {
     else => found.at += off
   }
 
-  expect is_within_rounding(found, wanted, Vec3.zero()) == is_allowed
+  expect is_within_rounding(found, wanted, Vec3.zero(), Vec3.zero()) == is_allowed
+}
+
+test "an axis that's no longer than its noise may become zero, but not anything else" {
+  wanted = Transform { scale: vec3(1e-15, 1.0, 1.0) }.matrix()
+  (x, noise, is_allowed) = each((0.0, 1e-15, true), (0.0, 0.9e-15, false), (1e-16, 1e-15, false))
+  found = Transform { scale: vec3(x, 1.0, 1.0) }.matrix()
+  expect is_within_rounding(found, wanted, Vec3.zero(), vec3(noise, 0.0, 0.0)) == is_allowed
 }

@@ -95,6 +95,42 @@ pub proof fn world_is_unchanged(
   }
 }
 
+// How long each of a node's axes may be in the world, and still pass for rounding error under a
+// flat ancestor. It's 1e-12 of the axis's own scale, times the largest scale of each ancestor.
+pub spec fn Placements.noise_limits(self, tree: Tree, slot: Slot) -> Vec3<F64> {
+  require @locals.size == tree.size(), tree.is_live(slot)
+
+  @locals[slot].spans() * stretched(tree, @locals, tree.parent_of(slot), 1e-12)
+}
+
+// A length times the largest scale of the node, and of each of its ancestors.
+spec fn stretched(tree: Tree, locals: [Transform], slot: Int, length: F64) -> F64 {
+  require locals.size == tree.size(), tree.is_live(slot)
+  decreases tree.level(slot)
+
+  longer = length * locals[slot].spans().max_abs_component()
+  if slot == root { longer } else { stretched(tree, locals, tree.parent_of(slot), longer) }
+}
+
+// True if the node or one of its ancestors has a scale of zero.
+pub spec fn Placements.has_flat_above(self, tree: Tree, slot: Int) -> Bool {
+  require @locals.size == tree.size()
+
+  any ancestor in 0..tree.size() {
+    scale = @locals[ancestor].scale
+    tree.descends(slot, ancestor) and (scale.x == 0.0 or scale.y == 0.0 or scale.z == 0.0)
+  }
+}
+
+// True if what's known of the parent allows no more noise than it should.
+pub spec fn Placements.is_ancestry(self, tree: Tree, parent: Int, known: Ancestry?) -> Bool {
+  require @locals.size == tree.size(), tree.is_live(parent)
+
+  ancestry = known else return true
+  noise = ancestry.noise else return true
+  @has_flat_above(tree, parent) and identical(noise, stretched(tree, @locals, parent, 1e-12))
+}
+
 // True if all that has changed is that some stale world transforms were worked out.
 pub spec fn Placements.was_refreshed_from(self, before: Placements) -> Bool {
   identical(@locals, before.locals) and every slot in 0..@locals.size {

@@ -4,20 +4,27 @@ part placement_proofs
 
 import vectors { Vec3 }
 import extra/space { Affine, Mat3 }
-import ./in_place { is_invertible }
+import ./flat_axes { FlatAxes }
+import ./in_place { Stance, is_invertible }
 import ./transform { Transform }
 import ./tree { Slot, Tree, root }
+
+// An axis may be taken for rounding error up to this fraction of what the scales could make it.
+const most_noise = 1e-12
 
 // The descendants of a stale node are stale too, so the caller has to mark whole branches.
 pub type Placements {
   pub readonly locals: List<Transform>,
   pub readonly worlds: List<Affine<F64>>,
   pub readonly stale: List<Bool>,
+  // These are worked out with `worlds`. It's none unless the node or an ancestor is flat.
+  flat_axes: List<FlatAxes?>,
   // Scratch space, which is kept so that a query doesn't allocate.
   path: List<Slot> = [],
   pub readonly refresh_count: Int = 0,
 }
   claim @worlds.size == @locals.size and @stale.size == @locals.size and @path.is_empty()
+  claim @flat_axes.size == @locals.size
   claim every local in @locals { local.is_valid() and local == local }
 
 // A node's world transform, worked out from the root with no cache.
@@ -36,7 +43,12 @@ pub spec fn Placements.is_sound(self, tree: Tree) -> Bool {
 
 // It starts with the root.
 pub fn Placements.new() -> Placements {
-  Placements { locals: [Transform {}], worlds: [Affine.identity()], stale: [true] }
+  Placements {
+    locals: [Transform {}],
+    worlds: [Affine.identity()],
+    stale: [true],
+    flat_axes: [none],
+  }
 }
 
 pub fn Placements.add(edit self, slot: Slot, local: Transform) {
@@ -46,6 +58,7 @@ pub fn Placements.add(edit self, slot: Slot, local: Transform) {
   @locals.grow_to(count, local)
   @worlds.grow_to(count, Affine.identity())
   @stale.grow_to(count, true)
+  @flat_axes.grow_to(count, none)
   @locals[slot] = local
   @stale[slot] = true
 }
@@ -106,7 +119,16 @@ pub fn Placements.world(edit self, tree: Tree, slot: Slot) -> Affine<F64> {
     }
 
     local = @locals[next].matrix()
-    @worlds[next] = if next == root { local } else { @worlds[tree.parent(next)].times(local) }
+    parent = tree.parent(next)
+    @worlds[next] = if next == root { local } else { @worlds[parent].times(local) }
+    @flat_axes[next] = if next != root and @flat_axes[parent] is some(above) {
+      above.of_child(@worlds[parent].linear, local.linear)
+    } else if @locals[next].is_flat() {
+      FlatAxes {}  // The topmost flat node's zeros are exact.
+    } else {
+      none
+    }
+
     @stale[next] = false
     @refresh_count += 1
   }
@@ -140,36 +162,74 @@ pub fn Placements.is_flattened(self, tree: Tree, slot: Slot) -> Bool {
   }
 }
 
-// What it takes a walk to the root to find out about a node's ancestors. Siblings can share one.
+// What it takes a walk to the root to find out about a parent. Its children can share one.
 pub type Ancestry {
-  // The parent's axes in the world, with 1 in place of each zero scale.
+  // Its axes in the world, if no zero scale had flattened them.
   solid: Mat3<F64>,
+  // The longest that a child's axis of length 1 may be in the world, and still become zero. It's
+  // none unless the parent or an ancestor is flat.
+  noise: F64?,
 }
 
-fn Placements.ancestry(self, tree: Tree, slot: Slot) -> Ancestry {
-  var at = slot, solid = Mat3<F64>.identity()
-  while at != root {
+fn Placements.ancestry(self, tree: Tree, parent: Slot) -> Ancestry {
+  proved require @locals.size == tree.size(), tree.is_live(parent)
+  claim @is_ancestry(tree, parent, result)
+
+  var at = parent, solid = Mat3<F64>.identity(), noise = most_noise, has_flat = false
+  loop {
+    invariant tree.descends(parent, at) and (not has_flat or @has_flat_above(tree, parent))
+    invariant identical(
+      stretched(tree, @locals, at, noise),
+      stretched(tree, @locals, parent, 1e-12),
+    )
+
+    proof tree.parent_is_ancestor(parent, at)
+    local = @locals[at]
+    size = local.spans().max_abs_component()
+    noise *= size
+
+    // A thickness of 1 would be lost in the rounding of a much larger node's other axes.
+    solid = local.unflattened(if size == 0.0 { 1.0 } else { size }).matrix().linear.times(solid)
+    has_flat = has_flat or local.is_flat()
+    if at == root {
+      return Ancestry { solid, noise: if has_flat { noise } else { none } }
+    }
+
     at = tree.parent(at)
-    solid = @locals[at].unflattened().matrix().linear.times(solid)
   }
-
-  Ancestry { solid }
 }
 
-// The axes in the world that a node's rotation goes by. They're those that it would have with 1 for
-// each zero in its own scale. Its world transform has to be up to date.
-//
-// A rotation goes by the x and y axes. If an ancestor has left one of those with no direction of
-// its own, it gets the one that it would have if nothing were flat. That takes its ancestry, which
-// is kept in `known` for the node's siblings.
-pub fn Placements.directions(self, tree: Tree, slot: Slot, edit known: Ancestry?) -> Mat3<F64> {
-  own = @locals[slot].unflattened().matrix().linear
-  axes = @worlds[tree.parent(slot)].linear.times(own)
-  (has_x, has_y) = (axes.x != Vec3.zero(), axes.y != Vec3.zero())
-  if has_x and has_y { return axes }
+// How a node lies in the world. Its world transform has to be up to date. If this needs the
+// ancestry of the node's parent, it keeps that in `known`, for the node's siblings.
+pub fn Placements.stance(self, tree: Tree, slot: Slot, edit known: Ancestry?) -> Stance {
+  proved require @locals.size == tree.size(), tree.is_live(slot)
+  proved require @is_ancestry(tree, tree.parent_of(slot), known)
+  claim @is_ancestry(tree, tree.parent_of(slot), known)
+  claim identical(result.noise, Vec3.zero())
+    or (@has_flat_above(tree, tree.parent_of(slot))
+      and identical(result.noise, @noise_limits(tree, slot)))
 
-  ancestry = known else @ancestry(tree, slot)
+  (local, parent) = (@locals[slot], tree.parent(slot))
+  twin = local.unflattened()
+  (above, twin_axes) = (@worlds[parent].linear, twin.matrix().linear)
+  directions = above.times(twin_axes)
+  plain = Stance { scale: local.scale, directions }
+  flat_above = @flat_axes[parent] else return plain
+
+  // The walk is only for an axis that needs a direction, or that has rounding error to lose.
+  (axes, flat) = (@worlds[slot].linear, @flat_axes[slot] else FlatAxes {})
+  twin_flat = flat_above.of_child(above, twin_axes)
+  has_noise = flat.cleared(axes) != axes or twin_flat.cleared(directions) != directions
+  if not (twin_flat.x or twin_flat.y or has_noise) { return plain }
+
+  ancestry = known else @ancestry(tree, parent)
   known = ancestry
-  solid = ancestry.solid.times(own)
-  Mat3 { ..axes, x: if has_x { axes.x } else { solid.x }, y: if has_y { axes.y } else { solid.y } }
+  noise = ancestry.noise else panic("only a flat ancestor gives a node flat axes")
+  Stance {
+    scale: local.scale,
+    directions: twin_flat.cleared(directions, twin.spans() * noise),
+    solid: ancestry.solid.times(twin_axes),
+    flat,
+    noise: local.spans() * noise,
+  }
 }

@@ -37,9 +37,14 @@ pub fn Transform.is_valid(self) -> Bool {
 // True if it leaves no volume. A shear can't give any back, since it only leans on earlier axes.
 pub fn Transform.is_flat(self) -> Bool { @scale.x == 0.0 or @scale.y == 0.0 or @scale.z == 0.0 }
 
-// The same transform, with 1 for each scale that's zero.
-pub fn Transform.unflattened(self) -> Transform {
-  Transform { ..self, scale: @scale.map(factor => if factor == 0.0 { 1.0 } else { factor }) }
+// The same transform, with `thickness` for each scale that's zero.
+pub fn Transform.unflattened(self, thickness: F64 = 1.0) -> Transform {
+  Transform { ..self, scale: @scale.map(factor => if factor == 0.0 { thickness } else { factor }) }
+}
+
+// Each axis's scale plus its shears, without their signs. The axis is no longer than that.
+pub fn Transform.spans(self) -> Vec3<F64> {
+  @scale.abs() + vec3(0.0, @shear.xy.abs(), @shear.xz.abs() + @shear.yz.abs())
 }
 
 pub fn Transform.matrix(self) -> Affine<F64> {

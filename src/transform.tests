@@ -39,3 +39,8 @@ test "each of a transform's numbers is checked" {
 
   expect not transform.is_valid()
 }
+
+test "an axis's span is its scale and its shears, without their signs" {
+  local = Transform { scale: vec3(-1.0, 2.0, -4.0), shear: Shear { xy: -8.0, xz: 16.0, yz: -32.0 } }
+  expect local.spans() == vec3(1.0, 10.0, 52.0)
+}
