@@ -243,3 +243,29 @@ test "with no flat ancestor, even an axis that's mostly rounding error is kept" 
   crate = Transform { rotation: Rotation { z: 1.0, w: 1.0 } }
   expect after_leaving(each(Way.all), scaled(1.0, 1e-20, 1.0), crate).scale.x > 0.0
 }
+
+// Takes a node to a floor, and back to its own parent. Returns its transform in each place.
+fn visit(edit scene: Scene, node: Node, floor: Node) -> (Transform, Transform) {
+  home = scene.parent(node) else panic("the root can't go visiting")
+  scene.reparent_in_place(node, floor)
+  away = scene.local(node)
+  scene.reparent_in_place(node, home)
+  (away, scene.local(node))
+}
+
+test "a crate that's turned by right angles gets no shear from a floor" {
+  (width, thin) = (each(70.0, 100.0, 500.0), zeros_and_ones(each(1, 2, 4)))
+  scale = thin.map(is_thin => if is_thin == 1.0 { 1.0 } else { width })
+  for rotation in right_angles() {
+    var scene = Scene.new()
+    floor = scene.create(scene.root(), Transform { scale })
+    crate = scene.create(scene.root(), Transform { rotation })
+    (away, back) = visit(edit scene, crate, floor)
+    expect away.shear == Shear {}
+    expect_unsheared(back, rotation, vec3(1.0, 1.0, 1.0))
+
+    scene.reparent_in_place(crate, floor)
+    scene.ungroup(floor)
+    expect_unsheared(scene.local(crate), rotation, vec3(1.0, 1.0, 1.0))
+  }
+}
