@@ -3,7 +3,7 @@
 import random { Rng }
 import vectors { Vec3, vec3 }
 import /scene { Scene }
-import /src/samples { gap, random_rotation, random_transform }
+import /src/samples { gap, random_rotation, random_transform, random_vector }
 import /src/transform { Rotation, Shear, Transform }
 import /src/tree { Node }
 
@@ -267,5 +267,35 @@ test "a crate that's turned by right angles gets no shear from a floor" {
     scene.reparent_in_place(crate, floor)
     scene.ungroup(floor)
     expect_unsheared(scene.local(crate), rotation, vec3(1.0, 1.0, 1.0))
+  }
+}
+
+// The hard case is a node that nearly lines up with the floor, so that it has a tiny shear there.
+test "an unsheared node comes back unsheared from parents whose scales differ by up to 500 times" (
+  seed: u64,
+) {
+  var rng = random.new(seed)
+  for digits in 0..=17 {
+    var scene = Scene.new()
+    room = scene.create(scene.root(), Transform { rotation: random_rotation(edit rng) })
+    home = scene.create(
+      room,
+      if rng.chance(0.5) {
+        Transform {}
+      } else {
+        Transform { scale: random_transform(edit rng).scale }
+      },
+    )
+    square = right_angles()[rng.below(24)]
+    off = random_vector(edit rng) * 0.1.powi(digits)
+    rotation = Rotation { ..square, x: square.x + off.x, y: square.y + off.y, z: square.z + off.z }
+    node = scene.create(home, Transform { ..random_transform(edit rng), rotation })
+    for _ in 0..4 {
+      scale = Vec3<F64>.zero().map(_ => [1.0, 500.0, 500.0.pow(rng.float())][rng.below(3)])
+      turn = if rng.chance(0.3) { random_rotation(edit rng) } else { right_angles()[rng.below(24)] }
+      floor = scene.create(room, Transform { rotation: turn, scale })
+      (_, back) = visit(edit scene, node, floor)
+      expect back.shear == Shear {}
+    }
   }
 }
