@@ -1,7 +1,7 @@
 # Notes
 
 ## Open questions
-None.
+- **Which of rules 3 and 14 should give way when they clash?** Rule 3 wins today, and the move succeeds. If the rotation that rule 14 gives can't keep the node still, it gets one that does, and a zero in its scale may become a trace. That's been seen only under a parent that's almost too thin, and for a node that's both flat and sheared, with an axis that a flat ancestor has shrunk almost to nothing. The alternative is to refuse those moves.
 
 ## Rules that must always hold
 1. A node never becomes its own ancestor.
@@ -35,7 +35,8 @@ None.
 - A node with a scale of zero keeps that zero when it's reparented in place.
 - If a node with no zero scale would need no shear with every small positive number in place of its ancestors' zeros, it gets none with the zeros. It gets the rotation that it would get then, and a scale of exactly zero on each flattened axis. Otherwise, where a flattened node's axes leave its rotation open, it may get any that obeys the other rules.
 - A node that leaves a group that's shrunk to nothing gets a scale of zero. If no other ancestor is flat, it gets the rotation that it would get if the group's scale were 1, sheared or not.
-- Reparenting in place takes a shear of less than 1e-12 of each axis's length for rounding, and drops it if the node stays still without it. A node that has been under a parent whose scales differ a thousandfold or more may keep a trace of shear after it leaves.
+- Reparenting in place takes a shear of up to 3e-10 of each axis's length for rounding, and drops it if the node stays still without it, perhaps by turning as slightly instead. A descendant that undoes a thin parent's thinness magnifies what's dropped, by up to the ratio of that parent's scales.
+- An unsheared node that visits a parent whose scales differ by up to 500 times comes back with a shear of exactly zero. A trace may stay from a ratio of about 300,000. If the node's own parent is uneven too, the two ratios multiply, so 500 for both is just inside that.
 - Reparenting a node to the parent that it already has changes nothing, not even its order among its siblings. In place, it's still refused if that parent can't be inverted.
 - Ungrouping moves every child or none. If any child couldn't be reparented in place, it's refused as `not_invertible` or `overflow`, as the first such child would be. So a group under a parent that can't be inverted can't be ungrouped, unless it has no children.
 - Bounds are the box around each node's own box, as that lies in the world. A node with no box adds nothing, not even its position.

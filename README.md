@@ -172,7 +172,7 @@ Undo and redo check that each recorded edit still fits the scene: that its nodes
 - That undoing an ungrouping gives the children back their order and their local transforms, bit for bit.
 - That ungrouping a node with children gives the same transforms, refusals and number of refreshes as reparenting each in place and deleting it.
 - That a history's memory doesn't grow with a drag, with forgotten steps, or with undoing and redoing.
-- That reparenting in place accepts the parents that it should, refuses those that are nearly flat, keeps the signs of a scale, gives a flat or flattened node the rotation above, keeps a short axis that's real, adds no needless shear, keeps descendants still under ordinary parents, and refreshes no more than it needs to.
+- That reparenting in place accepts the parents that it should, refuses those that are nearly flat, keeps the signs of a scale, gives a flat or flattened node the rotation above, keeps a short axis that's real, adds no needless shear, leaves none behind after a visit to an uneven parent, keeps descendants still under ordinary parents, and refreshes no more than it needs to.
 - The arithmetic above, adding up an axis's scale and shears, and which transforms and boxes count as valid.
 - That a clone's descendants are faithful copies, the order of `branch`, and what calls other than `ungroup` do to the order of `children`.
 - That an edit doesn't walk through a branch that it has no need to, nor `visible_bounds` through a hidden one.

@@ -34,7 +34,10 @@ pub fn FlatAxes.cleared(self, axes: Mat3<F64>, limits: Vec3<F64> = any_length) -
 fn flattens(parent: Mat3<F64>, axis: Vec3<F64>) -> Bool {
   most = turn_error * axis.max_abs_component()
   errors = axis.map(part => min(2.0 * part.abs(), most))
-  lengths =
-    vec3(parent.x.max_abs_component(), parent.y.max_abs_component(), parent.z.max_abs_component())
-  parent.apply(axis).max_abs_component() <= errors.dot(lengths)
+  parent.apply(axis).max_abs_component() <= errors.dot(lengths_of(parent))
+}
+
+// Each axis's largest part, which unlike its true length can't overflow.
+pub fn lengths_of(axes: Mat3<F64>) -> Vec3<F64> {
+  vec3(axes.x.max_abs_component(), axes.y.max_abs_component(), axes.z.max_abs_component())
 }

@@ -2,15 +2,16 @@
 
 import vectors { Vec3, vec3 }
 import extra/space { Affine, Mat3, Quat }
-import ./flat_axes { FlatAxes }
+import ./flat_axes { FlatAxes, lengths_of }
 import ./transform { Rotation, Shear, Transform }
 
 // How far rounding may move a node, as a fraction of the lengths that are involved.
 const tolerance = 1e-9
 
-// A shear up to this fraction of its axis is taken for rounding error. It's far below the
-// tolerance, since a descendant may magnify what's dropped.
-const least_shear = 1e-12
+// A shear up to this fraction of its axis is taken for rounding error. It covers a move between two
+// parents that are each 500 times uneven. It's no larger, since a descendant may magnify what's
+// dropped.
+const least_shear = 3e-10
 
 // What NOTES.md means by "within rounding". An axis that's no longer than its part of `noise` may
 // become zero instead. It shares nothing with the code's own check, so that a slip there can't
@@ -42,8 +43,9 @@ spec fn moves_a_billionth(from: Vec3<F64>, to: Vec3<F64>, length: F64) -> Bool {
 
 // What a node's matrix in the world doesn't say about how it lies there.
 pub data Stance {
-  // Its own scale. A mirror image can be written in several ways, so x and y keep their signs.
-  scale: Vec3<F64>,
+  // Its old transform. A mirror image can be written in several ways, so the x and y scales keep
+  // their signs.
+  local: Transform,
   // Its axes in the world with 1 for each zero in its own scale, which its rotation goes by. One
   // that an ancestor has flattened is exactly zero, and goes by `solid` instead.
   directions: Mat3<F64>,
@@ -61,24 +63,30 @@ pub fn transform_under(parent: Affine<F64>, world: Affine<F64>, stance: Stance) 
     local.is_valid() and stays_still(world, parent.times(local.matrix()), parent, stance.noise)
   }
 
-  Stance { scale, flat, noise, .. } = stance
+  (scale, flat, noise) = (stance.local.scale, stance.flat, stance.noise)
   inverse = try Inverse.of(parent.linear)
   at = inverse.apply(world.at - parent.at)
-  cleared = Affine { linear: inverse.times(flat.cleared(world.linear, noise)), at }
-  directions = filled(inverse.times(stance.directions), inverse.times(stance.solid))
-  tidy = tidied(decompose(cleared, aim(directions, scale)), scale)
+  matrix = Affine { linear: inverse.times(flat.cleared(world.linear, noise)), at }
+  directions = filled(inverse.times(stance.directions), inverse, stance.solid)
+  turn = aim(directions, scale)
+  tidy = unsheared(with_zeros(decompose(matrix, squared(turn, directions, stance)), scale))
   if if_still(tidy, parent, world, noise) is some(local) { return local }
 
-  // Extreme scales can spoil the tidy answer, and that's no reason to refuse the parent.
+  // The parent may magnify even a tiny shear.
+  sheared = with_zeros(decompose(matrix, turn), scale)
+  if if_still(sheared, parent, world, noise) is some(local) { return local }
+
+  // Extreme scales can spoil both answers, and that's no reason to refuse the parent.
   linear = inverse.times(world.linear)
   if_still(decompose(Affine { linear, at }, aim(linear, scale)), parent, world, noise)
 }
 
 // Gives a direction to an x or a y axis that's zero. It's square to the other axes, so that they
-// need no shear for it, and otherwise as near as can be to the one in `solid`.
-fn filled(axes: Mat3<F64>, solid: Mat3<F64>) -> Mat3<F64> {
-  x = if axes.x == Vec3.zero() { square_to(axes.y, axes.z, solid.x) } else { axes.x }
-  y = if axes.y == Vec3.zero() { square_to(x, axes.z, solid.y) } else { axes.y }
+// need no shear for it, and otherwise as near as can be to the one in `solid`, which is in the
+// world.
+fn filled(axes: Mat3<F64>, inverse: Inverse, solid: Mat3<F64>) -> Mat3<F64> {
+  x = if axes.x == Vec3.zero() { square_to(axes.y, axes.z, inverse.apply(solid.x)) } else { axes.x }
+  y = if axes.y == Vec3.zero() { square_to(x, axes.z, inverse.apply(solid.y)) } else { axes.y }
   Mat3 { ..axes, x, y }
 }
 
@@ -99,18 +107,60 @@ fn direction(vector: Vec3<F64>) -> Vec3<F64> {
   if vector == Vec3.zero() { vector } else { vector / vector.max_abs_component() }
 }
 
-// Takes out the rounding error from a scale that was zero, and a shear that's nothing else.
-fn tidied(local: Transform, old_scale: Vec3<F64>) -> Transform {
+// Dropping a shear between two axes moves the later one. If `axes` are square but for rounding,
+// this turns the rotation slightly wherever it's better to move the earlier one.
+fn squared(turn: Quat<F64>, axes: Mat3<F64>, stance: Stance) -> Quat<F64> {
+  parts = decompose(Affine { linear: axes, at: Vec3.zero() }, turn)
+  if not is_square(parts) { return turn }
+
+  Transform { scale, shear, .. } = parts
+  old_size = stance.local.unflattened().spans().over(scale.abs())
+  world_size = lengths_of(stance.directions).over(scale.abs())
+  xy = turn_for(shear.xy / scale.y, old_size.x / old_size.y, world_size.x / world_size.y)
+  xz = turn_for(shear.xz / scale.z, old_size.x / old_size.z, world_size.x / world_size.z)
+  yz = turn_for(shear.yz / scale.z, old_size.y / old_size.z, world_size.y / world_size.z)
+  turn.times(Quat { parts: [-yz / 2.0, xz / 2.0, -xy / 2.0, 1.0] })
+}
+
+// Returns `lean` to move the earlier of two axes, or zero to move the later. Moving the later looks
+// `at_home` times as large under the old parent, and `in_world` times in the world. Moving the
+// earlier looks that many times smaller.
+//
+// The smaller move at home is best, since it would come back as a shear if the node returned. The
+// other is for when the world would magnify that one, and home won't make too much of the other.
+fn turn_for(lean: F64, at_home: F64, in_world: F64) -> F64 {
+  if not lean.is_finite() { return 0.0 }  // The later axis is flat.
+  most = least_shear / lean.abs()
+  moves_earlier = if at_home > 1.0 {
+    not (1.0 / in_world > most and at_home <= most)
+  } else {
+    in_world > most and 1.0 / at_home <= most
+  }
+
+  if moves_earlier { lean } else { 0.0 }
+}
+
+// True if its shear is only rounding error.
+fn is_square(local: Transform) -> Bool {
+  Shear { xy, xz, yz } = local.shear
+  least = local.scale.abs() * least_shear
+  xy.abs() <= least.y and xz.abs() <= least.z and yz.abs() <= least.z
+}
+
+// Takes out a shear that's only rounding error.
+fn unsheared(local: Transform) -> Transform {
+  if is_square(local) { Transform { ..local, shear: Shear {} } } else { local }
+}
+
+// Takes out the rounding error from a scale that was zero.
+fn with_zeros(local: Transform, old_scale: Vec3<F64>) -> Transform {
   scale = vec3(
     if old_scale.x == 0.0 { 0.0 } else { local.scale.x },
     if old_scale.y == 0.0 { 0.0 } else { local.scale.y },
     if old_scale.z == 0.0 { 0.0 } else { local.scale.z },
   )
 
-  Shear { xy, xz, yz } = local.shear
-  least = scale.abs() * least_shear
-  is_square = xy.abs() <= least.y and xz.abs() <= least.z and yz.abs() <= least.z
-  Transform { ..local, scale, shear: if is_square { Shear {} } else { local.shear } }
+  Transform { ..local, scale }
 }
 
 // Returns `local` if it puts a node at `world`. It may have overflowed, or lost its digits to a
@@ -216,9 +266,7 @@ fn Inverse.of(matrix: Mat3<F64>) -> Inverse? {
 
   // Reaching a unit vector takes some multiple of each of the matrix's axes. If those have to be
   // huge and cancel out, the matrix is flat, even if their rounding happens to cancel out too.
-  lengths =
-    vec3(matrix.x.max_abs_component(), matrix.y.max_abs_component(), matrix.z.max_abs_component())
-
+  lengths = lengths_of(matrix)
   multiples = inverse.times(Mat3.identity())
   for column in [multiples.x, multiples.y, multiples.z] {
     if not (column.abs().dot(lengths) * F64.epsilon() <= tolerance) { return none }

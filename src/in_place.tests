@@ -14,7 +14,7 @@ fn squeezed(edit rng: Rng, scale: Vec3<F64>) -> Affine<F64> {
 }
 
 fn moved_under(parent: Affine<F64>, world: Affine<F64>) -> Transform? {
-  transform_under(parent, world, Stance { scale: unscaled, directions: world.linear })
+  transform_under(parent, world, Stance { local: Transform {}, directions: world.linear })
 }
 
 fn expect_still(parent: Affine<F64>, world: Affine<F64>, limit: F64) {
@@ -41,7 +41,7 @@ test "directions that don't fit a node can't move it, or get a parent refused" (
   (parent, world) = (sheared(edit rng), sheared(edit rng))
   overflowed = Mat3.from_scale(unscaled * F64.infinity())
   for directions in [sheared(edit rng).linear, overflowed] {
-    local = transform_under(parent, world, Stance { scale: unscaled, directions })
+    local = transform_under(parent, world, Stance { local: Transform {}, directions })
       else panic("it was refused")
     expect gap(parent.times(local.matrix()), world) < 1e-11
   }
@@ -58,16 +58,21 @@ test "a scale keeps its signs, and gains no shear that it doesn't need" (seed: u
   node = random_transform(edit rng)
   parent = Transform { rotation: random_rotation(edit rng), scale: unscaled * 2.0 }
   world = node.matrix()
-  stance = Stance { scale: node.scale, directions: world.linear }
+  stance = Stance { local: node, directions: world.linear }
   local = transform_under(parent.matrix(), world, stance) else panic("it was refused")
   expect (local.scale * 2.0 - node.scale).length() < 1e-13
   expect local.shear == Shear {}
 }
 
-test "a tiny shear is kept if the parent magnifies it" {
+test "a tiny shear that the parent magnifies becomes a turn, unless the old parent magnifies that" {
   parent = Transform { scale: vec3(1e6, 1.0, 1.0) }.matrix()
   local = Transform { shear: Shear { xy: 1e-13 } }
-  expect moved_under(parent, parent.times(local.matrix())) == local
+  world = parent.times(local.matrix())
+  expect moved_under(parent, world) == Transform { rotation: Rotation { z: -5e-14 } }
+  expect_still(parent, world, 1e-12)
+
+  stance = Stance { local: Transform { scale: vec3(1e-6, 1.0, 1.0) }, directions: world.linear }
+  expect transform_under(parent, world, stance) == local
 }
 
 test "a tiny, huge or thin parent is accepted" (seed: u64) {

@@ -210,14 +210,16 @@ pub fn Placements.stance(self, tree: Tree, slot: Slot, edit known: Ancestry?) ->
       and identical(result.noise, @noise_limits(tree, slot)))
 
   (local, parent) = (@locals[slot], tree.parent(slot))
+  axes = @worlds[slot].linear
+  flat = @flat_axes[slot] else return Stance { local, directions: axes }
+
   twin = local.unflattened()
   (above, twin_axes) = (@worlds[parent].linear, twin.matrix().linear)
   directions = above.times(twin_axes)
-  plain = Stance { scale: local.scale, directions }
+  plain = Stance { local, directions }
   flat_above = @flat_axes[parent] else return plain
 
   // The walk is only for an axis that needs a direction, or that has rounding error to lose.
-  (axes, flat) = (@worlds[slot].linear, @flat_axes[slot] else FlatAxes {})
   twin_flat = flat_above.of_child(above, twin_axes)
   has_noise = flat.cleared(axes) != axes or twin_flat.cleared(directions) != directions
   if not (twin_flat.x or twin_flat.y or has_noise) { return plain }
@@ -226,7 +228,7 @@ pub fn Placements.stance(self, tree: Tree, slot: Slot, edit known: Ancestry?) ->
   known = ancestry
   noise = ancestry.noise else panic("only a flat ancestor gives a node flat axes")
   Stance {
-    scale: local.scale,
+    local,
     directions: twin_flat.cleared(directions, twin.spans() * noise),
     solid: ancestry.solid.times(twin_axes),
     flat,

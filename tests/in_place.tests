@@ -270,6 +270,11 @@ test "a crate that's turned by right angles gets no shear from a floor" {
   }
 }
 
+// Its factors differ by up to `ratio` times, and often by just that.
+fn uneven_scale(edit rng: Rng, ratio: F64) -> Vec3<F64> {
+  Vec3<F64>.zero().map(_ => [1.0, ratio, ratio.pow(rng.float())][rng.below(3)])
+}
+
 // The hard case is a node that nearly lines up with the floor, so that it has a tiny shear there.
 test "an unsheared node comes back unsheared from parents whose scales differ by up to 500 times" (
   seed: u64,
@@ -278,24 +283,32 @@ test "an unsheared node comes back unsheared from parents whose scales differ by
   for digits in 0..=17 {
     var scene = Scene.new()
     room = scene.create(scene.root(), Transform { rotation: random_rotation(edit rng) })
-    home = scene.create(
-      room,
-      if rng.chance(0.5) {
-        Transform {}
-      } else {
-        Transform { scale: random_transform(edit rng).scale }
-      },
-    )
+    home_scale = uneven_scale(edit rng, [1.0, 4.0, 500.0][rng.below(3)])
+    home = scene.create(room, Transform { scale: home_scale })
     square = right_angles()[rng.below(24)]
     off = random_vector(edit rng) * 0.1.powi(digits)
     rotation = Rotation { ..square, x: square.x + off.x, y: square.y + off.y, z: square.z + off.z }
     node = scene.create(home, Transform { ..random_transform(edit rng), rotation })
     for _ in 0..4 {
-      scale = Vec3<F64>.zero().map(_ => [1.0, 500.0, 500.0.pow(rng.float())][rng.below(3)])
+      scale = uneven_scale(edit rng, 500.0)
       turn = if rng.chance(0.3) { random_rotation(edit rng) } else { right_angles()[rng.below(24)] }
       floor = scene.create(room, Transform { rotation: turn, scale })
       (_, back) = visit(edit scene, node, floor)
       expect back.shear == Shear {}
     }
   }
+}
+
+test "a shear is taken for rounding up to 3e-10 of its axis, and no further" {
+  (lean, is_kept) = each((2.9e-10, false), (3.1e-10, true))
+  shear = each(Shear { xy: lean }, Shear { xz: lean }, Shear { yz: lean })
+  found = after_leaving(each(Way.all), Transform {}, Transform { shear })
+  expect found.shear == if is_kept { shear } else { Shear {} }
+}
+
+test "a flat node keeps its rotation when it has to keep a tiny shear" {
+  rotation = Rotation { x: 1.0, w: 2.0 }
+  tile = Transform { rotation, scale: vec3(1e-6, 0.0, 1.0), shear: Shear { xz: 1e-19 } }
+  found = after_move([scaled(1e12, 1.0, 1.0)], tile, scaled(1e6, 1.0, 1.0))
+  expect turn_gap(found.rotation, rotation) < 1e-14 and found.shear.xz != 0.0
 }
