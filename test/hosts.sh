@@ -2,9 +2,10 @@
 # Builds the library for C, and runs README.md's example and the programs in hosts/c against it.
 set -eu
 
-stet build --lib c scene.stet -o dist/c
-cc -O2 -c dist/c/scene_rt.c -o dist/c/scene_rt.o
-ar rs dist/c/libscene.a dist/c/scene_rt.o
+# These are README.md's own commands, but for a release, which would run all the proofs and tests.
+rm -rf dist/c
+commands=$(sed -n '/^stet release /,/^```$/p' README.md | grep -v '^```')
+eval "$(echo "$commands" | sed 's/^stet release/stet build/; s| out| dist/c|g')"
 
 build() {
   cc -O2 -Wall -Wextra -Werror -iquote dist/c "hosts/c/$1.c" dist/c/libscene.a -lm -o "dist/$1"
@@ -12,8 +13,15 @@ build() {
 
 sed -n '/^```c$/,/^```$/p' README.md | grep -v '^```' > dist/first.c
 cc -O2 -iquote dist/c dist/first.c dist/c/libscene.a -lm -o dist/first
-test "$(dist/first)" = "The lamp is at x = 20
+expected="The lamp is at x = 20
 The lamp went with the desk"
+test "$(dist/first)" = "$expected"
+
+# The same example as a plugin. It takes the whole archive, so that every part of that has to fit.
+cc -O2 -fPIC -shared -Dmain=run_plugin -iquote dist/c dist/first.c \
+  -Wl,--whole-archive dist/c/libscene.a -Wl,--no-whole-archive -lm -o dist/first.so
+cc -O2 -Wall -Wextra -Werror hosts/c/load_plugin.c -ldl -o dist/load_plugin
+test "$(dist/load_plugin dist/first.so)" = "$expected"
 
 build tests
 dist/tests
