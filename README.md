@@ -31,11 +31,11 @@ int main(void) {
 }
 ```
 
-Build the library. The last two lines add the part of Stet's runtime that gets random numbers from the system.
+Build the library. The last two lines add the part of Stet's runtime that gets random numbers from the system. The archive links into a program, or into a shared library such as a plugin.
 
 ```sh
 stet release scene.stet --lib c -o out
-cc -O2 -c out/scene_rt.c -o out/scene_rt.o
+cc -O2 -fPIC -c out/scene_rt.c -o out/scene_rt.o
 ar rs out/libscene.a out/scene_rt.o
 ```
 
