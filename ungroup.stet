@@ -30,7 +30,6 @@ export fn Scene.ungroup(edit self, node: Node) fails Problem {
   if group == tree.root { fail :is_root }
 
   lifts = @plan_lifts(group)
-  proof @lifting_begins(given, group, lifts)
   for done, lift in lifts {
     // Each child goes just ahead of the group, and so behind those that have already left.
     invariant @is_lifting_from(given, group, lifts, done)

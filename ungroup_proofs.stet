@@ -63,12 +63,6 @@ spec fn Scene.has_followed(self, group: Slot, lifts: [Lift], done: Int) -> Bool 
   }
 }
 
-proof fn Scene.lifting_begins(self, before: Scene, group: Slot, lifts: [Lift]) {
-  require group != tree.root, before.tree.is_live(group), before.is_plan(group, lifts)
-  require @differs_only_in_caches(before), @flags_no_world(before)
-  claim @is_lifting_from(before, group, lifts, 0)
-}
-
 proof fn Scene.next_lift_fits(self, before: Scene, group: Slot, lifts: [Lift], done: Int) {
   require 0 <= done < lifts.size,
     before.is_plan(group, lifts),
