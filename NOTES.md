@@ -6,7 +6,7 @@
 ## Rules that must always hold
 1. A node never becomes its own ancestor.
 2. A handle works only in the scene that made it, and only until its node is deleted, even if its slot is reused. Deleting a node deletes its descendants, and nothing else.
-3. A node that's reparented in place doesn't jump. If the new parent's transform can't be inverted, the move is refused.
+3. A node that's kept in place, by reparenting or ungrouping, doesn't jump. If the new parent's transform can't be inverted, the move is refused.
 4. No answer is out of date: a world transform or a box is what working out the whole scene again would give.
 5. A frame's changes list every node that changed, once, and no node that was left alone.
 6. A call that's refused changes nothing.
@@ -34,7 +34,7 @@
 - Reparenting in place keeps the signs of a node's x and y scales, so a change of mirroring shows up in z.
 - A node with a scale of zero keeps that zero when it's reparented in place.
 - If a node with no zero scale would need no shear with every small positive number in place of its ancestors' zeros, it gets none with the zeros. It gets the rotation that it would get then, and a scale of exactly zero on each flattened axis. Otherwise, where a flattened node's axes leave its rotation open, it may get any that obeys the other rules.
-- A node that leaves a group that's shrunk to nothing gets a scale of zero. If no other ancestor is flat, it gets the rotation that it would get if the group's scale were 1, sheared or not.
+- A node that leaves a group that's shrunk to nothing gets a scale of zero. If no other ancestor is flat, it gets the rotation that it would get if the group's scale were 1.
 - Reparenting in place takes a shear of up to 3e-10 of each axis's length for rounding, and drops it if the node stays still without it, perhaps by turning as slightly instead. A descendant that undoes a thin parent's thinness magnifies what's dropped, by up to the ratio of that parent's scales.
 - An unsheared node that visits a parent whose scales differ by up to 500 times comes back with a shear of exactly zero. A trace may stay from a ratio of about 300,000. If the node's own parent is uneven too, the two ratios multiply, so 500 for both is just inside that.
 - Reparenting a node to the parent that it already has changes nothing, not even its order among its siblings. In place, it's still refused if that parent can't be inverted.

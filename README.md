@@ -81,7 +81,7 @@ Each call's name begins with `scene_Scene_`, and out/scene.h describes them all.
 It moves every child or none. If one couldn't be reparented in place, as when the group's parent has a scale of zero, the call is refused as `not_invertible` or `overflow`. A node with no children is simply deleted, and the root is refused as `is_root`.
 
 ### Flat nodes
-A zero in a node's own scale stays zero when the node is ungrouped or reparented in place, and doesn't change the rotation that it gets. A node that leaves a flat ancestor stays as flat as it was. If it would need no shear with any small thickness in place of the ancestor's zeros, it gets the rotation that it would get then, no shear, and a scale of exactly zero on each flattened axis.
+A zero in a node's own scale stays zero when the node is ungrouped or reparented in place, and doesn't change the rotation that it gets, unless that would make it jump (NOTES.md says when). A node that leaves a flat ancestor stays as flat as it was. If it would need no shear with any small thickness in place of the ancestor's zeros, it gets the rotation that it would get then, no shear, and a scale of exactly zero on each flattened axis.
 
 Otherwise its axes may leave its rotation open, as when a slanted node is flattened to a line, and it may get any rotation that keeps it still. So set its rotation and its shear too when you give it back its thickness.
 
@@ -101,7 +101,7 @@ These times are from hosts/c/large.c, with a million nodes that have up to 8 chi
 | Move every node, and get the whole level's bounds | 100 ms |
 | Move a node whose descendants are all hidden, end the frame, and get the visible bounds | 10 ms, nearly all of it to list them as moved |
 | Read a world transform that's up to date | 15 ns |
-| Reparent a node in place | 0.7 µs |
+| Reparent a node in place | 0.8 µs |
 
 A scene with no history takes nothing extra for a node. With one, a step keeps a node's first transform and box, however often they're set, so a drag doesn't grow. It keeps some tens of bytes each time that it creates, clones, hides, shows or reparents a node, and about 300 for each node that it deletes, or that undoing it deletes. Ungrouping keeps about 250 for each child. Undo and redo cost about what the step's edits did, with a drag counted once, plus a search of a sorted index for each node that they name. The edit that begins a step pays for freeing those that it discards. These times are from hosts/c/large_history.c, which needs glibc to measure memory.
 
@@ -112,6 +112,8 @@ A scene with no history takes nothing extra for a node. With one, a step keeps a
 | Delete a million nodes with a history, or undo or redo that | 300 to 600 ms |
 | Ungroup one of a million siblings, which has two children | 3 µs, or 5 µs with a history |
 | Ungroup a node that has a million children, with a history | 1.2 s, and 0.6 s to undo |
+
+hosts/c/flat_groups.c checks that ungrouping far from the root takes about as long when the group or its children are flat.
 
 ## What's proved
 These hold for every call that returns, after any series of calls. The claims are on the exports in scene.stet, undo.stet and ungroup.stet, in terms that terms.stet defines, and those about several calls are in proved.stet. The header from `stet release` lists them as proved. The one from `stet build` says "not proved", since that command proves nothing.
