@@ -1,23 +1,17 @@
 # Notes
 
-## Open questions
-- **Which of rules 3 and 14 should give way when they clash?** Rule 3 wins today, and the move succeeds. If the rotation that rule 14 gives can't keep the node still, it gets one that does, and a zero in its scale may become a trace. That's been seen only under a parent that's almost too thin, and for a node that's both flat and sheared, with an axis that a flat ancestor has shrunk almost to nothing. The alternative is to refuse those moves.
-
 ## Rules that must always hold
 1. A node never becomes its own ancestor.
-2. A handle works only in the scene that made it, and only until its node is deleted, even if its slot is reused. Deleting a node deletes its descendants, and nothing else.
+2. A handle works only in the scene that made it, and only until its node is deleted. It's then refused for good, even if its slot is reused, and whatever is undone or redone. Deleting a node deletes its descendants, and nothing else.
 3. A node that's kept in place, by reparenting or ungrouping, doesn't jump. If the new parent's transform can't be inverted, the move is refused.
-4. No answer is out of date: a world transform or a box is what working out the whole scene again would give.
-5. A frame's changes list every node that changed, once, and no node that was left alone.
+4. No answer is out of date, after an edit, an undo or a redo: a world transform or a box is what working out the whole scene again would give.
+5. A frame's changes list every node that an edit, an undo or a redo changed, once, and no node that was left alone.
 6. A call that's refused changes nothing.
 7. Only the branches that need it are refreshed.
 8. Asking what can be seen refreshes nothing that can't be seen, and doesn't walk through a hidden branch.
-9. Undo and redo put the scene back exactly as it was, apart from the handles of nodes that were brought back.
-10. A deleted node's handle is refused for good, whatever is undone or redone.
-11. After an undo or a redo, no answer is out of date, and the frame misses no change.
-12. Ungrouping removes the group and no other node, and the rest of the outline keeps its order.
-13. Undoing an ungrouping gives the children back their order and their local transforms, bit for bit.
-14. A zero in a node's own scale doesn't change the rotation that it gets when it's kept in place. It gets the one that it would with 1 there, whether or not an ancestor is flat.
+9. Undo and redo put the scene back exactly as it was, with siblings in their order and local transforms bit for bit, even after an ungrouping. Only the handles of nodes that were brought back differ.
+10. Ungrouping removes the group and no other node, and the rest of the outline keeps its order.
+11. A zero in a node's own scale stays zero when the node is kept in place, and doesn't change the rotation that it gets. It gets the one that it would with 1 there, whether or not an ancestor is flat. If that rotation can't keep it still, not jumping wins and the move succeeds: the node gets one that does, and a zero may become a trace. That's been seen only under a parent that's almost too thin, and for a node that's both flat and sheared, with an axis that a flat ancestor has shrunk almost to nothing.
 
 ## Other rules
 - Space has three dimensions, and numbers are doubles.
@@ -32,7 +26,6 @@
 - A parent that's too thin for that is refused as `not_invertible`, which may happen once its scale on one axis is some millions of times that on another. A floor that's ten million times as wide as it's thick refuses most turned nodes, though their positions would be exact. Thinness adds up through turned ancestors: two nested, turned nodes with scale (10000, 1, 10000) refuse most nodes. Every descendant of a node that's flat, or too nearly flat to invert, is refused as a parent too.
 - Only the reparented node is held to that limit, and its descendants aren't checked. If it goes from one thin parent to another, a descendant that undoes the thinness magnifies the rounding. Ten units from the origin, one can move by 1e-8 when both parents are stretched a thousandfold, and by 0.01 when a millionfold.
 - Reparenting in place keeps the signs of a node's x and y scales, so a change of mirroring shows up in z.
-- A node with a scale of zero keeps that zero when it's reparented in place.
 - If a node with no zero scale would need no shear with every small positive number in place of its ancestors' zeros, it gets none with the zeros. It gets the rotation that it would get then, and a scale of exactly zero on each flattened axis. Otherwise, where a flattened node's axes leave its rotation open, it may get any that obeys the other rules.
 - A node that leaves a group that's shrunk to nothing gets a scale of zero. If no other ancestor is flat, it gets the rotation that it would get if the group's scale were 1.
 - Reparenting in place takes a shear of up to 3e-10 of each axis's length for rounding, and drops it if the node stays still without it, perhaps by turning as slightly instead. A descendant that undoes a thin parent's thinness magnifies what's dropped, by up to the ratio of that parent's scales.
