@@ -3,48 +3,25 @@ import vectors { Vec3, vec3 }
 import ./src/journal { Change }
 import ./src/samples { gap, random_rotation, random_transform }
 import ./src/transform { Rotation, Shear }
+import ./tests/cases { at, cube_around, position, scaled }
 import ./tests/refusals { expect_refused }
-
-fn at(x: F64, y: F64, z: F64) -> Transform { Transform { position: vec3(x, y, z) } }
-
-fn scaled(x: F64, y: F64, z: F64) -> Transform { Transform { scale: vec3(x, y, z) } }
-
-fn cube(x: F64, y: F64, z: F64) -> Bounds<F64> {
-  Bounds { low: vec3(x - 1.0, y - 1.0, z - 1.0), high: vec3(x + 1.0, y + 1.0, z + 1.0) }
-}
-
-fn Scene.position(edit self, node: Node) -> Vec3<F64> { @world(node).at }
+import ./tests/scenes { furnished }
 
 fn Scene.changes(edit self) -> List<Change> {
   @end_frame().changed.sorted_by(change => change.node.slot)
 }
 
-// A desk with a lamp on it, which has a bulb, and a chair beside it. Only the bulb and the
-// chair have boxes.
-data Room { desk: Node, lamp: Node, bulb: Node, chair: Node }
-
-fn furnished() -> (Scene, Room) {
-  var scene = Scene.new()
-  desk = scene.create(scene.root(), at(10.0, 0.0, 0.0))
-  lamp = scene.create(desk, at(0.0, 1.0, 0.0))
-  bulb = scene.create(lamp, at(0.0, 0.5, 0.0))
-  chair = scene.create(scene.root(), at(8.0, 0.0, 0.0))
-  for node in [bulb, chair] { scene.set_box(node, cube(0.0, 0.0, 0.0)) }
-  _ = scene.end_frame()
-  (scene, Room { desk, lamp, bulb, chair })
-}
-
 test "a node follows its ancestors" {
   var (scene, room) = furnished()
-  expect scene.position(room.bulb) == vec3(10.0, 1.5, 0.0)
+  expect position(edit scene, room.bulb) == vec3(10.0, 1.5, 0.0)
 
   upside_down = Transform { rotation: Rotation { z: 1.0, w: 0.0 }, scale: vec3(1.0, 2.0, 1.0) }
   scene.set_local(room.desk, upside_down)
   expect scene.local(room.desk) == upside_down
-  expect scene.position(room.bulb) == vec3(0.0, -3.0, 0.0)
+  expect position(edit scene, room.bulb) == vec3(0.0, -3.0, 0.0)
 
   scene.set_local(scene.root(), at(0.0, 0.0, 7.0))
-  expect scene.position(room.bulb) == vec3(0.0, -3.0, 7.0)
+  expect position(edit scene, room.bulb) == vec3(0.0, -3.0, 7.0)
 }
 
 test "the tree can be read back" {
@@ -73,7 +50,7 @@ test "deleting a node deletes its branch, and its slots start afresh" {
   scene.delete(room.lamp)
   cushion = scene.create(room.chair, at(0.0, 0.25, 0.0))
   expect cushion.slot == room.lamp.slot
-  expect scene.position(cushion) == vec3(8.0, 0.25, 0.0)
+  expect position(edit scene, cushion) == vec3(8.0, 0.25, 0.0)
   expect scene.branch(scene.root()) == [scene.root(), room.desk, room.chair, cushion]
   expect scene.world(each(room.lamp, room.bulb)) fails :no_such_node
 }
@@ -150,7 +127,7 @@ test "a world transform that overflows is reported, until it's mended" {
   for node in [room.desk, room.lamp] { scene.set_local(node, scaled(1e200, 1.0, 1.0)) }
   expect scene.world(room.bulb) fails :overflow
   scene.set_local(room.desk, at(0.0, 0.0, 0.0))
-  expect scene.position(room.bulb) == vec3(0.0, 0.5, 0.0)
+  expect position(edit scene, room.bulb) == vec3(0.0, 0.5, 0.0)
 }
 
 test "an overflow in any one axis, or in the position, is reported" {
@@ -179,16 +156,16 @@ test "a reparented branch keeps its local transforms" {
   _ = scene.world(room.bulb)
   scene.reparent(room.lamp, room.chair)
   expect scene.children(room.desk).is_empty() and scene.children(room.chair) == [room.lamp]
-  expect scene.position(room.bulb) == vec3(8.0, 1.5, 0.0)
+  expect position(edit scene, room.bulb) == vec3(8.0, 1.5, 0.0)
 }
 
 test "a branch that's reparented in place stays still, and then follows its new parent" {
   var (scene, room) = furnished()
   scene.reparent_in_place(room.lamp, room.chair)
   expect scene.local(room.lamp) == at(2.0, 1.0, 0.0)
-  expect scene.position(room.bulb) == vec3(10.0, 1.5, 0.0)
+  expect position(edit scene, room.bulb) == vec3(10.0, 1.5, 0.0)
   scene.set_local(room.chair, at(0.0, 0.0, 0.0))
-  expect scene.position(room.bulb) == vec3(2.0, 1.5, 0.0)
+  expect position(edit scene, room.bulb) == vec3(2.0, 1.5, 0.0)
 }
 
 test "a branch doesn't drift as it's passed between turned and stretched parents" (seed: u64) {
@@ -426,31 +403,31 @@ test "a node can't be seen while it's under a hidden one, however it got there" 
 
 test "bounds hold every box in the branch, and no other" {
   var (scene, room) = furnished()
-  expect scene.bounds(room.desk) == cube(10.0, 1.5, 0.0)
+  expect scene.bounds(room.desk) == cube_around(10.0, 1.5, 0.0)
   expect scene.bounds(scene.root())
     == Bounds { low: vec3(7.0, -1.0, -1.0), high: vec3(11.0, 2.5, 1.0) }
   scene.set_box(room.bulb, none)
   expect scene.box(room.bulb) is none and scene.bounds(room.desk) is none
-  expect scene.bounds(scene.root()) == cube(8.0, 0.0, 0.0)
+  expect scene.bounds(scene.root()) == cube_around(8.0, 0.0, 0.0)
 }
 
 test "bounds follow a move, a reparenting and a deletion" {
   var (scene, room) = furnished()
   _ = scene.bounds(scene.root())
   scene.set_local(room.desk, at(8.0, -1.5, 0.0))
-  expect scene.bounds(scene.root()) == cube(8.0, 0.0, 0.0)
+  expect scene.bounds(scene.root()) == cube_around(8.0, 0.0, 0.0)
   scene.reparent(room.lamp, room.chair)
   expect scene.bounds(room.desk) is none
   expect scene.bounds(room.chair)?.high == vec3(9.0, 2.5, 1.0)
   scene.delete(room.bulb)
-  expect scene.bounds(room.chair) == cube(8.0, 0.0, 0.0)
+  expect scene.bounds(room.chair) == cube_around(8.0, 0.0, 0.0)
 }
 
 test "visible bounds leave out what can't be seen" {
   var (scene, room) = furnished()
   everything = scene.visible_bounds(scene.root())
   scene.set_hidden(room.lamp, true)
-  expect scene.visible_bounds(scene.root()) == cube(8.0, 0.0, 0.0)
+  expect scene.visible_bounds(scene.root()) == cube_around(8.0, 0.0, 0.0)
   expect scene.visible_bounds(each(room.desk, room.lamp, room.bulb)) is none
   expect scene.bounds(scene.root()) == everything
 }
@@ -543,7 +520,7 @@ test "a box that overflows isn't left out of the bounds" {
   expect scene.bounds(scene.root()) fails :overflow
   expect scene.visible_bounds(scene.root()) fails :overflow
   scene.set_hidden(room.desk, true)
-  expect scene.visible_bounds(scene.root()) == cube(8.0, 0.0, 0.0)
+  expect scene.visible_bounds(scene.root()) == cube_around(8.0, 0.0, 0.0)
 }
 
 test "a clone is a copy of the whole branch, which then goes its own way" {
@@ -557,9 +534,9 @@ test "a clone is a copy of the whole branch, which then goes its own way" {
   expect scene.is_hidden(lamp) and not scene.is_hidden(bulb) and not scene.is_visible(bulb)
 
   scene.set_local(desk, at(20.0, 0.0, 0.0))
-  expect scene.bounds(room.desk) == cube(10.0, 1.5, 0.0)
+  expect scene.bounds(room.desk) == cube_around(10.0, 1.5, 0.0)
   scene.delete(room.desk)
-  expect scene.bounds(desk) == cube(20.0, 1.5, 0.0)
+  expect scene.bounds(desk) == cube_around(20.0, 1.5, 0.0)
 }
 
 test "a moved branch is reported once in each frame that it moves in, queried or not" {
@@ -584,7 +561,7 @@ test "moving a branch again, with no query in between, doesn't visit its descend
 
 test "a frame says how each node changed" {
   var (scene, room) = furnished()
-  scene.set_box(room.desk, cube(0.0, 0.0, 0.0))
+  scene.set_box(room.desk, cube_around(0.0, 0.0, 0.0))
   scene.set_hidden(room.chair, true)
   scene.reparent(room.lamp, room.chair)
   expect scene.changes() == [

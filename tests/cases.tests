@@ -7,9 +7,15 @@ import /src/journal { Change }
 import /src/transform { Transform }
 import /src/tree { Node }
 
-pub const cube = Bounds { low: vec3(0.0, 0.0, 0.0), high: vec3(1.0, 1.0, 1.0) }
+pub const unit_box = Bounds { low: vec3(0.0, 0.0, 0.0), high: vec3(1.0, 1.0, 1.0) }
+
+pub fn cube_around(x: F64, y: F64, z: F64) -> Bounds<F64> {
+  Bounds { low: vec3(x - 1.0, y - 1.0, z - 1.0), high: vec3(x + 1.0, y + 1.0, z + 1.0) }
+}
 
 pub fn at(x: F64, y: F64, z: F64) -> Transform { Transform { position: vec3(x, y, z) } }
+
+pub fn scaled(x: F64, y: F64, z: F64) -> Transform { Transform { scale: vec3(x, y, z) } }
 
 pub fn position(edit scene: Scene, node: Node) -> Vec3<F64> { scene.world(node).at }
 

@@ -6,10 +6,9 @@ import /scene { Scene }
 import /src/samples { gap, random_rotation, random_transform, random_vector }
 import /src/transform { Rotation, Shear, Transform }
 import /src/tree { Node }
+import ./cases { scaled }
 
 type Way = ungroup | reparent
-
-fn scaled(x: F64, y: F64, z: F64) -> Transform { Transform { scale: vec3(x, y, z) } }
 
 // The eight scales that are made of zeros and ones. Only the last has no zero.
 fn zeros_and_ones(index: Int) -> Vec3<F64> {

@@ -5,23 +5,16 @@ import extra/space { Bounds }
 import /scene { Scene }
 import /src/journal { Change }
 import /src/transform { Rotation, Transform }
-import /src/tree { Node }
-import ./cases { at, counts, cube, expect_frame, position, renewed, start }
+import ./cases { at, counts, unit_box, expect_frame, position, renewed, start }
 import ./refusals { expect_refused }
+import ./scenes { Office, new_office }
 
-data Office { root: Node, door: Node, desk: Node, lamp: Node, chair: Node }
-
+// The lamp is hidden, and the frame and the history are empty.
 fn started_office() -> (Scene, Office) {
-  var scene = Scene.new()
-  root = scene.root()
-  door = scene.create(root, Transform {})
-  desk = scene.create(root, at(10.0, 0.0, 0.0))
-  chair = scene.create(root, Transform {})
-  lamp = scene.create(desk, at(0.0, 2.0, 0.0))
-  scene.set_hidden(lamp, true)
-  scene.set_box(lamp, cube)
+  var (scene, office) = new_office()
+  scene.set_hidden(office.lamp, true)
   start(edit scene)
-  (scene, Office { root, door, desk, lamp, chair })
+  (scene, office)
 }
 
 test "a drag over many frames is one step, and only a real edit discards the redo" {
@@ -36,7 +29,8 @@ test "a drag over many frames is one step, and only a real edit discards the red
   expect scene.undo().is_empty()
   expect scene.refreshes() == spent
   expect position(edit scene, office.lamp) == vec3(10.0, 2.0, 0.0)
-  expect_frame(edit scene, [office.desk, office.lamp].map(node => Change { node, moved: true }))
+  dragged = [office.desk, office.lamp, office.bulb, office.phone]
+  expect_frame(edit scene, dragged.map(node => Change { node, moved: true }))
 
   expect scene.delete(office.root) fails :is_root
   scene.set_hidden(office.lamp, true)
@@ -78,7 +72,7 @@ test "a refused redo leaves the step open, and a redone step is closed" {
   var (scene, office) = started_office()
   scene.set_hidden(office.door, true)
   expect scene.redo() fails :nothing_to_redo
-  scene.set_box(office.door, cube)
+  scene.set_box(office.door, unit_box)
   expect counts(scene) == (1, 0)
 
   expect scene.undo().is_empty()
@@ -92,7 +86,7 @@ test "undo and redo put back the sign of a zero, and list what was changed and c
   var (scene, office) = started_office()
   for x in [-1.0, -0.0] {
     scene.set_local(office.lamp, at(x, 2.0, 0.0))
-    scene.set_box(office.lamp, Bounds { ..cube, low: vec3(x, 0.0, 0.0) })
+    scene.set_box(office.lamp, Bounds { ..unit_box, low: vec3(x, 0.0, 0.0) })
   }
 
   for is_undo in [true, false] {
@@ -101,7 +95,8 @@ test "undo and redo put back the sign of a zero, and list what was changed and c
     zero = if is_undo { 0.0 } else { -0.0 }
     expect scene.local(office.lamp).position.x.bits() == zero.bits()
     expect scene.box(office.lamp) is some(box) and box.low.x.bits() == zero.bits()
-    expect_frame(edit scene, [Change { node: office.lamp, moved: true, resized: true }])
+    lamp = Change { node: office.lamp, moved: true, resized: true }
+    expect_frame(edit scene, [lamp, Change { node: office.bulb, moved: true }])
   }
 }
 
@@ -126,13 +121,11 @@ test "undo puts a node back among its siblings, exactly, even under a flat paren
 
 test "a frame lists a descendant only if the step's edits, in their order, let it be seen" {
   var (scene, office) = started_office()
-  bulb = scene.create(office.lamp, Transform {})
-  scene.close_step()
   is_ever_seen = each(true, false)
   toggled = if is_ever_seen { [office.lamp, office.desk] } else { [office.desk, office.lamp] }
   for node in toggled { scene.set_hidden(node, not scene.is_hidden(node)) }
 
-  nodes = [office.desk, office.lamp, bulb][..2 + Int(is_ever_seen)]
+  nodes = [office.desk, office.lamp, office.phone, office.bulb][..3 + Int(is_ever_seen)]
   listed = nodes.map(node => Change { node, shown_or_hidden: true })
   _ = scene.end_frame()
   expect scene.undo().is_empty()
@@ -147,19 +140,20 @@ test "a deleted branch comes back in its place, with new handles each time" {
   scene.close_step()
   _ = scene.end_frame()
 
-  [desk, lamp] = renewed(scene.undo(), [office.desk, office.lamp])
-  for node in [office.desk, office.lamp] { expect_refused(edit scene, node, office.door) }
-  expect scene.children(office.root) == [office.door, desk, office.chair]
+  first = [office.desk, office.lamp, office.bulb, office.phone]
+  second = renewed(scene.undo(), first)
+  for node in first { expect_refused(edit scene, node, office.door) }
+  expect scene.children(office.root) == [office.door, second[0], office.chair]
   expect scene.bounds(office.root)
     == Bounds { low: vec3(10.0, 2.0, 0.0), high: vec3(11.0, 3.0, 1.0) }
   expect scene.visible_bounds(office.root) is none
-  expect_frame(edit scene, [Change.creation(desk), Change.creation(lamp)])
+  expect_frame(edit scene, second.map(node => Change.creation(node)))
 
   expect scene.redo().is_empty()
-  expect_frame(edit scene, [], deleted: [desk, lamp])
-  expect renewed(scene.undo(), [desk, lamp]).all(node => scene.has(node))
-  for node in [office.desk, office.lamp, desk, lamp] {
-    expect_refused(edit scene, node, office.door)
+  expect_frame(edit scene, [], deleted: second)
+  expect renewed(scene.undo(), second).all(node => scene.has(node))
+  for nodes in [first, second] {
+    for node in nodes { expect_refused(edit scene, node, office.door) }
   }
 }
 
@@ -207,9 +201,9 @@ test "a step can swap a parent and its child, and a node that came and went in i
 test "one step gathers edits of every kind" {
   var (scene, office) = started_office()
   twin = scene.clone(office.desk)
-  twin_lamp = scene.children(twin)[0]
+  [_, lamp, bulb, phone] = scene.branch(twin) else panic("the clone has the wrong size")
   scene.set_local(twin, at(20.0, 0.0, 0.0))
-  scene.set_box(twin, cube)
+  scene.set_box(twin, unit_box)
   scene.set_hidden(office.lamp, false)
   scene.delete(office.door)
   view = Bounds { low: vec3(10.0, 0.0, 0.0), high: vec3(21.0, 3.0, 1.0) }
@@ -219,16 +213,16 @@ test "one step gathers edits of every kind" {
   expect scene.children(office.root) == [door, office.desk, office.chair]
   expect scene.visible_bounds(office.root) is none
 
-  [new_twin, new_lamp] = renewed(scene.redo(), [twin, twin_lamp])
+  [new_twin, new_lamp, _, new_phone] = renewed(scene.redo(), [twin, lamp, bulb, phone])
   expect scene.children(office.root) == [office.desk, office.chair, new_twin]
-  expect scene.children(new_twin) == [new_lamp] and scene.is_hidden(new_lamp)
+  expect scene.children(new_twin) == [new_lamp, new_phone] and scene.is_hidden(new_lamp)
   expect scene.visible_bounds(office.root) == view
 }
 
 test "an edit that counts as no change begins no step" {
   var (scene, office) = started_office()
   scene.set_local(office.lamp, at(-0.0, 2.0, 0.0))
-  scene.set_box(office.lamp, cube)
+  scene.set_box(office.lamp, unit_box)
   scene.set_box(office.door, none)
   scene.reparent_in_place(office.lamp, office.desk)
   expect counts(scene) == (0, 0)

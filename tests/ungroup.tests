@@ -8,23 +8,9 @@ import /src/journal { Change }
 import /src/samples { bits, random_transform }
 import /src/transform { Rotation, Shear, Transform }
 import /src/tree { Node }
-import ./cases { at, counts, cube, expect_frame, position, renewed, start }
+import ./cases { at, counts, unit_box, expect_frame, position, renewed, start }
 import ./refusals { expect_refused }
-
-data Office { root: Node, door: Node, desk: Node, chair: Node, lamp: Node, phone: Node, bulb: Node }
-
-fn new_office() -> (Scene, Office) {
-  var scene = Scene.new()
-  root = scene.root()
-  door = scene.create(root, Transform {})
-  desk = scene.create(root, at(10.0, 0.0, 0.0))
-  chair = scene.create(root, Transform {})
-  lamp = scene.create(desk, at(0.0, 2.0, 0.0))
-  phone = scene.create(desk, at(1.0, 0.0, 0.0))
-  bulb = scene.create(lamp, at(0.0, 1.0, 0.0))
-  scene.set_box(lamp, cube)
-  (scene, Office { root, door, desk, chair, lamp, phone, bulb })
-}
+import ./scenes { Office, new_office }
 
 fn is_near(found: Vec3<F64>, x: F64, y: F64, z: F64) -> Bool {
   (found - vec3(x, y, z)).length() < 1e-12
@@ -67,7 +53,7 @@ test "a turned child keeps the shape that its group stretched it to, until that'
   group = scene.create(scene.root(), Transform { scale: vec3(2.0, 1.0, 1.0) })
   given = Transform { rotation: Rotation { z: 1.0, w: 2.0 } }
   plank = scene.create(group, given)
-  scene.set_box(plank, cube)
+  scene.set_box(plank, unit_box)
   scene.set_history_limit(10)
   scene.ungroup(group)
 
@@ -82,7 +68,7 @@ test "a turned child keeps the shape that its group stretched it to, until that'
 
 test "a group's box and hidden setting go with it" {
   var (scene, office) = new_office()
-  scene.set_box(office.desk, cube)
+  scene.set_box(office.desk, unit_box)
   for node in [office.desk, office.phone] { scene.set_hidden(node, true) }
   _ = scene.end_frame()
   high = vec3(11.0, 3.0, 1.0)
