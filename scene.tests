@@ -1,8 +1,8 @@
-import random
+// The scene's calls, case by case. Moves in place, ungrouping and undo have their files in tests/.
+
 import vectors { Vec3, vec3 }
 import ./src/journal { Change }
-import ./src/samples { gap, random_rotation, random_transform }
-import ./src/transform { Rotation, Shear }
+import ./src/transform { Rotation }
 import ./tests/cases { at, cube_around, position, scaled }
 import ./tests/refusals { expect_refused }
 import ./tests/scenes { furnished }
@@ -157,213 +157,6 @@ test "a reparented branch keeps its local transforms" {
   scene.reparent(room.lamp, room.chair)
   expect scene.children(room.desk).is_empty() and scene.children(room.chair) == [room.lamp]
   expect position(edit scene, room.bulb) == vec3(8.0, 1.5, 0.0)
-}
-
-test "a branch that's reparented in place stays still, and then follows its new parent" {
-  var (scene, room) = furnished()
-  scene.reparent_in_place(room.lamp, room.chair)
-  expect scene.local(room.lamp) == at(2.0, 1.0, 0.0)
-  expect position(edit scene, room.bulb) == vec3(10.0, 1.5, 0.0)
-  scene.set_local(room.chair, at(0.0, 0.0, 0.0))
-  expect position(edit scene, room.bulb) == vec3(2.0, 1.5, 0.0)
-}
-
-test "a branch doesn't drift as it's passed between turned and stretched parents" (seed: u64) {
-  var (scene, room) = furnished(), rng = random.new(seed)
-  for node in scene.branch(scene.root()) { scene.set_local(node, random_transform(edit rng)) }
-  before = scene.world(room.bulb)
-  for _ in 0..20 {
-    for parent in [room.chair, scene.root(), room.desk] {
-      scene.reparent_in_place(room.lamp, parent)
-      expect gap(scene.world(room.bulb), before) < 1e-9
-    }
-  }
-}
-
-test "a node that's reparented in place keeps the signs of its own x and y scales" {
-  var (scene, room) = furnished()
-  own = vec3(each(2.0, -2.0), each(3.0, -3.0), each(4.0, -4.0))
-  mirror = vec3(each(1.0, -1.0), each(1.0, -1.0), 1.0)
-  scene.set_local(room.lamp, Transform { scale: own })
-  scene.set_local(room.chair, Transform { scale: mirror })
-  scene.reparent_in_place(room.lamp, room.chair)
-  wanted = vec3(own.x, own.y, own.z * mirror.x * mirror.y)
-  expect (scene.local(room.lamp).scale - wanted).length() < 1e-14
-}
-
-test "a turned node gains no shear under a parent that's only moved" {
-  var (scene, room) = furnished()
-  scene.set_local(room.lamp, Transform { rotation: Rotation { x: 0.5, y: 0.5, z: 0.5, w: 0.5 } })
-  scene.reparent_in_place(room.lamp, room.chair)
-  expect scene.local(room.lamp).shear == Shear {}
-}
-
-// Adds a chain of turned nodes that may resize or mirror, but keep all angles. Returns the last.
-fn Scene.add_even_chain(edit self, edit rng: random.Rng) -> Node {
-  var node = @root()
-  for _ in 0..=rng.below(20) {
-    local = random_transform(edit rng)
-    size = local.scale.z.abs()
-    scale = local.scale.map(factor => if factor < 0.0 { -size } else { size })
-    node = @create(node, Transform { ..local, scale })
-  }
-
-  node
-}
-
-test "a node is sheared just while it's under a parent that calls for it" (seed: u64) {
-  var scene = Scene.new(), rng = random.new(seed)
-  for stretch in [1e-6, 1e-3, 1.0, 100.0] {
-    node = scene.create(scene.add_even_chain(edit rng), random_transform(edit rng))
-    scene.reparent_in_place(node, scene.add_even_chain(edit rng))
-    expect scene.local(node).shear == Shear {}
-
-    uneven = scene.create(scene.add_even_chain(edit rng), scaled(1.0, 1.0 + stretch, 1.0))
-    scene.reparent_in_place(node, uneven)
-    expect scene.local(node).shear != Shear {}
-
-    scene.reparent_in_place(node, scene.add_even_chain(edit rng))
-    expect scene.local(node).shear == Shear {}
-  }
-}
-
-// The limit is the one in NOTES.md, and the parents run from well inside it to well outside.
-test "however thin a parent is, a node moves by at most one part in a billion" (seed: u64) {
-  var rng = random.new(seed)
-  for digits in 0..16 {
-    var (scene, room) = furnished()
-    scale = vec3(1.0, 0.1.powi(digits), 1.0)
-    scene.set_local(room.desk, Transform { rotation: random_rotation(edit rng), scale })
-    scene.set_local(room.lamp, Transform { rotation: random_rotation(edit rng) })
-    scene.set_local(room.chair, random_transform(edit rng))
-    before = scene.world(room.chair)
-    scene.reparent_in_place(room.chair, room.lamp) catch :not_invertible {
-      expect digits > 5
-      continue
-    }
-
-    after = scene.world(room.chair)
-    expect digits < 9
-    expect is_within_a_billionth(after.at, before.at)
-    expect is_within_a_billionth(after.linear.x, before.linear.x)
-    expect is_within_a_billionth(after.linear.y, before.linear.y)
-    expect is_within_a_billionth(after.linear.z, before.linear.z)
-  }
-}
-
-fn is_within_a_billionth(found: Vec3<F64>, wanted: Vec3<F64>) -> Bool {
-  (found - wanted).max_abs_component() <= 1e-9 * wanted.max_abs_component()
-}
-
-test "a flat parent is refused in place, even if it's an ancestor that flattens it" {
-  var (scene, room) = furnished()
-  scene.set_local(room.desk, scaled(1.0, 0.0, 1.0))
-  parent = each(room.desk, room.bulb)
-  expect scene.reparent_in_place(room.chair, parent) fails :not_invertible
-  expect scene.parent(room.chair) == scene.root() and scene.local(room.chair) == at(8.0, 0.0, 0.0)
-  expect scene.reparent(room.chair, parent) succeeds
-}
-
-// The third node's x axis should be as short as the first's, but rounding leaves about 1e-16 of it.
-fn squeezed_and_turned_back(outer: Transform, turn: Rotation) -> (Scene, Node) {
-  var scene = Scene.new()
-  squeezed = scene.create(scene.root(), outer)
-  turned = scene.create(squeezed, Transform { rotation: turn })
-  back = Rotation { x: -turn.x, y: -turn.y, z: -turn.z, w: turn.w }
-  turned_back = scene.create(turned, Transform { rotation: back })
-  (scene, turned_back)
-}
-
-test "a flat parent is refused in place, even if rounding has given it some thickness" {
-  rotation = Rotation { y: 1.0, w: 2.0 }
-  outer = Transform { rotation, scale: vec3(0.0, 1.0, 1.0) }
-  var (scene, parent) = squeezed_and_turned_back(outer, rotation)
-  node = scene.create(scene.root(), at(1.0, 2.0, 3.0))
-  expect scene.reparent_in_place(node, parent) fails :not_invertible
-  expect scene.parent(node) == scene.root() and scene.local(node) == at(1.0, 2.0, 3.0)
-}
-
-test "a parent is refused in place if one of its axes is mostly rounding error" (seed: u64) {
-  var rng = random.new(seed)
-  for thickness in [0.0, 1e-300, 1e-30, 1e-13, 1e-4] {
-    for scale in [vec3(thickness, 1.0, 1.0), vec3(1.0, thickness, 1.0), vec3(1.0, 1.0, thickness)] {
-      outer = Transform { rotation: random_rotation(edit rng), scale }
-      var (scene, parent) = squeezed_and_turned_back(outer, random_rotation(edit rng))
-      node = scene.create(scene.root(), at(1.0, 2.0, 3.0))
-      if thickness < 1e-4 {
-        expect scene.reparent_in_place(node, parent) fails :not_invertible
-      } else {
-        expect scene.reparent_in_place(node, parent) succeeds
-      }
-    }
-  }
-}
-
-test "a parent is accepted in place if its ancestors' extreme scales lose no digits" {
-  var (scene, room) = furnished()
-  scale = each(vec3(1e-12, 1.0, 1.0), vec3(1e-200, 1e-200, 1e-200), vec3(1e200, 1e200, 1e200))
-  scene.set_local(room.desk, Transform { scale })
-  scene.set_local(room.lamp, Transform { scale: vec3(1.0, 1.0, 1.0).over(scale) })
-  scene.reparent_in_place(room.chair, room.bulb)
-  expect (scene.local(room.chair).position - vec3(8.0, -0.5, 0.0)).length() < 1e-14
-}
-
-test "a node can leave a flat parent in place" {
-  var (scene, room) = furnished()
-  scene.set_local(room.desk, scaled(1.0, 0.0, 1.0))
-  before = scene.world(room.lamp)
-  scene.reparent_in_place(room.lamp, room.chair)
-  expect gap(scene.world(room.lamp), before) < 1e-14
-}
-
-test "a card that's reparented in place comes back upright when it's given some thickness" {
-  var (scene, room) = furnished()
-  upright = Transform { rotation: Rotation { x: 0.5, y: 0.5, z: 0.5, w: 0.5 } }
-  scene.set_local(room.lamp, upright)
-  before = scene.world(room.lamp)
-
-  scene.set_local(room.lamp, Transform { ..upright, scale: vec3(1.0, 0.0, 1.0) })
-  scene.reparent_in_place(room.lamp, room.chair)
-  scene.set_local(room.lamp, Transform { ..scene.local(room.lamp), scale: vec3(1.0, 1.0, 1.0) })
-  expect gap(scene.world(room.lamp), before) < 1e-14
-}
-
-// Returns the local transform that a node gets by going from one parent to another.
-fn after_move(from: Transform, local: Transform, to: Transform) -> Transform {
-  var scene = Scene.new()
-  node = scene.create(scene.create(scene.create(scene.root(), from), identity()), local)
-  scene.reparent_in_place(node, scene.create(scene.root(), to))
-  scene.local(node)
-}
-
-fn expect_same_rotation(a: Transform, b: Transform) {
-  (first, second) = (Transform { rotation: a.rotation }, Transform { rotation: b.rotation })
-  expect gap(first.matrix(), second.matrix()) < 1e-11
-}
-
-test "zero scales stay zero, and make no other difference to a move in place" (seed: u64) {
-  var rng = random.new(seed)
-  (from, to) = (random_transform(edit rng), random_transform(edit rng))
-  plain = random_transform(edit rng)
-  for shear in [Shear {}, Shear { xy: rng.normal(), xz: rng.normal(), yz: rng.normal() }] {
-    solid = Transform { ..plain, shear }
-    wanted = after_move(from, solid, to)
-    for axes in 0..7 {
-      kept = vec3(F64(axes % 2), F64(axes / 2 % 2), F64(axes / 4))
-      found = after_move(from, Transform { ..solid, scale: solid.scale.times(kept) }, to)
-      expect_same_rotation(found, wanted)
-      expect (found.scale - wanted.scale.times(kept)).length() < 1e-11
-      expect found.scale.times(kept) == found.scale
-    }
-  }
-}
-
-test "a node keeps its rotation as it leaves a group that's shrunk to nothing" (seed: u64) {
-  var rng = random.new(seed)
-  (local, to) = (random_transform(edit rng), random_transform(edit rng))
-  group = Transform { rotation: random_rotation(edit rng) }
-  found = after_move(Transform { ..group, scale: Vec3.zero() }, local, to)
-  expect_same_rotation(found, after_move(group, local, to))
 }
 
 test "a node can't be attached to itself or a descendant" {

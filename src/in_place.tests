@@ -1,5 +1,5 @@
 import random { Rng }
-import ./samples { gap, random_rotation, random_transform }
+import ./samples { gap, random_rotation, random_transform, zeros_and_ones }
 
 const unscaled = vec3(1.0, 1.0, 1.0)
 
@@ -30,7 +30,7 @@ test "a sheared or mirrored node stays still under such a parent" (seed: u64) {
 test "a flat node stays still" (seed: u64) {
   var rng = random.new(seed)
   for kept in 0..7 {
-    scale = vec3(F64(kept % 2), F64(kept / 2 % 2), F64(kept / 4))
+    scale = zeros_and_ones(kept)
     expect_still(sheared(edit rng), squeezed(edit rng, scale), 1e-11)
     expect_still(sheared(edit rng), Transform { scale }.matrix(), 1e-11)
   }
@@ -98,7 +98,7 @@ test "a flat parent is refused when its rounding errors cancel out" {
 fn expect_flat_parents_refused(seed: u64) {
   var rng = random.new(seed)
   for kept in 0..7 {
-    scale = vec3(F64(kept % 2), F64(kept / 2 % 2), F64(kept / 4))
+    scale = zeros_and_ones(kept)
     for parent in [Transform { scale }.matrix(), squeezed(edit rng, scale)] {
       expect moved_under(parent, sheared(edit rng)) is none
       expect moved_under(parent, parent) is none

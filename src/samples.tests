@@ -24,6 +24,11 @@ fn random_factor(edit rng: Rng) -> F64 {
   (0.5 + 1.5 * rng.float()) * if rng.chance(0.2) { -1.0 } else { 1.0 }
 }
 
+// The eight scales that are made of zeros and ones. Only the last has no zero.
+pub fn zeros_and_ones(index: Int) -> Vec3<F64> {
+  vec3(F64(index % 2), F64(index / 2 % 2), F64(index / 4))
+}
+
 // Adds up how far apart two matrices put the origin and each axis.
 pub fn gap(a: Affine<F64>, b: Affine<F64>) -> F64 {
   axes = a.linear - b.linear
