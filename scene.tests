@@ -274,6 +274,25 @@ test "dragging an island doesn't refresh its hidden trees, which are right when 
   expect scene.bounds(island) == span(7.0, 1006.0)
 }
 
+test "a move in a hidden group costs the visible bounds one refresh, and the bounds the rest" {
+  var scene = Scene.new()
+  root = scene.root()
+  group = scene.create(root, identity())
+  scene.set_hidden(group, true)
+  oak = scene.create(group, identity())
+  scene.set_box(oak, span(0.0, 1.0))
+  _ = scene.bounds(root)
+  scene.set_local(oak, at(5.0, 0.0, 0.0))
+
+  var spent = scene.refreshes()
+  expect scene.visible_bounds(root) is none
+  expect scene.refreshes() == Refreshes { worlds: spent.worlds, bounds: spent.bounds + 1 }
+
+  spent = scene.refreshes()
+  expect scene.bounds(root) == span(5.0, 6.0)
+  expect scene.refreshes() == Refreshes { worlds: spent.worlds + 1, bounds: spent.bounds + 3 }
+}
+
 // A walk that refreshes nothing changes no answer, so this looks at what it listed on the way.
 test "visible bounds don't walk through a hidden branch" {
   var (scene, room) = furnished()

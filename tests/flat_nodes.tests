@@ -2,10 +2,14 @@
 
 import random { Rng }
 import vectors { Vec3, vec3 }
+import /scene { Scene }
 import /src/samples { gap, random_rotation, random_transform, zeros_and_ones }
 import /src/transform { Rotation, Shear, Transform }
-import ./cases { scaled }
-import ./moves { Way, after_leaving, after_move, expect_unsheared, leave, right_angles, turn_gap }
+import ./cases { renewed, scaled }
+import ./moves {
+  Way, after_leaving, after_move, expect_unsheared, is_within_a_billionth, leave, right_angles,
+  turn_gap,
+}
 import ./scenes { furnished }
 
 test "a card that's reparented in place comes back upright when it's given some thickness" {
@@ -147,6 +151,36 @@ test "a crate on its side keeps its heading as it leaves a flat group" {
   }
 }
 
+test "each of a flat group's children keeps its own turn, and is flattened on its own axis" {
+  var scene = Scene.new()
+  group = scene.create(scene.root(), scaled(1.0, 0.0, 1.0))
+  rotations = [Rotation {}, Rotation { z: 1.0, w: 1.0 }, Rotation { x: 1.0, w: 1.0 }]
+  children = rotations.map(rotation => scene.create(group, Transform { rotation }))
+  scene.ungroup(group)
+
+  scales = [vec3(1.0, 0.0, 1.0), vec3(0.0, 1.0, 1.0), vec3(1.0, 1.0, 0.0)]
+  for index, child in children {
+    expect_unsheared(scene.local(child), rotations[index], scales[index])
+  }
+}
+
+test "a crate goes by whether its group is flat now, after an edit or an undo" {
+  var scene = Scene.new()
+  group = scene.create(scene.root(), scaled(1.0, 0.0, 1.0))
+  rotation = Rotation { z: 1.0, w: 1.0 }
+  crate = scene.create(group, Transform { rotation })
+  _ = scene.world(crate)
+  scene.set_history_limit(10)
+
+  scene.set_local(group, scaled(1.0, 2.0, 1.0))
+  scene.ungroup(group)
+  expect_unsheared(scene.local(crate), rotation, vec3(2.0, 1.0, 1.0))
+
+  [flat_again] = renewed(scene.undo(), [group])
+  scene.ungroup(flat_again)
+  expect_unsheared(scene.local(crate), rotation, vec3(0.0, 1.0, 1.0))
+}
+
 test "a small scale or shear that's real is kept" {
   way = each(Way.all)
   found = after_leaving(way, scaled(1.0, 0.0, 1.0), scaled(1e-12, 1.0, 1.0))
@@ -234,4 +268,21 @@ test "under a flat group, an axis that a scale or a slight turn has made short i
 test "with no flat ancestor, even an axis that's mostly rounding error is kept" {
   crate = Transform { rotation: Rotation { z: 1.0, w: 1.0 } }
   expect after_leaving(each(Way.all), scaled(1.0, 1e-20, 1.0), crate).scale.x > 0.0
+}
+
+test "where the rotation for a zero can't keep a node still, not jumping wins" {
+  child = Transform {
+    rotation: Rotation { x: -1.0, y: 2.0, z: -2.0, w: 1.0 },
+    scale: vec3(0.0, 1.0, 0.0),
+    shear: Shear { xy: 10000.0, yz: 1.0 },
+  }
+
+  group = scaled(10000.0, 0.0, 1.0)
+  var before = Scene.new(), (after, moved) = leave(each(Way.all), group, child)
+  unmoved = before.create(before.create(before.root(), group), child)
+  for axes in [before.world(unmoved).linear, after.world(moved).linear] {
+    expect axes.x == Vec3.zero()
+    expect is_within_a_billionth(axes.y, vec3(-6e7, 0.0, -1.0))
+    expect is_within_a_billionth(axes.z, vec3(0.0, 0.0, -1.0))
+  }
 }

@@ -6,7 +6,8 @@ import /scene { Scene }
 import /src/samples { gap, random_rotation, random_transform }
 import /src/transform { Rotation, Transform }
 import /src/tree { Node }
-import ./cases { at, position, scaled }
+import ./cases { at, expect_frame, position, scaled, start }
+import ./moves { is_within_a_billionth }
 import ./scenes { furnished }
 
 test "a branch that's reparented in place stays still, and then follows its new parent" {
@@ -65,10 +66,6 @@ test "however thin a parent is, a node moves by at most one part in a billion" (
   }
 }
 
-fn is_within_a_billionth(found: Vec3<F64>, wanted: Vec3<F64>) -> Bool {
-  (found - wanted).max_abs_component() <= 1e-9 * wanted.max_abs_component()
-}
-
 test "a flat parent is refused in place, even if it's an ancestor that flattens it" {
   var (scene, room) = furnished()
   scene.set_local(room.desk, scaled(1.0, 0.0, 1.0))
@@ -76,6 +73,18 @@ test "a flat parent is refused in place, even if it's an ancestor that flattens 
   expect scene.reparent_in_place(room.chair, parent) fails :not_invertible
   expect scene.parent(room.chair) == scene.root() and scene.local(room.chair) == at(8.0, 0.0, 0.0)
   expect scene.reparent(room.chair, parent) succeeds
+}
+
+test "a flat parent is refused in place even by its own child, and neither call changes anything" {
+  var scene = Scene.new()
+  layer = scene.create(scene.root(), scaled(1.0, 1.0, 0.0))
+  tiles = List.filled_by(2, _ => scene.create(layer, Transform {}))
+  start(edit scene)
+
+  expect scene.reparent_in_place(tiles[0], layer) fails :not_invertible
+  expect scene.reparent(tiles[0], layer) succeeds
+  expect scene.children(layer) == tiles and scene.undo_count() == 0
+  expect_frame(edit scene, [])
 }
 
 // The third node's x axis should be as short as the first's, but rounding leaves about 1e-16 of it.

@@ -61,3 +61,7 @@ pub fn expect_unsheared(found: Transform, rotation: Rotation, scale: Vec3<F64>) 
   limit = scale.abs() * 1e-11  // So a zero has to be exact.
   expect error.x <= limit.x and error.y <= limit.y and error.z <= limit.z
 }
+
+pub fn is_within_a_billionth(found: Vec3<F64>, wanted: Vec3<F64>) -> Bool {
+  (found - wanted).max_abs_component() <= 1e-9 * wanted.max_abs_component()
+}

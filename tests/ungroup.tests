@@ -8,7 +8,7 @@ import /src/journal { Change }
 import /src/samples { bits, random_transform }
 import /src/transform { Rotation, Shear, Transform }
 import /src/tree { Node }
-import ./cases { at, counts, unit_box, expect_frame, position, renewed, start }
+import ./cases { at, counts, unit_box, expect_frame, position, renewed, scaled, start }
 import ./refusals { expect_refused }
 import ./scenes { Office, new_office }
 
@@ -132,6 +132,20 @@ test "under a parent that's flat or overflows, only a node with no children can 
 
   scene.ungroup(office.phone)
   expect scene.branch(office.desk) == [office.desk, office.lamp, office.bulb]
+}
+
+test "under a flat parent, ungrouping is refused as its first child would be" {
+  var scene = Scene.new()
+  layer = scene.create(scene.root(), scaled(1.0, 1.0, 0.0))
+  far = at(1e308, 0.0, 0.0)
+  group = scene.create(layer, far)
+  is_far_first = each(false, true)
+  given = if is_far_first { [far, Transform {}] } else { [Transform {}, far] }
+  children = given.map(local => scene.create(group, local))
+
+  problem: Problem = if is_far_first { :overflow } else { :not_invertible }
+  expect scene.ungroup(group) fails problem
+  expect scene.reparent_in_place(children[if is_far_first { 0 } else { 1 }], layer) fails :overflow
 }
 
 test "a group that's flat itself can be ungrouped" {

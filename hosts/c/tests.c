@@ -1,4 +1,4 @@
-// Calls each export from C, to check what crosses the boundary. The rules are tested in scene.tests.
+// Calls each export from C, to check what crosses the boundary. The rules are tested in Stet.
 #include "check.h"
 #include <math.h>
 #include <string.h>
@@ -108,6 +108,33 @@ static void frames_list_the_changes(scene_Scene *scene, scene_Node root) {
   scene_drop_Frame(&frame);
 }
 
+static void a_deletion_is_undone_and_redone(scene_Scene *scene, scene_Node root) {
+  scene_Node desk = create(scene, root, at(10, 0, 0));
+  end_frame(scene, 2, 0);
+  scene_Scene_set_history_limit(scene, 10);
+  CHECK(SUCCEEDED(scene_Scene_delete(scene, &desk)));
+  scene_Scene_close_step(scene);
+
+  scene_RevivalList revivals = OK(scene_Scene_undo(scene));
+  CHECK(revivals.size == 1 && same_node(revivals.data[0].was, desk));
+  scene_Node revived = revivals.data[0].now;
+  scene_drop_RevivalList(&revivals);
+  CHECK(scene_Scene_undo_count(scene) == 0 && scene_Scene_redo_count(scene) == 1);
+
+  scene_Frame frame = scene_Scene_end_frame(scene);
+  CHECK(frame.deleted.size == 1 && same_node(frame.deleted.data[0], desk));
+  CHECK(frame.changed.size == 1 && same_node(frame.changed.data[0].node, revived));
+  CHECK(frame.changed.data[0].created);
+  scene_drop_Frame(&frame);
+  CHECK(is_at(position(scene, revived), 10, 0, 0));
+  REFUSED(scene_Scene_world(scene, &desk), no_such_node);
+
+  revivals = OK(scene_Scene_redo(scene));
+  CHECK(revivals.size == 0);
+  scene_drop_RevivalList(&revivals);
+  REFUSED(scene_Scene_redo(scene), nothing_to_redo);
+}
+
 static void bad_handles_are_refused(scene_Scene *scene, scene_Node root) {
   scene_Node deleted = create(scene, root, at(1, 0, 0));
   CHECK(SUCCEEDED(scene_Scene_delete(scene, &deleted)));
@@ -162,6 +189,7 @@ int main(void) {
   run(bounds_hold_the_boxes);
   run(branches_are_cloned);
   run(frames_list_the_changes);
+  run(a_deletion_is_undone_and_redone);
   run(bad_handles_are_refused);
   run(bad_numbers_are_refused);
   scenes_in_one_variable_share_no_handles();
