@@ -103,7 +103,7 @@ These times are from hosts/c/large.c, with a million nodes that have up to 8 chi
 | Read a world transform that's up to date | 15 ns |
 | Reparent a node in place | 0.8 µs |
 
-A scene with no history takes nothing extra for a node. With one, a step keeps a node's first transform and box, however often they're set, so a drag doesn't grow. It keeps some tens of bytes each time that it creates, clones, hides, shows or reparents a node, and about 300 for each node that it deletes, or that undoing it deletes. Ungrouping keeps about 250 for each child. Undo and redo cost about what the step's edits did, with a drag counted once, plus a search of a sorted index for each node that they name. The edit that begins a step pays for freeing those that it discards. These times are from hosts/c/large_history.c, which needs glibc to measure memory.
+A scene with no history takes nothing extra for a node. With one, a step keeps a node's first transform and box, however often they're set, so a drag doesn't grow. It keeps some tens of bytes each time that it creates, clones, hides, shows or reparents a node, and about 300 for each node that it deletes, or that undoing it deletes. Ungrouping keeps about 250 for each child. Undo and redo cost about what the step's edits did, with a drag counted once, plus a search of a sorted index for each node that they name. The edit that begins a step pays for freeing those that it discards. These times are from hosts/c/large_history.c and large_groups.c, which need glibc to measure memory.
 
 | Job | Time |
 |-|-|

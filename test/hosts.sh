@@ -30,11 +30,7 @@ build editor
 dist/editor > dist/editor.txt
 diff -u hosts/c/editor.expected dist/editor.txt
 
-build large
-dist/large
-
-build large_history
-dist/large_history
-
-build flat_groups
-dist/flat_groups
+for check in large large_history large_groups flat_groups; do
+  build "$check"
+  "dist/$check"
+done

@@ -61,4 +61,15 @@ static inline bool is_at(scene_Vec3F64 point, double x, double y, double z) {
   return dx * dx + dy * dy + dz * dz < 1e-24;
 }
 
+// Checks how many nodes an undo or a redo brought back, and returns the handle that `node` now has.
+static inline scene_Node follow(scene_RevivalListOrProblem replayed, size_t count, scene_Node node) {
+  scene_RevivalList revivals = OK(replayed);
+  CHECK(revivals.size == count);
+  for (size_t i = 0; i < count; i++) {
+    if (same_node(revivals.data[i].was, node)) node = revivals.data[i].now;
+  }
+  scene_drop_RevivalList(&revivals);
+  return node;
+}
+
 #endif

@@ -1,7 +1,7 @@
 // Checks that ungrouping far from the root doesn't take much longer when some nodes are flat.
 #include "check.h"
+#include "cost.h"
 #include <math.h>
-#include <time.h>
 
 enum { depth = 1000, child_count = 100000 };
 
@@ -19,9 +19,9 @@ static double ungroup(scene_Scene *scene, scene_Transform group_local, scene_Tra
   scene_Node group = create(scene, parent, group_local);
   for (int i = 0; i < count; i++) children[i] = create(scene, group, child_local);
 
-  clock_t start = clock();
+  start_lap();
   CHECK(SUCCEEDED(scene_Scene_ungroup(scene, &group)));
-  return (double)(clock() - start) / CLOCKS_PER_SEC;
+  return lap_cost().seconds;
 }
 
 // Takes the best of three tries, since other work on the machine can only slow one down.

@@ -1,18 +1,10 @@
 // Checks and times scenes of a million nodes: a bushy one, a flat one, and a single chain.
 #include "check.h"
-#include <time.h>
+#include "cost.h"
 
 enum { node_count = 1000000 };
 
 static scene_Node nodes[node_count];
-
-// Prints the time since the last call.
-static void lap(const char *what) {
-  static clock_t start;
-  clock_t now = clock();
-  if (what) printf("  %-44s %8.2f ms\n", what, 1000.0 * (double)(now - start) / CLOCKS_PER_SEC);
-  start = now;
-}
 
 static scene_Vec3F64 far_corner(scene_Scene *scene, scene_Node node) {
   return OK(scene_Scene_bounds(scene, &node)).value.high;
@@ -31,7 +23,7 @@ static void try_shape(const char *shape, size_t fan_out) {
   size_t depth = 1;
   for (size_t i = node_count - 1; i > 0; i = (i - 1) / fan_out) depth++;
 
-  lap(NULL);
+  start_lap();
   for (size_t i = 0; i < node_count; i++) {
     nodes[i] = create(scene, i == 0 ? root : nodes[(i - 1) / fan_out], at(1, 0, 0));
     give_cube(scene, nodes[i]);

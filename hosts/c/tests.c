@@ -1,5 +1,6 @@
 // Calls each export from C, to check what crosses the boundary. The rules are tested in Stet.
 #include "check.h"
+#include "run.h"
 #include <math.h>
 #include <string.h>
 
@@ -171,13 +172,6 @@ static void scenes_in_one_variable_share_no_handles(void) {
     previous = root;
     scene_drop_Scene(&scene);
   }
-}
-
-static void run(void (*test)(scene_Scene *scene, scene_Node root)) {
-  scene_Scene scene;
-  scene_Scene_new(&scene);
-  test(&scene, scene_Scene_root(&scene));
-  scene_drop_Scene(&scene);
 }
 
 int main(void) {
