@@ -9,7 +9,8 @@ import vectors { Vec3, vec3 }
 import extra/space { Affine, Bounds }
 import ./src/boxes { Boxes, Counted, Extent, Inputs, Probe, holds, is_proper, is_valid_box, placed }
 import ./src/history { Direction, Edit, History, SavedNode, SavedPlace }
-import ./src/in_place { stays_still, transform_under }
+import ./src/in_place { transform_under }
+import ./src/in_place/stillness { stays_still }
 import ./src/journal { Change, Frame, Journal, has_no_repeats }
 import ./src/placements { Ancestry, Placements }
 import ./src/roster { Id }

@@ -5,6 +5,7 @@
 
 import vectors { Vec3, vec3 }
 import extra/space { Mat3 }
+import ./matrices { lengths_of }
 
 // How far rounding may have turned an axis, in radians.
 const turn_error = 1e-13
@@ -35,9 +36,4 @@ fn flattens(parent: Mat3<F64>, axis: Vec3<F64>) -> Bool {
   most = turn_error * axis.max_abs_component()
   errors = axis.map(part => min(2.0 * part.abs(), most))
   parent.apply(axis).max_abs_component() <= errors.dot(lengths_of(parent))
-}
-
-// Each axis's largest part, which unlike its true length can't overflow.
-pub fn lengths_of(axes: Mat3<F64>) -> Vec3<F64> {
-  vec3(axes.x.max_abs_component(), axes.y.max_abs_component(), axes.z.max_abs_component())
 }

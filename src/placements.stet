@@ -5,7 +5,8 @@ part placement_proofs
 import vectors { Vec3 }
 import extra/space { Affine, Mat3 }
 import ./flat_axes { FlatAxes }
-import ./in_place { Stance, is_invertible }
+import ./in_place/stance { Stance }
+import ./matrices { is_invertible }
 import ./transform { Transform }
 import ./tree { Slot, Tree, root }
 
