@@ -3,7 +3,7 @@
 import vectors { Vec3, vec3 }
 import extra/space { Affine }
 import ./in_place/check { if_still }
-import ./in_place/rotation { filled, squared, unsheared }
+import ./in_place/rotation { adjust_for_dropped_shear, axes_to_aim_along, without_tiny_shear }
 import ./in_place/stance { Stance }
 import ./in_place/stillness { stays_still }
 import ./matrices { Inverse, aim, decompose }
@@ -11,6 +11,9 @@ import ./transform { Transform }
 
 // Returns the transform that puts a node at `world` when it's under `parent`, or none if the parent
 // can't be inverted accurately enough for that.
+//
+// Not jumping comes before NOTES.md's other rules. So this tries three answers, each of which gives
+// up more of those than the last, and takes the first that keeps the node still.
 pub fn transform_under(parent: Affine<F64>, world: Affine<F64>, stance: Stance) -> Transform? {
   claim if result is some(local) {
     local.is_valid() and stays_still(world, parent.times(local.matrix()), parent, stance.noise)
@@ -20,18 +23,24 @@ pub fn transform_under(parent: Affine<F64>, world: Affine<F64>, stance: Stance) 
   inverse = try Inverse.of(parent.linear)
   at = inverse.apply(world.at - parent.at)
   matrix = Affine { linear: inverse.times(flat.cleared(world.linear, noise)), at }
-  directions = filled(inverse.times(stance.directions), inverse, stance.solid)
-  turn = aim(directions, scale)
-  tidy = unsheared(with_zeros(decompose(matrix, squared(turn, directions, stance)), scale))
-  if if_still(tidy, parent, world, noise) is some(local) { return local }
+  axes = axes_to_aim_along(stance, inverse)
+  turn = aim(axes, scale)
 
-  // The parent may magnify even a tiny shear.
+  // The first gives up nothing.
+  adjusted = adjust_for_dropped_shear(turn, axes, stance)
+  best = without_tiny_shear(with_zeros(decompose(matrix, adjusted), scale))
+  if if_still(best, parent, world, noise) is some(local) { return local }
+
+  // The second gives up dropping a tiny shear, since the parent may magnify that into a jump.
   sheared = with_zeros(decompose(matrix, turn), scale)
   if if_still(sheared, parent, world, noise) is some(local) { return local }
 
-  // Extreme scales can spoil both answers, and that's no reason to refuse the parent.
+  // The third also gives up the rules about zeros, which extreme scales can make into a jump. It
+  // goes by the world transform alone, so a flat or flattened node may get another rotation, and a
+  // trace in place of a zero.
   linear = inverse.times(world.linear)
-  if_still(decompose(Affine { linear, at }, aim(linear, scale)), parent, world, noise)
+  plain = decompose(Affine { linear, at }, aim(linear, scale))
+  if_still(plain, parent, world, noise)
 }
 
 // Takes out the rounding error from a scale that was zero.

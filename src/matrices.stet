@@ -10,8 +10,9 @@ pub fn lengths_of(axes: Mat3<F64>) -> Vec3<F64> {
   vec3(axes.x.max_abs_component(), axes.y.max_abs_component(), axes.z.max_abs_component())
 }
 
-// The direction nearest to `guess` that's square to two others, either of which may be zero.
-pub fn square_to(first: Vec3<F64>, second: Vec3<F64>, guess: Vec3<F64>) -> Vec3<F64> {
+// The direction nearest to `guess` that's at right angles to two others, either of which may be
+// zero.
+pub fn nearest_perpendicular(first: Vec3<F64>, second: Vec3<F64>, guess: Vec3<F64>) -> Vec3<F64> {
   (a, b, wanted) = (direction(first), direction(second), direction(guess))
   normal = a.cross(b)
   if normal != Vec3.zero() {
