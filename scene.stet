@@ -9,10 +9,11 @@ import vectors { Vec3, vec3 }
 import extra/space { Affine, Bounds }
 import ./src/boxes { Boxes, Counted, Extent, Inputs, Probe, holds, is_proper, is_valid_box, placed }
 import ./src/history { Direction, Edit, History, SavedNode, SavedPlace }
-import ./src/in_place { transform_under }
-import ./src/in_place/stillness { stays_still }
+import ./src/in_place { can_be_inverted, transform_under }
+import ./src/in_place/stance { Ancestry, Stance, is_ancestry }
+import ./src/in_place/stillness { error_limits_of, stays_still }
 import ./src/journal { Change, Frame, Journal, has_no_repeats }
-import ./src/placements { Ancestry, Placements }
+import ./src/placements { Placements }
 import ./src/roster { Id }
 import ./src/transform { Transform }
 import ./src/tree { Node, Place, Slot, Tree, Walk }
@@ -271,7 +272,7 @@ export fn Scene.reparent_in_place(edit self, node: Node, parent: Node) fails Pro
   @check_reparent(node, parent)
   world = @world_of(node.slot)
   parent_world = @world_of(parent.slot)
-  if @placements.is_flattened(@tree, parent.slot) { fail :not_invertible }
+  if not can_be_inverted(@placements, @tree, parent.slot) { fail :not_invertible }
   var ancestry: Ancestry? = none
   local = @local_under(node.slot, world, parent_world, edit ancestry)
   if @tree.parent(node.slot) == parent.slot { return }
@@ -626,14 +627,15 @@ fn Scene.local_under(
   parent_world: Affine<F64>,
   edit ancestry: Ancestry?,
 ) -> Transform fails Problem {
-  proved require @tree.is_live(slot), identical(world, @true_world(@tree.handle(slot)))
-  proved require @placements.is_ancestry(@tree, @tree.parent_of(slot), ancestry)
-  claim @placements.is_ancestry(@tree, @tree.parent_of(slot), ancestry)
+  proved require @tree.is_live(slot), not @placements.stale[slot]
+  proved require identical(world, @true_world(@tree.handle(slot)))
+  proved require is_ancestry(ancestry, @placements, @tree, @tree.parent_of(slot))
+  claim is_ancestry(ancestry, @placements, @tree, @tree.parent_of(slot))
   claim if succeeds {
     result.is_valid() and @would_stay_still(slot, parent_world.times(result.matrix()), parent_world)
   }
 
-  stance = @placements.stance(@tree, slot, edit ancestry)
+  stance = Stance.of(@placements, @tree, slot, edit ancestry)
   transform_under(parent_world, world, stance) else fail :not_invertible
 }
 
@@ -653,7 +655,7 @@ fn Scene.world_of(edit self, slot: Slot) -> Affine<F64> fails Problem {
   spec wanted = placements.true_world(old @tree, old @placements.locals, slot)
 
   proved require @tree.is_live(slot)
-  claim @differs_only_in_caches(old self)
+  claim @differs_only_in_caches(old self) and not @placements.stale[slot]
   claim if is_finite(wanted) { succeeds and identical(result, wanted) } else { fails :overflow }
   claim @refreshes_only_above(old self, slot) and @placements.has_counted_since(old @placements)
 

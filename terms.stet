@@ -269,12 +269,7 @@ spec fn Scene.inputs(self) -> Inputs {
 
 // True if the node or one of its ancestors has a scale of zero.
 spec fn Scene.has_flat_ancestor(self, node: Node) -> Bool {
-  any ancestor: Node {
-    @descends(node, ancestor) and {
-      scale = @placements.locals[ancestor.slot].scale
-      scale.x == 0.0 or scale.y == 0.0 or scale.z == 0.0
-    }
-  }
+  @has(node) and @placements.has_flat_ancestor(@tree, node.slot)
 }
 
 spec fn Scene.parent_handle(self, slot: Slot) -> Node {
@@ -294,8 +289,8 @@ spec fn Scene.would_stay_still(self, slot: Slot, after: Affine<F64>, parent: Aff
   if not @tree.is_live(slot) { return false }
   before = @true_world(@tree.handle(slot))
   stays_still(before, after, parent, Vec3.zero())
-    or (@placements.has_flat_above(@tree, @tree.parent_of(slot))
-      and stays_still(before, after, parent, @placements.noise_limits(@tree, slot)))
+    or (@placements.has_flat_ancestor(@tree, @tree.parent_of(slot))
+      and stays_still(before, after, parent, error_limits_of(@tree, @placements.locals, slot)))
 }
 
 spec fn Scene.has_children(self, parent: Slot) -> Bool {

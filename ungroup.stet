@@ -70,18 +70,18 @@ fn Scene.plan_lifts(edit self, group: Slot) -> List<Lift> fails Problem {
   prove @tree.is_child(children[0], group)
   parent = @tree.parent(group)
   parent_world = @world_of(parent)
-  is_flattened = @placements.is_flattened(@tree, parent)
+  is_invertible = can_be_inverted(@placements, @tree, parent)
   var lifts = List<Lift>(), ancestry: Ancestry? = none
   for done, child in children {
     invariant @differs_only_in_caches(old self) and @flags_no_world(old self)
-    invariant lifts.size == done and (done == 0 or not is_flattened)
-    invariant @placements.is_ancestry(@tree, group, ancestry)
+    invariant lifts.size == done and (done == 0 or is_invertible)
+    invariant is_ancestry(ancestry, @placements, @tree, group)
     invariant every at, lift in lifts {
       lift.child.slot == children[at] and (old self).is_good_lift(group, lift)
     }
 
     world = @world_of(child)
-    if is_flattened { fail :not_invertible }  // An overflow comes first, as in `reparent_in_place`.
+    if not is_invertible { fail :not_invertible }  // After an overflow, as in `reparent_in_place`.
     local = @local_under(child, world, parent_world, edit ancestry)
     lift = Lift { child: @tree.handle(child), local }
     prove (old self).is_good_lift(group, lift)

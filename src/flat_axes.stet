@@ -30,6 +30,9 @@ pub fn FlatAxes.cleared(self, axes: Mat3<F64>, limits: Vec3<F64> = any_length) -
   }
 }
 
+// True if some flat axis isn't exactly zero.
+pub fn FlatAxes.has_error(self, axes: Mat3<F64>) -> Bool { @cleared(axes) != axes }
+
 // True if errors in the axis's parts could account for all that the parent leaves of it. A part
 // that's tiny may be all error, but one that's zero brings in none, however long the parent's axis.
 fn flattens(parent: Mat3<F64>, axis: Vec3<F64>) -> Bool {

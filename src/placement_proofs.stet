@@ -18,13 +18,14 @@ spec fn worlds_are_sound(
   tree: Tree,
   locals: [Transform],
   worlds: [Affine<F64>],
+  flat_axes: [FlatAxes?],
   stale: [Bool],
 ) -> Bool {
   if locals.size != tree.size() or worlds.size != tree.size() or stale.size != tree.size() {
     return false
   }
 
-  every slot in 0..tree.size() {
+  flat_axes.size == tree.size() and every slot in 0..tree.size() {
     if tree.is_live(slot) and not stale[slot] {
       parent = tree.parent_of(slot)
       local = matrix_of(locals[slot])
@@ -33,6 +34,9 @@ spec fn worlds_are_sound(
           worlds[slot],
           if slot == root { local } else { product(worlds[parent], local) },
         )
+        and (flat_axes[slot] is none
+          or has_zero_scale(locals[slot])
+          or (slot != root and flat_axes[parent] is not none))
     }
   }
 }
@@ -54,6 +58,16 @@ pub proof fn fresh_world_is_true(placements: Placements, tree: Tree, slot: Int) 
   claim identical(placements.worlds[slot], true_world(tree, placements.locals, slot))
 
   if slot != root { fresh_world_is_true(placements, tree, tree.parent_of(slot)) }
+}
+
+pub proof fn Placements.flat_axes_have_a_cause(self, tree: Tree, slot: Int) {
+  require @is_sound(tree), tree.is_live(slot), not @stale[slot], @flat_axes[slot] is not none
+  decreases tree.level(slot)
+  claim @has_flat_ancestor(tree, slot)
+
+  prove tree.descends(slot, slot)
+
+  if not has_zero_scale(@locals[slot]) { @flat_axes_have_a_cause(tree, tree.parent_of(slot)) }
 }
 
 // One step of `true_world`, in the terms that the code uses.
@@ -93,42 +107,6 @@ pub proof fn world_is_unchanged(
   if slot != root {
     world_is_unchanged(tree, locals, new_tree, new_locals, tree.parent_of(slot))
   }
-}
-
-// How long each of a node's axes may be in the world, and still pass for rounding error under a
-// flat ancestor. It's 1e-12 of the axis's own scale, times the largest scale of each ancestor.
-pub spec fn Placements.noise_limits(self, tree: Tree, slot: Slot) -> Vec3<F64> {
-  require @locals.size == tree.size(), tree.is_live(slot)
-
-  @locals[slot].spans() * stretched(tree, @locals, tree.parent_of(slot), 1e-12)
-}
-
-// A length times the largest scale of the node, and of each of its ancestors.
-spec fn stretched(tree: Tree, locals: [Transform], slot: Int, length: F64) -> F64 {
-  require locals.size == tree.size(), tree.is_live(slot)
-  decreases tree.level(slot)
-
-  longer = length * locals[slot].spans().max_abs_component()
-  if slot == root { longer } else { stretched(tree, locals, tree.parent_of(slot), longer) }
-}
-
-// True if the node or one of its ancestors has a scale of zero.
-pub spec fn Placements.has_flat_above(self, tree: Tree, slot: Int) -> Bool {
-  require @locals.size == tree.size()
-
-  any ancestor in 0..tree.size() {
-    scale = @locals[ancestor].scale
-    tree.descends(slot, ancestor) and (scale.x == 0.0 or scale.y == 0.0 or scale.z == 0.0)
-  }
-}
-
-// True if what's known of the parent allows no more noise than it should.
-pub spec fn Placements.is_ancestry(self, tree: Tree, parent: Int, known: Ancestry?) -> Bool {
-  require @locals.size == tree.size(), tree.is_live(parent)
-
-  ancestry = known else return true
-  noise = ancestry.noise else return true
-  @has_flat_above(tree, parent) and identical(noise, stretched(tree, @locals, parent, 1e-12))
 }
 
 // True if all that has changed is that some stale world transforms were worked out.

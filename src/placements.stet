@@ -2,24 +2,19 @@
 
 part placement_proofs
 
-import vectors { Vec3 }
-import extra/space { Affine, Mat3 }
+import extra/space { Affine }
 import ./flat_axes { FlatAxes }
-import ./in_place/stance { Stance }
-import ./matrices { is_invertible }
 import ./transform { Transform }
 import ./tree { Slot, Tree, root }
-
-// An axis may be taken for rounding error up to this fraction of what the scales could make it.
-const most_noise = 1e-12
 
 // The descendants of a stale node are stale too, so the caller has to mark whole branches.
 pub type Placements {
   pub readonly locals: List<Transform>,
   pub readonly worlds: List<Affine<F64>>,
   pub readonly stale: List<Bool>,
-  // These are worked out with `worlds`. It's none unless the node or an ancestor is flat.
-  flat_axes: List<FlatAxes?>,
+  // Which axes of each world transform are only rounding error, which the matrix alone can't show.
+  // It's none unless the node or an ancestor is flat, and is stale when the world transform is.
+  pub readonly flat_axes: List<FlatAxes?>,
   // Scratch space, which is kept so that a query doesn't allocate.
   path: List<Slot> = [],
   pub readonly refresh_count: Int = 0,
@@ -37,9 +32,22 @@ pub spec fn true_world(tree: Tree, locals: [Transform], slot: Int) -> Affine<F64
   product(true_world(tree, locals, tree.parent_of(slot)), matrix_of(locals[slot]))
 }
 
+// True if the node or one of its ancestors has a scale of zero.
+pub spec fn Placements.has_flat_ancestor(self, tree: Tree, slot: Int) -> Bool {
+  require @locals.size == tree.size()
+
+  any ancestor in 0..tree.size() {
+    tree.descends(slot, ancestor) and has_zero_scale(@locals[ancestor])
+  }
+}
+
+spec fn has_zero_scale(local: Transform) -> Bool {
+  local.scale.x == 0.0 or local.scale.y == 0.0 or local.scale.z == 0.0
+}
+
 // True if each world transform that isn't stale follows from its parent's, which isn't either.
 pub spec fn Placements.is_sound(self, tree: Tree) -> Bool {
-  worlds_are_sound(tree, @locals, @worlds, @stale)
+  worlds_are_sound(tree, @locals, @worlds, @flat_axes, @stale)
 }
 
 // It starts with the root.
@@ -111,7 +119,7 @@ pub fn Placements.world(edit self, tree: Tree, slot: Slot) -> Affine<F64> {
   }
 
   while @path.pop() is some(next) {
-    invariant worlds_are_sound(tree, @locals, @worlds, @stale)
+    invariant worlds_are_sound(tree, @locals, @worlds, @flat_axes, @stale)
     invariant is_stale_path(tree, @path, slot, @stale)
     invariant if @path.last() is some(last) {
       last == root or not @stale[tree.parent_of(last)]
@@ -137,102 +145,4 @@ pub fn Placements.world(edit self, tree: Tree, slot: Slot) -> Affine<F64> {
   proof fresh_world_is_true(self, tree, slot)
   proof tree.flag_runs_down(@stale)
   @worlds[slot]
-}
-
-// True if the node or an ancestor can't be inverted. Its world transform has to be up to date.
-//
-// The node's own matrix doesn't always show this. If it turns an axis into the direction that an
-// ancestor flattened, what's left is rounding error, which looks just like a short axis.
-pub fn Placements.is_flattened(self, tree: Tree, slot: Slot) -> Bool {
-  proved require @locals.size == tree.size(), tree.is_live(slot)
-  claim every ancestor in 0..tree.size() {
-    if tree.descends(slot, ancestor) and @locals[ancestor].is_flat() { result }
-  }
-
-  var at = slot
-  loop {
-    invariant every ancestor in 0..tree.size() {
-      if tree.descends(slot, ancestor) and @locals[ancestor].is_flat() {
-        tree.descends(at, ancestor)
-      }
-    }
-
-    if @locals[at].is_flat() or not is_invertible(@worlds[at].linear) { return true }
-    if at == root { return false }
-    at = tree.parent(at)
-  }
-}
-
-// What it takes a walk to the root to find out about a parent. Its children can share one.
-pub type Ancestry {
-  // Its axes in the world, if no zero scale had flattened them.
-  solid: Mat3<F64>,
-  // The longest that a child's axis of length 1 may be in the world, and still become zero. It's
-  // none unless the parent or an ancestor is flat.
-  noise: F64?,
-}
-
-fn Placements.ancestry(self, tree: Tree, parent: Slot) -> Ancestry {
-  proved require @locals.size == tree.size(), tree.is_live(parent)
-  claim @is_ancestry(tree, parent, result)
-
-  var at = parent, solid = Mat3<F64>.identity(), noise = most_noise, has_flat = false
-  loop {
-    invariant tree.descends(parent, at) and (not has_flat or @has_flat_above(tree, parent))
-    invariant identical(
-      stretched(tree, @locals, at, noise),
-      stretched(tree, @locals, parent, 1e-12),
-    )
-
-    proof tree.parent_is_ancestor(parent, at)
-    local = @locals[at]
-    size = local.spans().max_abs_component()
-    noise *= size
-
-    // A thickness of 1 would be lost in the rounding of a much larger node's other axes.
-    solid = local.unflattened(if size == 0.0 { 1.0 } else { size }).matrix().linear.times(solid)
-    has_flat = has_flat or local.is_flat()
-    if at == root {
-      return Ancestry { solid, noise: if has_flat { noise } else { none } }
-    }
-
-    at = tree.parent(at)
-  }
-}
-
-// How a node lies in the world. Its world transform has to be up to date. If this needs the
-// ancestry of the node's parent, it keeps that in `known`, for the node's siblings.
-pub fn Placements.stance(self, tree: Tree, slot: Slot, edit known: Ancestry?) -> Stance {
-  proved require @locals.size == tree.size(), tree.is_live(slot)
-  proved require @is_ancestry(tree, tree.parent_of(slot), known)
-  claim @is_ancestry(tree, tree.parent_of(slot), known)
-  claim identical(result.noise, Vec3.zero())
-    or (@has_flat_above(tree, tree.parent_of(slot))
-      and identical(result.noise, @noise_limits(tree, slot)))
-
-  (local, parent) = (@locals[slot], tree.parent(slot))
-  axes = @worlds[slot].linear
-  flat = @flat_axes[slot] else return Stance { local, directions: axes }
-
-  twin = local.unflattened()
-  (above, twin_axes) = (@worlds[parent].linear, twin.matrix().linear)
-  directions = above.times(twin_axes)
-  plain = Stance { local, directions }
-  flat_above = @flat_axes[parent] else return plain
-
-  // The walk is only for an axis that needs a direction, or that has rounding error to lose.
-  twin_flat = flat_above.of_child(above, twin_axes)
-  has_noise = flat.cleared(axes) != axes or twin_flat.cleared(directions) != directions
-  if not (twin_flat.x or twin_flat.y or has_noise) { return plain }
-
-  ancestry = known else @ancestry(tree, parent)
-  known = ancestry
-  noise = ancestry.noise else panic("only a flat ancestor gives a node flat axes")
-  Stance {
-    local,
-    directions: twin_flat.cleared(directions, twin.spans() * noise),
-    solid: ancestry.solid.times(twin_axes),
-    flat,
-    noise: local.spans() * noise,
-  }
 }

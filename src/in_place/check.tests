@@ -15,9 +15,9 @@ test "rounding is one part in a billion, of the position and of each axis" {
   expect is_within_rounding(found, wanted, Vec3.zero(), Vec3.zero()) == is_allowed
 }
 
-test "an axis that's no longer than its noise may become zero, but not anything else" {
+test "an axis that's no longer than its error limit may become zero, but not anything else" {
   wanted = Transform { scale: vec3(1e-15, 1.0, 1.0) }.matrix()
-  (x, noise, is_allowed) = each((0.0, 1e-15, true), (0.0, 0.9e-15, false), (1e-16, 1e-15, false))
+  (x, limit, is_allowed) = each((0.0, 1e-15, true), (0.0, 0.9e-15, false), (1e-16, 1e-15, false))
   found = Transform { scale: vec3(x, 1.0, 1.0) }.matrix()
-  expect is_within_rounding(found, wanted, Vec3.zero(), vec3(noise, 0.0, 0.0)) == is_allowed
+  expect is_within_rounding(found, wanted, Vec3.zero(), vec3(limit, 0.0, 0.0)) == is_allowed
 }
