@@ -3,7 +3,7 @@
 // Every call checks its handles and numbers before it changes anything, so one that's refused
 // leaves the scene as it was.
 
-part terms, undo, ungroup, ungroup_proofs
+part route, terms, undo, ungroup, ungroup_proofs
 
 import vectors { Vec3, vec3 }
 import extra/space { Affine, Bounds }
@@ -271,10 +271,8 @@ export fn Scene.reparent_in_place(edit self, node: Node, parent: Node) fails Pro
 
   @check_reparent(node, parent)
   world = @world_of(node.slot)
-  parent_world = @world_of(parent.slot)
-  if not can_be_inverted(@placements, @tree, parent.slot) { fail :not_invertible }
-  var ancestry: Ancestry? = none
-  local = @local_under(node.slot, world, parent_world, edit ancestry)
+  var route = @route_to(parent.slot)
+  local = @local_after(edit route, node.slot, world)
   if @tree.parent(node.slot) == parent.slot { return }
 
   spec before = self
@@ -290,7 +288,7 @@ export fn Scene.reparent_in_place(edit self, node: Node, parent: Node) fails Pro
     before.tree, before.placements.locals, @tree, @placements.locals, parent.slot,
   )
 
-  proof placements.child_follows(@tree, @placements.locals, node.slot, parent_world, local)
+  proof placements.child_follows(@tree, @placements.locals, node.slot, route.parent_world, local)
 }
 
 // Hides or shows a node. Its descendants keep their own settings, but can't be seen while it's
@@ -615,40 +613,6 @@ fn Scene.attach(edit self, slot: Slot, place: Place) {
   @journal.record(Change { node: @tree.handle(slot), reparented: true })
   @visibility.update(@tree, slot, edit @journal)
   proof @boxes.stays_sound(@tree, @placements, @visibility, old @boxes, (old self).inputs())
-}
-
-// The local transform that would keep a node still under another parent. `world` is its world
-// transform, which has to be up to date. `ancestry` is filled in if it's needed, for a sibling to
-// use.
-fn Scene.local_under(
-  self,
-  slot: Slot,
-  world: Affine<F64>,
-  parent_world: Affine<F64>,
-  edit ancestry: Ancestry?,
-) -> Transform fails Problem {
-  proved require @tree.is_live(slot), not @placements.stale[slot]
-  proved require identical(world, @true_world(@tree.handle(slot)))
-  proved require is_ancestry(ancestry, @placements, @tree, @tree.parent_of(slot))
-  claim is_ancestry(ancestry, @placements, @tree, @tree.parent_of(slot))
-  claim if succeeds {
-    result.is_valid() and @would_stay_still(slot, parent_world.times(result.matrix()), parent_world)
-  }
-
-  stance = Stance.of(@placements, @tree, slot, edit ancestry)
-  transform_under(parent_world, world, stance) else fail :not_invertible
-}
-
-fn Scene.attach_with_local(edit self, node: Node, place: Place, local: Transform) {
-  proved require @has(node), @tree.has_place(place), local.is_valid()
-  proved require not @tree.descends(place.parent, node.slot),
-    @tree.parent_of(node.slot) != place.parent
-  claim @was_attached_from(old self, node, place, local)
-  claim @history.has_recorded_since(old @history)
-
-  if @history.is_kept() { @history.record_local(node, @placements.local(node.slot)) }
-  @attach(node.slot, place)
-  @placements.set_local(node.slot, local)
 }
 
 fn Scene.world_of(edit self, slot: Slot) -> Affine<F64> fails Problem {

@@ -68,21 +68,19 @@ fn Scene.plan_lifts(edit self, group: Slot) -> List<Lift> fails Problem {
   if children.is_empty() { return [] }
 
   prove @tree.is_child(children[0], group)
-  parent = @tree.parent(group)
-  parent_world = @world_of(parent)
-  is_invertible = can_be_inverted(@placements, @tree, parent)
-  var lifts = List<Lift>(), ancestry: Ancestry? = none
+  var route = @route_to(@tree.parent(group)), lifts = List<Lift>()
+  spec found = route
   for done, child in children {
     invariant @differs_only_in_caches(old self) and @flags_no_world(old self)
-    invariant lifts.size == done and (done == 0 or is_invertible)
-    invariant is_ancestry(ancestry, @placements, @tree, group)
+    invariant lifts.size == done and (done == 0 or route.is_invertible)
+    invariant identical(route, Route { ..found, ancestry: route.ancestry })
+    invariant is_ancestry(route.ancestry, @placements, @tree, group)
     invariant every at, lift in lifts {
       lift.child.slot == children[at] and (old self).is_good_lift(group, lift)
     }
 
     world = @world_of(child)
-    if not is_invertible { fail :not_invertible }  // After an overflow, as in `reparent_in_place`.
-    local = @local_under(child, world, parent_world, edit ancestry)
+    local = @local_after(edit route, child, world)
     lift = Lift { child: @tree.handle(child), local }
     prove (old self).is_good_lift(group, lift)
     lifts.push(lift)
