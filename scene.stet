@@ -283,7 +283,8 @@ export fn Scene.reparent_in_place(edit self, node: Node, parent: Node) fails Pro
     local,
   })
 
-  prove @boxes.own[node.slot] == @boxes.own[node.slot]
+  // The claim compares settings with `==`, which even an unchanged box would fail if it had a NaN.
+  proof boxes.proper_box_has_no_nan(@boxes.own[node.slot])
   proof placements.world_is_unchanged(
     before.tree, before.placements.locals, @tree, @placements.locals, parent.slot,
   )

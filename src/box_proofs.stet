@@ -22,6 +22,12 @@ pub spec fn is_proper(box: Bounds<F64>) -> Bool {
   box == Bounds.empty() or is_ordered(box.low, box.high)
 }
 
+// Only a NaN differs from itself.
+pub proof fn proper_box_has_no_nan(box: Bounds<F64>) {
+  require is_proper(box)
+  claim box == box
+}
+
 proof fn union_holds_both(a: Bounds<F64>, b: Bounds<F64>) {
   claim if is_proper(a) and is_proper(b) { is_proper(a.union(b)) }
   claim if is_proper(a) and is_proper(b) {

@@ -21,7 +21,7 @@ pub type Placements {
 }
   claim @worlds.size == @locals.size and @stale.size == @locals.size and @path.is_empty()
   claim @flat_axes.size == @locals.size
-  claim every local in @locals { local.is_valid() and local == local }
+  claim every local in @locals { local.is_valid() and local.has_no_nan() }
 
 // A node's world transform, worked out from the root with no cache.
 pub spec fn true_world(tree: Tree, locals: [Transform], slot: Int) -> Affine<F64> {
@@ -81,7 +81,7 @@ pub spec fn Placements.has_same_locals(self, other: Placements) -> Bool {
 // Mark the node's branch stale first.
 pub fn Placements.set_local(edit self, slot: Slot, local: Transform) {
   proved require local.is_valid()
-  claim identical(@locals, (old @locals).with_item_at(slot, local)) and local == local
+  claim identical(@locals, (old @locals).with_item_at(slot, local)) and local.has_no_nan()
 
   @locals[slot] = local
 }

@@ -34,6 +34,9 @@ pub fn Transform.is_valid(self) -> Bool {
     and vec3(@shear.xy, @shear.xz, @shear.yz).is_finite()
 }
 
+// Only a NaN differs from itself. A proof needs this to get from `identical` to `==`.
+pub spec fn Transform.has_no_nan(self) -> Bool { self == self }
+
 // True if it leaves no volume. A shear can't give any back, since it only leans on earlier axes.
 pub fn Transform.is_flat(self) -> Bool { @scale.x == 0.0 or @scale.y == 0.0 or @scale.z == 0.0 }
 
