@@ -3,7 +3,7 @@
 // Every call checks its handles and numbers before it changes anything, so one that's refused
 // leaves the scene as it was.
 
-part route, terms, undo, ungroup, ungroup_proofs
+part route, scene_proofs, terms, undo, ungroup, ungroup_proofs
 
 import vectors { Vec3, vec3 }
 import extra/space { Affine, Bounds }

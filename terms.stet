@@ -1,6 +1,9 @@
-// The terms that the claims on the scene's calls are written in. None of this is in a build.
+// The terms that the exports' claims are written in, by subject. Those that only a proof needs are
+// in scene_proofs.stet and ungroup_proofs.stet. None of this is in a build.
 
 part of scene
+
+// ---- Handles ----
 
 // True of a deleted node's handle.
 pub spec fn Scene.has_expired(self, node: Node) -> Bool {
@@ -9,13 +12,58 @@ pub spec fn Scene.has_expired(self, node: Node) -> Bool {
   @tree.has_expired(node)
 }
 
+// Every handle that had been deleted still is.
+//
+// Each export claims this for itself. A `claim every method` on Scene would be proved too, but the
+// generated header lists that kind of claim as not proved.
+spec fn Scene.revives_nothing(self, before: Scene) -> Bool {
+  every node: Node {
+    if before.has_expired(node) { @has_expired(node) }
+  }
+}
+
+// Every handle that had been deleted still is, and any that's gone since then is gone for good.
+pub spec fn Scene.deletes_for_good(self, before: Scene) -> Bool {
+  @revives_nothing(before) and every node: Node {
+    if before.has(node) { @has(node) or @has_expired(node) }
+  }
+}
+
+// No node was deleted, and none came back.
+spec fn Scene.keeps_handles(self, before: Scene) -> Bool {
+  @revives_nothing(before) and every node: Node {
+    if before.has(node) { @has(node) }
+  }
+}
+
+// True if the pairs' new handles are just those of the nodes that have appeared.
+spec fn Scene.pairs_new_nodes(self, before: Scene, revivals: [Revival]) -> Bool {
+  (every revival in revivals { @has(revival.now) and not before.has(revival.now) })
+    and every node: Node {
+      if @has(node) and not before.has(node) {
+        any revival in revivals { revival.now == node }
+      }
+    }
+}
+
+// ---- The tree ----
+
 // True if both exist, and `node` is `top` or one of its descendants.
 pub spec fn Scene.descends(self, node: Node, top: Node) -> Bool {
   @has(node) and @has(top) and @tree.descends(node.slot, top.slot)
 }
 
-// A number that's greater for a node than for its parent.
-pub spec fn Scene.level(self, node: Node) -> Int { @tree.level(node.slot) }
+spec fn Scene.has_children(self, parent: Slot) -> Bool {
+  any slot: Slot { @tree.is_child(slot, parent) }
+}
+
+spec fn Scene.parent_handle(self, slot: Slot) -> Node {
+  require @tree.is_live(slot)
+
+  @tree.handle(@tree.parent(slot))
+}
+
+// ---- What an edit changes ----
 
 // All that the caller has said about a node. Everything else is worked out from these.
 spec data Settings { parent: Int, local: Transform, box: Bounds<F64>, is_hidden: Bool }
@@ -53,6 +101,33 @@ spec fn Scene.has_changed(self, before: Scene, node: Node) -> Bool {
     and not identical(@settings(node.slot), before.settings(node.slot))
 }
 
+// True if the group's children have its parent, and nothing else has changed about any node but
+// the group, apart from those children's local transforms.
+spec fn Scene.only_lifts_children(self, before: Scene, group: Slot) -> Bool {
+  opaque
+  @tree.size() == before.tree.size() and every slot in 0..@tree.size() {
+    if slot != group and before.tree.is_live(slot) {
+      then = before.settings(slot)
+      lifted = Settings {
+        ..then,
+        parent: before.tree.parent_of(group),
+        local: @placements.locals[slot],
+      }
+
+      @tree.is_live(slot)
+        and identical(
+          @settings(slot),
+          if before.tree.is_child(slot, group) { lifted } else { then },
+        )
+    }
+  }
+}
+
+spec fn Scene.differs_only_in_caches(self, before: Scene) -> Bool {
+  identical(self, Scene { ..before, placements: @placements })
+    and @placements.has_same_locals(before.placements)
+}
+
 // True if a call that changed something is in an open step, and any other left the history alone.
 spec fn Scene.records_edit_if(self, before: Scene, is_change: Bool) -> Bool {
   if is_change {
@@ -61,6 +136,8 @@ spec fn Scene.records_edit_if(self, before: Scene, is_change: Bool) -> Bool {
     identical(@history, before.history)
   }
 }
+
+// ---- The right answers to queries ----
 
 // The product of the local transforms from the root down to the node, with no cache.
 pub spec fn Scene.true_world(self, node: Node) -> Affine<F64> {
@@ -95,6 +172,52 @@ spec fn Scene.branch_fits(self, top: Node, counted: Counted, box: Bounds<F64>) -
 
 const farthest = vec3(F64.max_value(), F64.max_value(), F64.max_value())
 const finite_space = Bounds { low: -farthest, high: farthest }
+
+// ---- Moves in place ----
+
+// True if the node or one of its ancestors has a scale of zero.
+spec fn Scene.has_flat_ancestor(self, node: Node) -> Bool {
+  @has(node) and @placements.has_flat_ancestor(@tree, node.slot)
+}
+
+spec fn Scene.has_flat_parent(self, slot: Slot) -> Bool {
+  @tree.is_live(slot) and @has_flat_ancestor(@parent_handle(slot))
+}
+
+// True if it wouldn't be a jump for the node to be at `after`, under a parent that's at `parent`.
+// Under a flat ancestor, an axis that's short enough to be rounding error may become zero.
+spec fn Scene.would_stay_still(self, slot: Slot, after: Affine<F64>, parent: Affine<F64>) -> Bool {
+  opaque
+  if not @tree.is_live(slot) { return false }
+  before = @true_world(@tree.handle(slot))
+  stays_still(before, after, parent, Vec3.zero())
+    or (@placements.has_flat_ancestor(@tree, @tree.parent_of(slot))
+      and stays_still(before, after, parent, error_limits_of(@tree, @placements.locals, slot)))
+}
+
+// True if each node that was the group's child is where it was in the world, within rounding.
+spec fn Scene.keeps_children_still(self, before: Scene, group: Slot) -> Bool {
+  opaque
+  every child: Node {
+    if before.has(child) and before.tree.is_child(child.slot, group) {
+      @keeps_child_still(before, group, child)
+    }
+  }
+}
+
+spec fn Scene.keeps_child_still(self, before: Scene, group: Slot, child: Node) -> Bool {
+  opaque
+  @has(child)
+    and before.has(child)
+    and before.tree.is_live(group)
+    and before.would_stay_still(
+      child.slot,
+      @true_world(child),
+      before.true_world(before.parent_handle(group)),
+    )
+}
+
+// ---- Frames ----
 
 // What the frame would say about the node if it ended now.
 pub spec fn Scene.news(self, node: Node) -> Change { @journal.news(node) }
@@ -194,18 +317,7 @@ spec fn Scene.has_moved_since(self, before: Scene, slot: Int) -> Bool {
   }
 }
 
-// True if the frame has gained just some new nodes, and no other node has appeared or disappeared.
-spec fn Scene.only_adds_to(self, before: Scene) -> Bool {
-  @deleted() == before.deleted() and every node: Node {
-    if before.has(node) {
-      @has(node)
-        and @news(node) == before.news(node)
-        and @visibility.visible[node.slot] == before.visibility.visible[node.slot]
-    } else {
-      not @has(node) or @news(node) == all_new(node)
-    }
-  }
-}
+// ---- Laziness ----
 
 // True if an edit of `node` has left every cached answer usable, except for those of the nodes that
 // it moved, and the bounds of the node and of its old and new ancestors.
@@ -250,182 +362,5 @@ spec fn Scene.refreshes_only_above(self, before: Scene, node: Int) -> Bool {
   @tree.size() == before.tree.size() and every slot in 0..@tree.size() {
     @placements.stale[slot] == before.placements.stale[slot]
       or (not @placements.stale[slot] and @tree.descends(node, slot))
-  }
-}
-
-// True if the only old answers that were marked stale are the bounds of the node and its ancestors.
-spec fn Scene.only_marks_bounds_above(self, before: Scene, node: Int) -> Bool {
-  @tree.size() >= before.tree.size() and every slot in 0..before.tree.size() {
-    if before.tree.is_live(slot) {
-      @placements.stale[slot] == before.placements.stale[slot]
-        and (@boxes.has_same_flags(before.boxes, slot) or before.tree.descends(node, slot))
-    }
-  }
-}
-
-spec fn Scene.inputs(self) -> Inputs {
-  Inputs { tree: @tree, placements: @placements, visibility: @visibility }
-}
-
-// True if the node or one of its ancestors has a scale of zero.
-spec fn Scene.has_flat_ancestor(self, node: Node) -> Bool {
-  @has(node) and @placements.has_flat_ancestor(@tree, node.slot)
-}
-
-spec fn Scene.parent_handle(self, slot: Slot) -> Node {
-  require @tree.is_live(slot)
-
-  @tree.handle(@tree.parent(slot))
-}
-
-spec fn Scene.has_flat_parent(self, slot: Slot) -> Bool {
-  @tree.is_live(slot) and @has_flat_ancestor(@parent_handle(slot))
-}
-
-// True if it wouldn't be a jump for the node to be at `after`, under a parent that's at `parent`.
-// Under a flat ancestor, an axis that's short enough to be rounding error may become zero.
-spec fn Scene.would_stay_still(self, slot: Slot, after: Affine<F64>, parent: Affine<F64>) -> Bool {
-  opaque
-  if not @tree.is_live(slot) { return false }
-  before = @true_world(@tree.handle(slot))
-  stays_still(before, after, parent, Vec3.zero())
-    or (@placements.has_flat_ancestor(@tree, @tree.parent_of(slot))
-      and stays_still(before, after, parent, error_limits_of(@tree, @placements.locals, slot)))
-}
-
-spec fn Scene.has_children(self, parent: Slot) -> Bool {
-  any slot: Slot { @tree.is_child(slot, parent) }
-}
-
-// True if the group's children have its parent, and nothing else has changed about any node but
-// the group, apart from those children's local transforms.
-spec fn Scene.only_lifts_children(self, before: Scene, group: Slot) -> Bool {
-  opaque
-  @tree.size() == before.tree.size() and every slot in 0..@tree.size() {
-    if slot != group and before.tree.is_live(slot) {
-      then = before.settings(slot)
-      lifted = Settings {
-        ..then,
-        parent: before.tree.parent_of(group),
-        local: @placements.locals[slot],
-      }
-
-      @tree.is_live(slot)
-        and identical(
-          @settings(slot),
-          if before.tree.is_child(slot, group) { lifted } else { then },
-        )
-    }
-  }
-}
-
-// True if each node that was the group's child is where it was in the world, within rounding.
-spec fn Scene.keeps_children_still(self, before: Scene, group: Slot) -> Bool {
-  opaque
-  every child: Node {
-    if before.has(child) and before.tree.is_child(child.slot, group) {
-      @keeps_child_still(before, group, child)
-    }
-  }
-}
-
-spec fn Scene.keeps_child_still(self, before: Scene, group: Slot, child: Node) -> Bool {
-  opaque
-  @has(child)
-    and before.has(child)
-    and before.tree.is_live(group)
-    and before.would_stay_still(
-      child.slot,
-      @true_world(child),
-      before.true_world(before.parent_handle(group)),
-    )
-}
-
-// What `attach_with_local` does.
-spec fn Scene.was_attached_from(
-  self,
-  before: Scene,
-  node: Node,
-  place: Place,
-  local: Transform,
-) -> Bool {
-  before.has(node)
-    and @root() == before.root()
-    and @tree.was_moved_from(before.tree, node.slot, place.parent)
-    and @tree.was_reordered_from(before.tree, node.slot, place)
-    and identical(@placements.locals, before.placements.locals.with_item_at(node.slot, local))
-    and identical(@boxes.own, before.boxes.own)
-    and @visibility.hidden == before.visibility.hidden
-    and @records_changes_since(before)
-    and @marks_only_around(before, node)
-}
-
-spec fn Scene.differs_only_in_caches(self, before: Scene) -> Bool {
-  identical(self, Scene { ..before, placements: @placements })
-    and @placements.has_same_locals(before.placements)
-}
-
-// Every handle that had been deleted still is.
-//
-// Each export claims this for itself. A `claim every method` on Scene would be proved too, but the
-// generated header lists that kind of claim as not proved.
-spec fn Scene.revives_nothing(self, before: Scene) -> Bool {
-  every node: Node {
-    if before.has_expired(node) { @has_expired(node) }
-  }
-}
-
-// Every handle that had been deleted still is, and any that's gone since then is gone for good.
-pub spec fn Scene.deletes_for_good(self, before: Scene) -> Bool {
-  @revives_nothing(before) and every node: Node {
-    if before.has(node) { @has(node) or @has_expired(node) }
-  }
-}
-
-// No node was deleted, and none came back.
-spec fn Scene.keeps_handles(self, before: Scene) -> Bool {
-  @revives_nothing(before) and every node: Node {
-    if before.has(node) { @has(node) }
-  }
-}
-
-// True if the pairs' new handles are just those of the nodes that have appeared.
-spec fn Scene.pairs_new_nodes(self, before: Scene, revivals: [Revival]) -> Bool {
-  (every revival in revivals { @has(revival.now) and not before.has(revival.now) })
-    and every node: Node {
-      if @has(node) and not before.has(node) {
-        any revival in revivals { revival.now == node }
-      }
-    }
-}
-
-// What holds of any series of edits that undo or redo makes.
-spec fn Scene.was_edited_from(self, before: Scene) -> Bool {
-  opaque
-  @root() == before.root()
-    and @deletes_for_good(before)
-    and @misses_no_change_since(before)
-    and @refreshes() == before.refreshes()
-}
-
-proof fn Scene.edits_add_up(self, middle: Scene, before: Scene) {
-  require @was_edited_from(middle), middle.was_edited_from(before)
-  claim @was_edited_from(before)
-}
-
-pub proof fn Scene.exact_frame_misses_nothing(self, before: Scene) {
-  require @records_changes_since(before)
-  claim @misses_no_change_since(before)
-}
-
-pub proof fn Scene.moves_are_recorded(self, before: Scene, node: Node) {
-  require @has(node), before.has(node), @misses_no_change_since(before)
-  decreases @level(node)
-  claim @news(node).moved
-    or (not before.news(node).moved and identical(@true_world(node), before.true_world(node)))
-
-  if not @news(node).moved and node.slot != tree.root {
-    parent = @tree.handle(@tree.parent(node.slot))
-    @moves_are_recorded(before, parent)
   }
 }

@@ -142,17 +142,6 @@ proof fn Scene.lifting_hides_nothing(self, before: Scene, group: Slot, slot: Int
   }
 }
 
-// What `delete` does.
-spec fn Scene.was_deleted_from(self, before: Scene, node: Node) -> Bool {
-  @root() == before.root()
-    and @deletes_for_good(before)
-    and @tree.was_removed_from(before.tree, node.slot)
-    and @keeps_settings(before)
-    and @records_changes_since(before)
-    and @marks_only_around(before, node)
-    and identical(@visibility, before.visibility)
-}
-
 proof fn Scene.lifting_ends(self, middle: Scene, before: Scene, node: Node, lifts: [Lift]) {
   require before.has(node),
     before.is_plan(node.slot, lifts),
