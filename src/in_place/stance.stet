@@ -93,7 +93,7 @@ fn Ancestry.of(placements: Placements, tree: Tree, parent: Slot) -> Ancestry {
     size = local.spans().max_abs_component()
     error_per_unit *= size
 
-    // A thickness of 1 would be twin_flat in the rounding of a much larger node's other axes.
+    // A thickness of 1 would be lost in the rounding of a much larger node's other axes.
     solid = local.unflattened(if size == 0.0 { 1.0 } else { size }).matrix().linear.times(solid)
     if at == root { return Ancestry { solid, error_per_unit } }
     at = tree.parent(at)
