@@ -1,13 +1,18 @@
 # scene
 
-A scene hierarchy for a level editor written in C. It keeps a tree of positioned nodes, works out world transforms and bounds only when they're asked for, reparents and ungroups without jumps, undoes and redoes edits, and refuses the handles of deleted nodes and of other scenes.
+This library tracks what is attached to what, for a level editor written in C. It keeps a tree of positioned nodes, and works out their world transforms and bounds only when you ask. It reparents and ungroups nodes without a jump, lists what changed in each frame, undoes edits, and refuses the handles of deleted nodes.
 
-## Using it
-Save this as first.c.
+## A first program
+This attaches a lamp to a desk without moving it, and then moves the desk. Save it as first.c.
 
 ```c
 #include "scene.h"
 #include <stdio.h>
+
+static void print_lamp(scene_Scene *scene, scene_Node lamp) {
+  scene_AffineF64OrProblem world = scene_Scene_world(scene, &lamp);
+  if (world.kind == scene_AffineF64OrProblem_ok) printf("The lamp is at x = %g\n", world.ok.at.x);
+}
 
 int main(void) {
   scene_Scene scene;
@@ -17,21 +22,22 @@ int main(void) {
   scene_Transform local = scene_identity();
   local.position.x = 10;
   scene_NodeOrProblem desk = scene_Scene_create(&scene, &root, &local);
-  if (desk.kind != scene_NodeOrProblem_ok) return 1;
-  scene_NodeOrProblem lamp = scene_Scene_create(&scene, &desk.ok, &local);
-  if (lamp.kind != scene_NodeOrProblem_ok) return 1;
+  local.position.x = 12;
+  scene_NodeOrProblem lamp = scene_Scene_create(&scene, &root, &local);
+  if (desk.kind != scene_NodeOrProblem_ok || lamp.kind != scene_NodeOrProblem_ok) return 1;
 
-  scene_AffineF64OrProblem world = scene_Scene_world(&scene, &lamp.ok);
-  if (world.kind == scene_AffineF64OrProblem_ok) printf("The lamp is at x = %g\n", world.ok.at.x);
+  if (scene_Scene_reparent_in_place(&scene, &lamp.ok, &desk.ok).kind != scene_NothingOrProblem_ok) return 1;
+  print_lamp(&scene, lamp.ok);
 
-  if (scene_Scene_delete(&scene, &desk.ok).kind != scene_NothingOrProblem_ok) return 1;
-  if (!scene_Scene_has(&scene, &lamp.ok)) puts("The lamp went with the desk");
+  local.position.x = 20;
+  if (scene_Scene_set_local(&scene, &desk.ok, &local).kind != scene_NothingOrProblem_ok) return 1;
+  print_lamp(&scene, lamp.ok);
 
   scene_drop_Scene(&scene);
 }
 ```
 
-Build the library. The last two lines add the part of Stet's runtime that gets random numbers from the system. The archive links into a program, or into a shared library such as a plugin.
+Build the library, and add Stet's runtime to its archive. That links into a program or a plugin.
 
 ```sh
 stet release scene.stet --lib c -o out
@@ -46,138 +52,68 @@ cc -O2 -iquote out first.c out/libscene.a -lm -o first
 ./first
 ```
 
-It prints `The lamp is at x = 20` and `The lamp went with the desk`. hosts/c/editor.c is a longer demo, which builds the same way, and test/hosts.sh runs it and the C tests.
+```text
+The lamp is at x = 12
+The lamp is at x = 22
+```
 
-Each call's name begins with `scene_Scene_`, and out/scene.h describes them all.
+out/scene.h describes every call, and hosts/c/editor.c is a longer demo. NOTES.md has the finer rules, such as those for shears and scales of zero.
 
-| Call | What it does |
-|-|-|
-| `new`, `root`, `has` | Make a scene, get its root, and test a handle |
-| `create`, `clone`, `delete` | Add a node, or copy or delete a whole branch |
-| `set_local`, `local` | A node's position, rotation (a quaternion) and scale, relative to its parent |
-| `reparent`, `reparent_in_place` | Change a node's parent, keeping its local transform or its place in the world |
-| `ungroup` | Delete a node, and leave its children where it was, in the world and among its siblings |
-| `set_hidden`, `is_hidden`, `is_visible` | Hide a branch, and ask about a node's own setting or whether it can be seen |
-| `set_box`, `box` | The space that a node itself takes up, which is none at first |
-| `world` | A node's position and axes in the world |
-| `bounds`, `visible_bounds` | The box around a node and its descendants, or just the visible ones |
-| `parent`, `children`, `branch` | Read the tree |
-| `end_frame` | List the nodes that were changed or deleted since the last frame |
-| `set_history_limit`, `close_step` | Say how many steps to keep, which is none at first, and end the open step |
-| `undo`, `redo` | Take back a step or make it again, and list the nodes that came back |
-| `undo_count`, `redo_count` | Count the steps that can be undone, including an open one, and redone |
-| `refreshes` | Count the world transforms and bounds that have been worked out |
-
+## What a caller has to know
 - A call that can be refused returns either `ok` or `failed`, and `scene_explain` puts the reason in words.
-- Start a transform from `scene_identity()`. One that's all zeros has no rotation, and is refused.
+- Start a transform from `scene_identity()`, since one that's all zeros is refused.
 - Free what you're given, with `scene_drop_NodeList`, `scene_drop_Frame`, `scene_drop_RevivalList` and `scene_drop_Scene`.
 - Use a scene from one thread at a time, even for queries. Running out of memory ends the process.
-- A handle works only in the scene that made it. Any other scene refuses it as `no_such_node`, even after the first has been dropped. For this, `new` draws a random 64-bit id, which each of the scene's handles carries. The chance of confusing two given scenes is one in 2^64, which is less than one in 10^18. No answer but the handles depends on the draw.
 - A handle's `slot` is a small number that no other live node of its scene has, so it can index your own tables.
+- Each handle carries its scene's random 64-bit id. Another scene refuses it as `no_such_node`, even after the first is dropped, but for a chance of one in 2^64.
 
-### Ungrouping
-`ungroup` reparents each of a node's children in place to the node's parent, and deletes the node. The children take its place in the outline, in their order, and keep their handles. Its box and hidden setting go with it, so a hidden group's children may come into view. Undo brings the group back with a new handle.
+**Reparenting.** `reparent` keeps a node's local transform, and `reparent_in_place` keeps its place in the world. The second is refused as `not_invertible` if the new parent or one of its ancestors has a scale of zero, or is too thin to invert. That may happen once its scales are some millions of times apart.
 
-It moves every child or none. If one couldn't be reparented in place, as when the group's parent has a scale of zero, the call is refused as `not_invertible` or `overflow`. A node with no children is simply deleted, and the root is refused as `is_root`.
+**Ungrouping.** `ungroup` reparents a node's children in place to its parent, and deletes it, with its box and its hidden setting. It moves every child or none.
 
-### Flat nodes
-A zero in a node's own scale stays zero when the node is ungrouped or reparented in place, and doesn't change the rotation that it gets, unless that would make it jump (NOTES.md says when). A node that leaves a flat ancestor stays as flat as it was. If it would need no shear with any small thickness in place of the ancestor's zeros, it gets the rotation that it would get then, no shear, and a scale of exactly zero on each flattened axis.
+**Undo.** A new scene keeps no history, so call `set_history_limit` once the level is loaded. An edit then begins a step, which gathers edits across frames until you call `close_step` or `undo`. Beginning a step discards whatever could be redone, and then the oldest step if there are too many.
 
-Otherwise its axes may leave its rotation open, as when a slanted node is flattened to a line, and it may get any rotation that keeps it still. So set its rotation and its shear too when you give it back its thickness.
+A node that `undo` or `redo` brings back gets a new handle, `now`, which they return beside the one that it last had, `was`. So keep a deleted node's data by its whole handle, since another node may take its slot.
 
-### Undo and redo
-Call `set_history_limit` once the level is loaded, since it forgets all history. An edit then begins a step, which gathers every edit until you call `close_step` or `undo`, however many frames that takes. Beginning a step discards whatever could be redone, and the oldest step if there are too many.
+## Limits and costs
+A scene has 2^32 slots, and no limit on depth. A node takes about 400 bytes. A history takes about 300 for each node that's deleted, 250 for each ungrouped child, and some tens for creating, hiding or reparenting one. A drag doesn't make a step grow.
 
-A node that `undo` or `redo` brings back gets a new handle, and its old ones stay refused. Both return a `scene_Revival` for each such node, where `was` is the handle that it last had and `now` is its new one. Keep a deleted node's data by its whole handle, since another node may take its slot meanwhile. hosts/c/editor.c does that for names. The two calls are refused as `nothing_to_undo` or `nothing_to_redo`, or as `full`, and for no other reason.
+Refreshing a node's bounds reads all of its children, so put very many siblings in groups. It's cheaper to hide a group than each of its nodes. Reparenting and ungrouping walk up to the root, so they're slower in a deep tree. Undo and redo cost about what the step's edits did. These times are from the checks in hosts/c, which need glibc.
 
-## What it costs
-A node takes about 400 bytes. Moving one flags its descendants and its ancestors, without any arithmetic, and a later query refreshes the flagged nodes that it depends on. Refreshing a node's bounds reads all of its children, so put very many siblings in groups. `visible_bounds` stops at the top of a hidden branch, so it's cheaper to hide a group than each of its nodes. Reparenting walks up from the new parent to rule out a cycle, and in place, a flat ancestor too. If an ancestor has flattened one of a node's axes, moving it in place may also walk up from the old parent. Ungrouping costs about what reparenting each child in place does, however many siblings the group has, but makes each of those walks at most once, whichever nodes are flat. Depth has no limit.
-
-These times are from hosts/c/large.c, with a million nodes that have up to 8 children each.
-
-| Job | Time |
+| Job, among a million nodes | Time |
 |-|-|
-| Move a leaf, and get the whole level's bounds | 0.02 ms, or 16 ms if all the nodes are siblings |
-| Move every node, and get the whole level's bounds | 100 ms |
-| Move a node whose descendants are all hidden, end the frame, and get the visible bounds | 10 ms, nearly all of it to list them as moved |
 | Read a world transform that's up to date | 15 ns |
+| Move a leaf, and get the whole level's bounds | 0.02 ms, or 16 ms if all are siblings |
+| Move every node, and get the whole level's bounds | 100 ms |
 | Reparent a node in place | 0.8 µs |
-
-A scene with no history takes nothing extra for a node. With one, a step keeps a node's first transform and box, however often they're set, so a drag doesn't grow. It keeps some tens of bytes each time that it creates, clones, hides, shows or reparents a node, and about 300 for each node that it deletes, or that undoing it deletes. Ungrouping keeps about 250 for each child. Undo and redo cost about what the step's edits did, with a drag counted once, plus a search of a sorted index for each node that they name. The edit that begins a step pays for freeing those that it discards. These times are from hosts/c/large_history.c and large_groups.c, which need glibc to measure memory.
-
-| Job | Time |
-|-|-|
-| Undo or redo the deletion of one of a million siblings, and end the frame | 0.3 µs |
-| Move one of 100 nodes in a drag | 50 ns |
-| Delete a million nodes with a history, or undo or redo that | 300 to 600 ms |
-| Ungroup one of a million siblings, which has two children | 3 µs, or 5 µs with a history |
-| Ungroup a node that has a million children, with a history | 1.2 s, and 0.6 s to undo |
-
-hosts/c/flat_groups.c checks that ungrouping far from the root takes about as long when the group or its children are flat.
+| Ungroup a node that has two children | 3 µs |
+| Ungroup a node that has a million, with a history | 1.2 s |
+| Delete every node with a history, or undo that | 300 to 600 ms |
 
 ## What's proved
-These hold for every call that returns, after any series of calls. The claims are on the exports in scene.stet, undo.stet and ungroup.stet, in terms that terms.stet defines, and those about several calls are in proved.stet. The header from `stet release` lists them as proved. The one from `stet build` says "not proved", since that command proves nothing.
+These hold for every call that returns, after any series of calls. The header from `stet release` lists the exact claims, terms.stet defines their terms, and proved.stet has those about several calls.
 
-**The tree**
-- Following a node's parents never leads back to it. Reparenting is refused as a cycle exactly when the new parent is the node or one of its descendants.
-- Deleting a node deletes its descendants and no other node, and no other call deletes anything, apart from `ungroup`, `undo` and `redo`.
-- A deleted node's handle is refused by every call, whatever is done, undone or redone later. A live node's handle is never refused as a missing one.
-- A scene keeps its id for good, and every call refuses a handle that has another id, or that's all zeros. It's only tested that the id is 64 random bits, that no other answer depends on it, and that no call but `new` draws random numbers.
-- An edit changes just the parent, transform, box or hidden setting that it was asked to.
-- A clone is a new node with its original's parent, transform, box and hidden setting. Copying the descendants is only tested.
-- `children` lists exactly a node's children, and `branch` exactly the node and its descendants.
-- `create` and `clone` are refused as `full` only if the new nodes wouldn't fit in 2^32 slots.
-- An edit that's refused changes nothing, except that `reparent_in_place` and `ungroup` may have refreshed cached world transforms.
-
-**No answer is out of date**
-- `world` gives, bit for bit, the product of the local transforms from the root down. It's refused as an overflow exactly when that isn't finite.
-- `is_visible` is true exactly when neither the node nor any ancestor is hidden.
-- `bounds` gives the smallest box that holds the box of each node in the branch, as that lies under such a product. `visible_bounds` does the same for the visible ones. Each is refused as an overflow exactly when one of those boxes isn't finite.
-- The arithmetic itself is only tested: turning one transform into a matrix, multiplying two matrices and placing one box.
-
-**Frames**
-- Each call but `undo` and `redo` adds to the frame exactly the nodes that it created, deleted, moved, reparented, showed, hid or resized. A node counts as moved if it or an ancestor got another parent or local transform, even if it stayed still.
-- `end_frame` returns those nodes, once each, and starts an empty frame. It leaves out a node that was created and deleted in the same frame.
-- A node that a frame doesn't list as moved has the same world transform as at any earlier point in that frame.
-
-**Undo and redo**
-- It's only tested that they put the scene back exactly, since no claim says what a step holds.
-- No answer is out of date after either, and neither refreshes anything.
-- The frame gains every node that they created, deleted, moved, showed, hid or resized, and keeps what it already said of each node that still exists. Which other nodes it lists, and which it calls reparented, is only tested.
-- They're refused as `nothing_to_undo` or `nothing_to_redo` exactly when that count is zero. The only other refusal is `full`, and it's only tested that they aren't refused while there's room. A refusal changes nothing, history included.
-- The `now` handles that they return are exactly those of the nodes that came back. The `was` handles are only tested.
-- With a limit above zero, an edit that changes something joins the open step, or else opens one. Opening a step leaves none to redo and one more to undo, up to the limit. Undo and redo move one step from one count to the other, and leave none open. Queries, refused calls and edits that change nothing leave the history alone.
-
-**Reparenting in place**
-- It's refused if the new parent or any of its ancestors has a scale of zero, however the rounding falls. Accepting an ordinary parent is only tested, and keeping the node still is checked on every call (see below).
-
-**Ungrouping**
-- It removes the group and no other node. The group's children get its parent and new local transforms, and no node's parent, transform, box or hidden setting changes otherwise.
-- In the order that `children` lists, the children stand where the group did, and any two nodes that were siblings keep their order. That `branch` follows that order is only tested.
-- The root, and no other node, is refused as `is_root`. Any other node with no children is always accepted.
-- A group with children is refused if any of its ancestors has a scale of zero. Accepting an ordinary group is only tested, and keeping its children still is checked on every call.
-
-**Laziness**
-
-These are about which cached answers are flagged as out of date, and what `refreshes` counts. How long a call takes is only tested.
-- An edit flags only the nodes that it moved, and the bounds of the edited node and of its old and new ancestors. Apart from `reparent_in_place` and `ungroup`, it refreshes nothing.
-- A query only refreshes flagged nodes, once each. `world` refreshes just the node and its ancestors. The two bounds queries refresh just the branch, and its ancestors' world transforms.
-- `visible_bounds` refreshes no world transform and no bounds of a node that isn't visible.
+- A node never becomes its own ancestor, and reparenting is refused as a cycle only if it would.
+- Every call refuses a handle whose node was deleted, whatever is undone later, and one that has another scene's id. A live node's handle is never refused as missing.
+- An edit changes just the parent, transform, box or hidden setting that it was asked to, and deleting removes just the branch. A refused edit changes nothing but cached world transforms.
+- No answer is out of date, even after an undo or a redo. `world`, `is_visible` and both bounds queries give what working out the whole scene again would, and `children` and `branch` list just the right nodes.
+- A frame lists, once each, exactly the nodes that edits changed, apart from any that came and went within it. It misses none that an undo or a redo changed.
+- An edit flags only the nodes that it moved, and the bounds of the edited node and of its old and new ancestors. A query refreshes only flagged nodes in its branch or above it, once each, and `visible_bounds` refreshes none that can't be seen.
+- No node is moved in place to a parent that has a scale of zero, or whose ancestor has.
+- Ungrouping removes only the group. Its children stand where it did in `children`, and siblings keep their order.
+- Undo and redo refresh nothing, and move one step from one count to the other. Their `now` handles are just those of the nodes that came back. Queries, refused calls and edits that change nothing leave the history alone.
 
 ## What's checked on every call
-Reparenting in place multiplies out the new local transform, and is refused unless that puts the node's position and axes where they were, within one part in a billion (NOTES.md says of what). Under a flat ancestor, an axis may become zero instead, if it's at most 1e-12 of its own scale times the largest scale of each ancestor. It's proved that this check is that strict, and that it's about what `world` gives before and after the call. It isn't proved that any move passes it. The node's descendants aren't checked, and between two very thin parents they can move by more (NOTES.md). All of this goes for each child of a node that's ungrouped, too.
+A move in place is refused unless the node's position and axes stay within one part in a billion, except that under an ancestor with a scale of zero, an axis that's only rounding error may become zero. NOTES.md gives the exact limits, and the check is proved to be that strict. The node's descendants aren't checked, and between two very thin parents they can move by more.
 
-Undo and redo check that each recorded edit still fits the scene: that its nodes exist, and that it makes no cycle. Only a bug could fail that check, and it would end the process.
+Array indexes are checked, and undo and redo check that each recorded edit still fits the scene. Only a bug could fail those checks, and it would end the process.
 
 ## What's only tested
-- That undo and redo restore the nodes, their order and their settings, bit for bit, flag no branch that the step left alone, and aren't refused as `full` while there's room. The model for this keeps a copy of the whole scene at every edit.
-- That undoing an ungrouping gives the children back their order and their local transforms, bit for bit.
-- That ungrouping a node with children gives the same transforms, refusals and number of refreshes as reparenting each in place and deleting it.
-- That a history's memory doesn't grow with a drag, with forgotten steps, or with undoing and redoing.
-- That reparenting in place accepts the parents that it should, refuses those that are nearly flat, keeps the signs of a scale, gives a flat or flattened node the rotation above, keeps a short axis that's real, adds no needless shear, leaves none behind after a visit to an uneven parent, keeps descendants still under ordinary parents, and refreshes no more than it needs to.
-- The arithmetic above, adding up an axis's scale and shears, and which transforms and boxes count as valid.
-- That a clone's descendants are faithful copies, the order of `branch`, and what calls other than `ungroup` do to the order of `children`.
-- That an edit doesn't walk through a branch that it has no need to, nor `visible_bounds` through a hidden one.
-- That where nothing is hidden, either bounds query leaves the other nothing to refresh.
+- Undo and redo put the scene back exactly, give the right `was` handles, list and flag nothing that the step left alone, and aren't refused as `full` while there's room.
+- Moves in place accept ordinary parents, refuse nearly flat ones, and give the rotation, scale and shear that NOTES.md describes. Ungrouping gives the same transforms and refusals as reparenting each child.
+- The arithmetic on transforms and boxes is right, and so is the choice of which ones are valid.
+- A clone's descendants are faithful copies, and `branch` and `children` are otherwise in the right order.
+- A scene's id is random, and no answer but the handles depends on it.
+- Calls return, skip the branches that they don't need, and keep a history from growing needlessly.
 
-tests/ also compares every answer with a plain model, in random editing sessions. It isn't proved that every call returns: array indexes are checked at run time, and a bug there would end the process. The refusal when all 2^32 slots are in use has never been run.
+tests/ also compares every answer with a plain model, in random editing sessions. The refusal when every slot is in use has never been run. `stet prove` runs the proofs, and `stet test --scripts` runs all the tests.

@@ -13,8 +13,7 @@ build() {
 
 sed -n '/^```c$/,/^```$/p' README.md | grep -v '^```' > dist/first.c
 cc -O2 -iquote dist/c dist/first.c dist/c/libscene.a -lm -o dist/first
-expected="The lamp is at x = 20
-The lamp went with the desk"
+expected=$(sed -n '/^```text$/,/^```$/p' README.md | grep -v '^```')
 test "$(dist/first)" = "$expected"
 
 # The same example as a plugin. It takes the whole archive, so that every part of that has to fit.
