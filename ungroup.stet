@@ -36,6 +36,8 @@ export fn Scene.ungroup(edit self, node: Node) fails Problem {
     invariant @tree.was_lifted_from(given.tree, group) and @records_edit_if(given, done > 0)
 
     spec earlier = self
+
+    // The next child is still in the group, so it can be moved.
     proof @next_lift_fits(given, group, lifts, done)
     @attach_with_local(lift.child, @tree.place_of(group), lift.local)
     proof @lifting_goes_on(earlier, given, group, lifts, done)

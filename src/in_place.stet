@@ -22,7 +22,6 @@ pub fn can_be_inverted(placements: Placements, tree: Tree, slot: Slot) -> Bool {
 
   var at = slot
   loop {
-    invariant tree.is_live(at)
     invariant if placements.has_flat_ancestor(tree, slot) { placements.has_flat_ancestor(tree, at) }
 
     if placements.locals[at].is_flat() { return false }

@@ -65,8 +65,6 @@ pub proof fn Placements.flat_axes_have_a_cause(self, tree: Tree, slot: Int) {
   decreases tree.level(slot)
   claim @has_flat_ancestor(tree, slot)
 
-  prove tree.descends(slot, slot)
-
   if not has_zero_scale(@locals[slot]) { @flat_axes_have_a_cause(tree, tree.parent_of(slot)) }
 }
 
